@@ -1,0 +1,24 @@
+# Notes
+
+## Open questions
+SPEC.md leaves these open. Each has the answer that the program gives today.
+
+- **What is a message's permanent identity?** The SHA-256 of its bytes. So the same mail, delivered
+  twice or to both offices, is one message, and it's in one folder at a time.
+- **What if one office deletes a message while the other moves or flags it?** The deletion wins.
+- **What if the offices move a message to different folders?** The office that moved it more times
+  wins, and in a tie the folder whose name sorts last. No clock is involved.
+- **Which mail program is "a mail program"?** While the offices are apart, each may give out the
+  same number, and nothing can stop that. So the rule holds at each office at all times, and across
+  the two once they have exchanged: a number that was given to different mail then means nothing.
+
+## Rules that always hold
+1. A number that my mail program has seen at an office never means a different message there.
+2. Numbers only rise: whatever appears in a folder has a higher number than any that it had before.
+3. When both offices gave one number to different mail, both messages survive under fresh numbers.
+4. After an exchange, both offices show the same folders, numbers and flags, apart from what has
+   changed since it began.
+5. A second exchange with no new changes alters nothing at either office.
+6. Mail that was accepted is never lost unless someone deletes it, and deleted mail never returns,
+   even if a reply is lost or a server crashes.
+7. Only someone with a token can read or change the mail.
