@@ -1,0 +1,68 @@
+// These tests run the real main on a simulated network, disk and clock.
+import tasks
+import server/scenarios { power_loss, start, write_bytes }
+import ./mail { id_of }
+
+with scenarios
+
+fn with_server(scenario: fn()) {
+  scenarios.run(main, settings: ["--listen", "127.0.0.1:8090"], scenario)
+}
+
+// Sends text on the named connection, which stays open, and returns the reply.
+fn send(connection: Str, text: Str) -> Text {
+  write_bytes(connection, text, 10s).bytes().utf8_lossy()
+}
+
+fn deliver(connection: Str, folder: Str, body: Str) -> Text {
+  send(connection, "DELIVER {folder} {body.size}\n{body}")
+}
+
+test "each folder numbers its mail from 1, and keeps it through a power failure" {
+  with_server(() => {
+    expect deliver("ann", "inbox", "owls\r\n") == "OK inbox 1 {id_of("owls\r\n")}\n"
+    expect deliver("ann", "inbox", "") == "OK inbox 2 {id_of("")}\n"
+    expect deliver("ann", "spiked", "eels") == "OK spiked 1 {id_of("eels")}\n"
+
+    power_loss()
+    start([])
+    expect send("bo", "FETCH inbox 1\nFETCH inbox 2\n") == "OK 6\nowls\r\nOK 0\n"
+    expect send("bo", "FETCH inbox 3\n") == "ERR missing\n"
+    expect deliver("bo", "inbox", "bees") == "OK inbox 3 {id_of("bees")}\n"
+  })
+}
+
+test "mail that's delivered twice is one message" {
+  with_server(() => {
+    first = deliver("ann", "inbox", "owls")
+    expect deliver("ann", "spiked", "owls") == first
+    expect send("ann", "FETCH spiked 1\n") == "ERR missing\n"
+  })
+}
+
+test "a bad line closes the connection, so a message's bytes never run as commands" {
+  with_server(() => {
+    line = each("HELLO", "FETCH inbox 0", "DELIVER inbox 26214401", "DELIVER in box 1")
+    reply = write_bytes("ann", "{line}\nDELIVER inbox 1\nx", 1s)
+    expect reply.bytes() == "ERR bad\n"
+    expect reply.is_closed()
+    expect send("bo", "FETCH inbox 1\n") == "ERR missing\n"
+  })
+}
+
+test "deliveries at the same time get different numbers" {
+  with_server(() => {
+    replies = simulate(only: [], () => tasks.map_index(3, i => deliver("c{i}", "inbox", "{i}")))
+    expect replies.map(reply => Text(reply.first_bytes(11))).sorted()
+      == ["OK inbox 1 ", "OK inbox 2 ", "OK inbox 3 "]
+  })
+}
+
+test "whatever fails, confirmed mail is kept and its number isn't given again" {
+  with_server(() => {
+    reply = simulate(() => deliver("ann", "inbox", "owls"))
+    _ = deliver("bo", "inbox", "eels")
+    first = send("bo", "FETCH inbox 1\n")
+    expect first == "OK 4\nowls" or (first == "OK 4\neels" and not reply.starts_with("OK"))
+  })
+}

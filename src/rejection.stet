@@ -1,0 +1,5 @@
+// Why a request was rejected. The client gets "ERR" and the case's name.
+pub type Rejection =
+  | bad      // The line isn't a command, or one of its arguments is malformed or out of range.
+  | missing  // The folder has no message with that number.
+  | full     // A quota is used up, or a counter has reached its end.

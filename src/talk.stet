@@ -1,0 +1,60 @@
+// Handles one connection. A write gets its reply only once it's safely on disk, and a read sees
+// only what's on disk, so no number is seen before it's saved.
+import error
+import net
+import server/listener
+import server/rules
+import server/store
+import ./mail
+import ./protocol { Request }
+import ./rejection { Rejection }
+import ./state { database }
+
+pub const options: listener.Options = listener.Options {
+  idle_timeout: 5m,
+  read_timeout: 1m,
+  shutdown_timeout: 4s,
+}
+
+pub fn handle_connection(edit connection: listener.Connection) {
+  loop {
+    connection.mark_idle()  // A shutdown doesn't wait for a connection that is between requests.
+    line = connection.read_line(protocol.max_line_size)
+
+    // A bad line closes the connection, since a message's bytes may follow it.
+    request = protocol.parse(line) else return connection.send("ERR bad\n")
+    respond(edit connection, request) catch e {
+      match e {
+        Rejection(reason) => connection.send("ERR {reason.name}\n")
+        error.Error(failure) => {
+          Log.line("the store failed: {failure}")
+          return connection.send("ERR down\n")
+        }
+        listener.EndReason(reason) => fail reason
+      }
+    }
+  }
+}
+
+fn respond(edit connection: listener.Connection, request: Request) {
+  match request {
+    :deliver(folder, size) => {
+      body = connection.read_exact(size)
+      id = mail.id_of(body)
+      slot = database.change(rules.no_caller(), (state, _) => state.deliver(folder, id, body))
+      connection.send("OK {slot.folder} {slot.number} {id}\n")
+    }
+    :fetch(slot) => {
+      body = store.read_state(database.state(), state => state.fetch(slot))
+      connection.send(concat(["OK {body.size}\n", body]))
+    }
+  }
+}
+
+pub fn send_goodbye(socket: net.Conn, reason: listener.EndReason) {
+  match reason {
+    :full => _ = Net.write(socket, "ERR busy\n")
+    :too_long => _ = Net.write(socket, "ERR bad\n")
+    :draining | :idle | :stopped(_) | :closed | :aborted => {}
+  }
+}
