@@ -1,4 +1,4 @@
-// mailbox --listen HOST:PORT
+// MAIL_TOKENS=NAME:TOKEN,… mailbox --listen HOST:PORT
 //
 // One office's replica of a shared mailbox. README.md describes the protocol.
 import cli
@@ -8,6 +8,7 @@ import tasks
 import server/listener
 import server/saved_state
 import server/saved_state_disk
+import ./office { Office }
 import ./state { database }
 import ./talk
 
@@ -15,13 +16,13 @@ data Options is cli.Cli {
   listen: net.Address,  // where mail programs connect
 }
 
-fn serve(address: net.Address) {
+fn serve(address: net.Address, office: Office) {
   has_listened = listener.serve(
     address.host,
     address.port,
     talk.options,
     port => Console.line("listening on {address.line_with_port(port)}"),
-    connection => talk.handle_connection(edit connection),
+    connection => talk.handle_connection(edit connection, office),
     talk.send_goodbye,
   )
   if not has_listened { tasks.quit(1) }
@@ -30,7 +31,8 @@ fn serve(address: net.Address) {
 fn main() {
   system.private_file_modes()  // so that this machine's other users can't read the mail
   options = cli.read<Options>("mailbox")
+  office = Office.from_env()
   with saved_state.Store = saved_state_disk.open(database) {
-    database.upkeep().run(() => serve(options.listen))
+    database.upkeep().run(() => serve(options.listen, office))
   }
 }

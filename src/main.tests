@@ -1,17 +1,30 @@
 // These tests run the real main on a simulated network, disk and clock.
 import tasks
-import server/scenarios { power_loss, start, write_bytes }
+import server/scenarios { close, power_loss, start, write_bytes }
 import ./mail { id_of }
 
 with scenarios
 
+const mail_token = "a-token-for-the-desk"
+
 fn with_server(scenario: fn()) {
-  scenarios.run(main, settings: ["--listen", "127.0.0.1:8090"], scenario)
+  scenarios.run(
+    main,
+    settings: ["MAIL_TOKENS=desk:{mail_token}", "--listen", "127.0.0.1:8090"],
+    scenario,
+  )
 }
 
 // Sends text on the named connection, which stays open, and returns the reply.
-fn send(connection: Str, text: Str) -> Text {
+fn send_raw(connection: Str, text: Str) -> Text {
   write_bytes(connection, text, 10s).bytes().utf8_lossy()
+}
+
+// Sends text as a mail program that has just connected.
+fn send(connection: Str, text: Str) -> Text {
+  reply = send_raw(connection, "LOGIN {mail_token}\n{text}")
+  close(connection)
+  reply.trim_prefix("OK\n")
 }
 
 fn deliver(connection: Str, folder: Str, body: Str) -> Text {
@@ -43,8 +56,8 @@ test "mail that's delivered twice is one message" {
 test "a bad line closes the connection, so a message's bytes never run as commands" {
   with_server(() => {
     line = each("HELLO", "FETCH inbox 0", "DELIVER inbox 26214401", "DELIVER in box 1")
-    reply = write_bytes("ann", "{line}\nDELIVER inbox 1\nx", 1s)
-    expect reply.bytes() == "ERR bad\n"
+    reply = write_bytes("ann", "LOGIN {mail_token}\n{line}\nDELIVER inbox 1\nx", 1s)
+    expect reply.bytes() == "OK\nERR bad\n"
     expect reply.is_closed()
     expect send("bo", "FETCH inbox 1\n") == "ERR missing\n"
   })
@@ -64,5 +77,16 @@ test "whatever fails, confirmed mail is kept and its number isn't given again" {
     _ = deliver("bo", "inbox", "eels")
     first = send("bo", "FETCH inbox 1\n")
     expect first == "OK 4\nowls" or (first == "OK 4\neels" and not reply.starts_with("OK"))
+  })
+}
+
+test "without a token, nobody reads or delivers mail" {
+  with_server(() => {
+    _ = deliver("ann", "inbox", "owls")
+    first_line = each("", "LOGIN", "LOGIN desk", "LOGIN {mail_token}x", "FETCH inbox 1")
+    reply = write_bytes("stranger", "{first_line}\nFETCH inbox 1\nDELIVER inbox 1\nx", 1s)
+    expect reply.bytes() == "ERR denied\n"
+    expect reply.is_closed()
+    expect send("ann", "FETCH inbox 2\n") == "ERR missing\n"
   })
 }

@@ -5,6 +5,12 @@ pub const max_line_size = 1_024
 
 pub type Request = deliver(folder: Folder, size: MessageSize) | fetch(Slot)
 
+// Returns the token in a connection's first line.
+pub fn parse_login(line: [u8]) -> Str? {
+  ["LOGIN", token] = (try line.utf8()).words().list() else return none
+  token
+}
+
 pub fn parse(line: [u8]) -> Request? {
   match (try line.utf8()).words().list() {
     ["DELIVER", folder, size] => :deliver(try Folder.of(folder), try parse_size(size))

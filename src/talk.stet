@@ -6,6 +6,7 @@ import server/listener
 import server/rules
 import server/store
 import ./mail
+import ./office { Office }
 import ./protocol { Request }
 import ./rejection { Rejection }
 import ./state { database }
@@ -16,7 +17,19 @@ pub const options: listener.Options = listener.Options {
   shutdown_timeout: 4s,
 }
 
-pub fn handle_connection(edit connection: listener.Connection) {
+pub fn handle_connection(edit connection: listener.Connection, office: Office) {
+  connection.mark_idle()
+  line = connection.read_line(protocol.max_line_size)
+  token = protocol.parse_login(line) else return connection.send("ERR denied\n")
+  office.log_in(connection.socket, token) catch reason {
+    return connection.send("ERR {reason.name}\n")
+  }
+
+  connection.send("OK\n")
+  serve_mail_program(edit connection)
+}
+
+fn serve_mail_program(edit connection: listener.Connection) {
   loop {
     connection.mark_idle()  // A shutdown doesn't wait for a connection that is between requests.
     line = connection.read_line(protocol.max_line_size)
