@@ -15,6 +15,7 @@ pub type Id = Text where it.size == 64 and it.bytes.all(c => c is '0'..='9' | 'a
 pub type Folder = Text where 1 <= it.size <= 255 and it.bytes.all(c => c > ' ' and c != 0x7f)
 
 pub type Number = Int where 1 <= it <= max_number
+pub type Count = Int where 0 <= it <= max_number
 
 // Where a mail program finds a message.
 pub data Slot { folder: Folder, number: Number }

@@ -90,3 +90,31 @@ test "without a token, nobody reads or delivers mail" {
     expect send("ann", "FETCH inbox 2\n") == "ERR missing\n"
   })
 }
+
+test "mail is listed, flagged, moved and deleted, and a number that it leaves stays empty" {
+  with_server(() => {
+    for body in ["owls", "eels"] { _ = deliver("ann", "inbox", body) }
+    (owls, eels) = (id_of("owls"), id_of("eels"))
+    expect send("ann", "FLAG inbox 1 flagged\nFLAG inbox 1 seen\nFLAG inbox 1 seen\n")
+      == "OK\nOK\nOK\n"
+    expect send("ann", "LIST inbox\n") == "OK 2\n1 {owls} seen flagged\n2 {eels}\n"
+    expect send("ann", "LIST inbox 2\nLIST inbox 3\nLIST in\n") == "OK 1\n2 {eels}\nOK 0\nOK 0\n"
+
+    expect send("ann", "UNFLAG inbox 1 flagged\nMOVE inbox 1 später\n") == "OK\nOK später 1\n"
+    expect send("ann", "MOVE später 1 inbox\nMOVE inbox 3 inbox\n") == "OK inbox 3\nOK inbox 3\n"
+    expect send("ann", "DELETE inbox 2\nLIST inbox\n") == "OK\nOK 1\n3 {owls} seen\n"
+    expect send("ann", "FOLDERS\n") == "OK 2\ninbox 1 4\nspäter 0 2\n"
+    expect deliver("ann", "inbox", "eels") == "ERR deleted\n"
+    for command in ["FETCH inbox 1", "FLAG inbox 2 seen", "MOVE inbox 2 x", "DELETE später 1"] {
+      expect send("ann", "{command}\n") == "ERR missing\n"
+    }
+  })
+}
+
+test "when two editors move one message at once, one of them is told that it has gone" {
+  with_server(() => {
+    _ = deliver("ann", "inbox", "owls")
+    replies = simulate(only: [], () => tasks.map_index(2, i => send("c{i}", "MOVE inbox 1 yes\n")))
+    expect replies.sorted() == ["ERR missing\n", "OK yes 1\n"]
+  })
+}

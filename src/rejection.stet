@@ -2,6 +2,7 @@
 pub type Rejection =
   | bad      // The line isn't a command, or one of its arguments is malformed or out of range.
   | missing  // The folder has no message with that number.
+  | deleted  // The mail was delivered before, and has been deleted.
   | full     // A quota is used up, or a counter has reached its end.
   | denied   // The connection didn't begin with a valid token.
   | busy     // The server can't take this connection now.

@@ -1,22 +1,23 @@
 // One office's copy of the mailbox, and the rules that every change to it has to follow.
 import server/saved_state
 import server/store
+import ./entries { Entry, Flag, Mail }
 import ./mail { Folder, Id, Number, Slot }
 import ./rejection { Rejection }
 
-const max_messages = 1_000_000
+const max_messages = 1_000_000  // Deleted ones count too.
 const max_folders = 10_000
 
 // A folder's next number is above every number that it has ever had.
 data FolderRow { next: Number }
-data Message { slot: Slot }
+data Message { entry: Entry }
 data Body { bytes: List<u8> }
 
 data MessageIndexes { slot: store.Index<(Folder, Number)> }
 
 MessageIndexes is store.Indexes<Id, Message> {
   fn add_keys(edit self, _id: Id, message: Message) {
-    @slot.add_unique((message.slot.folder, message.slot.number))
+    if message.entry.slot() is some(slot) { @slot.add_unique((slot.folder, slot.number)) }
   }
 }
 
@@ -43,10 +44,20 @@ pub State is saved_state.Stored {
 
     are_unused = after.messages.all_new_values(
       before.messages,
-      message => message.slot,
-      slot => before.next_number(slot.folder) <= slot.number < after.next_number(slot.folder),
+      message => message.entry.slot(),
+      place => match place {
+        some(slot) =>
+          before.next_number(slot.folder) <= slot.number < after.next_number(slot.folder)
+        none => true
+      },
     )
     tx.guard_rule("a message only takes a number that its folder never had", are_unused)
+
+    stay_deleted = after.messages.all_changes(before.messages, (_, was, now) => {
+      now is some(message) and (was?.entry is not some(:deleted) or message.entry is :deleted)
+    })
+
+    tx.guard_rule("no message is forgotten, and a deleted one never returns", stay_deleted)
   }
 }
 
@@ -54,13 +65,34 @@ pub State is saved_state.Stored {
 
 pub fn State.next_number(self, folder: Folder) -> Number { @folders.get(folder)?.next else 1 }
 
-pub fn State.id_at(self, slot: Slot) -> Id {
-  (id, _) = @messages.find(it => it.slot, (slot.folder, slot.number)) else fail Rejection.missing
-  id
+fn State.mail_at(self, slot: Slot) -> (Id, Mail) {
+  (id, message) =
+    @messages.find(it => it.slot, (slot.folder, slot.number)) else fail Rejection.missing
+  (id, message.mail())
+}
+
+// This is for a message that was found by its slot.
+fn Message.mail(self) -> Mail {
+  :kept(kept) = @entry else panic("a deleted message has no slot")
+  kept
+}
+
+// Returns each folder's name and next number, and how many messages it has.
+pub fn State.list_folders(self) -> List<(Folder, Number, Size)> {
+  @folders.all().map(row => {
+    (row.key(), row.value().next, @messages.all_by(it => it.slot).under(row.key()).count())
+  })
+}
+
+// Returns the folder's first `limit` messages whose numbers are `first` or more, in order.
+pub fn State.list(self, folder: Folder, first: Number, limit: Size) -> List<(Id, Mail)> {
+  walk = @messages.all_by(it => it.slot).under(folder).from((folder, first)).limit(limit)
+  walk.map(row => (row.key(), row.value().mail()))
 }
 
 pub fn State.fetch(self, slot: Slot) -> List<u8> {
-  body = @bodies.get(@id_at(slot)) else panic("every message in a folder has a body")
+  (id, _) = @mail_at(slot)
+  body = @bodies.get(id) else panic("every message in a folder has a body")
   body.bytes
 }
 
@@ -68,14 +100,41 @@ pub fn State.fetch(self, slot: Slot) -> List<u8> {
 
 // Returns where the message is. Mail that's already here stays where it is, so a retry is safe.
 pub fn State.deliver(edit self, folder: Folder, id: Id, bytes: [u8]) -> Slot {
-  if @messages.get(id) is some(known) { return known.slot }
+  if @messages.get(id) is some(known) { return known.entry.slot() else fail Rejection.deleted }
   if @messages.size() >= max_messages { fail Rejection.full }
 
   slot = @take_slot(folder)
-  @messages.insert(id, Message { slot })
+  @record(id, :kept(Mail { slot }))
   @bodies.put(id, Body { bytes })
   slot
 }
+
+// Returns the message's new slot.
+pub fn State.move(edit self, from: Slot, to: Folder) -> Slot {
+  var (id, message) = @mail_at(from)
+  if to == from.folder { return from }
+
+  slot = @take_slot(to)
+  message.move_to(slot)
+  @record(id, :kept(message))
+  slot
+}
+
+pub fn State.set_flag(edit self, slot: Slot, flag: Flag, is_on: Bool) {
+  var (id, message) = @mail_at(slot)
+  if message.has(flag) == is_on { return }
+
+  message.set(flag, is_on)
+  @record(id, :kept(message))
+}
+
+pub fn State.delete(edit self, slot: Slot) {
+  (id, _) = @mail_at(slot)
+  @record(id, :deleted)
+  @bodies.remove(id)
+}
+
+fn State.record(edit self, id: Id, entry: Entry) { @messages.put(id, Message { entry }) }
 
 // Uses up the folder's next number, and creates the folder if it's new.
 fn State.take_slot(edit self, folder: Folder) -> Slot {

@@ -11,6 +11,8 @@ import ./protocol { Request }
 import ./rejection { Rejection }
 import ./state { database }
 
+const page_size = 1_000
+
 pub const options: listener.Options = listener.Options {
   idle_timeout: 5m,
   read_timeout: 1m,
@@ -51,15 +53,37 @@ fn serve_mail_program(edit connection: listener.Connection) {
 
 fn respond(edit connection: listener.Connection, request: Request) {
   match request {
+    :folders => {
+      folders = database.state().list_folders()
+      connection.send(
+        protocol.listing(folders.map(((name, next, count)) => "{name} {count} {next}"))
+      )
+    }
+    :list(folder, first) => {
+      page = database.state().list(folder, first, page_size)
+      connection.send(protocol.listing(page.map(((id, message)) => protocol.describe(id, message))))
+    }
+    :fetch(slot) => {
+      body = store.read_state(database.state(), state => state.fetch(slot))
+      connection.send(concat(["OK {body.size}\n", body]))
+    }
     :deliver(folder, size) => {
       body = connection.read_exact(size)
       id = mail.id_of(body)
       slot = database.change(rules.no_caller(), (state, _) => state.deliver(folder, id, body))
       connection.send("OK {slot.folder} {slot.number} {id}\n")
     }
-    :fetch(slot) => {
-      body = store.read_state(database.state(), state => state.fetch(slot))
-      connection.send(concat(["OK {body.size}\n", body]))
+    :move(from, to) => {
+      slot = database.change(rules.no_caller(), (state, _) => state.move(from, to))
+      connection.send("OK {slot.folder} {slot.number}\n")
+    }
+    :set_flag(slot, flag, is_on) => {
+      database.change(rules.no_caller(), (state, _) => state.set_flag(slot, flag, is_on))
+      connection.send("OK\n")
+    }
+    :delete(slot) => {
+      database.change(rules.no_caller(), (state, _) => state.delete(slot))
+      connection.send("OK\n")
     }
   }
 }

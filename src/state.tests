@@ -1,0 +1,49 @@
+import ./mail
+
+fn inbox(number: Number) -> Slot { Slot { folder: "inbox", number } }
+
+fn deliver(edit state: State, folder: Folder, body: Str) -> Slot {
+  state.deliver(folder, mail.id_of(body), body)
+}
+
+// Returns whether the rules allow this edit, in an inbox where 1 is deleted and 2 is "eels".
+fn is_allowed(make_edit: fn(edit State) fails Rejection) -> Bool {
+  var before = State.new()
+  for body in ["owls", "eels"] { _ = deliver(edit before, "inbox", body) }
+  before.delete(inbox(1))
+
+  var after = copy before, tx = saved_state.fake_tx("", Moment.epoch())
+  make_edit(edit after)
+  saved_state.run_rules(before, after, edit tx)
+  tx.broken_rule is none
+}
+
+fn put_at(edit state: State, body: Str, slot: Slot) {
+  state.record(mail.id_of(body), :kept(Mail { slot }))
+}
+
+test "the rules refuse a number that has been used, or that could be given again" {
+  expect is_allowed(state => put_at(edit state, "eels", state.take_slot("inbox")))
+  expect not is_allowed(state => put_at(edit state, "eels", inbox(1)))
+  expect not is_allowed(state => put_at(edit state, "eels", inbox(3)))
+  expect not is_allowed(state => state.folders.remove("inbox"))
+}
+
+test "the rules refuse to forget a message, or to bring back a deleted one" {
+  expect not is_allowed(state => state.messages.remove(mail.id_of("eels")))
+  expect not is_allowed(state => put_at(edit state, "owls", state.take_slot("inbox")))
+}
+
+test "a folder whose numbers have run out takes no more mail" {
+  var state = State.new()
+  state.folders.put("inbox", FolderRow { next: mail.max_number - 1 })
+  expect deliver(edit state, "inbox", "owls") == inbox(mail.max_number - 1)
+  expect deliver(edit state, "inbox", "eels") fails Rejection.full
+}
+
+test "at the quota of folders, only those that exist take mail" {
+  var state = State.new()
+  for name in 0..max_folders { _ = state.take_slot("{name}") }
+  expect deliver(edit state, "inbox", "owls") fails Rejection.full
+  expect deliver(edit state, "7", "owls").number == 2
+}
