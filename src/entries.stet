@@ -22,6 +22,12 @@ pub fn Entry.slot(self) -> Slot? {
   }
 }
 
+// This is for an entry that was found by its slot, and so isn't deleted.
+pub fn Entry.mail(self) -> Mail {
+  :kept(message) = self else panic("a deleted message has no slot")
+  message
+}
+
 pub fn Mail.has(self, flag: Flag) -> Bool { @toggles[Int(flag)] % 2 == 1 }
 
 pub fn Mail.set(edit self, flag: Flag, is_on: Bool) {

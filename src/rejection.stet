@@ -4,5 +4,6 @@ pub type Rejection =
   | missing  // The folder has no message with that number.
   | deleted  // The mail was delivered before, and has been deleted.
   | full     // A quota is used up, or a counter has reached its end.
+  | stale    // The batch builds on an exchange that this office doesn't know of.
   | denied   // The connection didn't begin with a valid token.
   | busy     // The server can't take this connection now.

@@ -1,8 +1,12 @@
 // One office's copy of the mailbox, and the rules that every change to it has to follow.
+part exchange
+
 import server/saved_state
 import server/store
+import ./batches { Answer, Batch, Run, Side, Step, Version }
 import ./entries { Entry, Flag, Mail }
 import ./mail { Folder, Id, Number, Slot }
+import ./numbering
 import ./rejection { Rejection }
 
 const max_messages = 1_000_000  // Deleted ones count too.
@@ -10,13 +14,18 @@ const max_folders = 10_000
 
 // A folder's next number is above every number that it has ever had.
 data FolderRow { next: Number }
-data Message { entry: Entry }
-data Body { bytes: List<u8> }
 
-data MessageIndexes { slot: store.Index<(Folder, Number)> }
+// `changed` is the version of the entry's last change, and `numbered` of its slot's. Each is 0 if
+// the peer has shown that it has the same.
+data Message { entry: Entry, changed: Version, numbered: Version }
+data Body { bytes: List<u8> }
+data Staged {}
+
+data MessageIndexes { slot: store.Index<(Folder, Number)>, changed: store.Index<Version> }
 
 MessageIndexes is store.Indexes<Id, Message> {
   fn add_keys(edit self, _id: Id, message: Message) {
+    @changed.add(message.changed)
     if message.entry.slot() is some(slot) { @slot.add_unique((slot.folder, slot.number)) }
   }
 }
@@ -25,6 +34,9 @@ pub type State {
   folders: store.Table<Folder, FolderRow> = store.Table(),
   messages: store.Table<Id, Message, store.InMemory, MessageIndexes> = store.Table(),
   bodies: store.Table<Id, Body, store.OnDisk> = store.Table(),
+  staged: store.Table<Id, Staged> = store.Table(),  // bodies from the peer that have no entry yet
+  version: Version = 1,                             // the version that the next change will have
+  link: Link? = none,
 }
 
 pub State is store.Tables
@@ -68,13 +80,7 @@ pub fn State.next_number(self, folder: Folder) -> Number { @folders.get(folder)?
 fn State.mail_at(self, slot: Slot) -> (Id, Mail) {
   (id, message) =
     @messages.find(it => it.slot, (slot.folder, slot.number)) else fail Rejection.missing
-  (id, message.mail())
-}
-
-// This is for a message that was found by its slot.
-fn Message.mail(self) -> Mail {
-  :kept(kept) = @entry else panic("a deleted message has no slot")
-  kept
+  (id, message.entry.mail())
 }
 
 // Returns each folder's name and next number, and how many messages it has.
@@ -87,13 +93,12 @@ pub fn State.list_folders(self) -> List<(Folder, Number, Size)> {
 // Returns the folder's first `limit` messages whose numbers are `first` or more, in order.
 pub fn State.list(self, folder: Folder, first: Number, limit: Size) -> List<(Id, Mail)> {
   walk = @messages.all_by(it => it.slot).under(folder).from((folder, first)).limit(limit)
-  walk.map(row => (row.key(), row.value().mail()))
+  walk.map(row => (row.key(), row.value().entry.mail()))
 }
 
 pub fn State.fetch(self, slot: Slot) -> List<u8> {
   (id, _) = @mail_at(slot)
-  body = @bodies.get(id) else panic("every message in a folder has a body")
-  body.bytes
+  @body(id) else panic("a deleted message has no slot")
 }
 
 // ## What mail programs do
@@ -131,10 +136,7 @@ pub fn State.set_flag(edit self, slot: Slot, flag: Flag, is_on: Bool) {
 pub fn State.delete(edit self, slot: Slot) {
   (id, _) = @mail_at(slot)
   @record(id, :deleted)
-  @bodies.remove(id)
 }
-
-fn State.record(edit self, id: Id, entry: Entry) { @messages.put(id, Message { entry }) }
 
 // Uses up the folder's next number, and creates the folder if it's new.
 fn State.take_slot(edit self, folder: Folder) -> Slot {
@@ -142,4 +144,32 @@ fn State.take_slot(edit self, folder: Folder) -> Slot {
   number = @next_number(folder)
   @folders.put(folder, FolderRow { next: Number.of(number + 1) else fail Rejection.full })
   Slot { folder, number }
+}
+
+// ## Saving an entry
+
+// Makes a change that the peer has to be told of.
+fn State.record(edit self, id: Id, entry: Entry) {
+  row = @revised(@messages.get(id), entry)
+  @save(id, row)
+}
+
+// Returns the row for this entry, with a new version for whatever differs from the known one.
+fn State.revised(edit self, known: Message?, entry: Entry) -> Message {
+  if known is some(same) and same.entry == entry { return same }
+  changed = @version
+  @version = Version.of(changed + 1) else fail Rejection.full
+  numbered = if known is some(was) and was.entry.slot() == entry.slot() {
+    was.numbered
+  } else {
+    changed
+  }
+
+  Message { entry, changed, numbered }
+}
+
+fn State.save(edit self, id: Id, row: Message) {
+  @messages.put(id, row)
+  @staged.remove(id)
+  if row.entry is :deleted { @bodies.remove(id) }
 }

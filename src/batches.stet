@@ -1,0 +1,42 @@
+// What two offices tell each other in an exchange.
+import ./entries { Entry }
+import ./mail { Count, Folder, Id, Number, Slot }
+
+// Each office counts its own changes from 1, and a change's version is its place in that count.
+pub type Version = Count
+
+// A random name for one run of one office's server. Versions are only compared within a run, since
+// between two runs an office may have been restored from a backup, or replaced.
+pub type Run = Text where 1 <= it.size <= 64
+
+// An office's changes from version `since` up to, but not including, `until`. If `since` is 0, it's
+// the whole mailbox.
+pub data Batch {
+  run: Run,
+  since: Version,
+  until: Version,
+  merged: Version,               // It has merged the receiver's changes before this version.
+  folders: Map<Folder, Number>,  // every folder, with its next number
+  entries: Map<Id, Entry>,
+}
+
+pub fn Batch.next_number(self, folder: Folder) -> Number { @folders.get(folder) else 1 }
+
+// Returns whether an office could have sent this.
+pub fn Batch.is_possible(self) -> Bool {
+  var taken = Set<Slot>()
+  for _, entry in @entries {
+    slot = entry.slot() else continue
+    if slot.number >= @next_number(slot.folder) or not taken.add(slot) { return false }
+  }
+
+  @since <= @until
+}
+
+pub type Side = caller | answerer
+
+// At one side, a message changes its number within a folder.
+pub data Step { side: Side, id: Id, folder: Folder, from: Number, to: Number }
+
+// The batch's entries already have the numbers that the steps lead to.
+pub data Answer { batch: Batch, steps: List<Step> }

@@ -1,0 +1,201 @@
+// The three moves of an exchange: the caller makes an `offer`, the other office gives its `answer`,
+// and the caller `accept`s that. Mail programs carry on in between, and any batch may be lost, late
+// or repeated. That's safe because both offices merge in the same way, and neither takes a number
+// on trust.
+part of state
+
+// Where the last exchange left off.
+data Link {
+  run: Run,
+  peer_run: Run,
+  sent: Version,      // The peer should have merged our changes before this. If not, it says so.
+  received: Version,  // We have merged the peer's changes before this.
+}
+
+// A message that's being merged. `ours` and `theirs` are none if that office has never had it.
+data Merging { id: Id, ours: Entry?, theirs: Entry?, merged: Entry }
+
+// Returns the changes since the last exchange, or everything if there's been none in this run.
+pub fn State.offer(self, run: Run) -> Batch {
+  link = @link_in(run) else return @offer_all(run)
+  @batch(run, link.sent, link.received)
+}
+
+pub fn State.offer_all(self, run: Run) -> Batch { @batch(run, 0, 0) }
+
+pub fn State.answer(edit self, run: Run, offer: Batch) -> Answer {
+  if (offer.since == 0) != (offer.merged == 0) { fail Rejection.bad }
+  steps = @merge(run, offer)
+  @advance_link(run, offer, @version)
+  Answer { batch: @batch(run, offer.merged, offer.until), steps }
+}
+
+// If mail has taken one of the answer's numbers meanwhile, this renumbers both messages again, and
+// the peer learns that in the next exchange.
+pub fn State.accept(edit self, run: Run, answer: Batch) {
+  _ = @merge(run, answer)
+  @advance_link(run, answer, answer.merged)
+}
+
+// ## Bodies
+
+// Returns the messages whose bodies have to be staged before this batch is merged.
+pub fn State.wanted(self, batch: Batch) -> List<Id> {
+  var ids = List<Id>()
+  for id, entry in batch.entries {
+    if entry is :kept(_) and @lacks(id) { ids.push(id) }
+  }
+
+  ids
+}
+
+// Saves a body ahead of its entry, so an exchange that's cut off needn't send it again.
+pub fn State.stage(edit self, id: Id, bytes: [u8]) {
+  if not @lacks(id) { return }
+  @staged.insert(id, Staged {})
+  @bodies.put(id, Body { bytes })
+}
+
+// Returns none if the message has been deleted.
+pub fn State.body(self, id: Id) -> List<u8>? {
+  if @messages.get(id)?.entry is some(:deleted) { return none }
+  body = @bodies.get(id) else panic("a message that isn't deleted has a body")
+  body.bytes
+}
+
+fn State.lacks(self, id: Id) -> Bool { not @messages.has(id) and not @staged.has(id) }
+
+// ## Batches
+
+fn State.link_in(self, run: Run) -> Link? {
+  link = try @link
+  if link.run == run { link } else { none }
+}
+
+fn State.link_with(self, run: Run, peer_run: Run) -> Link? {
+  link = try @link_in(run)
+  if link.peer_run == peer_run { link } else { none }
+}
+
+fn State.advance_link(edit self, run: Run, batch: Batch, sent: Version) {
+  earlier = @link_with(run, batch.run)
+  @link = Link {
+    run,
+    peer_run: batch.run,
+    sent: max(sent, earlier?.sent else 0),
+    received: max(batch.until, earlier?.received else 0),
+  }
+}
+
+fn State.batch(self, run: Run, since: Version, merged: Version) -> Batch {
+  var folders = Map<Folder, Number>(), changed = Map<Id, Entry>()
+  for row in @folders.all() { folders[row.key()] = row.value().next }
+  for row in @messages.all_by(it => it.changed).from(since) {
+    changed[row.key()] = row.value().entry
+  }
+
+  Batch { run, since, until: @version, merged, folders, entries: changed }
+}
+
+// ## Merging
+
+// Returns the steps, as they are when this office is the one that answers.
+fn State.merge(edit self, run: Run, batch: Batch) -> List<Step> {
+  @check(run, batch)
+
+  // Every folder of the peer's is settled, so that we skip the numbers that it has used.
+  var by_folder = Map<Folder, List<Merging>>(), steps = List<Step>()
+  for folder, _ in batch.folders { by_folder[folder] = [] }
+  for message in @unsettled(batch) {
+    match message.merged {
+      :kept(kept) => by_folder.get_or_insert(kept.slot.folder, []).push(message)
+      :deleted => @settle(message, :deleted)
+    }
+  }
+
+  for folder, messages in by_folder {
+    @settle_folder(folder, batch.next_number(folder), messages, edit steps)
+  }
+
+  steps
+}
+
+fn State.check(self, run: Run, batch: Batch) {
+  if batch.run == run or not batch.is_possible() { fail Rejection.bad }
+
+  // There mustn't be a gap between the changes that we have and these.
+  received = @link_with(run, batch.run)?.received else 0
+  if batch.since > received or batch.merged > @version { fail Rejection.stale }
+}
+
+// Returns the messages in the batch, and those of ours whose numbers the peer hasn't seen.
+fn State.unsettled(self, batch: Batch) -> List<Merging> {
+  var found = List<Merging>()
+  for id, theirs in batch.entries {
+    ours = @messages.get(id)?.entry
+    found.push(Merging { id, ours, theirs, merged: entries.merge(ours else theirs, theirs) })
+  }
+
+  for row in @messages.all_by(it => it.changed).from(batch.merged) {
+    (id, message) = (row.key(), row.value())
+    if message.numbered >= batch.merged and not batch.entries.has(id) {
+      found.push(Merging { id, ours: message.entry, theirs: none, merged: message.entry })
+    }
+  }
+
+  found
+}
+
+fn State.settle_folder(
+  edit self,
+  folder: Folder,
+  their_next: Number,
+  unsorted: [Merging],
+  edit steps: List<Step>,
+) {
+  // Renumbered mail stays in order. The order is the same at either office, so if they call each
+  // other at once, they choose the same numbers.
+  messages = unsorted.sorted_by(message => (message.merged.mail().slot.number, message.id[..]))
+  next = numbering.Next { here: @next_number(folder), there: their_next }
+  assigned = numbering.assign(messages.map(message => message.proposal()), next)
+  if assigned.next != next.here { @folders.put(folder, FolderRow { next: assigned.next }) }
+
+  for i, message in messages {
+    slot = Slot { folder, number: assigned.numbers[i] }
+    @settle(message, :kept(Mail { ..message.merged.mail(), slot }))
+    for (side, entry) in [(Side.caller, message.theirs), (Side.answerer, message.ours)] {
+      if slot_of(entry) is some(was) and was.folder == folder and was.number != slot.number {
+        steps.push(Step { side, id: message.id, folder, from: was.number, to: slot.number })
+      }
+    }
+  }
+}
+
+fn Merging.proposal(self) -> numbering.Proposal {
+  slot = @merged.mail().slot
+  numbering.Proposal {
+    number: slot.number,
+    is_shown_here: slot_of(@ours) == slot,
+    is_shown_there: slot_of(@theirs) == slot,
+  }
+}
+
+// Saves a message's final entry, and notes how much of it is news to the peer.
+fn State.settle(edit self, message: Merging, entry: Entry) {
+  id = message.id
+  if message.ours is none and entry is :kept(_) and not @staged.has(id) {
+    panic("a new message's body is staged before it's merged")
+  }
+
+  known = @messages.get(id)
+  var row = if message.theirs == entry {
+    Message { entry, changed: 0, numbered: 0 }
+  } else {
+    @revised(known, entry)
+  }
+
+  if slot_of(message.theirs) == entry.slot() { row.numbered = 0 }
+  if known != row { @save(id, row) }
+}
+
+fn slot_of(entry: Entry?) -> Slot? { (try entry).slot() }

@@ -1,0 +1,129 @@
+// Exchanges between two offices, one situation at a time.
+import ./batches { Step }
+import ./mail { id_of }
+import ./offices { TestOffice, exchange, slot }
+import ./rejection { Rejection }
+
+// Returns two offices that have exchanged, and both have "old" as inbox 1.
+fn agreed() -> (TestOffice, TestOffice) {
+  var north = TestOffice { run: "north" }, south = TestOffice { run: "south" }
+  north.deliver("inbox", "old")
+  _ = exchange(edit north, edit south)
+  (north, south)
+}
+
+fn expect_both(north: TestOffice, south: TestOffice, view: List<Text>) {
+  expect north.view() == view
+  expect south.view() == view
+}
+
+test "when numbers collide, both messages get fresh ones, and the steps say so" {
+  var (north, south) = agreed()
+  north.deliver("inbox", "owls")
+  for body in ["eels", "bees"] { south.deliver("inbox", body) }
+
+  expect north.offer().entries.keys() == [id_of("owls")]
+  steps = exchange(edit north, edit south).steps
+  expect_both(north, south, ["inbox 1 old", "inbox 3 bees", "inbox 4 eels", "inbox 5 owls"])
+  expect steps == [
+    Step { side: :answerer, id: id_of("eels"), folder: "inbox", from: 2, to: 4 },
+    Step { side: :caller, id: id_of("owls"), folder: "inbox", from: 2, to: 5 },
+  ]
+}
+
+test "the same mail at both offices is one message, whatever its numbers" {
+  var (north, south) = agreed()
+  for body in ["owls", "eels"] { north.deliver("inbox", body) }
+  for body in ["owls", "bees", "eels"] { south.deliver("inbox", body) }
+  _ = exchange(edit north, edit south)
+  expect_both(north, south, ["inbox 1 old", "inbox 2 owls", "inbox 4 eels", "inbox 5 bees"])
+}
+
+test "a number isn't reused though its mail was deleted before the peer saw it" {
+  var (north, south) = agreed()
+  north.deliver("inbox", "owls")
+  north.state.delete(slot("inbox", 2))
+  is_apart = each(true, false)
+  if not is_apart { _ = exchange(edit north, edit south) }
+  south.deliver("inbox", "eels")
+  _ = exchange(edit north, edit south)
+  expect_both(north, south, ["inbox 1 old", "inbox 3 eels"])
+}
+
+test "a flag follows a message that the other office moved, and a deletion beats both" {
+  var (north, south) = agreed()
+  _ = north.state.move(slot("inbox", 1), "yes")
+  south.state.set_flag(slot("inbox", 1), :seen, true)
+  _ = exchange(edit north, edit south)
+  expect_both(north, south, ["yes 1 old seen"])
+
+  _ = north.state.move(slot("yes", 1), "printed")
+  south.state.delete(slot("yes", 1))
+  _ = exchange(edit north, edit south)
+  expect_both(north, south, [])
+}
+
+test "after a lost answer, the caller gets the same numbers again" {
+  var (north, south) = agreed()
+  north.deliver("inbox", "owls")
+  south.deliver("inbox", "eels")
+  lost = south.answer(north, north.offer())
+  again = exchange(edit north, edit south)
+  expect again.batch == lost.batch
+  expect again.steps == lost.steps.filter(step => step.side is :caller)
+  expect_both(north, south, ["inbox 1 old", "inbox 3 eels", "inbox 4 owls"])
+}
+
+test "mail that arrives during an exchange doesn't lose its number to the answer's" {
+  var (north, south) = agreed()
+  south.deliver("inbox", "eels")
+  answer = south.answer(north, north.offer())
+  north.deliver("inbox", "owls")
+  north.accept(south, answer.batch)
+  _ = exchange(edit north, edit south)
+  expect_both(north, south, ["inbox 1 old", "inbox 3 eels", "inbox 4 owls"])
+}
+
+test "offices that call each other at once choose the same numbers" {
+  var (north, south) = agreed()
+  north.deliver("inbox", "owls")
+  south.deliver("inbox", "eels")
+  (from_north, from_south) = (north.offer(), south.offer())
+  to_north = south.answer(north, from_north)
+  to_south = north.answer(south, from_south)
+  north.accept(south, to_north.batch)
+  south.accept(north, to_south.batch)
+  expect_both(north, south, ["inbox 1 old", "inbox 3 eels", "inbox 4 owls"])
+}
+
+test "an office that's restored from a backup, or replaced, gets back what it lost" {
+  var (north, south) = agreed()
+  backup = if each(true, false) { copy south.state } else { TestOffice { run: "new" }.state }
+  south.deliver("inbox", "eels")
+  _ = exchange(edit north, edit south)
+
+  south = TestOffice { run: "restored", state: backup }
+  south.deliver("yes", "bees")
+  _ = if each(true, false) {
+    exchange(edit north, edit south)
+  } else {
+    exchange(edit south, edit north)
+  }
+
+  expect_both(north, south, ["inbox 1 old", "inbox 2 eels", "yes 1 bees"])
+}
+
+test "a batch that no office could have sent is refused" {
+  var (north, south) = agreed()
+  for body in ["owls", "eels"] { north.deliver("inbox", body) }
+  var offer = north.offer()
+  match each(0..5) {
+    0 => offer.run = south.run
+    1 => offer.folders["inbox"] = 3
+    2 => offer.entries[id_of("eels")] = offer.entries.get(id_of("owls")) else panic("not offered")
+    3 => offer.until = 1
+    else => offer.merged = 0
+  }
+
+  expect south.answer(north, offer) fails Rejection.bad
+}

@@ -1,0 +1,62 @@
+// Two offices' states, with no network between them, for the tests of exchanges.
+import ./batches { Answer, Batch, Run }
+import ./entries { Flag }
+import ./mail { Folder, Number, Slot, id_of }
+import ./state { State }
+
+pub data TestOffice { run: Run, state: State = State.new() }
+
+pub fn slot(folder: Folder, number: Number) -> Slot { Slot { folder, number } }
+
+pub fn TestOffice.deliver(edit self, folder: Folder, body: Str) {
+  _ = @state.deliver(folder, id_of(body), body)
+}
+
+pub fn TestOffice.offer(self) -> Batch { @state.offer(@run) }
+
+pub fn TestOffice.answer(edit self, from: TestOffice, offer: Batch) -> Answer {
+  batch = @with_bodies(from, offer)
+  @state.answer(@run, batch)
+}
+
+pub fn TestOffice.accept(edit self, from: TestOffice, answer: Batch) {
+  batch = @with_bodies(from, answer)
+  @state.accept(@run, batch)
+}
+
+fn TestOffice.with_bodies(edit self, from: TestOffice, take batch: Batch) -> Batch {
+  for id in @state.wanted(batch) {
+    match from.state.body(id) {
+      some(bytes) => @state.stage(id, bytes)
+      none => batch.entries[id] = :deleted
+    }
+  }
+
+  batch
+}
+
+pub fn exchange(edit caller: TestOffice, edit answerer: TestOffice) -> Answer {
+  answer = answerer.answer(caller, caller.offer()) catch :stale {
+    answerer.answer(caller, caller.state.offer_all(caller.run))
+  }
+
+  caller.accept(answerer, answer.batch)
+  answer
+}
+
+// Returns a line such as "inbox 1 owls seen" for each message, as a mail program would find it.
+pub fn TestOffice.view(self) -> List<Text> {
+  var lines = List<Text>()
+  for (folder, _, count) in @state.list_folders() {
+    for (_, message) in @state.list(folder, 1, count) {
+      var line: Text = "{folder} {message.slot.number} {@state.fetch(message.slot).utf8_lossy()}"
+      for flag in Flag.all {
+        if message.has(flag) { line.add(" {flag.name}") }
+      }
+
+      lines.push(line)
+    }
+  }
+
+  lines
+}
