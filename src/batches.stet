@@ -15,6 +15,7 @@ pub data Batch {
   run: Run,
   since: Version,
   until: Version,
+  receiver: Run?,                // the run whose versions `merged` counts, unless that's 0
   merged: Version,               // It has merged the receiver's changes before this version.
   folders: Map<Folder, Number>,  // every folder, with its next number
   entries: Map<Id, Entry>,

@@ -4,37 +4,37 @@
 // on trust.
 part of state
 
-// Where the last exchange left off.
-data Link {
-  run: Run,
-  peer_run: Run,
-  sent: Version,      // The peer should have merged our changes before this. If not, it says so.
-  received: Version,  // We have merged the peer's changes before this.
-}
+// Where our last exchange left off. The peer should have merged our changes before `sent`. If it
+// hasn't, because our answer was lost, it says that the next offer is stale.
+data Link { run: Run, peer_run: Run, sent: Version }
+
+// We've merged the changes that one of the peer's runs had before this version. Each run has its
+// own row, so that a late batch from an earlier one can't make us forget.
+data Received { until: Version }
 
 // A message that's being merged. `ours` and `theirs` are none if that office has never had it.
 data Merging { id: Id, ours: Entry?, theirs: Entry?, merged: Entry }
 
 // Returns the changes since the last exchange, or everything if there's been none in this run.
 pub fn State.offer(self, run: Run) -> Batch {
-  link = @link_in(run) else return @offer_all(run)
-  @batch(run, link.sent, link.received)
+  if @link is some(link) and link.run == run { return @batch(run, link.sent, link.peer_run) }
+  @offer_all(run)
 }
 
-pub fn State.offer_all(self, run: Run) -> Batch { @batch(run, 0, 0) }
+pub fn State.offer_all(self, run: Run) -> Batch { @batch(run, 0, none) }
 
 pub fn State.answer(edit self, run: Run, offer: Batch) -> Answer {
   if (offer.since == 0) != (offer.merged == 0) { fail Rejection.bad }
   steps = @merge(run, offer)
-  @advance_link(run, offer, @version)
-  Answer { batch: @batch(run, offer.merged, offer.until), steps }
+  @advance_link(run, offer.run, @version)
+  Answer { batch: @batch(run, offer.merged, offer.run), steps }
 }
 
 // If mail has taken one of the answer's numbers meanwhile, this renumbers both messages again, and
 // the peer learns that in the next exchange.
 pub fn State.accept(edit self, run: Run, answer: Batch) {
   _ = @merge(run, answer)
-  @advance_link(run, answer, answer.merged)
+  @advance_link(run, answer.run, answer.merged)
 }
 
 // ## Bodies
@@ -67,34 +67,25 @@ fn State.lacks(self, id: Id) -> Bool { not @messages.has(id) and not @staged.has
 
 // ## Batches
 
-fn State.link_in(self, run: Run) -> Link? {
-  link = try @link
-  if link.run == run { link } else { none }
-}
+fn State.received_from(self, peer_run: Run) -> Version { @received.get(peer_run)?.until else 0 }
 
-fn State.link_with(self, run: Run, peer_run: Run) -> Link? {
-  link = try @link_in(run)
-  if link.peer_run == peer_run { link } else { none }
-}
-
-fn State.advance_link(edit self, run: Run, batch: Batch, sent: Version) {
-  earlier = @link_with(run, batch.run)
-  @link = Link {
-    run,
-    peer_run: batch.run,
-    sent: max(sent, earlier?.sent else 0),
-    received: max(batch.until, earlier?.received else 0),
+fn State.advance_link(edit self, run: Run, peer_run: Run, sent: Version) {
+  if @link is some(link) and link.run == run and link.peer_run == peer_run and link.sent >= sent {
+    return
   }
+
+  @link = Link { run, peer_run, sent }
 }
 
-fn State.batch(self, run: Run, since: Version, merged: Version) -> Batch {
+fn State.batch(self, run: Run, since: Version, receiver: Run?) -> Batch {
   var folders = Map<Folder, Number>(), changed = Map<Id, Entry>()
   for row in @folders.all() { folders[row.key()] = row.value().next }
   for row in @messages.all_by(it => it.changed).from(since) {
     changed[row.key()] = row.value().entry
   }
 
-  Batch { run, since, until: @version, merged, folders, entries: changed }
+  merged = if receiver is some(peer_run) { @received_from(peer_run) } else { 0 }
+  Batch { run, since, until: @version, receiver, merged, folders, entries: changed }
 }
 
 // ## Merging
@@ -117,6 +108,10 @@ fn State.merge(edit self, run: Run, batch: Batch) -> List<Step> {
     @settle_folder(folder, batch.next_number(folder), messages, edit steps)
   }
 
+  if batch.until > @received_from(batch.run) {
+    @received.put(batch.run, Received { until: batch.until })
+  }
+
   steps
 }
 
@@ -124,8 +119,10 @@ fn State.check(self, run: Run, batch: Batch) {
   if batch.run == run or not batch.is_possible() { fail Rejection.bad }
 
   // There mustn't be a gap between the changes that we have and these.
-  received = @link_with(run, batch.run)?.received else 0
-  if batch.since > received or batch.merged > @version { fail Rejection.stale }
+  if batch.since > @received_from(batch.run) { fail Rejection.stale }
+  if batch.merged > 0 and (batch.receiver != run or batch.merged > @version) {
+    fail Rejection.stale
+  }
 }
 
 // Returns the messages in the batch, and those of ours whose numbers the peer hasn't seen.

@@ -127,3 +127,33 @@ test "a batch that no office could have sent is refused" {
 
   expect south.answer(north, offer) fails Rejection.bad
 }
+
+test "an offer that's meant for the peer's earlier run is stale, even if they've spoken since" {
+  var (north, south) = agreed()
+  south.run = "restarted"
+  _ = south.answer(north, north.state.offer_all(north.run))  // The answer is lost.
+  expect south.answer(north, north.offer()) fails Rejection.stale
+}
+
+test "an offer that's overtaken by a later one renumbers nothing" {
+  var (north, south) = agreed()
+  late = north.offer()
+  north.deliver("inbox", "owls")
+  _ = south.answer(north, north.offer())
+  answer = south.answer(north, late)
+  north.accept(south, answer.batch)
+  expect_both(north, south, ["inbox 1 old", "inbox 2 owls"])
+}
+
+test "a late offer from the caller's earlier run renumbers nothing" {
+  var (north, south) = agreed()
+  before_restart = north.offer()
+  north.run = "restarted"
+  late = north.offer()
+  north.deliver("inbox", "owls")
+  _ = south.answer(north, north.offer())
+  _ = south.answer(north, before_restart)
+  answer = south.answer(north, late)
+  north.accept(south, answer.batch)
+  expect_both(north, south, ["inbox 1 old", "inbox 2 owls"])
+}

@@ -36,6 +36,7 @@ pub type State {
   bodies: store.Table<Id, Body, store.OnDisk> = store.Table(),
   staged: store.Table<Id, Staged> = store.Table(),  // bodies from the peer that have no entry yet
   version: Version = 1,                             // the version that the next change will have
+  received: store.Table<Run, Received> = store.Table(),
   link: Link? = none,
 }
 

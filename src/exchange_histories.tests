@@ -1,0 +1,155 @@
+// Random histories of two offices, in which batches are lost, late and repeated. The checks are
+// NOTES.md's rules, and go only by what a mail program could see.
+import random
+import ./batches { Batch }
+import ./entries { Flag }
+import ./mail { Folder, Id, Slot, id_of }
+import ./offices { TestOffice, exchange }
+
+const folders: List<Text> = ["inbox", "yes"]
+
+// A mail program that looks at one office after every event, and forgets nothing.
+type Witness { meanings: Map<Slot, Id> = Map(), shown: Map<Slot, Id> = Map() }
+
+fn shown_at(office: TestOffice) -> Map<Slot, Id> {
+  var shown = Map<Slot, Id>()
+  for folder in folders {
+    for (id, message) in office.state.list(folder, 1, 1_000) {
+      expect not shown.has(message.slot)
+      shown[message.slot] = id
+    }
+  }
+
+  shown
+}
+
+fn Witness.look(edit self, office: TestOffice) {
+  now = shown_at(office)
+  for slot, id in now {
+    if @shown.get(slot) == id { continue }
+    expect @meanings.all((seen, _) => seen.folder != slot.folder or seen.number < slot.number)
+  }
+
+  for slot, id in now { @meanings[slot] = id }
+  @shown = now
+}
+
+data Packet { to: Size, is_answer: Bool, batch: Batch }
+
+type World {
+  rng: random.Rng,
+  offices: List<TestOffice> = [TestOffice { run: "north" }, TestOffice { run: "south" }],
+  witnesses: List<Witness> = [Witness {}, Witness {}],
+  in_flight: List<Packet> = [],
+  delivered: Set<Id> = Set(),
+  deleted: Set<Id> = Set(),
+  restarts: Int = 0,
+}
+
+fn World.any_folder(edit self) -> Folder { folders[@rng.below(folders.size)] }
+
+// A mail program does something at this office.
+fn World.use_mail(edit self, at: Size) {
+  slots = shown_at(@offices[at]).entry_list()
+  folder = @any_folder()
+  flag = Flag.all[@rng.below(Flag.all.size)]
+  is_on = @rng.below(3) > 0
+  if slots.is_empty() or @rng.below(2) == 0 {
+    body: Text = "pitch-{@rng.below(30)}"
+    @offices[at].deliver(folder, body) catch :deleted {
+      expect @deleted.has(id_of(body))
+      return
+    }
+
+    @delivered.add(id_of(body))
+    return
+  }
+
+  chosen = slots[@rng.below(slots.size)]
+  match @rng.below(5) {
+    0 | 1 => _ = @offices[at].state.move(chosen.key, folder)
+    2 | 3 => @offices[at].state.set_flag(chosen.key, flag, is_on)
+    else => {
+      @offices[at].state.delete(chosen.key)
+      @deleted.add(chosen.value)
+    }
+  }
+}
+
+// One of the batches in flight arrives, and may arrive again later. Or it's lost.
+fn World.carry_packet(edit self) {
+  if @in_flight.is_empty() { return }
+  index = @rng.below(@in_flight.size)
+  packet = if @rng.below(5) == 0 { copy @in_flight[index] } else { @in_flight.remove(index) }
+  if @rng.below(5) == 0 { return }
+
+  sender = copy @offices[1 - packet.to]
+  if packet.is_answer {
+    @offices[packet.to].accept(sender, packet.batch) catch :stale {}
+  } else {
+    answer = @offices[packet.to].answer(sender, packet.batch) catch :stale { return }
+    @in_flight.push(Packet { to: 1 - packet.to, is_answer: true, batch: answer.batch })
+  }
+}
+
+fn World.exchange_from(edit self, caller: Size) {
+  @offices.edit_two(caller, 1 - caller, (from, to) => { _ = exchange(edit from, edit to) })
+}
+
+// An exchange that nothing interrupts.
+fn World.check_exchange(edit self, caller: Size) {
+  before = @offices.map(office => shown_at(office))
+  @exchange_from(caller)
+  expect @offices[0].view() == @offices[1].view()
+  expect @offices[0].state.list_folders() == @offices[1].state.list_folders()
+
+  after = shown_at(@offices[0])
+  expect Set.of(after.values()) == @delivered.difference(@deleted)
+  for slot, id in before[0] {
+    if before[1].get(slot) is some(other) and other != id { expect not after.has(slot) }
+  }
+
+  // A second exchange, in either direction, has nothing to carry and alters nothing.
+  settled = @offices.map(office => (office.offer(), office.state.offer_all(office.run)))
+  expect @offices.all(office => office.offer().entries.is_empty())
+  second_caller = @rng.below(2)
+  @exchange_from(second_caller)
+  expect @offices.map(office => (office.offer(), office.state.offer_all(office.run))) == settled
+}
+
+// Something happens between the offices.
+fn World.use_network(edit self, at: Size) {
+  match @rng.below(10) {
+    0..=2 => @in_flight.push(Packet { to: 1 - at, is_answer: false, batch: @offices[at].offer() })
+    3..=7 => @carry_packet()
+    8 => {
+      @restarts += 1
+      @offices[at].run = "restart-{@restarts}"
+    }
+    else => @check_exchange(at)
+  }
+}
+
+test "numbers keep their meaning, no mail is lost, and one exchange brings agreement" {
+  seed = each(0..400)
+  var world = World { rng: random.new(u64(seed)) }
+  for _ in 0..80 {
+    at = world.rng.below(2)
+    if world.rng.below(2) == 0 { world.use_mail(at) } else { world.use_network(at) }
+    for i, office in world.offices { world.witnesses[i].look(office) }
+  }
+
+  world.check_exchange(seed % 2)
+}
+
+test "while only one office is used, no exchange changes what it shows" {
+  seed = each(0..200)
+  var world = World { rng: random.new(u64(seed)) }
+  for _ in 0..40 {
+    world.use_mail(0)
+    before = world.offices[0].view()
+    at = world.rng.below(2)
+    world.use_network(at)
+    expect world.offices[0].view() == before
+  }
+}
