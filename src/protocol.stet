@@ -36,11 +36,11 @@ pub fn parse(line: [u8]) -> Request? {
   }
 }
 
-fn parse_size(word: Str) -> MessageSize? { MessageSize.of(try word.parse_digits(10)) }
+pub fn parse_size(word: Str) -> MessageSize? { MessageSize.of(try word.parse_digits(10)) }
 
-fn parse_number(word: Str) -> Number? { Number.of(try word.parse_digits(10)) }
+pub fn parse_number(word: Str) -> Number? { Number.of(try word.parse_digits(10)) }
 
-fn parse_slot(folder: Str, number: Str) -> Slot? {
+pub fn parse_slot(folder: Str, number: Str) -> Slot? {
   Slot { folder: try Folder.of(folder), number: try parse_number(number) }
 }
 

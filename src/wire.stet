@@ -1,0 +1,94 @@
+// The lines of an exchange, which are the same in both directions. README.md shows them.
+import ./batches { Batch, Run, Side, Step }
+import ./entries { Entry, Mail }
+import ./mail { Count, Folder, Id, MessageSize, Number }
+import ./protocol { parse_number, parse_size, parse_slot }
+
+pub type Line =
+  | ok
+  | error(Text)
+  | batch(Batch)  // This has no folders or entries, since those follow it.
+  | folder(name: Folder, next: Number)
+  | entry(Id, Entry)
+  | want(Id)
+  | body(MessageSize)  // Its bytes follow.
+  | gone               // The message was deleted after the batch was made.
+  | renumber(Step)
+  | end
+
+pub fn Line.encode(self) -> Text {
+  match self {
+    :ok => "OK\n"
+    :error(reason) => "ERR {reason}\n"
+    :batch(batch) => match batch.receiver {
+      some(receiver) => "BATCH {batch.run} {batch.since} {batch.until} {receiver} {batch.merged}\n"
+      none => "BATCH {batch.run} {batch.since} {batch.until}\n"
+    }
+    :folder(name, next) => "FOLDER {name} {next}\n"
+    :entry(id, :kept(Mail { slot, moves, toggles })) => {
+      flags: Text = "{toggles[0]} {toggles[1]} {toggles[2]} {toggles[3]}"
+      "MESSAGE {id} {slot.folder} {slot.number} {moves} {flags}\n"
+    }
+    :entry(id, :deleted) => "DELETED {id}\n"
+    :want(id) => "WANT {id}\n"
+    :body(size) => "BODY {size}\n"
+    :gone => "GONE\n"
+    :renumber(step) => "RENUMBER {step.side.name} {step.id} {step.folder} {step.from} {step.to}\n"
+    :end => "END\n"
+  }
+}
+
+pub fn parse(line: [u8]) -> Line? {
+  match (try line.utf8()).words().list() {
+    ["OK"] => :ok
+    ["ERR", reason] => :error(reason)
+    ["BATCH", run, since, until] => :batch(try parse_batch(run, since, until))
+    ["BATCH", run, since, until, receiver, merged] => :batch(Batch {
+      ..try parse_batch(run, since, until),
+      receiver: try Run.of(receiver),
+      merged: try parse_count(merged),
+    })
+    ["FOLDER", name, next] => :folder(try Folder.of(name), try parse_number(next))
+    ["MESSAGE", id, folder, number, moves, seen, answered, flagged, draft] => {
+      message = Mail {
+        slot: try parse_slot(folder, number),
+        moves: try parse_count(moves),
+        toggles: [
+          try parse_count(seen),
+          try parse_count(answered),
+          try parse_count(flagged),
+          try parse_count(draft),
+        ],
+      }
+
+      :entry(try Id.of(id), :kept(message))
+    }
+    ["DELETED", id] => :entry(try Id.of(id), :deleted)
+    ["WANT", id] => :want(try Id.of(id))
+    ["BODY", size] => :body(try parse_size(size))
+    ["GONE"] => :gone
+    ["RENUMBER", side, id, folder, from, to] => :renumber(Step {
+      side: try Side.from_name(side),
+      id: try Id.of(id),
+      folder: try Folder.of(folder),
+      from: try parse_number(from),
+      to: try parse_number(to),
+    })
+    ["END"] => :end
+    else => none
+  }
+}
+
+fn parse_count(word: Str) -> Count? { Count.of(try word.parse_digits(10)) }
+
+fn parse_batch(run: Str, since: Str, until: Str) -> Batch? {
+  Batch {
+    run: try Run.of(run),
+    since: try parse_count(since),
+    until: try parse_count(until),
+    receiver: none,
+    merged: 0,
+    folders: Map(),
+    entries: Map(),
+  }
+}

@@ -1,0 +1,37 @@
+import ./mail { Slot, id_of, max_number }
+
+fn reads_back(line: Line) -> Bool {
+  text = line.encode().trim_end()
+  text.size <= protocol.max_line_size and parse(text) == line
+}
+
+test "an entry reads back as it was written" (number: Number, moves: Count, toggles: [Count; 4]) {
+  folder: Folder = each("inbox", "später", "x".repeat(255))
+  message = Mail { slot: Slot { folder, number }, moves, toggles }
+  expect reads_back(:entry(id_of("owls"), :kept(message)))
+}
+
+test "the other lines read back too" {
+  id = id_of("owls")
+  whole = parse_batch("north", "0", "7") else panic("it's a valid batch")
+  lines: List<Line> = [
+    :ok,
+    :error("stale"),
+    :batch(whole),
+    :batch(Batch { ..whole, since: 2, receiver: "south", merged: 5 }),
+    :folder("inbox", max_number),
+    :entry(id, :deleted),
+    :want(id),
+    :body(0),
+    :gone,
+    :renumber(Step { side: :answerer, id, folder: "inbox", from: 2, to: 4 }),
+    :end,
+  ]
+  for line in lines { expect reads_back(line) }
+}
+
+expect parse("FOLDER inbox 0") is none
+expect parse("FOLDER inbox 1000000000000001") is none
+expect parse("BATCH north -1 7") is none
+expect parse("DELETED owls") is none
+expect parse("BODY 26214401") is none
