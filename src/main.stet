@@ -1,4 +1,4 @@
-// MAIL_TOKENS=NAME:TOKEN,… mailbox --listen HOST:PORT
+// MAIL_TOKENS=NAME:TOKEN,… PEER_TOKEN=TOKEN mailbox --listen HOST:PORT
 //
 // One office's replica of a shared mailbox. README.md describes the protocol.
 import cli
@@ -13,7 +13,7 @@ import ./state { database }
 import ./talk
 
 data Options is cli.Cli {
-  listen: net.Address,  // where mail programs connect
+  listen: net.Address,  // where mail programs and the other office connect
 }
 
 fn serve(address: net.Address, office: Office) {

@@ -6,11 +6,17 @@ import ./mail { id_of }
 with scenarios
 
 const mail_token = "a-token-for-the-desk"
+const peer_token = "a-token-for-the-offices"
 
 fn with_server(scenario: fn()) {
   scenarios.run(
     main,
-    settings: ["MAIL_TOKENS=desk:{mail_token}", "--listen", "127.0.0.1:8090"],
+    settings: [
+      "MAIL_TOKENS=desk:{mail_token}",
+      "PEER_TOKEN={peer_token}",
+      "--listen",
+      "127.0.0.1:8090",
+    ],
     scenario,
   )
 }
@@ -83,7 +89,15 @@ test "whatever fails, confirmed mail is kept and its number isn't given again" {
 test "without a token, nobody reads or delivers mail" {
   with_server(() => {
     _ = deliver("ann", "inbox", "owls")
-    first_line = each("", "LOGIN", "LOGIN desk", "LOGIN {mail_token}x", "FETCH inbox 1")
+    first_line = each(
+      "",
+      "LOGIN",
+      "LOGIN desk",
+      "LOGIN {mail_token}x",
+      "FETCH inbox 1",
+      "LOGIN {peer_token}",
+      "EXCHANGE {mail_token}",
+    )
     reply = write_bytes("stranger", "{first_line}\nFETCH inbox 1\nDELIVER inbox 1\nx", 1s)
     expect reply.bytes() == "ERR denied\n"
     expect reply.is_closed()
@@ -116,5 +130,89 @@ test "when two editors move one message at once, one of them is told that it has
     _ = deliver("ann", "inbox", "owls")
     replies = simulate(only: [], () => tasks.map_index(2, i => send("c{i}", "MOVE inbox 1 yes\n")))
     expect replies.sorted() == ["ERR missing\n", "OK yes 1\n"]
+  })
+}
+
+// ## Being called
+
+// Calls as a peer whose inbox has only "owls", and returns the reply.
+fn offer_owls(connection: Str) -> Text {
+  send_raw(connection, """
+    EXCHANGE {peer_token}
+    BATCH south 0 2
+    FOLDER inbox 2
+    MESSAGE {id_of("owls")} inbox 1 0 1 0 0 0
+    END
+
+    """)
+}
+
+test "a peer's call is answered with the steps, the changes and the bodies that it wants" {
+  with_server(() => {
+    (owls, eels) = (id_of("owls"), id_of("eels"))
+    _ = deliver("ann", "inbox", "eels")
+    expect offer_owls("peer") == "OK\nWANT {owls}\nEND\n"
+
+    answer = send_raw("peer", "BODY 4\nowls")
+    run = answer.lines()[3].words().list()[1]
+    expect answer == """
+      RENUMBER answerer {eels} inbox 1 2
+      RENUMBER caller {owls} inbox 1 3
+      END
+      BATCH {run} 0 4 south 2
+      FOLDER inbox 4
+      MESSAGE {eels} inbox 2 0 0 0 0 0
+      MESSAGE {owls} inbox 3 0 1 0 0 0
+      END
+
+      """
+    expect send_raw("peer", "WANT {eels}\nEND\n") == "BODY 4\neels"
+    expect send("ann", "LIST inbox\nFETCH inbox 1\nFETCH inbox 3\n")
+      == "OK 2\n2 {eels}\n3 {owls} seen\nERR missing\nOK 4\nowls"
+
+    expect send_raw(
+      "again",
+      "EXCHANGE {peer_token}\nBATCH south 2 2 {run} 4\nFOLDER inbox 4\nEND\n",
+    ) == "OK\nEND\nEND\nBATCH {run} 4 4 south 2\nFOLDER inbox 4\nEND\n"
+  })
+}
+
+test "a body that isn't the message's, or is cut short, merges nothing" {
+  with_server(() => {
+    _ = offer_owls("liar")
+    expect send_raw("liar", "BODY 4\nbees") == "ERR bad\n"
+    _ = offer_owls("dropped")
+    _ = send_raw("dropped", "BODY 4\now")
+    close("dropped")
+    expect send("ann", "FOLDERS\n") == "OK 0\n"
+  })
+}
+
+test "mail that either office deletes during an exchange stays deleted" {
+  with_server(() => {
+    _ = deliver("ann", "yes", "eels")
+    _ = offer_owls("peer")
+    expect send_raw("peer", "GONE\n").contains("DELETED {id_of("owls")}\n")
+    expect send("ann", "DELETE yes 1\n") == "OK\n"
+    expect send_raw("peer", "WANT {id_of("eels")}\nEND\n") == "GONE\n"
+    expect deliver("ann", "inbox", "owls") == "ERR deleted\n"
+  })
+}
+
+test "a call that's out of order, or builds on an unknown exchange, is refused" {
+  with_server(() => {
+    for (lines, reply) in [
+      ("LIST inbox\n", "ERR bad\n"),
+      ("END\n", "ERR bad\n"),
+      ("BATCH south 0 1\nFOLDER inbox 2\nFOLDER inbox 3\nEND\n", "ERR bad\n"),
+      ("BATCH south 2 3 north 1\nFOLDER inbox 9\nEND\n", "END\nERR stale\n"),
+    ] {
+      expect send_raw("peer", "EXCHANGE {peer_token}\n{lines}") == "OK\n{reply}"
+      close("peer")
+    }
+
+    expect send("ann", "FOLDERS\n") == "OK 0\n"
+    _ = send_raw("peer", "EXCHANGE {peer_token}\nBATCH south 0 1\nEND\n")
+    expect send_raw("peer", "WANT {id_of("owls")}\nEND\n") == "ERR bad\n"
   })
 }

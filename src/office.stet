@@ -1,18 +1,30 @@
 // This office's settings, and who may connect to it.
+import codec
 import net
 import server/auth_throttle
 import server/config
+import ./batches { Run }
+import ./protocol { Login }
 import ./rejection { Rejection }
 
-pub type Office { mail_tokens: config.Tokens }
+pub type Office { pub readonly run: Run, mail_tokens: config.Tokens, peer_tokens: config.Tokens }
 
 pub fn Office.from_env() -> Office {
-  Office { mail_tokens: config.tokens_from_env("MAIL_TOKENS") }
+  Office {
+    run: codec.hex(Random.bytes(16)),
+    mail_tokens: config.tokens_from_env("MAIL_TOKENS"),
+    peer_tokens: config.token_from_env("PEER_TOKEN", "peer"),
+  }
 }
 
-// Fails unless the token is a mail program's.
-pub fn Office.log_in(self, socket: net.Conn, token: Str) {
-  match auth_throttle.verify_token_text(socket, token, @mail_tokens) {
+// Fails unless the token is one for this role.
+pub fn Office.log_in(self, socket: net.Conn, login: Login) {
+  tokens = match login.role {
+    :mail_program => @mail_tokens
+    :peer => @peer_tokens
+  }
+
+  match auth_throttle.verify_token_text(socket, login.token, tokens) {
     :valid(_) => {}
     :invalid => fail Rejection.denied
     :try_later => fail Rejection.busy

@@ -13,10 +13,17 @@ pub type Request =
   | set_flag(slot: Slot, flag: Flag, is_on: Bool)
   | delete(Slot)
 
-// Returns the token in a connection's first line.
-pub fn parse_login(line: [u8]) -> Str? {
-  ["LOGIN", token] = (try line.utf8()).words().list() else return none
-  token
+pub type Role = mail_program | peer
+
+// A connection's first line.
+pub data Login { role: Role, token: Str }
+
+pub fn parse_login(line: [u8]) -> Login? {
+  match (try line.utf8()).cut(' ') {
+    ("LOGIN", some(token)) => Login { role: :mail_program, token }
+    ("EXCHANGE", some(token)) => Login { role: :peer, token }
+    else => none
+  }
 }
 
 pub fn parse(line: [u8]) -> Request? {

@@ -7,9 +7,11 @@ import server/rules
 import server/store
 import ./mail
 import ./office { Office }
+import ./peer
 import ./protocol { Request }
 import ./rejection { Rejection }
 import ./state { database }
+import ./transfer
 
 const page_size = 1_000
 
@@ -22,13 +24,33 @@ pub const options: listener.Options = listener.Options {
 pub fn handle_connection(edit connection: listener.Connection, office: Office) {
   connection.mark_idle()
   line = connection.read_line(protocol.max_line_size)
-  token = protocol.parse_login(line) else return connection.send("ERR denied\n")
-  office.log_in(connection.socket, token) catch reason {
+  login = protocol.parse_login(line) else return connection.send("ERR denied\n")
+  office.log_in(connection.socket, login) catch reason {
     return connection.send("ERR {reason.name}\n")
   }
 
   connection.send("OK\n")
-  serve_mail_program(edit connection)
+  match login.role {
+    :mail_program => serve_mail_program(edit connection)
+    :peer => serve_peer(edit connection, office)
+  }
+}
+
+// The connection ends after one exchange.
+fn serve_peer(edit connection: listener.Connection, office: Office) {
+  peer.answer_call(edit connection, office) catch e {
+    match e {
+      Rejection(reason) => connection.send("ERR {reason.name}\n")
+      transfer.Refused(refusal) => Log.line("the peer gave up its call: {refusal.reason}")
+      error.Error(failure) => report_store_failure(edit connection, failure)
+      listener.EndReason(reason) => fail reason
+    }
+  }
+}
+
+fn report_store_failure(edit connection: listener.Connection, failure: error.Error) {
+  Log.line("the store failed: {failure}")
+  connection.send("ERR down\n")
 }
 
 fn serve_mail_program(edit connection: listener.Connection) {
@@ -41,10 +63,7 @@ fn serve_mail_program(edit connection: listener.Connection) {
     respond(edit connection, request) catch e {
       match e {
         Rejection(reason) => connection.send("ERR {reason.name}\n")
-        error.Error(failure) => {
-          Log.line("the store failed: {failure}")
-          return connection.send("ERR down\n")
-        }
+        error.Error(failure) => return report_store_failure(edit connection, failure)
         listener.EndReason(reason) => fail reason
       }
     }

@@ -1,0 +1,124 @@
+// Carries one batch across a connection, with the bodies that the receiver lacks. The offer and the
+// answer both travel this way.
+import server/listener { Connection }
+import server/rules
+import server/store
+import ./batches { Batch }
+import ./mail { Id }
+import ./protocol
+import ./rejection { Rejection }
+import ./state { database }
+import ./wire { Line }
+
+const send_buffer_size = 64 << 10
+
+// Bodies are saved in groups, since each save waits for the disk.
+const group_size = 4 << 20
+const max_group_count = 1_000
+
+// The other office sent ERR.
+pub data Refused { reason: Text }
+
+pub fn read(edit connection: Connection) -> Line {
+  line = wire.parse(connection.read_line(protocol.max_line_size)) else fail Rejection.bad
+  if line is :error(reason) { fail Refused { reason } }
+  line
+}
+
+// Sends the lines, and then END.
+pub fn send_list<T>(edit connection: Connection, items: [T], to_line: fn(T) -> Line) {
+  var buffer: Text = ""
+  for item in items { add_line(edit connection, edit buffer, to_line(item)) }
+  connection.send(buffer + Line.end.encode())
+}
+
+fn add_line(edit connection: Connection, edit buffer: Text, line: Line) {
+  buffer.add(line.encode())
+  if buffer.size >= send_buffer_size {
+    connection.send(buffer)
+    buffer.clear()
+  }
+}
+
+// ## Sending
+
+pub fn send_batch(edit connection: Connection, batch: Batch) {
+  var buffer = Line.batch(Batch { ..batch, folders: Map(), entries: Map() }).encode()
+  for name, next in batch.folders { add_line(edit connection, edit buffer, :folder(name, next)) }
+  for id, entry in batch.entries { add_line(edit connection, edit buffer, :entry(id, entry)) }
+  connection.send(buffer + Line.end.encode())
+
+  for id in read_wanted(edit connection, batch) {
+    match store.read_state(database.state(), state => state.body(id)) {
+      some(body) => connection.send(concat([Line.body(size_of(body)).encode(), body]))
+      none => connection.send(Line.gone.encode())
+    }
+  }
+
+  connection.flush()
+}
+
+fn size_of(body: [u8]) -> mail.MessageSize {
+  mail.MessageSize.of(body.size) else panic("a body's size was checked when it arrived")
+}
+
+fn read_wanted(edit connection: Connection, batch: Batch) -> Set<Id> {
+  var wanted = Set<Id>()
+  loop {
+    match read(edit connection) {
+      :want(id) => if not batch.entries.has(id) or not wanted.add(id) { fail Rejection.bad }
+      :end => return wanted
+      else => fail Rejection.bad
+    }
+  }
+}
+
+// ## Receiving
+
+// Returns a batch that's ready to merge, since its new messages' bodies are on disk.
+pub fn receive_batch(edit connection: Connection) -> Batch {
+  var batch = read_batch(edit connection)
+  wanted = database.state().wanted(batch)
+  send_list(edit connection, wanted, id => :want(id))
+
+  var group = List<(Id, List<u8>)>(), bytes_in_group = 0
+  for id in wanted {
+    match read(edit connection) {
+      :body(size) => {
+        body = connection.read_exact(size)
+        if mail.id_of(body) != id { fail Rejection.bad }
+        group.push((id, body))
+        bytes_in_group += size
+      }
+      :gone => batch.entries[id] = :deleted
+      else => fail Rejection.bad
+    }
+
+    if bytes_in_group >= group_size or group.size >= max_group_count {
+      stage(replace(edit group, []))
+      bytes_in_group = 0
+    }
+  }
+
+  if not group.is_empty() { stage(group) }
+  batch
+}
+
+fn read_batch(edit connection: Connection) -> Batch {
+  :batch(heading) = read(edit connection) else fail Rejection.bad
+  var batch = heading
+  loop {
+    match read(edit connection) {
+      :folder(name, next) if not batch.folders.has(name) => batch.folders[name] = next
+      :entry(id, entry) if not batch.entries.has(id) => batch.entries[id] = entry
+      :end => return batch
+      else => fail Rejection.bad
+    }
+  }
+}
+
+fn stage(bodies: [(Id, List<u8>)]) {
+  database.change(rules.no_caller(), (state, _) => {
+    for (id, body) in bodies { state.stage(id, body) }
+  })
+}
