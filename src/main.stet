@@ -1,22 +1,29 @@
-// MAIL_TOKENS=NAME:TOKEN,… PEER_TOKEN=TOKEN mailbox --listen HOST:PORT
+// MAIL_TOKENS=NAME:TOKEN,… PEER_TOKEN=TOKEN mailbox --listen HOST:PORT [--peer HOST:PORT]
 //
 // One office's replica of a shared mailbox. README.md describes the protocol.
 import cli
 import net
+import settings
 import system
 import tasks
 import server/listener
 import server/saved_state
 import server/saved_state_disk
 import ./office { Office }
+import ./peer
 import ./state { database }
 import ./talk
 
 data Options is cli.Cli {
-  listen: net.Address,  // where mail programs and the other office connect
+  listen: net.Address,   // where mail programs and the other office connect
+  peer: settings.Peer?,  // the other office, if this one is to call it
+  pause: Pause = 30s,    // how long to wait between calls
 }
 
-fn serve(address: net.Address, office: Office) {
+type Pause = Duration where it > 0s, "must be more than 0"
+
+fn serve(options: Options, office: Office) {
+  address = options.listen
   has_listened = listener.serve(
     address.host,
     address.port,
@@ -24,6 +31,7 @@ fn serve(address: net.Address, office: Office) {
     port => Console.line("listening on {address.line_with_port(port)}"),
     connection => talk.handle_connection(edit connection, office),
     talk.send_goodbye,
+    background: () => peer.keep_calling(office, options.pause),
   )
   if not has_listened { tasks.quit(1) }
 }
@@ -31,8 +39,8 @@ fn serve(address: net.Address, office: Office) {
 fn main() {
   system.private_file_modes()  // so that this machine's other users can't read the mail
   options = cli.read<Options>("mailbox")
-  office = Office.from_env()
+  office = Office.from_env(options.peer)
   with saved_state.Store = saved_state_disk.open(database) {
-    database.upkeep().run(() => serve(options.listen, office))
+    database.upkeep().run(() => serve(options, office))
   }
 }

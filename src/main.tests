@@ -216,3 +216,7 @@ test "a call that's out of order, or builds on an unknown exchange, is refused" 
     expect send_raw("peer", "WANT {id_of("owls")}\nEND\n") == "ERR bad\n"
   })
 }
+
+test "an office with no peer has nobody to call" {
+  with_server(() => { expect send("ann", "SYNC\n") == "ERR alone\n" })
+}

@@ -1,9 +1,17 @@
 // An exchange with the other office, over one connection.
+import net
+import settings
+import tasks
 import server/listener { Connection }
 import server/rules
+import ./batches { Step }
 import ./office { Office }
+import ./rejection { Rejection }
 import ./state { database }
 import ./transfer
+
+const connect_timeout = 10s
+const silence_timeout = 5m  // The peer says nothing while it merges, which may be a whole mailbox.
 
 // The merge is on disk before any of the answer is sent, so the caller never acts on a number that
 // this office could forget.
@@ -12,4 +20,58 @@ pub fn answer_call(edit connection: Connection, office: Office) {
   answer = database.change(rules.no_caller(), (state, _) => state.answer(office.run, offer))
   transfer.send_list(edit connection, answer.steps, step => :renumber(step))
   transfer.send_batch(edit connection, answer.batch)
+}
+
+// Calls the other office, and returns its steps. A call that fails is safe to repeat.
+pub fn call(office: Office) -> List<Step> {
+  address = office.peer else fail Rejection.alone
+  call_or_start_over(office, address) catch e {
+    Log.line("the exchange failed: {e}")
+    fail Rejection.peer
+  }
+}
+
+fn call_or_start_over(office: Office, address: settings.Peer) -> List<Step> {
+  exchange(office, address, is_whole: false) catch transfer.Refused(refusal) {
+    if refusal.reason != Rejection.stale.name { fail refusal }
+    exchange(office, address, is_whole: true)
+  }
+}
+
+fn exchange(office: Office, address: settings.Peer, is_whole: Bool) -> List<Step> {
+  socket = tasks.limit_waits(connect_timeout, () => net.connect(address.host, address.port))
+  var connection = listener.wrap_outgoing(socket.id(), connect_timeout)
+  connection.send(office.greeting())
+  if transfer.read(edit connection) is not :ok { fail Rejection.bad }
+  connection.idle_timeout = silence_timeout
+
+  run = office.run
+  offer = if is_whole { database.state().offer_all(run) } else { database.state().offer(run) }
+  transfer.send_batch(edit connection, offer)
+
+  steps = read_steps(edit connection)
+  answer = transfer.receive_batch(edit connection)
+  connection.flush()
+  database.change(rules.no_caller(), (state, _) => state.accept(run, answer))
+  steps
+}
+
+fn read_steps(edit connection: Connection) -> List<Step> {
+  var steps = List<Step>()
+  loop {
+    match transfer.read(edit connection) {
+      :renumber(step) => steps.push(step)
+      :end => return steps
+      else => fail Rejection.bad
+    }
+  }
+}
+
+// Calls now, and again after each pause, until the server stops.
+pub fn keep_calling(office: Office, pause: Duration) {
+  if office.peer is none { return }
+  loop {
+    _ = call(office) catch _ {}  // It has logged why, and the next call carries the same changes.
+    if tasks.sleep(pause) is not :woke { return }
+  }
 }

@@ -12,6 +12,7 @@ pub type Request =
   | move(from: Slot, to: Folder)
   | set_flag(slot: Slot, flag: Flag, is_on: Bool)
   | delete(Slot)
+  | sync
 
 pub type Role = mail_program | peer
 
@@ -39,6 +40,7 @@ pub fn parse(line: [u8]) -> Request? {
     ["UNFLAG", folder, number, flag] =>
       :set_flag(try parse_slot(folder, number), try Flag.from_name(flag), false)
     ["DELETE", folder, number] => :delete(try parse_slot(folder, number))
+    ["SYNC"] => :sync
     else => none
   }
 }

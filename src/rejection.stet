@@ -7,3 +7,5 @@ pub type Rejection =
   | stale    // The batch builds on an exchange that this office doesn't know of.
   | denied   // The connection didn't begin with a valid token.
   | busy     // The server can't take this connection now.
+  | alone    // This office has no --peer to call.
+  | peer     // The call to the other office failed. The log says why.

@@ -12,6 +12,7 @@ import ./protocol { Request }
 import ./rejection { Rejection }
 import ./state { database }
 import ./transfer
+import ./wire
 
 const page_size = 1_000
 
@@ -31,7 +32,7 @@ pub fn handle_connection(edit connection: listener.Connection, office: Office) {
 
   connection.send("OK\n")
   match login.role {
-    :mail_program => serve_mail_program(edit connection)
+    :mail_program => serve_mail_program(edit connection, office)
     :peer => serve_peer(edit connection, office)
   }
 }
@@ -53,14 +54,14 @@ fn report_store_failure(edit connection: listener.Connection, failure: error.Err
   connection.send("ERR down\n")
 }
 
-fn serve_mail_program(edit connection: listener.Connection) {
+fn serve_mail_program(edit connection: listener.Connection, office: Office) {
   loop {
     connection.mark_idle()  // A shutdown doesn't wait for a connection that is between requests.
     line = connection.read_line(protocol.max_line_size)
 
     // A bad line closes the connection, since a message's bytes may follow it.
     request = protocol.parse(line) else return connection.send("ERR bad\n")
-    respond(edit connection, request) catch e {
+    respond(edit connection, office, request) catch e {
       match e {
         Rejection(reason) => connection.send("ERR {reason.name}\n")
         error.Error(failure) => return report_store_failure(edit connection, failure)
@@ -70,7 +71,7 @@ fn serve_mail_program(edit connection: listener.Connection) {
   }
 }
 
-fn respond(edit connection: listener.Connection, request: Request) {
+fn respond(edit connection: listener.Connection, office: Office, request: Request) {
   match request {
     :folders => {
       folders = database.state().list_folders()
@@ -103,6 +104,13 @@ fn respond(edit connection: listener.Connection, request: Request) {
     :delete(slot) => {
       database.change(rules.no_caller(), (state, _) => state.delete(slot))
       connection.send("OK\n")
+    }
+    :sync => {
+      connection.flush()
+      steps = peer.call(office)
+      connection.send(
+        protocol.listing(steps.map(step => wire.Line.renumber(step).encode().trim_end()))
+      )
     }
   }
 }

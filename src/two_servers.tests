@@ -1,0 +1,155 @@
+// These tests run two real servers on simulated machines, each with the other as its peer.
+import net
+import tasks
+import server/listener
+import server/scenarios { TestHost, heal_network, host, main_host, partition, wait }
+import ./mail { id_of }
+import ./main
+
+with scenarios
+
+const mail_token = "a-token-for-the-desk"
+const peer_token = "a-token-for-the-offices"
+
+fn arguments(peer: Str, pause: Duration, token: Str) -> Text {
+  "MAIL_TOKENS=desk:{mail_token} PEER_TOKEN={token} --listen 0.0.0.0:8090 --peer {peer}:8090 --pause {pause}"
+}
+
+fn with_offices(
+  pause: Duration = 24h,
+  south_token: Str = peer_token,
+  scene: fn(TestHost, TestHost),
+) {
+  scenarios.run(main.main, autostart: false, () => {
+    (north, south) = (host("north"), host("south"))
+    north.start_service(arguments("south", pause, peer_token))
+    south.start_service(arguments("north", pause, south_token))
+    wait(2s)
+    scene(north, south)
+  })
+}
+
+// Sends one request from a mail program in that office. The reply is empty if none came.
+fn ask(office: TestHost, request: Str) -> Text {
+  office.run_function(() => converse(request) catch _ { "" })
+}
+
+fn converse(request: Str) -> Text {
+  socket = tasks.limit_waits(5s, () => net.connect("127.0.0.1", 8090))
+  var connection = listener.wrap_outgoing(socket.id(), 1m)
+  connection.send("LOGIN {mail_token}\n{request}\nBYE\n")  // The bad line marks the reply's end.
+  var reply: Text = ""
+  _ = connection.read_line(100)
+  loop {
+    line = connection.read_line(1_000).utf8_lossy()
+    if line.ends_with("ERR bad") { return reply + line.trim_suffix("ERR bad") }
+    reply.add("{line}\n")
+  }
+}
+
+fn deliver(office: TestHost, body: Str) -> Text { ask(office, "DELIVER inbox {body.size}\n{body}") }
+
+// Returns the inbox as lines such as "3 owls seen".
+fn inbox(office: TestHost) -> List<Text> {
+  ask(office, "LIST inbox").lines()[1..].map(line => {
+    words = line.words().list()
+    body = ask(office, "FETCH inbox {words[0]}").lines()[1]
+    expect id_of(body) == words[1]
+    line.replace(words[1], body)
+  })
+}
+
+test "offices that were apart agree after one call, and a second changes nothing" {
+  with_offices(scene: (north, south) => {
+    partition([south])
+    expect deliver(north, "owls").starts_with("OK inbox 1 ")
+    expect deliver(south, "eels").starts_with("OK inbox 1 ")
+    expect ask(south, "FLAG inbox 1 seen") == "OK\n"
+    expect ask(north, "SYNC") == "ERR peer\n"
+
+    heal_network()
+    expect ask(north, "SYNC")
+      == "OK 2\nRENUMBER answerer {id_of("eels")} inbox 1 2\nRENUMBER caller {id_of("owls")} inbox 1 3\n"
+    for caller in [north, south] {
+      expect ask(caller, "SYNC") == "OK 0\n"
+      for office in [north, south] {
+        expect inbox(office) == ["2 eels seen", "3 owls"]
+        expect ask(office, "FOLDERS\nFETCH inbox 1") == "OK 1\ninbox 2 4\nERR missing\n"
+      }
+    }
+  })
+}
+
+test "an exchange works after either office has lost power, and renumbers nothing" {
+  with_offices(scene: (north, south) => {
+    _ = deliver(north, "owls")
+    expect ask(north, "SYNC") == "OK 0\n"
+    _ = deliver(south, "eels")
+
+    restarted = if each(true, false) { north } else { south }
+    restarted.power_loss()
+    restarted.start()
+    wait(2s)
+    expect ask(north, "SYNC") == "OK 0\n"
+    for office in [north, south] { expect inbox(office) == ["1 owls", "2 eels"] }
+  })
+}
+
+test "offices call each other by themselves, and carry on after an outage" {
+  with_offices(pause: 30s, scene: (north, south) => {
+    partition([south])
+    _ = deliver(north, "owls")
+    wait(2m)
+    expect inbox(south) == []
+    heal_network()
+    wait(1m)
+    expect inbox(south) == ["1 owls"]
+  })
+}
+
+test "offices with different tokens exchange nothing" {
+  with_offices(south_token: "a-token-for-another-paper", scene: (north, south) => {
+    _ = deliver(north, "owls")
+    for office in [north, south] { expect ask(office, "SYNC") == "ERR peer\n" }
+    expect inbox(south) == []
+  })
+}
+
+// Checks that one more call leaves both offices with these bodies, and that the numbers which
+// `replies` gave out for them haven't come to mean anything else.
+fn expect_agreement(north: TestHost, south: TestHost, bodies: [Str], replies: [Text]) {
+  expect ask(north, "SYNC").starts_with("OK ")
+  lines = inbox(north)
+  expect inbox(south) == lines
+  expect lines.map(line => Text(line.words().list()[1])).sorted() == bodies.map(body => Text(body))
+  for i, reply in replies {
+    number = reply.words().list()[2]
+    expect lines.all(line => not line.starts_with("{number} ") or line == "{number} {bodies[i]}")
+  }
+}
+
+test "both offices call at once, while mail arrives at both" {
+  with_offices(scene: (north, south) => {
+    early: List<Text> = [deliver(north, "ants"), deliver(south, "bees")]
+    (_, late) = simulate(
+      only: [],
+      () => tasks.all(
+        () => tasks.map([north, south], office => ask(office, "SYNC")),
+        () => tasks.map(
+          [(north, "cats"), (south, "dogs")],
+          ((office, body)) => deliver(office, body),
+        ),
+      ),
+    )
+    expect_agreement(north, south, ["ants", "bees", "cats", "dogs"], early + late)
+  })
+}
+
+test "whatever fails during an exchange, the next one brings agreement and no mail is lost" {
+  with_offices(scene: (north, south) => {
+    replies = [deliver(north, "ants"), deliver(south, "bees")]
+    _ = simulate(() => ask(north, "SYNC"))
+    wait(10s)
+    expect_agreement(north, south, ["ants", "bees"], replies)
+  })
+}
