@@ -1,0 +1,180 @@
+#!/usr/bin/env python3
+"""Runs two built servers against each other, at sizes that a simulation can't show.
+
+The test runner sets PROGRAM and PORT. An argument sets how many messages each office starts with.
+"""
+import hashlib
+import os
+import socket
+import subprocess
+import sys
+import time
+from concurrent.futures import ThreadPoolExecutor
+
+MAIL_TOKEN = "a-token-for-the-desk"
+PEER_TOKEN = "a-token-for-the-offices"
+MAX_MESSAGE_SIZE = 25 << 20
+PORT = int(os.environ["PORT"])
+COUNT = int(sys.argv[1]) if len(sys.argv) > 1 else 10_000
+
+
+def id_of(body):
+    return hashlib.sha256(body).hexdigest()
+
+
+class Connection:
+    def __init__(self, port, greeting):
+        self.socket = socket.create_connection(("127.0.0.1", port), timeout=600)
+        self.input = self.socket.makefile("rb")
+        assert self.ask(greeting) == "OK"
+
+    def line(self):
+        line = self.input.readline()
+        assert line, "the server hung up"
+        return line.decode().rstrip("\n")
+
+    def until_end(self):
+        return list(iter(self.line, "END"))
+
+    def ask(self, request, body=b""):
+        self.socket.sendall(request.encode() + b"\n" + body)
+        return self.line()
+
+    def size_of_reply(self, request):
+        status, size = self.ask(request).split()
+        assert status == "OK", f"{request} gave {status} {size}"
+        return int(size)
+
+    def listing(self, request):
+        return [self.line() for _ in range(self.size_of_reply(request))]
+
+
+class Office:
+    def __init__(self, name, port):
+        self.name, self.port, self.process = name, port, None
+
+    def start(self, peer=None):
+        command = [os.environ["PROGRAM"], "--listen", f"127.0.0.1:{self.port}"]
+        if peer:
+            command += ["--peer", f"127.0.0.1:{peer.port}", "--pause", "1h"]
+        settings = {"DATA": self.name, "MAIL_TOKENS": f"desk:{MAIL_TOKEN}", "PEER_TOKEN": PEER_TOKEN}
+        self.process = subprocess.Popen(command, env=os.environ | settings, stdout=subprocess.PIPE)
+        assert self.process.stdout.readline().startswith(b"listening on")
+
+    def kill(self):
+        if self.process:
+            self.process.kill()
+            self.process.wait()
+
+    def log_in(self):
+        return Connection(self.port, f"LOGIN {MAIL_TOKEN}")
+
+    def fill(self, bodies):
+        """Plays a peer whose inbox has these messages, which is faster than delivering them."""
+        by_id = {id_of(body): body for body in bodies}
+        peer = Connection(self.port, f"EXCHANGE {PEER_TOKEN}")
+        lines = ["BATCH script 0 1", f"FOLDER inbox {len(bodies) + 1}"]
+        lines += [f"MESSAGE {id} inbox {i + 1} 0 0 0 0 0" for i, id in enumerate(by_id)]
+        peer.socket.sendall("\n".join(lines + ["END\n"]).encode())
+        wanted = [by_id[line.split()[1]] for line in peer.until_end()]
+        peer.socket.sendall(b"".join(b"BODY %d\n%s" % (len(body), body) for body in wanted))
+        assert peer.line() == "END", "there should be no steps"
+        peer.until_end()
+        peer.socket.sendall(b"END\n")
+
+    def inbox(self):
+        client, found, first = self.log_in(), [], 1
+        while page := client.listing(f"LIST inbox {first}"):
+            assert len(page) <= 1000
+            found += [(int(line.split()[0]), line.split()[1]) for line in page]
+            first = found[-1][0] + 1
+        return found
+
+
+def timed(what, work):
+    began = time.monotonic()
+    result = work()
+    print(f"{what}: {time.monotonic() - began:.2f} s", flush=True)
+    return result
+
+
+def check_collisions(north, south):
+    """Every one of the offices' numbers collides."""
+    mail = {o: [f"{o.name} pitch {i}".encode() for i in range(COUNT)] for o in (north, south)}
+    for office, bodies in mail.items():
+        office.start()
+        timed(f"filling {office.name}", lambda: office.fill(bodies))
+
+    north.kill()
+    timed("restarting", lambda: north.start(peer=south))
+    timed("the first exchange", lambda: north.log_in().listing("SYNC"))
+    inbox = north.inbox()
+    assert south.inbox() == inbox
+    assert [number for number, _ in inbox] == list(range(COUNT + 1, 3 * COUNT + 1))
+    for bodies in mail.values():
+        ids = [id_of(body) for body in bodies]
+        own = set(ids)
+        assert [id for _, id in inbox if id in own] == ids, "mail was lost or reordered"
+
+    assert timed("the second exchange", lambda: north.log_in().listing("SYNC")) == []
+    south.kill()
+    south.start()
+    assert timed("an exchange after a restart", lambda: north.log_in().listing("SYNC")) == []
+    assert north.inbox() == inbox and south.inbox() == inbox
+
+
+def check_large_messages(north, south):
+    bodies = [os.urandom(MAX_MESSAGE_SIZE) for _ in range(3)]
+    client = north.log_in()
+    for i, body in enumerate(bodies):
+        assert client.ask(f"DELIVER large {len(body)}", body) == f"OK large {i + 1} {id_of(body)}"
+    timed("exchanging the largest messages", lambda: client.listing("SYNC"))
+
+    south.kill()
+    south.start()
+    reader = south.log_in()
+    for i, body in enumerate(bodies):
+        assert reader.input.read(reader.size_of_reply(f"FETCH large {i + 1}")) == body
+    assert client.ask(f"DELIVER large {MAX_MESSAGE_SIZE + 1}") == "ERR bad"
+
+
+def check_busy_offices(north, south):
+    """Mail arrives at both offices while exchanges run."""
+
+    def deliver(worker):
+        office = (north, south)[worker % 2]
+        client, seen = office.log_in(), []
+        for i in range(20):
+            body = f"rush {worker} {i}".encode()
+            _, _, number, id = client.ask(f"DELIVER rush {len(body)}", body).split()
+            seen.append((number, id))
+            if office is north and i % 5 == 0:
+                client.listing("SYNC")
+        return seen
+
+    with ThreadPoolExecutor(20) as pool:
+        seen = [pair for pairs in pool.map(deliver, range(20)) for pair in pairs]
+
+    north.log_in().listing("SYNC")
+    listing = north.log_in().listing("LIST rush")
+    assert south.log_in().listing("LIST rush") == listing
+    now = dict(line.split() for line in listing)
+    assert sorted(now.values()) == sorted(id for _, id in seen)
+    assert all(now.get(number, id) == id for number, id in seen), "a number changed its meaning"
+
+
+def main():
+    north, south = Office("north", PORT), Office("south", PORT + 1)
+    try:
+        check_collisions(north, south)
+        check_large_messages(north, south)
+        timed("deliveries during exchanges", lambda: check_busy_offices(north, south))
+        for office in (north, south):
+            office.process.terminate()
+            assert office.process.wait(30) == 0, "the server didn't stop cleanly"
+    finally:
+        north.kill()
+        south.kill()
+
+
+main()
