@@ -4,6 +4,7 @@ import settings
 import tasks
 import server/listener { Connection }
 import server/rules
+import server/slots
 import ./batches { Step }
 import ./office { Office }
 import ./rejection { Rejection }
@@ -25,10 +26,16 @@ pub fn answer_call(edit connection: Connection, office: Office) {
 // Calls the other office, and returns its steps. A call that fails is safe to repeat.
 pub fn call(office: Office) -> List<Step> {
   address = office.peer else fail Rejection.alone
-  call_or_start_over(office, address) catch e {
-    Log.line("the exchange failed: {e}")
-    fail Rejection.peer
-  }
+
+  // Calls take turns. Overlapping ones would be safe, but each would carry the same changes.
+  steps = slots.run_when_free("peer", () => 1, silence_timeout, () => {
+    call_or_start_over(office, address) catch e {
+      Log.line("the exchange failed: {e}")
+      fail Rejection.peer
+    }
+  })
+
+  steps else fail Rejection.busy
 }
 
 fn call_or_start_over(office: Office, address: settings.Peer) -> List<Step> {
@@ -71,7 +78,7 @@ fn read_steps(edit connection: Connection) -> List<Step> {
 pub fn keep_calling(office: Office, pause: Duration) {
   if office.peer is none { return }
   loop {
-    _ = call(office) catch _ {}  // It has logged why, and the next call carries the same changes.
+    _ = call(office) catch _ {}  // The next call carries the same changes.
     if tasks.sleep(pause) is not :woke { return }
   }
 }

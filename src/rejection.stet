@@ -6,6 +6,6 @@ pub type Rejection =
   | full     // A quota is used up, or a counter has reached its end.
   | stale    // The batch builds on an exchange that this office doesn't know of.
   | denied   // The connection didn't begin with a valid token.
-  | busy     // The server can't take this connection now.
+  | busy     // The server can't take this connection or this call now.
   | alone    // This office has no --peer to call.
   | peer     // The call to the other office failed. The log says why.

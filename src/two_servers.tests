@@ -153,3 +153,11 @@ test "whatever fails during an exchange, the next one brings agreement and no ma
     expect_agreement(north, south, ["ants", "bees"], replies)
   })
 }
+
+test "one office's calls take turns, so only the first has anything to renumber" {
+  with_offices(scene: (north, south) => {
+    _ = [deliver(north, "ants"), deliver(south, "bees")]
+    replies = simulate(only: [], () => tasks.map_index(3, _ => ask(north, "SYNC")))
+    expect replies.map(reply => Text(reply.lines()[0])).sorted() == ["OK 0", "OK 0", "OK 2"]
+  })
+}
