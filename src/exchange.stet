@@ -53,14 +53,17 @@ pub fn State.wanted(self, batch: Batch) -> List<Id> {
 pub fn State.stage(edit self, id: Id, bytes: [u8]) {
   if not @lacks(id) { return }
   @staged.insert(id, Staged {})
-  @bodies.put(id, Body { bytes })
+  @save_body(id, bytes)
 }
 
 // Returns none if the message has been deleted.
 pub fn State.body(self, id: Id) -> List<u8>? {
-  if @messages.get(id)?.entry is some(:deleted) { return none }
-  body = @bodies.get(id) else panic("a message that isn't deleted has a body")
-  body.bytes
+  message = @messages.get(id) else panic("only a known message's body is asked for")
+  if message.entry is :deleted { return none }
+
+  var bytes = List<u8>()
+  for part in @bodies.all().under(id) { bytes.extend(part.value().bytes) }
+  bytes
 }
 
 fn State.lacks(self, id: Id) -> Bool { not @messages.has(id) and not @staged.has(id) }

@@ -11,6 +11,7 @@ import ./rejection { Rejection }
 
 const max_messages = 1_000_000  // Deleted ones count too.
 const max_folders = 10_000
+const body_part_size = 512 << 10  // Writing a much larger row would hold up every other client.
 
 // A folder's next number is above every number that it has ever had.
 data FolderRow { next: Number }
@@ -18,7 +19,7 @@ data FolderRow { next: Number }
 // `changed` is the version of the entry's last change, and `numbered` of its slot's. Each is 0 if
 // the peer has shown that it has the same.
 data Message { entry: Entry, changed: Version, numbered: Version }
-data Body { bytes: List<u8> }
+data BodyPart { bytes: List<u8> }
 data Staged {}
 
 data MessageIndexes { slot: store.Index<(Folder, Number)>, changed: store.Index<Version> }
@@ -33,7 +34,7 @@ MessageIndexes is store.Indexes<Id, Message> {
 pub type State {
   folders: store.Table<Folder, FolderRow> = store.Table(),
   messages: store.Table<Id, Message, store.InMemory, MessageIndexes> = store.Table(),
-  bodies: store.Table<Id, Body, store.OnDisk> = store.Table(),
+  bodies: store.Table<(Id, Int), BodyPart, store.OnDisk> = store.Table(),
   staged: store.Table<Id, Staged> = store.Table(),  // bodies from the peer that have no entry yet
   version: Version = 1,                             // the version that the next change will have
   received: store.Table<Run, Received> = store.Table(),
@@ -111,7 +112,7 @@ pub fn State.deliver(edit self, folder: Folder, id: Id, bytes: [u8]) -> Slot {
 
   slot = @take_slot(folder)
   @record(id, :kept(Mail { slot }))
-  @bodies.put(id, Body { bytes })
+  @save_body(id, bytes)
   slot
 }
 
@@ -147,7 +148,7 @@ fn State.take_slot(edit self, folder: Folder) -> Slot {
   Slot { folder, number }
 }
 
-// ## Saving an entry
+// ## Saving
 
 // Makes a change that the peer has to be told of.
 fn State.record(edit self, id: Id, entry: Entry) {
@@ -172,5 +173,15 @@ fn State.revised(edit self, known: Message?, entry: Entry) -> Message {
 fn State.save(edit self, id: Id, row: Message) {
   @messages.put(id, row)
   @staged.remove(id)
-  if row.entry is :deleted { @bodies.remove(id) }
+  if row.entry is :deleted {
+    for key in @bodies.all().under(id).keys() { @bodies.remove(key) }
+  }
+}
+
+fn State.save_body(edit self, id: Id, bytes: [u8]) {
+  var part = 0
+  for chunk in bytes.chunks(body_part_size) {
+    @bodies.put((id, part), BodyPart { bytes: chunk })
+    part += 1
+  }
 }

@@ -47,3 +47,13 @@ test "at the quota of folders, only those that exist take mail" {
   expect deliver(edit state, "inbox", "owls") fails Rejection.full
   expect deliver(edit state, "7", "owls").number == 2
 }
+
+test "a body of any size reads back whole, and deleting it frees all of it" {
+  size = each(0, 1, body_part_size, body_part_size + 1, 2 * body_part_size + 7)
+  body = List.filled_by(size, i => u8(i % 251))
+  var state = State.new()
+  slot = state.deliver("inbox", mail.id_of(body), body)
+  expect state.fetch(slot) == body
+  state.delete(inbox(1))
+  expect state.bodies.size() == 0
+}
