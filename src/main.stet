@@ -11,7 +11,7 @@ import server/saved_state
 import server/saved_state_disk
 import ./office { Office }
 import ./peer
-import ./state { database }
+import ./state { database, store_options }
 import ./talk
 
 data Options is cli.Cli {
@@ -40,7 +40,7 @@ fn main() {
   system.private_file_modes()  // so that this machine's other users can't read the mail
   options = cli.read<Options>("mailbox")
   office = Office.from_env(options.peer)
-  with saved_state.Store = saved_state_disk.open(database) {
+  with saved_state.Store = saved_state_disk.open(database, store_options) {
     database.upkeep().run(() => serve(options, office))
   }
 }

@@ -1,6 +1,7 @@
 // One office's copy of the mailbox, and the rules that every change to it has to follow.
 part exchange
 
+import system
 import server/saved_state
 import server/store
 import ./batches { Answer, Batch, Run, Side, Step, Version }
@@ -9,8 +10,11 @@ import ./mail { Folder, Id, Number, Slot }
 import ./numbering
 import ./rejection { Rejection }
 
-const max_messages = 1_000_000  // Deleted ones count too.
+// These quotas only stop mail programs. An exchange is never refused for its size, so they're also
+// what keeps the largest one to about a minute.
+const max_messages = 250_000  // Deleted ones count too.
 const max_folders = 10_000
+
 const body_part_size = 512 << 10  // Writing a much larger row would hold up every other client.
 
 // A folder's next number is above every number that it has ever had.
@@ -44,6 +48,11 @@ pub type State {
 pub State is store.Tables
 
 pub const database = saved_state.Database<State>.new()
+
+// An exchange is one change, however much it carries.
+pub const store_options: saved_state.Options = saved_state.Options {
+  max_change_bytes: system.no_limit,
+}
 
 pub fn State.new() -> State { State {} }
 

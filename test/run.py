@@ -1,7 +1,7 @@
 #!/usr/bin/env python3
 """Runs two built servers against each other, at sizes that a simulation can't show.
 
-The test runner sets PROGRAM and PORT. An argument sets how many messages each office starts with.
+The test runner sets PROGRAM and PORT. With --quota, it fills both offices to their quota instead.
 """
 import hashlib
 import os
@@ -15,7 +15,8 @@ MAIL_TOKEN = "a-token-for-the-desk"
 PEER_TOKEN = "a-token-for-the-offices"
 MAX_MESSAGE_SIZE = 25 << 20
 PORT = int(os.environ["PORT"])
-COUNT = int(sys.argv[1]) if len(sys.argv) > 1 else 10_000
+AT_QUOTA = sys.argv[1:] == ["--quota"]
+COUNT = 250_000 if AT_QUOTA else 10_000
 
 
 def id_of(body):
@@ -167,8 +168,11 @@ def main():
     north, south = Office("north", PORT), Office("south", PORT + 1)
     try:
         check_collisions(north, south)
-        check_large_messages(north, south)
-        timed("deliveries during exchanges", lambda: check_busy_offices(north, south))
+        if AT_QUOTA:
+            assert north.log_in().ask("DELIVER inbox 4", b"owls") == "ERR full"
+        else:
+            check_large_messages(north, south)
+            timed("deliveries during exchanges", lambda: check_busy_offices(north, south))
         for office in (north, south):
             office.process.terminate()
             assert office.process.wait(30) == 0, "the server didn't stop cleanly"
