@@ -25,7 +25,12 @@ pub fn State.offer_all(self, run: Run) -> Batch { @batch(run, 0, none) }
 
 pub fn State.answer(edit self, run: Run, offer: Batch) -> Answer {
   if (offer.since == 0) != (offer.merged == 0) { fail Rejection.bad }
-  steps = @merge(run, offer)
+  @check(run, offer)
+
+  // If our data was restored, it may lack changes of our own, which only a whole offer has.
+  if offer.since > 0 and @sent_to(run, offer.run) is none { fail Rejection.stale }
+
+  steps = @merge(offer)
   @advance_link(run, offer.run, @version)
   Answer { batch: @batch(run, offer.merged, offer.run), steps }
 }
@@ -33,7 +38,8 @@ pub fn State.answer(edit self, run: Run, offer: Batch) -> Answer {
 // If mail has taken one of the answer's numbers meanwhile, this renumbers both messages again, and
 // the peer learns that in the next exchange.
 pub fn State.accept(edit self, run: Run, answer: Batch) {
-  _ = @merge(run, answer)
+  @check(run, answer)
+  _ = @merge(answer)
   @advance_link(run, answer.run, answer.merged)
 }
 
@@ -72,11 +78,14 @@ fn State.lacks(self, id: Id) -> Bool { not @messages.has(id) and not @staged.has
 
 fn State.received_from(self, peer_run: Run) -> Version { @received.get(peer_run)?.until else 0 }
 
-fn State.advance_link(edit self, run: Run, peer_run: Run, sent: Version) {
-  if @link is some(link) and link.run == run and link.peer_run == peer_run and link.sent >= sent {
-    return
-  }
+// Returns none unless our last exchange was between these two runs.
+fn State.sent_to(self, run: Run, peer_run: Run) -> Version? {
+  link = try @link
+  if link.run == run and link.peer_run == peer_run { link.sent } else { none }
+}
 
+fn State.advance_link(edit self, run: Run, peer_run: Run, sent: Version) {
+  if @sent_to(run, peer_run) is some(earlier) and earlier >= sent { return }
   @link = Link { run, peer_run, sent }
 }
 
@@ -94,9 +103,7 @@ fn State.batch(self, run: Run, since: Version, receiver: Run?) -> Batch {
 // ## Merging
 
 // Returns the steps, as they are when this office is the one that answers.
-fn State.merge(edit self, run: Run, batch: Batch) -> List<Step> {
-  @check(run, batch)
-
+fn State.merge(edit self, batch: Batch) -> List<Step> {
   // Every folder of the peer's is settled, so that we skip the numbers that it has used.
   var by_folder = Map<Folder, List<Merging>>(), steps = List<Step>()
   for folder, _ in batch.folders { by_folder[folder] = [] }

@@ -147,7 +147,7 @@ test "an offer that's overtaken by a later one renumbers nothing" {
 
 test "a late offer from the caller's earlier run renumbers nothing" {
   var (north, south) = agreed()
-  before_restart = north.offer()
+  before_restart = north.state.offer_all(north.run)
   north.run = "restarted"
   late = north.offer()
   north.deliver("inbox", "owls")
@@ -156,4 +156,16 @@ test "a late offer from the caller's earlier run renumbers nothing" {
   answer = south.answer(north, late)
   north.accept(south, answer.batch)
   expect_both(north, south, ["inbox 1 old", "inbox 2 owls"])
+}
+
+test "a restored office gets back its own mail, even if the first answer to it is lost" {
+  var (north, south) = agreed()
+  backup = copy south.state
+  south.deliver("inbox", "eels")
+  _ = exchange(edit north, edit south)
+
+  south = TestOffice { run: "restored", state: backup }
+  _ = north.answer(south, south.offer())
+  _ = exchange(edit north, edit south)
+  expect_both(north, south, ["inbox 1 old", "inbox 2 eels"])
 }

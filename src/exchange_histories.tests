@@ -76,6 +76,10 @@ fn World.use_mail(edit self, at: Size) {
   }
 }
 
+fn World.call_from(edit self, caller: Size) {
+  @in_flight.push(Packet { to: 1 - caller, is_answer: false, batch: @offices[caller].offer() })
+}
+
 // One of the batches in flight arrives, and may arrive again later. Or it's lost.
 fn World.carry_packet(edit self) {
   if @in_flight.is_empty() { return }
@@ -120,7 +124,7 @@ fn World.check_exchange(edit self, caller: Size) {
 // Something happens between the offices.
 fn World.use_network(edit self, at: Size) {
   match @rng.below(10) {
-    0..=2 => @in_flight.push(Packet { to: 1 - at, is_answer: false, batch: @offices[at].offer() })
+    0..=2 => @call_from(at)
     3..=7 => @carry_packet()
     8 => {
       @restarts += 1
@@ -151,5 +155,28 @@ test "while only one office is used, no exchange changes what it shows" {
     at = world.rng.below(2)
     world.use_network(at)
     expect world.offices[0].view() == before
+  }
+}
+
+test "offices still come to agree when either is restored from a backup" {
+  seed = each(0..200)
+  var world = World { rng: random.new(u64(seed)) }
+  var backups = world.offices.map(office => copy office.state)
+  for event in 0..80 {
+    at = world.rng.below(2)
+    match world.rng.below(12) {
+      0 => backups[at] = copy world.offices[at].state
+      1 => {
+        world.offices[at] = TestOffice { run: "restore-{event}", state: copy backups[at] }
+        world.in_flight.clear()
+      }
+      2 => {
+        world.exchange_from(at)
+        expect world.offices[0].view() == world.offices[1].view()
+      }
+      3..=4 => world.call_from(at)
+      5..=7 => world.carry_packet()
+      else => world.use_mail(at)
+    }
   }
 }
