@@ -1,6 +1,6 @@
 // These tests run the real main on a simulated network, disk and clock.
 import tasks
-import server/scenarios { close, power_loss, start, write_bytes }
+import server/scenarios { close, power_loss, set_disk_fault, start, write_bytes }
 import ./mail { id_of }
 
 with scenarios
@@ -83,6 +83,18 @@ test "whatever fails, confirmed mail is kept and its number isn't given again" {
     _ = deliver("bo", "inbox", "eels")
     first = send("bo", "FETCH inbox 1\n")
     expect first == "OK 4\nowls" or (first == "OK 4\neels" and not reply.starts_with("OK"))
+  })
+}
+
+test "on a full disk, mail isn't accepted, but can still be read" {
+  with_server(() => {
+    _ = deliver("ann", "inbox", "owls")
+    set_disk_fault(:full)
+    expect deliver("ann", "inbox", "eels") == "ERR down\n"
+    expect send("ann", "FETCH inbox 1\nFETCH inbox 2\n") == "OK 4\nowlsERR missing\n"
+
+    set_disk_fault(:ok)
+    expect deliver("ann", "inbox", "bees").starts_with("OK inbox 2 ")
   })
 }
 

@@ -102,7 +102,11 @@ fn respond(edit connection: listener.Connection, office: Office, request: Reques
       connection.send("OK\n")
     }
     :delete(slot) => {
-      database.change(rules.no_caller(), (state, _) => state.delete(slot))
+      database.change(rules.no_caller(), (state, tx) => {
+        tx.allow_when_full()  // This is how room is made.
+        state.delete(slot)
+      })
+
       connection.send("OK\n")
     }
     :sync => {
