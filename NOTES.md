@@ -22,3 +22,21 @@ SPEC.md leaves these open. Each has the answer that the program gives today.
 6. Mail that was accepted is never lost unless someone deletes it, and deleted mail never returns,
    even if a reply is lost or a server crashes.
 7. Only someone with a token can read or change the mail.
+
+## Other rules
+- Delivering mail that's already here changes nothing, and the reply says where it is. If it has
+  been deleted, the delivery gets `ERR deleted`.
+- A number also collides if the other office has used it for mail that has since moved or been
+  deleted. Renumbered messages keep their order.
+- If both offices change one flag, the office that changed it more times wins.
+- Mail that arrives during an exchange may collide with the answer's numbers. Then both are
+  renumbered, and the other office learns of it in the next exchange.
+- A moved message gets the next number in its new folder. Moving it to its own folder does nothing.
+- A folder is created by its first message, and is never removed. Its name is one word of up to 255
+  bytes, and case matters. Listing a folder that doesn't exist gives no lines.
+- A message may have 25 MiB. An office refuses deliveries once it knows of 250,000 messages,
+  counting deleted ones, and new folders once it has 10,000. An exchange may take it past either.
+- Every mail program's token gives access to all of the mail. The peer's token only allows exchanges.
+- An office that's restored from a backup has forgotten the numbers that it gave out after it. Let
+  it exchange before mail programs connect, so that it skips all that the other office knows of.
+- A connection is closed after five idle minutes, or a minute of silence inside a request.
