@@ -89,7 +89,7 @@ A connection carries one exchange. Here `>` is the caller, and the ids are short
 
 An office merges a batch whole or not at all, and its other writes wait meanwhile. With every number
 colliding, an exchange takes about 1.5 s for 10,000 messages at each office. At the quota of 250,000
-each, it takes 40 s and 1 GB (slow/quota.sh).
+each, it takes 40 to 60 s and 1 GB (slow/quota.sh).
 
 ## How sure we are
 **Proved,** of the functions that decide (src/numbering.stet and src/entries.stet):
