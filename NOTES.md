@@ -11,6 +11,9 @@ SPEC.md leaves these open. Each has the answer that the program gives today.
 - **Which mail program is "a mail program"?** While the offices are apart, each may give out the
   same number, and nothing can stop that. So the rule holds at each office at all times, and across
   the two once they have exchanged: a number that was given to different mail then means nothing.
+- **Must the answer itself have every step?** The answerer doesn't know the caller's number for a
+  message that isn't in the call, or what arrives there meanwhile. So the answer has all of the
+  answerer's steps, and the caller's for the messages in the call. `SYNC` reports all that both took.
 
 ## Rules that always hold
 1. A number that my mail program has seen at an office never means a different message there.
@@ -22,6 +25,8 @@ SPEC.md leaves these open. Each has the answer that the program gives today.
 6. Mail that was accepted is never lost unless someone deletes it, and deleted mail never returns,
    even if a reply is lost or a server crashes.
 7. Only someone with a token can read or change the mail.
+8. The steps that `SYNC` reports, applied to what each office showed, give the numbers that it shows
+   afterwards. A message that is new, deleted or now in another folder has no step.
 
 ## Other rules
 - Delivering mail that's already here changes nothing, and the reply says where it is. If it has

@@ -40,7 +40,7 @@ Each request is a line of words, over TCP. A reply to a write comes once it's on
 | `MOVE folder number to-folder` | `OK to-folder number` |
 | `FLAG folder number flag`, or `UNFLAG` | `OK`. A flag is `seen`, `answered`, `flagged` or `draft` |
 | `DELETE folder number` | `OK` |
-| `SYNC` | Calls the peer now. `OK n`, and the n `RENUMBER` steps of its answer |
+| `SYNC` | Calls the peer now. `OK n`, and n `RENUMBER` steps: those that the peer took, then those that this office took |
 
 A message's `id` is the SHA-256 of its bytes. No newline follows a message's bytes.
 
@@ -83,7 +83,8 @@ A connection carries one exchange. Here `>` is the caller, and the ids are short
   kind of entry.
 - Each `WANT` gets a `BODY`, or `GONE` if the message has just been deleted.
 - `RENUMBER side id folder from to` is a step for one side. The answer's entries already have the
-  new numbers, and the answerer has saved its own steps.
+  new numbers, and the answerer has saved its own steps. It has steps for the caller only for the
+  messages in the call, so the caller works out its own as it merges the entries.
 - `ERR stale` tells the caller to call again with the whole mailbox. So the first exchange after a
   restart compares every entry, which is also how a restored or replaced office catches up.
 

@@ -37,10 +37,16 @@ pub fn State.answer(edit self, run: Run, offer: Batch) -> Answer {
 
 // If mail has taken one of the answer's numbers meanwhile, this renumbers both messages again, and
 // the peer learns that in the next exchange.
-pub fn State.accept(edit self, run: Run, answer: Batch) {
-  @check(run, answer)
-  _ = @merge(answer)
-  @advance_link(run, answer.run, answer.merged)
+//
+// Returns the steps that each side has taken. Ours come from this merge and not from the answer,
+// since the answerer only knows those of our numbers that were in the offer.
+pub fn State.accept(edit self, run: Run, answer: Answer) -> List<Step> {
+  batch = answer.batch
+  @check(run, batch)
+  ours = @merge(batch).filter(step => step.side is :answerer)
+  @advance_link(run, batch.run, batch.merged)
+  answer.steps.filter(step => step.side is :answerer)
+    + ours.map(step => Step { ..step, side: :caller })
 }
 
 // ## Bodies

@@ -68,7 +68,7 @@ test "after a lost answer, the caller gets the same numbers again" {
   north.deliver("inbox", "owls")
   south.deliver("inbox", "eels")
   lost = south.answer(north, north.offer())
-  again = exchange(edit north, edit south)
+  again = exchange(edit north, edit south).answer
   expect again.batch == lost.batch
   expect again.steps == lost.steps.filter(step => step.side is :caller)
   expect_both(north, south, ["inbox 1 old", "inbox 3 eels", "inbox 4 owls"])
@@ -79,9 +79,44 @@ test "mail that arrives during an exchange doesn't lose its number to the answer
   south.deliver("inbox", "eels")
   answer = south.answer(north, north.offer())
   north.deliver("inbox", "owls")
-  north.accept(south, answer.batch)
+  _ = north.accept(south, answer)
   _ = exchange(edit north, edit south)
   expect_both(north, south, ["inbox 1 old", "inbox 3 eels", "inbox 4 owls"])
+}
+
+test "the steps give the number that the caller took, if new mail had the answer's" {
+  var (north, south) = agreed()
+  north.deliver("inbox", "owls")
+  south.deliver("inbox", "eels")
+  answer = south.answer(north, north.offer())
+  for body in ["ants", "bees"] { north.deliver("inbox", body) }
+
+  owls = Step { side: :caller, id: id_of("owls"), folder: "inbox", from: 2, to: 4 }
+  expect answer.steps.has(owls)
+  steps = north.accept(south, answer)
+  expect steps.filter(step => step.id == owls.id) == [Step { ..owls, to: 8 }]
+  expect north.view().has("inbox 8 owls")
+}
+
+test "the caller has a step for mail that was renumbered after it last changed anything" {
+  var (north, south) = agreed()
+  south.deliver("inbox", "eels")
+  answer = south.answer(north, north.offer())
+  north.deliver("inbox", "owls")
+  _ = north.accept(south, answer)
+  expect exchange(edit south, edit north).steps
+    == [Step { side: :caller, id: id_of("eels"), folder: "inbox", from: 2, to: 3 }]
+}
+
+test "mail that left its folder and came back has a step at the other office, whoever calls" {
+  var (north, south) = agreed()
+  _ = south.state.move(south.state.move(slot("inbox", 1), "yes"), "inbox")
+  step = Step { side: :caller, id: id_of("old"), folder: "inbox", from: 1, to: 2 }
+  if each(true, false) {
+    expect exchange(edit north, edit south).steps == [step]
+  } else {
+    expect exchange(edit south, edit north).steps == [Step { ..step, side: :answerer }]
+  }
 }
 
 test "offices that call each other at once choose the same numbers" {
@@ -91,8 +126,8 @@ test "offices that call each other at once choose the same numbers" {
   (from_north, from_south) = (north.offer(), south.offer())
   to_north = south.answer(north, from_north)
   to_south = north.answer(south, from_south)
-  north.accept(south, to_north.batch)
-  south.accept(north, to_south.batch)
+  _ = north.accept(south, to_north)
+  _ = south.accept(north, to_south)
   expect_both(north, south, ["inbox 1 old", "inbox 3 eels", "inbox 4 owls"])
 }
 
@@ -141,7 +176,7 @@ test "an offer that's overtaken by a later one renumbers nothing" {
   north.deliver("inbox", "owls")
   _ = south.answer(north, north.offer())
   answer = south.answer(north, late)
-  north.accept(south, answer.batch)
+  _ = north.accept(south, answer)
   expect_both(north, south, ["inbox 1 old", "inbox 2 owls"])
 }
 
@@ -154,7 +189,7 @@ test "a late offer from the caller's earlier run renumbers nothing" {
   _ = south.answer(north, north.offer())
   _ = south.answer(north, before_restart)
   answer = south.answer(north, late)
-  north.accept(south, answer.batch)
+  _ = north.accept(south, answer)
   expect_both(north, south, ["inbox 1 old", "inbox 2 owls"])
 }
 

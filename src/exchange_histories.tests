@@ -1,10 +1,10 @@
 // Random histories of two offices, in which batches are lost, late and repeated. The checks are
 // NOTES.md's rules, and go only by what a mail program could see.
 import random
-import ./batches { Batch }
+import ./batches { Answer, Batch, Side, Step }
 import ./entries { Flag }
 import ./mail { Folder, Id, Slot, id_of }
-import ./offices { TestOffice, exchange }
+import ./offices { Exchanged, TestOffice, exchange, slot }
 
 const folders: List<Text> = ["inbox", "yes"]
 
@@ -23,18 +23,45 @@ fn shown_at(office: TestOffice) -> Map<Slot, Id> {
   shown
 }
 
-fn Witness.look(edit self, office: TestOffice) {
-  now = shown_at(office)
-  for slot, id in now {
-    if @shown.get(slot) == id { continue }
-    expect @meanings.all((seen, _) => seen.folder != slot.folder or seen.number < slot.number)
+fn shown_in(batch: Batch) -> Map<Slot, Id> {
+  var shown = Map<Slot, Id>()
+  for id, entry in batch.entries {
+    if entry is :kept(message) { shown[message.slot] = id }
   }
 
-  for slot, id in now { @meanings[slot] = id }
+  shown
+}
+
+fn Witness.look(edit self, office: TestOffice) {
+  now = shown_at(office)
+  for place, id in now {
+    if @shown.get(place) == id { continue }
+    expect @meanings.all((seen, _) => seen.folder != place.folder or seen.number < place.number)
+  }
+
+  for place, id in now { @meanings[place] = id }
   @shown = now
 }
 
-data Packet { to: Size, is_answer: Bool, batch: Batch }
+// Takes one side's steps in turn, from what it showed. That has to give the number that it shows
+// now for each message that's still in its folder, and there mustn't be a step for any other.
+fn expect_steps_lead(steps: [Step], side: Side, before: Map<Slot, Id>, after: Map<Slot, Id>) {
+  var shown = copy before
+  for step in steps.filter(step => step.side == side) {
+    (from, to) = (slot(step.folder, step.from), slot(step.folder, step.to))
+    expect before.get(from) == step.id and after.get(to) == step.id and step.from < step.to
+    expect shown.swap_remove(from) == step.id and not shown.has(to)
+    shown[to] = step.id
+  }
+
+  places = Map.of(after.entry_list(), entry => (entry.value, entry.key))
+  for stepped, id in shown {
+    if places.get(id) is some(now) and now.folder == stepped.folder { expect now == stepped }
+  }
+}
+
+type Content = offer(Batch) | answer(Answer)
+data Packet { to: Size, content: Content }
 
 type World {
   rng: random.Rng,
@@ -77,7 +104,7 @@ fn World.use_mail(edit self, at: Size) {
 }
 
 fn World.call_from(edit self, caller: Size) {
-  @in_flight.push(Packet { to: 1 - caller, is_answer: false, batch: @offices[caller].offer() })
+  @in_flight.push(Packet { to: 1 - caller, content: :offer(@offices[caller].offer()) })
 }
 
 // One of the batches in flight arrives, and may arrive again later. Or it's lost.
@@ -88,16 +115,29 @@ fn World.carry_packet(edit self) {
   if @rng.below(5) == 0 { return }
 
   sender = copy @offices[1 - packet.to]
-  if packet.is_answer {
-    @offices[packet.to].accept(sender, packet.batch) catch :stale {}
-  } else {
-    answer = @offices[packet.to].answer(sender, packet.batch) catch :stale { return }
-    @in_flight.push(Packet { to: 1 - packet.to, is_answer: true, batch: answer.batch })
+  before = shown_at(@offices[packet.to])
+  match packet.content {
+    :offer(offer) => {
+      answer = @offices[packet.to].answer(sender, offer) catch :stale { return }
+      expect_steps_lead(answer.steps, :answerer, before, shown_at(@offices[packet.to]))
+      expect_steps_lead(answer.steps, :caller, shown_in(offer), shown_at(@offices[packet.to]))
+      @in_flight.push(Packet { to: 1 - packet.to, content: :answer(answer) })
+    }
+    :answer(answer) => {
+      steps = @offices[packet.to].accept(sender, answer) catch :stale { return }
+      expect_steps_lead(steps, :caller, before, shown_at(@offices[packet.to]))
+    }
   }
 }
 
 fn World.exchange_from(edit self, caller: Size) {
-  @offices.edit_two(caller, 1 - caller, (from, to) => { _ = exchange(edit from, edit to) })
+  @offices.edit_two(caller, 1 - caller, (from, to) => {
+    (at_caller, at_answerer) = (shown_at(from), shown_at(to))
+    Exchanged { offer, answer, steps } = exchange(edit from, edit to)
+    expect_steps_lead(answer.steps, :caller, shown_in(offer), shown_at(from))
+    expect_steps_lead(steps, :caller, at_caller, shown_at(from))
+    expect_steps_lead(steps, :answerer, at_answerer, shown_at(to))
+  })
 }
 
 // An exchange that nothing interrupts.
@@ -109,8 +149,8 @@ fn World.check_exchange(edit self, caller: Size) {
 
   after = shown_at(@offices[0])
   expect Set.of(after.values()) == @delivered.difference(@deleted)
-  for slot, id in before[0] {
-    if before[1].get(slot) is some(other) and other != id { expect not after.has(slot) }
+  for place, id in before[0] {
+    if before[1].get(place) is some(other) and other != id { expect not after.has(place) }
   }
 
   // A second exchange, in either direction, has nothing to carry and alters nothing.

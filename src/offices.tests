@@ -1,5 +1,5 @@
 // Two offices' states, with no network between them, for the tests of exchanges.
-import ./batches { Answer, Batch, Run }
+import ./batches { Answer, Batch, Run, Step }
 import ./entries { Flag }
 import ./mail { Folder, Number, Slot, id_of }
 import ./state { State }
@@ -19,9 +19,9 @@ pub fn TestOffice.answer(edit self, from: TestOffice, offer: Batch) -> Answer {
   @state.answer(@run, batch)
 }
 
-pub fn TestOffice.accept(edit self, from: TestOffice, answer: Batch) {
-  batch = @with_bodies(from, answer)
-  @state.accept(@run, batch)
+pub fn TestOffice.accept(edit self, from: TestOffice, answer: Answer) -> List<Step> {
+  batch = @with_bodies(from, answer.batch)
+  @state.accept(@run, Answer { batch, steps: answer.steps })
 }
 
 fn TestOffice.with_bodies(edit self, from: TestOffice, take batch: Batch) -> Batch {
@@ -35,13 +35,18 @@ fn TestOffice.with_bodies(edit self, from: TestOffice, take batch: Batch) -> Bat
   batch
 }
 
-pub fn exchange(edit caller: TestOffice, edit answerer: TestOffice) -> Answer {
-  answer = answerer.answer(caller, caller.offer()) catch :stale {
-    answerer.answer(caller, caller.state.offer_all(caller.run))
+// What passed between the offices, and the steps that SYNC would report.
+pub data Exchanged { offer: Batch, answer: Answer, steps: List<Step> }
+
+pub fn exchange(edit caller: TestOffice, edit answerer: TestOffice) -> Exchanged {
+  var offer = caller.offer()
+  answer = answerer.answer(caller, offer) catch :stale {
+    offer = caller.state.offer_all(caller.run)
+    answerer.answer(caller, offer)
   }
 
-  caller.accept(answerer, answer.batch)
-  answer
+  steps = caller.accept(answerer, answer)
+  Exchanged { offer, answer, steps }
 }
 
 // Returns a line such as "inbox 1 owls seen" for each message, as a mail program would find it.

@@ -5,7 +5,7 @@ import tasks
 import server/listener { Connection }
 import server/rules
 import server/slots
-import ./batches { Step }
+import ./batches { Answer, Step }
 import ./office { Office }
 import ./rejection { Rejection }
 import ./state { database }
@@ -23,7 +23,7 @@ pub fn answer_call(edit connection: Connection, office: Office) {
   transfer.send_batch(edit connection, answer.batch)
 }
 
-// Calls the other office, and returns its steps. A call that fails is safe to repeat.
+// Calls the other office, and returns both sides' steps. A call that fails is safe to repeat.
 pub fn call(office: Office) -> List<Step> {
   address = office.peer else fail Rejection.alone
 
@@ -57,10 +57,9 @@ fn exchange(office: Office, address: settings.Peer, is_whole: Bool) -> List<Step
   transfer.send_batch(edit connection, offer)
 
   steps = read_steps(edit connection)
-  answer = transfer.receive_batch(edit connection)
+  answer = Answer { batch: transfer.receive_batch(edit connection), steps }
   connection.flush()
   database.change(rules.no_caller(), (state, _) => state.accept(run, answer))
-  steps
 }
 
 fn read_steps(edit connection: Connection) -> List<Step> {

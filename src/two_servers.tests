@@ -80,6 +80,16 @@ test "offices that were apart agree after one call, and a second changes nothing
   })
 }
 
+test "SYNC reports a step for a number that only the other office changed" {
+  with_offices(scene: (north, south) => {
+    _ = deliver(north, "owls")
+    expect ask(north, "SYNC") == "OK 0\n"
+    expect ask(south, "MOVE inbox 1 yes\nMOVE yes 1 inbox") == "OK yes 1\nOK inbox 2\n"
+    expect ask(north, "SYNC") == "OK 1\nRENUMBER caller {id_of("owls")} inbox 1 2\n"
+    expect inbox(north) == ["2 owls"]
+  })
+}
+
 test "an exchange works after either office has lost power, and renumbers nothing" {
   with_offices(scene: (north, south) => {
     _ = deliver(north, "owls")
