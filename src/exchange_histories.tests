@@ -5,8 +5,12 @@ import ./batches { Answer, Batch, Side, Step }
 import ./entries { Flag }
 import ./mail { Folder, Id, Slot, id_of }
 import ./offices { Exchanged, TestOffice, exchange, slot }
+import ./state { State }
 
 const folders: List<Text> = ["inbox", "yes"]
+const pitch_count = 30
+
+fn pitch(number: Int) -> Text { "pitch-{number}" }
 
 // A mail program that looks at one office after every event, and forgets nothing.
 type Witness { meanings: Map<Slot, Id> = Map(), shown: Map<Slot, Id> = Map() }
@@ -73,6 +77,10 @@ type World {
   restarts: Int = 0,
 }
 
+fn World.look(edit self) {
+  for i, office in @offices { @witnesses[i].look(office) }
+}
+
 fn World.any_folder(edit self) -> Folder { folders[@rng.below(folders.size)] }
 
 // A mail program does something at this office.
@@ -82,7 +90,7 @@ fn World.use_mail(edit self, at: Size) {
   flag = Flag.all[@rng.below(Flag.all.size)]
   is_on = @rng.below(3) > 0
   if slots.is_empty() or @rng.below(2) == 0 {
-    body: Text = "pitch-{@rng.below(30)}"
+    body = pitch(@rng.below(pitch_count))
     @offices[at].deliver(folder, body) catch :deleted {
       expect @deleted.has(id_of(body))
       return
@@ -147,7 +155,15 @@ fn World.check_exchange(edit self, caller: Size) {
   expect @offices[0].view() == @offices[1].view()
   expect @offices[0].state.list_folders() == @offices[1].state.list_folders()
 
+  // No number that was seen at either office means other mail now, or will be given out again.
   after = shown_at(@offices[0])
+  for witness in @witnesses {
+    for place, id in witness.meanings {
+      expect (after.get(place) else id) == id
+      expect place.number < @offices[0].state.next_number(place.folder)
+    }
+  }
+
   expect Set.of(after.values()) == @delivered.difference(@deleted)
   for place, id in before[0] {
     if before[1].get(place) is some(other) and other != id { expect not after.has(place) }
@@ -180,7 +196,7 @@ test "numbers keep their meaning, no mail is lost, and one exchange brings agree
   for _ in 0..80 {
     at = world.rng.below(2)
     if world.rng.below(2) == 0 { world.use_mail(at) } else { world.use_network(at) }
-    for i, office in world.offices { world.witnesses[i].look(office) }
+    world.look()
   }
 
   world.check_exchange(seed % 2)
@@ -198,25 +214,49 @@ test "while only one office is used, no exchange changes what it shows" {
   }
 }
 
-test "offices still come to agree when either is restored from a backup" {
+// The office forgets everything since the backup, and its mail programs start afresh. Whatever
+// either office still knows of has to be accounted for from now on.
+fn World.restore(edit self, at: Size, take backup: State) {
+  @restarts += 1
+  @offices[at] = TestOffice { run: "restore-{@restarts}", state: backup }
+  @witnesses[at] = Witness {}
+  @in_flight.clear()
+
+  @delivered = Set()
+  @deleted = Set()
+  for office in @offices {
+    @delivered.extend(shown_at(office).values())
+    @deleted.extend(deleted_at(office))
+  }
+}
+
+// A mail program finds out that mail is deleted by delivering it again.
+fn deleted_at(office: TestOffice) -> List<Id> {
+  var probed = copy office, ids = List<Id>()
+  for i in 0..pitch_count {
+    probed.deliver("inbox", pitch(i)) catch :deleted { ids.push(id_of(pitch(i))) }
+  }
+
+  ids
+}
+
+test "after a restore, the offices agree, keep what either still had, and reuse no number" {
   seed = each(0..200)
   var world = World { rng: random.new(u64(seed)) }
   var backups = world.offices.map(office => copy office.state)
-  for event in 0..80 {
+  for _ in 0..80 {
     at = world.rng.below(2)
     match world.rng.below(12) {
       0 => backups[at] = copy world.offices[at].state
-      1 => {
-        world.offices[at] = TestOffice { run: "restore-{event}", state: copy backups[at] }
-        world.in_flight.clear()
-      }
-      2 => {
-        world.exchange_from(at)
-        expect world.offices[0].view() == world.offices[1].view()
-      }
+      1 => world.restore(at, copy backups[at])
+      2 => world.check_exchange(at)
       3..=4 => world.call_from(at)
       5..=7 => world.carry_packet()
       else => world.use_mail(at)
     }
+
+    world.look()
   }
+
+  world.check_exchange(seed % 2)
 }
