@@ -32,7 +32,8 @@ SPEC.md leaves these open. Each has the answer that the program gives today.
 - Delivering mail that's already here changes nothing, and the reply says where it is. If it has
   been deleted, the delivery gets `ERR deleted`.
 - A number also collides if the other office has used it for mail that has since moved or been
-  deleted. Renumbered messages keep their order.
+  deleted. Renumbered messages keep their order among themselves. One that the offices have under
+  different numbers goes by the higher.
 - If both offices change one flag, the office that changed it more times wins.
 - Mail that arrives during an exchange may collide with the answer's numbers. Then both are
   renumbered, and the other office learns of it in the next exchange.

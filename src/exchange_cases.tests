@@ -39,6 +39,15 @@ test "the same mail at both offices is one message, whatever its numbers" {
   expect_both(north, south, ["inbox 1 old", "inbox 2 owls", "inbox 4 eels", "inbox 5 bees"])
 }
 
+test "if the offices have mail in opposite orders, it's renumbered by its higher numbers" {
+  var (north, south) = agreed()
+  for body in ["owls", "eels", "ants", "bees"] { north.deliver("inbox", body) }
+  for body in ["eels", "cats", "owls"] { south.deliver("inbox", body) }
+  _ = exchange(edit north, edit south)
+  shown = north.view().map(line => Text(line.last_bytes(4)))
+  expect shown.filter(body => body is "eels" | "owls") == ["eels", "owls"]
+}
+
 test "a number isn't reused though its mail was deleted before the peer saw it" {
   var (north, south) = agreed()
   north.deliver("inbox", "owls")

@@ -64,6 +64,18 @@ fn expect_steps_lead(steps: [Step], side: Side, before: Map<Slot, Id>, after: Ma
   }
 }
 
+// The messages that one side renumbered are in the order that they had there, apart from any that
+// the other office had in that folder too, and so in an order of its own.
+fn expect_order_kept(steps: [Step], side: Side, at_other_office: Map<Slot, Id>) {
+  own = steps.filter(step => {
+    step.side == side
+      and not at_other_office.any((place, id) => id == step.id and place.folder == step.folder)
+  })
+
+  expect own.sorted_by(step => (step.folder[..], step.from))
+    == own.sorted_by(step => (step.folder[..], step.to))
+}
+
 type Content = offer(Batch) | answer(Answer)
 data Packet { to: Size, content: Content }
 
@@ -145,6 +157,8 @@ fn World.exchange_from(edit self, caller: Size) {
     expect_steps_lead(answer.steps, :caller, shown_in(offer), shown_at(from))
     expect_steps_lead(steps, :caller, at_caller, shown_at(from))
     expect_steps_lead(steps, :answerer, at_answerer, shown_at(to))
+    expect_order_kept(steps, :caller, at_answerer)
+    expect_order_kept(steps, :answerer, at_caller)
   })
 }
 

@@ -72,6 +72,17 @@ pub fn assign(proposals: [Proposal], next: Next) -> Numbering {
     }
   }
 
+  // Renumbered messages keep their order.
+  claim if succeeds {
+    every i, a in proposals {
+      every j, b in proposals {
+        if i < j and result.numbers[i] != a.number and result.numbers[j] != b.number {
+          result.numbers[i] < result.numbers[j]
+        }
+      }
+    }
+  }
+
   var numbers = List<Number>(), fresh: Number = max(next.here, next.there)
   for proposal in proposals {
     if can_stand(proposal, next) {
