@@ -23,6 +23,10 @@ pub data Batch {
 
 pub fn Batch.next_number(self, folder: Folder) -> Number { @folders.get(folder) else 1 }
 
+pub spec fn Batch.shows(self, id: Id, slot: Slot) -> Bool {
+  @entries.get(id) is some(:kept(message)) and message.slot == slot
+}
+
 // Returns whether an office could have sent this.
 pub fn Batch.is_possible(self) -> Bool {
   var taken = Set<Slot>()

@@ -24,6 +24,8 @@ pub fn State.offer(self, run: Run) -> Batch {
 pub fn State.offer_all(self, run: Run) -> Batch { @batch(run, 0, none) }
 
 pub fn State.answer(edit self, run: Run, offer: Batch) -> Answer {
+  claim if succeeds { @is_merge_of(old self, offer) }
+
   if (offer.since == 0) != (offer.merged == 0) { fail Rejection.bad }
   @check(run, offer)
 
@@ -41,6 +43,8 @@ pub fn State.answer(edit self, run: Run, offer: Batch) -> Answer {
 // Returns the steps that each side has taken. Ours come from this merge and not from the answer,
 // since the answerer only knows those of our numbers that were in the offer.
 pub fn State.accept(edit self, run: Run, answer: Answer) -> List<Step> {
+  claim if succeeds { @is_merge_of(old self, answer.batch) }
+
   batch = answer.batch
   @check(run, batch)
   ours = @merge(batch).filter(step => step.side is :answerer)
@@ -110,10 +114,25 @@ fn State.batch(self, run: Run, since: Version, receiver: Run?) -> Batch {
 
 // Returns the steps, as they are when this office is the one that answers.
 fn State.merge(edit self, batch: Batch) -> List<Step> {
+  claim if succeeds { @is_merge_of(old self, batch) }
+
   // Every folder of the peer's is settled, so that we skip the numbers that it has used.
   var by_folder = Map<Folder, List<Merging>>(), steps = List<Step>()
   for folder, _ in batch.folders { by_folder[folder] = [] }
-  for message in @unsettled(batch) {
+  found = @unsettled(batch)
+  for done, message in found {
+    invariant @is_merging(old self, batch)
+    invariant every folder, messages in by_folder {
+      every each in messages { each.is_from(old self, batch) and each.is_in(folder) }
+    }
+
+    invariant every each in found[..done] {
+      match each.merged {
+        :kept(kept) => by_folder.get(kept.slot.folder) is some(messages) and messages.has(each)
+        :deleted => @has_merged(each.id, old self, batch)
+      }
+    }
+
     match message.merged {
       :kept(kept) => by_folder.get_or_insert(kept.slot.folder, []).push(message)
       :deleted => @settle(message, :deleted)
@@ -121,7 +140,13 @@ fn State.merge(edit self, batch: Batch) -> List<Step> {
   }
 
   for folder, messages in by_folder {
-    @settle_folder(folder, batch.next_number(folder), messages, edit steps)
+    invariant @is_merging(old self, batch)
+    invariant every each in found {
+      @has_merged(each.id, old self, batch)
+        or (each.merged is :kept(kept) and _rest.has(kept.slot.folder))
+    }
+
+    @settle_folder(folder, batch, messages, edit steps, proof_only(old self))
   }
 
   if batch.until > @received_from(batch.run) {
@@ -143,6 +168,11 @@ fn State.check(self, run: Run, batch: Batch) {
 
 // Returns the messages in the batch, and those of ours whose numbers the peer hasn't seen.
 fn State.unsettled(self, batch: Batch) -> List<Merging> {
+  claim every message in result { message.is_from(self, batch) }
+  claim every id, _ in batch.entries {
+    any message in result { message.id == id }
+  }
+
   var found = List<Merging>()
   for id, theirs in batch.entries {
     ours = @messages.get(id)?.entry
@@ -162,18 +192,39 @@ fn State.unsettled(self, batch: Batch) -> List<Merging> {
 fn State.settle_folder(
   edit self,
   folder: Folder,
-  their_next: Number,
+  batch: Batch,
   unsorted: [Merging],
   edit steps: List<Step>,
+  before: ProofOnly<State>,
 ) {
+  proved require @is_merging(before, batch)
+  proved require every each in unsorted { each.is_from(before, batch) and each.is_in(folder) }
+  claim if succeeds { @is_merging(before, batch) }
+  claim if succeeds {
+    every each in unsorted { @has_merged(each.id, before, batch) }
+  }
+
+  claim if succeeds {
+    every id: Id {
+      if (old self).has_merged(id, before, batch) { @has_merged(id, before, batch) }
+    }
+  }
+
   // Renumbered mail stays in order. The order is the same at either office, so if they call each
   // other at once, they choose the same numbers.
   messages = unsorted.sorted_by(message => (message.merged.mail().slot.number, message.id[..]))
-  next = numbering.Next { here: @next_number(folder), there: their_next }
+  next = numbering.Next { here: @next_number(folder), there: batch.next_number(folder) }
   assigned = numbering.assign(messages.map(message => message.proposal()), next)
   if assigned.next != next.here { @folders.put(folder, FolderRow { next: assigned.next }) }
 
   for i, message in messages {
+    invariant @has_passed(old self) and @next_number(folder) == assigned.next
+    invariant every id: Id {
+      @entry(id) == (old self).entry(id) or @has_merged(id, before, batch)
+    }
+
+    invariant every j in 0..i { @has_merged(messages[j].id, before, batch) }
+
     slot = Slot { folder, number: assigned.numbers[i] }
     @settle(message, :kept(Mail { ..message.merged.mail(), slot }))
     for (side, entry) in [(Side.caller, message.theirs), (Side.answerer, message.ours)] {
@@ -195,6 +246,10 @@ fn Merging.proposal(self) -> numbering.Proposal {
 
 // Saves a message's final entry, and notes how much of it is news to the peer.
 fn State.settle(edit self, message: Merging, entry: Entry) {
+  claim if succeeds { @entry(message.id) == entry }
+  claim every id: Id { id == message.id or @entry(id) == (old self).entry(id) }
+  claim identical(@folders, old @folders)
+
   id = message.id
   if message.ours is none and entry is :kept(_) and not @staged.has(id) {
     panic("a new message's body is staged before it's merged")

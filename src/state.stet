@@ -1,5 +1,5 @@
 // One office's copy of the mailbox, and the rules that every change to it has to follow.
-part exchange
+part exchange, state_claims
 
 import system
 import server/saved_state
@@ -57,13 +57,15 @@ pub const store_options: saved_state.Options = saved_state.Options {
 pub fn State.new() -> State { State {} }
 
 pub State is saved_state.Stored {
-  // This runs after every change, and nothing is saved if a rule is broken.
+  // These are proved of every change, including any that's added later. They also run after each
+  // one, and nothing is saved if a rule is broken.
   fn rules(before: State, after: State, edit tx: saved_state.Tx) {
     never_falls = after.folders.all_changes(
       before.folders,
       (folder, _, _) => after.next_number(folder) >= before.next_number(folder),
     )
-    tx.guard_rule("a folder's next number never falls", never_falls)
+    kept_never_falls = tx.keeps_rule("a folder's next number never falls", never_falls)
+    proved require kept_never_falls
 
     are_unused = after.messages.all_new_values(
       before.messages,
@@ -74,13 +76,17 @@ pub State is saved_state.Stored {
         none => true
       },
     )
-    tx.guard_rule("a message only takes a number that its folder never had", are_unused)
+    kept_are_unused =
+      tx.keeps_rule("a message only takes a number that its folder never had", are_unused)
+    proved require kept_are_unused
 
     stay_deleted = after.messages.all_changes(before.messages, (_, was, now) => {
       now is some(message) and (was?.entry is not some(:deleted) or message.entry is :deleted)
     })
 
-    tx.guard_rule("no message is forgotten, and a deleted one never returns", stay_deleted)
+    kept_stay_deleted =
+      tx.keeps_rule("no message is forgotten, and a deleted one never returns", stay_deleted)
+    proved require kept_stay_deleted
   }
 }
 
