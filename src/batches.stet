@@ -1,5 +1,5 @@
 // What two offices tell each other in an exchange.
-import ./entries { Entry }
+import ./entries { Entry, Mail }
 import ./mail { Count, Folder, Id, Number, Slot }
 
 // Each office counts its own changes from 1, and a change's version is its place in that count.
@@ -27,10 +27,29 @@ pub spec fn Batch.shows(self, id: Id, slot: Slot) -> Bool {
   @entries.get(id) is some(:kept(message)) and message.slot == slot
 }
 
+pub spec fn Batch.is_well_numbered(self) -> Bool {
+  every id: Id {
+    if @entries.get(id) is some(:kept(Mail { slot, .. })) {
+      slot.number < @next_number(slot.folder)
+        and every other: Id { other == id or not @shows(other, slot) }
+    }
+  }
+}
+
 // Returns whether an office could have sent this.
 pub fn Batch.is_possible(self) -> Bool {
+  claim if result { @is_well_numbered() }
+
   var taken = Set<Slot>()
   for _, entry in @entries {
+    invariant every id: Id {
+      if not _rest.has(id) and @entries.get(id) is some(:kept(Mail { slot, .. })) {
+        taken.has(slot)
+          and slot.number < @next_number(slot.folder)
+          and every other: Id { other == id or _rest.has(other) or not @shows(other, slot) }
+      }
+    }
+
     slot = entry.slot() else continue
     if slot.number >= @next_number(slot.folder) or not taken.add(slot) { return false }
   }

@@ -114,6 +114,7 @@ fn State.batch(self, run: Run, since: Version, receiver: Run?) -> Batch {
 
 // Returns the steps, as they are when this office is the one that answers.
 fn State.merge(edit self, batch: Batch) -> List<Step> {
+  proved require batch.is_well_numbered()
   claim if succeeds { @is_merge_of(old self, batch) }
 
   // Every folder of the peer's is settled, so that we skip the numbers that it has used.
@@ -122,6 +123,7 @@ fn State.merge(edit self, batch: Batch) -> List<Step> {
   found = @unsettled(batch)
   for done, message in found {
     invariant @is_merging(old self, batch)
+    invariant every folder, _ in batch.folders { by_folder.has(folder) }
     invariant every folder, messages in by_folder {
       every each in messages { each.is_from(old self, batch) and each.is_in(folder) }
     }
@@ -141,6 +143,10 @@ fn State.merge(edit self, batch: Batch) -> List<Step> {
 
   for folder, messages in by_folder {
     invariant @is_merging(old self, batch)
+    invariant every each: Folder {
+      _rest.has(each) or @next_number(each) >= batch.next_number(each)
+    }
+
     invariant every each in found {
       @has_merged(each.id, old self, batch)
         or (each.merged is :kept(kept) and _rest.has(kept.slot.folder))
@@ -157,6 +163,8 @@ fn State.merge(edit self, batch: Batch) -> List<Step> {
 }
 
 fn State.check(self, run: Run, batch: Batch) {
+  claim if succeeds { batch.is_well_numbered() }
+
   if batch.run == run or not batch.is_possible() { fail Rejection.bad }
 
   // There mustn't be a gap between the changes that we have and these.
@@ -169,17 +177,24 @@ fn State.check(self, run: Run, batch: Batch) {
 // Returns the messages in the batch, and those of ours whose numbers the peer hasn't seen.
 fn State.unsettled(self, batch: Batch) -> List<Merging> {
   claim every message in result { message.is_from(self, batch) }
-  claim every id, _ in batch.entries {
-    any message in result { message.id == id }
+  claim every id: Id {
+    if batch.entries.has(id) or @has_news(id, batch) { includes(result, id) }
   }
 
   var found = List<Merging>()
   for id, theirs in batch.entries {
+    invariant every each, _ in batch.entries { _rest.has(each) or includes(found, each) }
+
     ours = @messages.get(id)?.entry
     found.push(Merging { id, ours, theirs, merged: entries.merge(ours else theirs, theirs) })
   }
 
   for row in @messages.all_by(it => it.changed).from(batch.merged) {
+    invariant every each, _ in batch.entries { includes(found, each) }
+    invariant every each: Id {
+      if @has_news(each, batch) { includes(found, each) or _rest.rows_left().has(each) }
+    }
+
     (id, message) = (row.key(), row.value())
     if message.numbered >= batch.merged and not batch.entries.has(id) {
       found.push(Merging { id, ours: message.entry, theirs: none, merged: message.entry })
@@ -197,9 +212,10 @@ fn State.settle_folder(
   edit steps: List<Step>,
   before: ProofOnly<State>,
 ) {
-  proved require @is_merging(before, batch)
+  proved require batch.is_well_numbered() and @is_merging(before, batch)
   proved require every each in unsorted { each.is_from(before, batch) and each.is_in(folder) }
-  claim if succeeds { @is_merging(before, batch) }
+  claim if succeeds { @is_merging(before, batch) and @has_passed(old self) }
+  claim if succeeds { @next_number(folder) >= batch.next_number(folder) }
   claim if succeeds {
     every each in unsorted { @has_merged(each.id, before, batch) }
   }
@@ -221,6 +237,17 @@ fn State.settle_folder(
     invariant @has_passed(old self) and @next_number(folder) == assigned.next
     invariant every id: Id {
       @entry(id) == (old self).entry(id) or @has_merged(id, before, batch)
+    }
+
+    invariant if before.is_well_numbered() { @is_well_numbered() }
+    invariant every id: Id {
+      if @entry(id) is some(:kept(now))
+          and now.slot.folder == folder
+          and now.slot.number >= next.here {
+        not before.is_well_numbered() or any j in 0..i {
+          messages[j].id == id and assigned.numbers[j] == now.slot.number
+        }
+      }
     }
 
     invariant every j in 0..i { @has_merged(messages[j].id, before, batch) }

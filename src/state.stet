@@ -87,6 +87,12 @@ pub State is saved_state.Stored {
     kept_stay_deleted =
       tx.keeps_rule("no message is forgotten, and a deleted one never returns", stay_deleted)
     proved require kept_stay_deleted
+
+    // These are only proved, since they're about all of the rows.
+    if not tx.skips_proof {
+      proved require if before.is_well_numbered() { after.is_well_numbered() }
+      proved require after.keeps_meanings(before)
+    }
   }
 }
 

@@ -11,6 +11,32 @@ spec fn State.has_passed(self, earlier: State) -> Bool {
   every folder: Folder { @next_number(folder) >= earlier.next_number(folder) }
 }
 
+// ## Numbers
+
+// Whether every number in use has been given out, and to just one message.
+spec fn State.is_well_numbered(self) -> Bool {
+  every id: Id {
+    if @entry(id) is some(:kept(message)) { @can_only_mean(message.slot, id) }
+  }
+}
+
+// Whether a mail program that remembers this message here can't be misled.
+spec fn State.can_only_mean(self, slot: Slot, id: Id) -> Bool {
+  slot.number < @next_number(slot.folder)
+    and every other: Id { other == id or not @shows(other, slot) }
+}
+
+// Whether every number means what it meant earlier, or nothing.
+spec fn State.keeps_meanings(self, earlier: State) -> Bool {
+  every slot: Slot {
+    every id: Id {
+      if earlier.can_only_mean(slot, id) { @can_only_mean(slot, id) }
+    }
+  }
+}
+
+pub proof fn new_state_is_sound() { claim State {}.is_well_numbered() }
+
 // ## Merging
 
 // What the two offices know of a message between them, if either has heard of it.
@@ -45,15 +71,43 @@ spec fn State.has_merged(self, id: Id, before: State, batch: Batch) -> Bool {
 
 // Whether some of `batch` has been merged into `before`, and nothing else has happened.
 spec fn State.is_merging(self, before: State, batch: Batch) -> Bool {
-  @has_passed(before) and every id: Id {
+  @has_passed(before) and (not before.is_well_numbered() or @is_well_numbered()) and every id: Id {
     @entry(id) == before.entry(id) or @has_merged(id, before, batch)
   }
 }
 
-// Whether all of it has.
+// Whether this message has taken its number since the peer last heard from us.
+spec fn State.has_news(self, id: Id, batch: Batch) -> Bool {
+  @messages.row(id) is some(row) and min(row.changed, row.numbered) >= batch.merged
+}
+
+// Whether all of it has been merged, and we won't give out a number that the peer has used.
 spec fn State.is_merge_of(self, before: State, batch: Batch) -> Bool {
   @is_merging(before, batch)
-    and every id: Id { not batch.entries.has(id) or @has_merged(id, before, batch) }
+    and (every folder: Folder { @next_number(folder) >= batch.next_number(folder) })
+    and every id: Id {
+      if batch.entries.has(id) or before.has_news(id, batch) { @has_merged(id, before, batch) }
+    }
+}
+
+// If the offices gave one number to different mail, it means nothing after the merge. Each of the
+// two messages survives, unless the other office had deleted it.
+pub proof fn collision_spares_both(
+  before: State,
+  batch: Batch,
+  after: State,
+  slot: Slot,
+  ours: Id,
+  theirs: Id,
+) {
+  require before.is_well_numbered() and batch.is_well_numbered()
+  require after.is_merge_of(before, batch)
+  require before.shows(ours, slot) and batch.shows(theirs, slot) and ours != theirs
+  require before.has_news(ours, batch)
+
+  claim every id: Id { not after.shows(id, slot) }
+  claim after.entry(ours) is some(:kept(_)) or batch.entries.get(ours) is some(:deleted)
+  claim after.entry(theirs) is some(:kept(_)) or before.entry(theirs) is some(:deleted)
 }
 
 spec fn Merging.is_from(self, before: State, batch: Batch) -> Bool {
@@ -64,4 +118,8 @@ spec fn Merging.is_from(self, before: State, batch: Batch) -> Bool {
 
 spec fn Merging.is_in(self, folder: Folder) -> Bool {
   @merged is :kept(message) and message.slot.folder == folder
+}
+
+spec fn includes(messages: [Merging], id: Id) -> Bool {
+  any message in messages { message.id == id }
 }
