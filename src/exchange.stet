@@ -66,19 +66,22 @@ pub fn State.wanted(self, batch: Batch) -> List<Id> {
 }
 
 // Saves a body ahead of its entry, so an exchange that's cut off needn't send it again.
-pub fn State.stage(edit self, id: Id, bytes: [u8]) {
-  if not @lacks(id) { return }
-  @staged.insert(id, Staged {})
-  @save_body(id, bytes)
+pub fn State.stage(edit self, body: Body) {
+  if not @lacks(body.id) { return }
+  @staged.insert(body.id, Staged {})
+  save_body(edit @bodies, body)
 }
 
 // Returns none if the message has been deleted.
 pub fn State.body(self, id: Id) -> List<u8>? {
+  claim (result is none) == (@entry(id) is some(:deleted))
+  claim if @has_right_bodies() and result is some(bytes) { mail.id_of(bytes) == id }
+
   message = @messages.get(id) else panic("only a known message's body is asked for")
   if message.entry is :deleted { return none }
 
-  var bytes = List<u8>()
-  for part in @bodies.all().under(id) { bytes.extend(part.value().bytes) }
+  bytes = read_body(@bodies, id)
+  if bytes.is_empty() and id != mail.id_of("") { panic("a kept message's body is missing") }
   bytes
 }
 
@@ -240,6 +243,7 @@ fn State.settle_folder(
     }
 
     invariant if before.is_well_numbered() { @is_well_numbered() }
+    invariant if before.has_right_bodies() { @has_right_bodies() }
     invariant every id: Id {
       if @entry(id) is some(:kept(now))
           and now.slot.folder == folder
@@ -276,13 +280,18 @@ fn State.settle(edit self, message: Merging, entry: Entry) {
   claim if succeeds { @entry(message.id) == entry }
   claim every id: Id { id == message.id or @entry(id) == (old self).entry(id) }
   claim identical(@folders, old @folders)
+  claim if succeeds
+      and (old self).has_right_bodies()
+      and (entry is :deleted or (old self).entry(message.id) is not some(:deleted)) {
+    @has_right_bodies()
+  }
 
   id = message.id
-  if message.ours is none and entry is :kept(_) and not @staged.has(id) {
+  known = @messages.get(id)
+  if known is none and entry is :kept(_) and not @staged.has(id) {
     panic("a new message's body is staged before it's merged")
   }
 
-  known = @messages.get(id)
   var row = if message.theirs == entry {
     Message { entry, changed: 0, numbered: 0 }
   } else {

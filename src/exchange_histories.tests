@@ -39,6 +39,7 @@ fn shown_in(batch: Batch) -> Map<Slot, Id> {
 fn Witness.look(edit self, office: TestOffice) {
   now = shown_at(office)
   for place, id in now {
+    expect id_of(office.state.fetch(place)) == id
     if @shown.get(place) == id { continue }
     expect @meanings.all((seen, _) => seen.folder != place.folder or seen.number < place.number)
   }

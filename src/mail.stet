@@ -21,3 +21,11 @@ pub type Count = Int where 0 <= it <= max_number
 pub data Slot { folder: Folder, number: Number }
 
 pub fn id_of(body: [u8]) -> Id { codec.hex(sha256.sha256(body)) }
+
+// A message's bytes, with the id that they have. There's no way to pair them with another.
+pub type Body { pub readonly id: Id, pub readonly bytes: List<u8> }
+  claim @id == id_of(@bytes)
+
+pub fn Body.new(take bytes: List<u8>) -> Body { Body { id: id_of(bytes), bytes } }
+
+expect id_of("abc") == "ba7816bf8f01cfea414140de5dae2223b00361a396177a9cb410ff61f20015ad"

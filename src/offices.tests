@@ -1,7 +1,7 @@
 // Two offices' states, with no network between them, for the tests of exchanges.
 import ./batches { Answer, Batch, Run, Step }
 import ./entries { Flag }
-import ./mail { Folder, Number, Slot, id_of }
+import ./mail { Body, Folder, Number, Slot }
 import ./state { State }
 
 pub data TestOffice { run: Run, state: State = State.new() }
@@ -9,7 +9,7 @@ pub data TestOffice { run: Run, state: State = State.new() }
 pub fn slot(folder: Folder, number: Number) -> Slot { Slot { folder, number } }
 
 pub fn TestOffice.deliver(edit self, folder: Folder, body: Str) {
-  _ = @state.deliver(folder, id_of(body), body)
+  _ = @state.deliver(folder, Body(copy body.bytes))
 }
 
 pub fn TestOffice.offer(self) -> Batch { @state.offer(@run) }
@@ -27,7 +27,7 @@ pub fn TestOffice.accept(edit self, from: TestOffice, answer: Answer) -> List<St
 fn TestOffice.with_bodies(edit self, from: TestOffice, take batch: Batch) -> Batch {
   for id in @state.wanted(batch) {
     match from.state.body(id) {
-      some(bytes) => @state.stage(id, bytes)
+      some(bytes) => @state.stage(Body(bytes))
       none => batch.entries[id] = :deleted
     }
   }

@@ -6,7 +6,7 @@ import server/saved_state
 import server/store
 import ./batches { Answer, Batch, Run, Side, Step, Version }
 import ./entries { Entry, Flag, Mail }
-import ./mail { Folder, Id, Number, Slot }
+import ./mail { Body, Folder, Id, Number, Slot }
 import ./numbering
 import ./rejection { Rejection }
 
@@ -24,6 +24,7 @@ data FolderRow { next: Number }
 // the peer has shown that it has the same.
 data Message { entry: Entry, changed: Version, numbered: Version }
 data BodyPart { bytes: List<u8> }
+type Bodies = store.Table<(Id, Int), BodyPart, store.OnDisk>
 data Staged {}
 
 data MessageIndexes { slot: store.Index<(Folder, Number)>, changed: store.Index<Version> }
@@ -92,6 +93,7 @@ pub State is saved_state.Stored {
     if not tx.skips_proof {
       proved require if before.is_well_numbered() { after.is_well_numbered() }
       proved require after.keeps_meanings(before)
+      proved require if before.has_right_bodies() { after.has_right_bodies() }
     }
   }
 }
@@ -101,6 +103,10 @@ pub State is saved_state.Stored {
 pub fn State.next_number(self, folder: Folder) -> Number { @folders.get(folder)?.next else 1 }
 
 fn State.mail_at(self, slot: Slot) -> (Id, Mail) {
+  claim if succeeds {
+    @entry(result.0) == some(Entry.kept(result.1)) and result.1.slot == slot
+  }
+
   (id, message) =
     @messages.find(it => it.slot, (slot.folder, slot.number)) else fail Rejection.missing
   (id, message.entry.mail())
@@ -120,6 +126,8 @@ pub fn State.list(self, folder: Folder, first: Number, limit: Size) -> List<(Id,
 }
 
 pub fn State.fetch(self, slot: Slot) -> List<u8> {
+  claim if succeeds and @has_right_bodies() { @shows(mail.id_of(result), slot) }
+
   (id, _) = @mail_at(slot)
   @body(id) else panic("a deleted message has no slot")
 }
@@ -127,13 +135,14 @@ pub fn State.fetch(self, slot: Slot) -> List<u8> {
 // ## What mail programs do
 
 // Returns where the message is. Mail that's already here stays where it is, so a retry is safe.
-pub fn State.deliver(edit self, folder: Folder, id: Id, bytes: [u8]) -> Slot {
+pub fn State.deliver(edit self, folder: Folder, body: Body) -> Slot {
+  id = body.id
   if @messages.get(id) is some(known) { return known.entry.slot() else fail Rejection.deleted }
   if @messages.size() >= max_messages { fail Rejection.full }
 
   slot = @take_slot(folder)
+  if not @staged.has(id) { save_body(edit @bodies, body) }
   @record(id, :kept(Mail { slot }))
-  @save_body(id, bytes)
   slot
 }
 
@@ -194,15 +203,52 @@ fn State.revised(edit self, known: Message?, entry: Entry) -> Message {
 fn State.save(edit self, id: Id, row: Message) {
   @messages.put(id, row)
   @staged.remove(id)
-  if row.entry is :deleted {
-    for key in @bodies.all().under(id).keys() { @bodies.remove(key) }
+  if row.entry is :deleted { remove_body(edit @bodies, id) }
+}
+
+fn save_body(edit bodies: Bodies, body: Body) {
+  claim if has_no_parts(old bodies, body.id) { has_parts(bodies, body.id, body.bytes) }
+  claim differ_only_in(bodies, old bodies, body.id)
+
+  (id, bytes) = (body.id, body.bytes)
+  for part in 0..bytes.size.ceil_div(body_part_size) {
+    invariant differ_only_in(bodies, old bodies, id)
+    invariant every i: Int {
+      if 0 <= i < part {
+        is_part(bodies.row((id, i)), bytes, i)
+      } else {
+        bodies.row((id, i)) == (old bodies).row((id, i))
+      }
+    }
+
+    start = part * body_part_size
+    bodies.put((id, part), BodyPart {
+      bytes: bytes[start..min(start + body_part_size, bytes.size)],
+    })
   }
 }
 
-fn State.save_body(edit self, id: Id, bytes: [u8]) {
-  var part = 0
-  for chunk in bytes.chunks(body_part_size) {
-    @bodies.put((id, part), BodyPart { bytes: chunk })
+fn read_body(bodies: Bodies, id: Id) -> List<u8> {
+  claim every saved: List<u8> {
+    if has_parts(bodies, id, saved) { result == saved }
+  }
+
+  var bytes = List<u8>(), part = 0
+  while bodies.get((id, part)) is some(row) {
+    invariant part >= 0
+    invariant every saved: List<u8> {
+      if has_parts(bodies, id, saved) { bytes == saved[..min(part * body_part_size, saved.size)] }
+    }
+
+    bytes.extend(row.bytes)
     part += 1
   }
+
+  bytes
+}
+
+fn remove_body(edit bodies: Bodies, id: Id) {
+  claim has_no_parts(bodies, id) and differ_only_in(bodies, old bodies, id)
+
+  for key in bodies.all().under(id).keys() { bodies.remove(key) }
 }

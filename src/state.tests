@@ -1,9 +1,11 @@
+import sim
+import tasks
 import ./mail
 
 fn inbox(number: Number) -> Slot { Slot { folder: "inbox", number } }
 
 fn deliver(edit state: State, folder: Folder, body: Str) -> Slot {
-  state.deliver(folder, mail.id_of(body), body)
+  state.deliver(folder, Body(copy body.bytes))
 }
 
 // Returns whether the rules allow this edit, in an inbox where 1 is deleted and 2 is "eels".
@@ -52,8 +54,28 @@ test "a body of any size reads back whole, and deleting it frees all of it" {
   size = each(0, 1, body_part_size, body_part_size + 1, 2 * body_part_size + 7)
   body = List.filled_by(size, i => u8(i % 251))
   var state = State.new()
-  slot = state.deliver("inbox", mail.id_of(body), body)
+  slot = state.deliver("inbox", Body(body))
   expect state.fetch(slot) == body
   state.delete(inbox(1))
   expect state.bodies.size() == 0
+}
+
+test "a message whose body has gone missing isn't fetched as empty" {
+  var state = State.new()
+  slot = deliver(edit state, "inbox", "owls")
+  state.bodies.remove((mail.id_of("owls"), 0))
+  sim.allow_panics(1)
+  expect tasks.isolated(() => state.fetch(slot)) fails tasks.StopReport { .. }
+}
+
+test "mail that's delivered while the peer's copy is staged has one body, which a deletion frees" {
+  var state = State.new()
+  state.stage(Body(copy "owls".bytes))
+  slot = deliver(edit state, "inbox", "owls")
+  expect state.fetch(slot) == "owls"
+  expect state.bodies.size() == 1 and state.staged.size() == 0
+
+  state.delete(slot)
+  state.stage(Body(copy "owls".bytes))
+  expect state.bodies.size() == 0 and state.staged.size() == 0
 }

@@ -35,7 +35,45 @@ spec fn State.keeps_meanings(self, earlier: State) -> Bool {
   }
 }
 
-pub proof fn new_state_is_sound() { claim State {}.is_well_numbered() }
+// ## Bodies
+
+// Whether each message that's kept or staged has the bytes that its id stands for, and no other
+// bytes are saved.
+spec fn State.has_right_bodies(self) -> Bool {
+  every id: Id {
+    if @entry(id) is some(:kept(_)) or @staged.row(id) is not none {
+      any body: Body { body.id == id and has_parts(@bodies, id, body.bytes) }
+    } else {
+      has_no_parts(@bodies, id)
+    }
+  }
+}
+
+spec fn is_part(row: BodyPart?, bytes: [u8], i: Int) -> Bool {
+  start = i * body_part_size
+  if not 0 <= start < bytes.size { return row is none }
+  row is some(part) and part.bytes == bytes[start..min(start + body_part_size, bytes.size)]
+}
+
+spec fn has_parts(bodies: Bodies, id: Id, bytes: [u8]) -> Bool {
+  every i: Int { is_part(bodies.row((id, i)), bytes, i) }
+}
+
+spec fn has_no_parts(bodies: Bodies, id: Id) -> Bool {
+  every i: Int { bodies.row((id, i)) is none }
+}
+
+spec fn differ_only_in(a: Bodies, b: Bodies, id: Id) -> Bool {
+  every other: Id {
+    every i: Int {
+      other == id or identical(a.row((other, i)), b.row((other, i)))
+    }
+  }
+}
+
+pub proof fn new_state_is_sound() {
+  claim State {}.is_well_numbered() and State {}.has_right_bodies()
+}
 
 // ## Merging
 
@@ -71,9 +109,12 @@ spec fn State.has_merged(self, id: Id, before: State, batch: Batch) -> Bool {
 
 // Whether some of `batch` has been merged into `before`, and nothing else has happened.
 spec fn State.is_merging(self, before: State, batch: Batch) -> Bool {
-  @has_passed(before) and (not before.is_well_numbered() or @is_well_numbered()) and every id: Id {
-    @entry(id) == before.entry(id) or @has_merged(id, before, batch)
-  }
+  @has_passed(before)
+    and (not before.is_well_numbered() or @is_well_numbered())
+    and (not before.has_right_bodies() or @has_right_bodies())
+    and every id: Id {
+      @entry(id) == before.entry(id) or @has_merged(id, before, batch)
+    }
 }
 
 // Whether this message has taken its number since the peer last heard from us.

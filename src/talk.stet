@@ -88,10 +88,9 @@ fn respond(edit connection: listener.Connection, office: Office, request: Reques
       connection.send(concat(["OK {body.size}\n", body]))
     }
     :deliver(folder, size) => {
-      body = connection.read_exact(size)
-      id = mail.id_of(body)
-      slot = database.change(rules.no_caller(), (state, _) => state.deliver(folder, id, body))
-      connection.send("OK {slot.folder} {slot.number} {id}\n")
+      body = mail.Body(connection.read_exact(size))
+      slot = database.change(rules.no_caller(), (state, _) => state.deliver(folder, body))
+      connection.send("OK {slot.folder} {slot.number} {body.id}\n")
     }
     :move(from, to) => {
       slot = database.change(rules.no_caller(), (state, _) => state.move(from, to))

@@ -4,7 +4,7 @@ import server/listener { Connection }
 import server/rules
 import server/store
 import ./batches { Batch }
-import ./mail { Id }
+import ./mail { Body, Id }
 import ./protocol
 import ./rejection { Rejection }
 import ./state { database }
@@ -81,13 +81,13 @@ pub fn receive_batch(edit connection: Connection) -> Batch {
   wanted = database.state().wanted(batch)
   send_list(edit connection, wanted, id => :want(id))
 
-  var group = List<(Id, List<u8>)>(), bytes_in_group = 0
+  var group = List<Body>(), bytes_in_group = 0
   for id in wanted {
     match read(edit connection) {
       :body(size) => {
-        body = connection.read_exact(size)
-        if mail.id_of(body) != id { fail Rejection.bad }
-        group.push((id, body))
+        body = Body(connection.read_exact(size))
+        if body.id != id { fail Rejection.bad }
+        group.push(body)
         bytes_in_group += size
       }
       :gone => batch.entries[id] = :deleted
@@ -117,8 +117,8 @@ fn read_batch(edit connection: Connection) -> Batch {
   }
 }
 
-fn stage(bodies: [(Id, List<u8>)]) {
+fn stage(bodies: [Body]) {
   database.change(rules.no_caller(), (state, _) => {
-    for (id, body) in bodies { state.stage(id, body) }
+    for body in bodies { state.stage(body) }
   })
 }
