@@ -67,6 +67,8 @@ pub fn State.wanted(self, batch: Batch) -> List<Id> {
 
 // Saves a body ahead of its entry, so an exchange that's cut off needn't send it again.
 pub fn State.stage(edit self, body: Body) {
+  claim identical(@messages, old @messages)
+
   if not @lacks(body.id) { return }
   @staged.insert(body.id, Staged {})
   save_body(edit @bodies, body)

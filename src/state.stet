@@ -136,6 +136,22 @@ pub fn State.fetch(self, slot: Slot) -> List<u8> {
 
 // Returns where the message is. Mail that's already here stays where it is, so a retry is safe.
 pub fn State.deliver(edit self, folder: Folder, body: Body) -> Slot {
+  // Mail that's accepted is where the reply says, and no other mail is touched.
+  claim if succeeds { @shows(body.id, result) }
+  claim every id: Id { id == body.id or @entry(id) == (old self).entry(id) }
+  claim if (old self).entry(body.id) is not none { identical(self, old self) }
+
+  // New mail gets the folder's next number, and is refused just when a quota is used up.
+  claim if (old self).entry(body.id) is none {
+    number = (old self).next_number(folder)
+    if (old @messages).size() >= 250_000
+        or (not (old @folders).has(folder) and (old @folders).size() >= 10_000) {
+      fails Rejection.full
+    } else if max(number, old @version) < mail.max_number {
+      succeeds and result == Slot { folder, number }
+    }
+  }
+
   id = body.id
   if @messages.get(id) is some(known) { return known.entry.slot() else fail Rejection.deleted }
   if @messages.size() >= max_messages { fail Rejection.full }
@@ -148,6 +164,15 @@ pub fn State.deliver(edit self, folder: Folder, body: Body) -> Slot {
 
 // Returns the message's new slot.
 pub fn State.move(edit self, from: Slot, to: Folder) -> Slot {
+  claim @differs_only_at(old self, from)
+  claim if succeeds {
+    result.folder == to and any id: Id {
+      (old self).shows(id, from)
+        and @shows(id, result)
+        and @mail_of(id)?.toggles == (old self).mail_of(id)?.toggles
+    }
+  }
+
   var (id, message) = @mail_at(from)
   if to == from.folder { return from }
 
@@ -158,6 +183,16 @@ pub fn State.move(edit self, from: Slot, to: Folder) -> Slot {
 }
 
 pub fn State.set_flag(edit self, slot: Slot, flag: Flag, is_on: Bool) {
+  claim @differs_only_at(old self, slot)
+  claim if succeeds {
+    any id: Id {
+      (old self).shows(id, slot)
+        and @mail_of(id) is some(now)
+        and now.slot == slot
+        and now.has(flag) == is_on
+    }
+  }
+
   var (id, message) = @mail_at(slot)
   if message.has(flag) == is_on { return }
 
@@ -166,6 +201,11 @@ pub fn State.set_flag(edit self, slot: Slot, flag: Flag, is_on: Bool) {
 }
 
 pub fn State.delete(edit self, slot: Slot) {
+  claim @differs_only_at(old self, slot)
+  claim if succeeds {
+    any id: Id { (old self).shows(id, slot) and @entry(id) is some(:deleted) }
+  }
+
   (id, _) = @mail_at(slot)
   @record(id, :deleted)
 }

@@ -7,6 +7,15 @@ spec fn State.shows(self, id: Id, slot: Slot) -> Bool {
   @entry(id) is some(:kept(message)) and message.slot == slot
 }
 
+spec fn State.mail_of(self, id: Id) -> Mail? {
+  if @entry(id) is some(:kept(message)) { message } else { none }
+}
+
+// Whether every message is as it was, apart from any that was in this slot.
+spec fn State.differs_only_at(self, earlier: State, slot: Slot) -> Bool {
+  every id: Id { earlier.shows(id, slot) or @entry(id) == earlier.entry(id) }
+}
+
 spec fn State.has_passed(self, earlier: State) -> Bool {
   every folder: Folder { @next_number(folder) >= earlier.next_number(folder) }
 }

@@ -16,7 +16,8 @@ PEER_TOKEN = "a-token-for-the-offices"
 MAX_MESSAGE_SIZE = 25 << 20
 PORT = int(os.environ["PORT"])
 AT_QUOTA = sys.argv[1:] == ["--quota"]
-COUNT = 250_000 if AT_QUOTA else 10_000
+QUOTA = 250_000
+COUNT = QUOTA if AT_QUOTA else 10_000
 
 
 def id_of(body):
@@ -70,12 +71,13 @@ class Office:
     def log_in(self):
         return Connection(self.port, f"LOGIN {MAIL_TOKEN}")
 
-    def fill(self, bodies):
+    def fill(self, bodies, first=1, deleted=()):
         """Plays a peer whose inbox has these messages, which is faster than delivering them."""
         by_id = {id_of(body): body for body in bodies}
         peer = Connection(self.port, f"EXCHANGE {PEER_TOKEN}")
-        lines = ["BATCH script 0 1", f"FOLDER inbox {len(bodies) + 1}"]
-        lines += [f"MESSAGE {id} inbox {i + 1} 0 0 0 0 0" for i, id in enumerate(by_id)]
+        lines = ["BATCH script 0 1", f"FOLDER inbox {first + len(bodies)}"]
+        lines += [f"MESSAGE {id} inbox {first + i} 0 0 0 0 0" for i, id in enumerate(by_id)]
+        lines += [f"DELETED {id}" for id in deleted]
         peer.socket.sendall("\n".join(lines + ["END\n"]).encode())
         wanted = [by_id[line.split()[1]] for line in peer.until_end()]
         peer.socket.sendall(b"".join(b"BODY %d\n%s" % (len(body), body) for body in wanted))
@@ -164,9 +166,28 @@ def check_busy_offices(north, south):
     assert all(now.get(number, id) == id for number, id in seen), "a number changed its meaning"
 
 
+def check_quota(office):
+    """Deleted messages count toward the quota, which stops mail programs and not the peer."""
+    office.start()
+    office.fill([], deleted=[id_of(b"%d" % i) for i in range(QUOTA - 1)])
+    client = office.log_in()
+    accepted = f"OK inbox 1 {id_of(b'owls')}"
+    assert client.ask("DELIVER inbox 4", b"owls") == accepted
+    assert client.ask("DELIVER inbox 4", b"eels") == "ERR full"
+    assert client.ask("DELIVER inbox 4", b"owls") == accepted, "a retry should still be answered"
+    assert client.ask("DELETE inbox 1") == "OK"
+    assert client.ask("DELIVER inbox 4", b"eels") == "ERR full"
+
+    office.fill([b"eels"], first=2)
+    assert office.inbox() == [(2, id_of(b"eels"))]
+    office.kill()
+
+
 def main():
     north, south = Office("north", PORT), Office("south", PORT + 1)
+    crowded = Office("crowded", PORT + 2)
     try:
+        timed("reaching the quota", lambda: check_quota(crowded))
         check_collisions(north, south)
         if AT_QUOTA:
             assert north.log_in().ask("DELIVER inbox 4", b"owls") == "ERR full"
@@ -177,8 +198,8 @@ def main():
             office.process.terminate()
             assert office.process.wait(30) == 0, "the server didn't stop cleanly"
     finally:
-        north.kill()
-        south.kill()
+        for office in (north, south, crowded):
+            office.kill()
 
 
 main()
