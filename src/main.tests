@@ -1,6 +1,6 @@
 // These tests run the real main on a simulated network, disk and clock.
 import tasks
-import server/scenarios { close, power_loss, set_disk_fault, start, write_bytes }
+import server/scenarios { close, power_loss, set_disk_fault, start, wait, write_bytes }
 import ./mail { id_of }
 
 with scenarios
@@ -142,6 +142,50 @@ test "when two editors move one message at once, one of them is told that it has
     _ = deliver("ann", "inbox", "owls")
     replies = simulate(only: [], () => tasks.map_index(2, i => send("c{i}", "MOVE inbox 1 yes\n")))
     expect replies.sorted() == ["ERR missing\n", "OK yes 1\n"]
+  })
+}
+
+// ## Silence
+
+// Checks that the server hangs up after this long, give or take two seconds, and says nothing.
+fn expect_closed_after(connection: Str, limit: Duration) {
+  early = write_bytes(connection, "", limit - 2s)
+  expect early.bytes().is_empty() and not early.is_closed()
+  late = write_bytes(connection, "", 4s)
+  expect late.bytes().is_empty() and late.is_closed()
+}
+
+test "a connection is closed after five idle minutes, counted from its last request" {
+  with_server(() => {
+    if each(true, false) {
+      expect send_raw("ann", "LOGIN {mail_token}\n") == "OK\n"
+      wait(4m)
+      expect send_raw("ann", "FOLDERS\n") == "OK 0\n"
+    }
+
+    expect_closed_after("ann", 5m)
+  })
+}
+
+test "a minute of silence inside a request closes the connection, and saves nothing" {
+  with_server(() => {
+    (login, unfinished) = each(
+      ("LOGIN {mail_token}", "DELIVER inb"),
+      ("LOGIN {mail_token}", "DELIVER inbox 4\n"),
+      ("LOGIN {mail_token}", "DELIVER inbox 4\now"),
+      ("EXCHANGE {peer_token}", "BATCH south 0 2\nFOLDER inbox 2\n"),
+    )
+    expect send_raw("ann", "{login}\n{unfinished}") == "OK\n"
+    expect_closed_after("ann", 1m)
+    expect send("bo", "FOLDERS\n") == "OK 0\n"
+  })
+}
+
+test "a slow delivery is accepted, as long as it's never silent for a minute" {
+  with_server(() => {
+    _ = send_raw("ann", "LOGIN {mail_token}\nDELIVER inbox 3\n")
+    for byte in ["o", "w"] { expect not write_bytes("ann", byte, 55s).is_closed() }
+    expect send_raw("ann", "l") == "OK inbox 1 {id_of("owl")}\n"
   })
 }
 

@@ -28,6 +28,13 @@ pub fn Office.from_env(peer: settings.Peer?) -> Office {
 
 // Fails unless the token is one for this role.
 pub fn Office.log_in(self, socket: net.Conn, login: Login) {
+  claim if succeeds {
+    any auth_throttle.verify_token_text(_, token, tokens) returned :valid(_) {
+      token == login.token
+        and identical(tokens, if login.role is :peer { @peer_tokens } else { @mail_tokens })
+    }
+  }
+
   tokens = match login.role {
     :mail_program => @mail_tokens
     :peer => @peer_tokens

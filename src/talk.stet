@@ -4,6 +4,7 @@ import error
 import net
 import server/listener
 import server/rules
+import server/saved_state
 import server/store
 import ./mail
 import ./office { Office }
@@ -23,6 +24,16 @@ pub const options: listener.Options = listener.Options {
 }
 
 pub fn handle_connection(edit connection: listener.Connection, office: Office) {
+  // The mail isn't read or changed until a token has been accepted, and then only in its role.
+  claim never uses saved_state.Store except [serve_mail_program, serve_peer]
+  claim before serve_mail_program(_, _) {
+    any Office.log_in(_, _, login) returned _ { login.role is :mail_program }
+  }
+
+  claim before serve_peer(_, _) {
+    any Office.log_in(_, _, login) returned _ { login.role is :peer }
+  }
+
   connection.mark_idle()
   line = connection.read_line(protocol.max_line_size)
   login = protocol.parse_login(line) else return connection.send("ERR denied\n")
