@@ -275,7 +275,6 @@ fn read_body(bodies: Bodies, id: Id) -> List<u8> {
 
   var bytes = List<u8>(), part = 0
   while bodies.get((id, part)) is some(row) {
-    invariant part >= 0
     invariant every saved: List<u8> {
       if has_parts(bodies, id, saved) { bytes == saved[..min(part * body_part_size, saved.size)] }
     }
