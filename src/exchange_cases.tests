@@ -1,6 +1,6 @@
 // Exchanges between two offices, one situation at a time.
 import ./batches { Step }
-import ./mail { id_of }
+import ./mail { Body, id_of }
 import ./offices { TestOffice, exchange, slot }
 import ./rejection { Rejection }
 
@@ -212,4 +212,40 @@ test "a restored office gets back its own mail, even if the first answer to it i
   _ = north.answer(south, south.offer())
   _ = exchange(edit north, edit south)
   expect_both(north, south, ["inbox 1 old", "inbox 2 eels"])
+}
+
+test "the same mail that arrives during an exchange keeps the number that both gave it" {
+  var (north, south) = agreed()
+  south.deliver("inbox", "owls")
+  answer = south.answer(north, north.offer())
+  north.deliver("inbox", "owls")
+  north.state.set_flag(slot("inbox", 2), :seen, true)
+  expect north.accept(south, answer) == []
+  expect exchange(edit south, edit north).steps == []
+  expect_both(north, south, ["inbox 1 old", "inbox 2 owls seen"])
+}
+
+test "an offer that has merged more changes than we've made is stale" {
+  var (north, south) = agreed()
+  var offer = north.offer()
+  offer.merged += 1
+  expect south.answer(north, offer) fails Rejection.stale
+}
+
+test "a repeated answer doesn't make the caller send its changes again" {
+  var (north, south) = agreed()
+  repeated = exchange(edit north, edit south).answer
+  north.deliver("inbox", "owls")
+  _ = exchange(edit north, edit south)
+  expect north.accept(south, repeated) == []
+  expect north.offer().entries.is_empty()
+}
+
+test "a body that came before an exchange was cut off isn't asked for again" {
+  var (north, south) = agreed()
+  for body in ["owls", "eels"] { north.deliver("inbox", body) }
+  south.state.stage(Body(copy "owls".bytes))
+  expect south.state.wanted(north.offer()) == [id_of("eels")]
+  _ = exchange(edit north, edit south)
+  expect_both(north, south, ["inbox 1 old", "inbox 2 owls", "inbox 3 eels"])
 }

@@ -1,6 +1,6 @@
 // These tests run the real main on a simulated network, disk and clock.
 import tasks
-import server/scenarios { close, power_loss, set_disk_fault, start, wait, write_bytes }
+import server/scenarios { close, listen_at, power_loss, set_disk_fault, start, wait, write_bytes }
 import ./mail { id_of }
 
 with scenarios
@@ -261,6 +261,7 @@ test "a call that's out of order, or builds on an unknown exchange, is refused" 
       ("LIST inbox\n", "ERR bad\n"),
       ("END\n", "ERR bad\n"),
       ("BATCH south 0 1\nFOLDER inbox 2\nFOLDER inbox 3\nEND\n", "ERR bad\n"),
+      ("BATCH south 0 1\nDELETED {id_of("")}\nDELETED {id_of("")}\nEND\n", "ERR bad\n"),
       ("BATCH south 2 3 north 1\nFOLDER inbox 9\nEND\n", "END\nERR stale\n"),
     ] {
       expect send_raw("peer", "EXCHANGE {peer_token}\n{lines}") == "OK\n{reply}"
@@ -273,6 +274,30 @@ test "a call that's out of order, or builds on an unknown exchange, is refused" 
   })
 }
 
+test "a peer can't ask for one body twice" {
+  with_server(() => {
+    _ = deliver("ann", "inbox", "owls")
+    _ = send_raw("peer", "EXCHANGE {peer_token}\nBATCH south 0 1\nEND\n")
+    expect send_raw("peer", "WANT {id_of("owls")}\n".repeat(2) + "END\n") == "ERR bad\n"
+  })
+}
+
 test "an office with no peer has nobody to call" {
   with_server(() => { expect send("ann", "SYNC\n") == "ERR alone\n" })
+}
+
+// ## Calling
+
+test "a caller gives a silent peer five minutes to merge, and then hangs up" {
+  settings: List<Text> = ["MAIL_TOKENS=desk:{mail_token}", "PEER_TOKEN={peer_token}"]
+  scenarios.run(
+    main,
+    settings: settings + ["--listen", "127.0.0.1:8090", "--peer", "127.0.0.1:7002"],
+    () => {
+      listen_at("peer", 7002)
+      expect write_bytes("peer", "", 1m).bytes() == "EXCHANGE {peer_token}\n"
+      expect send_raw("peer", "OK\n").starts_with("BATCH ")
+      expect_closed_after("peer", 5m)
+    },
+  )
 }
