@@ -93,21 +93,55 @@ colliding, an exchange takes about 1.5 s for 10,000 messages at each office. At 
 each, it takes 40 to 60 s and 1 GB (slow/quota.sh).
 
 ## How sure we are
-**Proved,** of the functions that decide (src/numbering.stet and src/entries.stet):
-- In a merge, a message keeps the number that an office shows it under, or takes one that's above
-  all that the office has used in that folder. No two messages come to share a number.
-- Two messages whose numbers collide both get numbers that are new to both offices.
-- A message keeps a number that both offices agree on, or that the other office hasn't reached.
-- Merging two entries loses a message only if one of them is a deletion, and a deletion always wins.
-  It gives the same result at either office and in any order, and repeating it changes nothing.
+**Proved of every change to an office's mail,** including any that's added later (`rules` in
+src/state.stet):
+- A number never comes to mean a different message, and no two messages share one.
+- A folder's next number never falls, and a message only takes a number above all that its folder
+  has had.
+- No message is forgotten, and a deleted one never returns.
+- Each kept message has the bytes that its id stands for, and a deleted one has none.
+
+**Proved of what mail programs ask for** (src/state.stet, src/talk.stet and src/office.stet):
+- New mail gets its folder's next number. It's refused at the quotas of 250,000 messages and 10,000
+  folders, and accepted below them until a counter reaches 10^15. Delivering it again changes nothing.
+- A move, flag or deletion that succeeds does that to the message with that number. Neither those
+  nor a delivery change any other message. A fetch gives that message's bytes.
+- Someone who connects can't have the mail read or changed until a token for their role is accepted.
+
+**Proved of a merge that succeeds,** from the batch that came to the rows that are saved, at the
+caller and the answerer alike (src/exchange.stet, in the terms of src/state_claims.stet):
+- Every message in the batch is saved with the two offices' combined folder and flags. No message
+  is lost unless one of them deleted it.
+- Each keeps the number that an office shows it under, or takes one that's above all that the office
+  has used in that folder. It keeps a number that both agree on.
+- If the batch has a number that we've given to other mail since the peer last heard from us, that
+  number then means nothing, and both messages survive unless one has been deleted.
+- This office never again gives new mail a number that the batch says the peer has used.
+
+**Proved of the functions that decide** (src/numbering.stet and src/entries.stet):
+- Renumbered messages keep the order that they're handed over in. Sorting them first is only tested.
+- A message keeps a number that the other office hasn't reached.
+- Merging two entries gives the same result at either office and in any order, and repeating it
+  changes nothing. A deletion always wins, and otherwise the office that moved it, or changed a
+  flag, more often.
 - Setting or clearing a flag leaves the other flags alone.
 
-Finding the messages and numbers to give those functions, and saving their answers, is only tested.
+**Where the proofs stop.** They're about one office, and about calls that don't panic. They take the
+store, SHA-256 and the token check on trust. That numbers are unique and bodies right is proved of a
+new store and of each change to it, so it doesn't cover files that were altered in some other way.
 
-**Checked on every change,** which isn't saved if it breaks one (`rules` in src/state.stet): a
-folder's next number never falls, a message only takes a number above all that its folder has had,
-no two messages share one, no message is forgotten, and a deleted one never returns.
+**Also checked at run time:** the rules on rising numbers, shared numbers and forgotten or deleted
+mail, on every change, which isn't saved if it breaks one. A merge panics if a new message's body
+hasn't arrived, and so does a fetch that finds no body. A fetch doesn't hash the bytes again.
 
-**Only tested:** that one exchange brings agreement, that a second alters nothing, and that no mail
-is lost, in random histories with lost, late and repeated batches; recovery from crashes, power
-failures, partitions and restored backups; the protocol; and tokens.
+**Only tested:**
+- In random histories with lost, late and repeated batches, restarts and restored backups: that one
+  exchange brings agreement, that a second alters nothing, that no mail is lost between the offices,
+  and that the `RENUMBER` steps lead from what each office showed to what it shows. These cover
+  choosing what goes in a batch, and keeping track of what the peer has heard.
+- That a valid move, flag, deletion, fetch or exchange is accepted, and what `LIST` and `FOLDERS` show.
+- Both protocols, including the limits on silent connections, and that the peer's token only allows
+  exchanges.
+- Recovery from crashes, power failures and partitions.
+
+**Not tested:** that a deletion gets through on the store's reserve when the disk is nearly full.
