@@ -27,7 +27,7 @@ SPEC.md leaves these open. Each has the answer that the program gives today.
 7. Only someone with a token can read or change the mail.
 8. The steps that `SYNC` reports, applied to what each office showed, give the numbers that it shows
    afterwards. A message that is new, deleted or now in another folder has no step.
-9. A fetch gives exactly the bytes that were delivered. A deleted message's bytes aren't kept.
+9. A fetch gives exactly the bytes that were delivered. Deleting a message frees them.
 
 ## Other rules
 - Delivering mail that's already here changes nothing, and the reply says where it is. If it has

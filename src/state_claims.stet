@@ -50,7 +50,7 @@ spec fn State.keeps_meanings(self, earlier: State) -> Bool {
 // bytes are saved.
 spec fn State.has_right_bodies(self) -> Bool {
   every id: Id {
-    if @entry(id) is some(:kept(_)) or @staged.row(id) is not none {
+    if @entry(id) is some(:kept(_)) or (@entry(id) is none and @staged.row(id) is not none) {
       any body: Body { body.id == id and has_parts(@bodies, id, body.bytes) }
     } else {
       has_no_parts(@bodies, id)
