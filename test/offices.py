@@ -1,0 +1,92 @@
+"""Starts built servers and talks to them, for the scripts in this folder."""
+import hashlib
+import os
+import socket
+import subprocess
+import time
+
+MAIL_TOKEN = "a-token-for-the-desk"
+PEER_TOKEN = "a-token-for-the-offices"
+MAX_MESSAGE_SIZE = 25 << 20
+PORT = int(os.environ["PORT"])
+
+
+def id_of(body):
+    return hashlib.sha256(body).hexdigest()
+
+
+class Connection:
+    def __init__(self, port, greeting):
+        self.socket = socket.create_connection(("127.0.0.1", port), timeout=600)
+        self.input = self.socket.makefile("rb")
+        assert self.ask(greeting) == "OK"
+
+    def line(self):
+        line = self.input.readline()
+        assert line, "the server hung up"
+        return line.decode().rstrip("\n")
+
+    def until_end(self):
+        return list(iter(self.line, "END"))
+
+    def ask(self, request, body=b""):
+        self.socket.sendall(request.encode() + b"\n" + body)
+        return self.line()
+
+    def size_of_reply(self, request):
+        status, size = self.ask(request).split()
+        assert status == "OK", f"{request} gave {status} {size}"
+        return int(size)
+
+    def listing(self, request):
+        return [self.line() for _ in range(self.size_of_reply(request))]
+
+
+class Office:
+    def __init__(self, name, port):
+        self.name, self.port, self.process = name, port, None
+
+    def start(self, peer=None):
+        command = [os.environ["PROGRAM"], "--listen", f"127.0.0.1:{self.port}"]
+        if peer:
+            command += ["--peer", f"127.0.0.1:{peer.port}", "--pause", "1h"]
+        settings = {"DATA": self.name, "MAIL_TOKENS": f"desk:{MAIL_TOKEN}", "PEER_TOKEN": PEER_TOKEN}
+        self.process = subprocess.Popen(command, env=os.environ | settings, stdout=subprocess.PIPE)
+        assert self.process.stdout.readline().startswith(b"listening on")
+
+    def kill(self):
+        if self.process:
+            self.process.kill()
+            self.process.wait()
+
+    def log_in(self):
+        return Connection(self.port, f"LOGIN {MAIL_TOKEN}")
+
+    def fill(self, bodies, first=1, deleted=()):
+        """Plays a peer whose inbox has these messages, which is faster than delivering them."""
+        by_id = {id_of(body): body for body in bodies}
+        peer = Connection(self.port, f"EXCHANGE {PEER_TOKEN}")
+        lines = ["BATCH script 0 1", f"FOLDER inbox {first + len(bodies)}"]
+        lines += [f"MESSAGE {id} inbox {first + i} 0 0 0 0 0" for i, id in enumerate(by_id)]
+        lines += [f"DELETED {id}" for id in deleted]
+        peer.socket.sendall("\n".join(lines + ["END\n"]).encode())
+        wanted = [by_id[line.split()[1]] for line in peer.until_end()]
+        peer.socket.sendall(b"".join(b"BODY %d\n%s" % (len(body), body) for body in wanted))
+        assert peer.line() == "END", "there should be no steps"
+        peer.until_end()
+        peer.socket.sendall(b"END\n")
+
+    def inbox(self):
+        client, found, first = self.log_in(), [], 1
+        while page := client.listing(f"LIST inbox {first}"):
+            assert len(page) <= 1000
+            found += [(int(line.split()[0]), line.split()[1]) for line in page]
+            first = found[-1][0] + 1
+        return found
+
+
+def timed(what, work):
+    began = time.monotonic()
+    result = work()
+    print(f"{what}: {time.monotonic() - began:.2f} s", flush=True)
+    return result
