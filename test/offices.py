@@ -1,6 +1,7 @@
 """Starts built servers and talks to them, for the scripts in this folder."""
 import hashlib
 import os
+import shutil
 import socket
 import subprocess
 import time
@@ -43,14 +44,23 @@ class Connection:
 
 
 class Office:
-    def __init__(self, name, port):
-        self.name, self.port, self.process = name, port, None
+    def __init__(self, name, port, memory=None):
+        self.name, self.port, self.memory, self.process = name, port, memory, None
+
+    def __enter__(self):
+        return self
+
+    def __exit__(self, *_):
+        self.kill()
+        shutil.rmtree(self.name, ignore_errors=True)
 
     def start(self, peer=None):
         command = [os.environ["PROGRAM"], "--listen", f"127.0.0.1:{self.port}"]
         if peer:
             command += ["--peer", f"127.0.0.1:{peer.port}", "--pause", "1h"]
         settings = {"DATA": self.name, "MAIL_TOKENS": f"desk:{MAIL_TOKEN}", "PEER_TOKEN": PEER_TOKEN}
+        if self.memory:
+            settings["STET_MEMORY"] = f"{self.memory >> 20}M"
         self.process = subprocess.Popen(command, env=os.environ | settings, stdout=subprocess.PIPE)
         assert self.process.stdout.readline().startswith(b"listening on")
 
