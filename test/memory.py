@@ -20,18 +20,49 @@ def deliver_mail(client, size):
     return count
 
 
-def check_clearing_out():
+def check_every_change(size, caller_is_north):
+    """Whatever is done to all of north's mail, one exchange brings south into agreement."""
     north, south = small_offices()
-    with north, south:
-        south.start()
-        north.start(peer=south)
+    caller, answerer = (north, south) if caller_is_north else (south, north)
+
+    def exchange(folders):
+        caller.log_in().listing("SYNC")
+        assert [office.log_in().listing("FOLDERS") for office in (north, south)] == [folders] * 2
+        assert north.inbox() == south.inbox()
+
+    def to_all_mail(request):
         client = north.log_in()
-        count = deliver_mail(client, MAX_MESSAGE_SIZE)
-        client.listing("SYNC")
+        for number, _ in north.inbox():
+            assert client.ask(request.format(number)).startswith("OK")
+
+    with north, south:
+        answerer.start()
+        caller.start(peer=answerer)
+        count = deliver_mail(north.log_in(), size)
+        exchange([f"inbox {count} {count + 1}"])
+
+        to_all_mail("FLAG inbox {} seen")
+        exchange([f"inbox {count} {count + 1}"])
+
+        # Every message leaves and comes back, so south has to renumber them all.
+        to_all_mail("MOVE inbox {} yes")
+        client = north.log_in()
         for number in range(1, count + 1):
-            assert client.ask(f"DELETE inbox {number}") == "OK"
-        client.listing("SYNC")
-        assert south.inbox() == []
+            assert client.ask(f"MOVE yes {number} inbox").startswith("OK")
+        moved = [f"inbox {count} {2 * count + 1}", f"yes 0 {count + 1}"]
+        exchange(moved)
+
+        answerer.kill()
+        answerer.start()
+        exchange(moved)
+
+        to_all_mail("DELETE inbox {}")
+        exchange([f"inbox 0 {2 * count + 1}", f"yes 0 {count + 1}"])
 
 
-timed("clearing out the inbox", check_clearing_out)
+def main():
+    timed("changing the largest messages", lambda: check_every_change(MAX_MESSAGE_SIZE, True))
+    timed("changing many messages", lambda: check_every_change(200_000, False))
+
+
+main()
