@@ -88,8 +88,9 @@ A connection carries one exchange. Here `>` is the caller, and the ids are short
 - `ERR stale` tells the caller to call again with the whole mailbox. So the first exchange after a
   restart compares every entry, which is also how a restored or replaced office catches up.
 
-An office merges a batch whole or not at all, and its other writes wait meanwhile. With every number
-colliding, an exchange takes about 1.5 s for 10,000 messages at each office. At the quota of 250,000
+An office first does a batch's deletions, a few megabytes at a time, and they stand even if the
+exchange fails. It merges the rest whole or not at all, and its other writes wait meanwhile. With
+every number colliding, an exchange takes about 1.5 s for 10,000 messages at each office. At the quota of 250,000
 each, it takes 40 to 60 s and 1 GB (slow/quota.sh).
 
 ## How sure we are

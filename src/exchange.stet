@@ -74,6 +74,27 @@ pub fn State.stage(edit self, body: Body) {
   save_body(edit @bodies, body)
 }
 
+// Returns the messages to discard before this batch is merged, which are those that it deletes and
+// whose bodies are here. A batch that no office could have sent deletes nothing.
+pub fn State.unwanted(self, batch: Batch) -> List<Id> {
+  var ids = List<Id>()
+  for id, entry in batch.entries {
+    if entry is :deleted and @has_body(id) { ids.push(id) }
+  }
+
+  if ids.is_empty() or batch.is_possible() { ids } else { [] }
+}
+
+// Does one of the batch's deletions ahead of the merge. A deletion always wins, so it's right even
+// if the rest of the batch is never merged.
+pub fn State.discard(edit self, batch: Batch, id: Id) {
+  require batch.entries.get(id) is some(:deleted)
+  claim @entry(id) is some(:deleted)
+  claim every other: Id { other == id or @entry(other) == (old self).entry(other) }
+
+  @save(id, Message { entry: :deleted, changed: 0, numbered: 0 })
+}
+
 // Returns none if the message has been deleted.
 pub fn State.body(self, id: Id) -> List<u8>? {
   claim (result is none) == (@entry(id) is some(:deleted))
@@ -88,6 +109,16 @@ pub fn State.body(self, id: Id) -> List<u8>? {
 }
 
 fn State.lacks(self, id: Id) -> Bool { not @messages.has(id) and not @staged.has(id) }
+
+fn State.has_body(self, id: Id) -> Bool {
+  @messages.get(id)?.entry is some(:kept(_)) or @staged.has(id)
+}
+
+// Returns 0 if there's no body. It only reads the last part.
+pub fn State.body_size(self, id: Id) -> Int {
+  [((_, part), last)] = @bodies.all().under(id).reversed().limit(1).to_list() else return 0
+  part * body_part_size + last.bytes.size
+}
 
 // ## Batches
 

@@ -249,3 +249,17 @@ test "a body that came before an exchange was cut off isn't asked for again" {
   _ = exchange(edit north, edit south)
   expect_both(north, south, ["inbox 1 old", "inbox 2 owls", "inbox 3 eels"])
 }
+
+test "the peer's deletions are done ahead of the merge wherever there's a body to free" {
+  var (north, south) = agreed()
+  for body in ["owls", "eels", "bees"] { north.deliver("inbox", body) }
+  south.state.stage(Body(copy "owls".bytes))
+  for number in [slot("inbox", 1), slot("inbox", 2), slot("inbox", 3)] {
+    north.state.delete(number)
+  }
+
+  var offer = north.offer()
+  expect south.state.unwanted(offer) == [id_of("old"), id_of("owls")]
+  offer.folders["inbox"] = 1  // No office could have sent this.
+  expect south.state.unwanted(offer) == []
+}

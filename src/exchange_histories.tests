@@ -128,7 +128,8 @@ fn World.call_from(edit self, caller: Size) {
   @in_flight.push(Packet { to: 1 - caller, content: :offer(@offices[caller].offer()) })
 }
 
-// One of the batches in flight arrives, and may arrive again later. Or it's lost.
+// One of the batches in flight arrives, and may arrive again later. Or it's lost, or it's cut off
+// just before it's merged.
 fn World.carry_packet(edit self) {
   if @in_flight.is_empty() { return }
   index = @rng.below(@in_flight.size)
@@ -136,6 +137,16 @@ fn World.carry_packet(edit self) {
   if @rng.below(5) == 0 { return }
 
   sender = copy @offices[1 - packet.to]
+  if @rng.below(8) == 0 {
+    batch = match packet.content {
+      :offer(offer) => offer
+      :answer(answer) => answer.batch
+    }
+
+    _ = @offices[packet.to].with_bodies(sender, batch)
+    return
+  }
+
   before = shown_at(@offices[packet.to])
   match packet.content {
     :offer(offer) => {

@@ -1,6 +1,8 @@
 // These tests run the real main on a simulated network, disk and clock.
 import tasks
-import server/scenarios { close, listen_at, power_loss, set_disk_fault, start, wait, write_bytes }
+import server/scenarios {
+  close, listen_at, main_host, power_loss, set_disk_fault, start, wait, write_bytes,
+}
 import ./mail { id_of }
 
 with scenarios
@@ -95,6 +97,34 @@ test "on a full disk, mail isn't accepted, but can still be read" {
 
     set_disk_fault(:ok)
     expect deliver("ann", "inbox", "bees").starts_with("OK inbox 2 ")
+  })
+}
+
+// Leaves no free space on a disk that has these messages. The store still has its reserve.
+fn fill_disk(bodies: [Text]) {
+  for body in bodies { _ = deliver("ann", "inbox", body) }
+  main_host().edit_disk(disk => { disk.free_bytes = 0 })
+  expect deliver("ann", "inbox", "eels".repeat(100_000)) == "ERR down\n"
+}
+
+test "a full disk takes the peer's deletions, even if the rest of the batch doesn't fit" {
+  with_server(() => {
+    (owls, eels) = ("owls".repeat(each(0, 1_000)), "eels".repeat(100_000))
+    fill_disk([owls])
+    _ = send_raw(
+      "peer",
+      """
+        EXCHANGE {peer_token}
+        BATCH south 0 4
+        FOLDER inbox 3
+        DELETED {id_of(owls)}
+        MESSAGE {id_of(eels)} inbox 2 0 0 0 0 0
+        END
+
+        """,
+    )
+    expect send_raw("peer", "BODY {eels.size}\n{eels}") == "ERR down\n"
+    expect send("ann", "FOLDERS\n") == "OK 1\ninbox 0 2\n"
   })
 }
 

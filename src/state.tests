@@ -55,7 +55,7 @@ test "a body of any size reads back whole, and deleting it frees all of it" {
   body = List.filled_by(size, i => u8(i % 251))
   var state = State.new()
   slot = state.deliver("inbox", Body(body))
-  expect state.fetch(slot) == body
+  expect state.fetch(slot) == body and state.body_size(mail.id_of(body)) == size
   state.delete(inbox(1))
   expect state.bodies.size() == 0
 }

@@ -12,7 +12,8 @@ import ./wire { Line }
 
 const send_buffer_size = 64 << 10
 
-// Bodies are saved in groups, since each save waits for the disk.
+// Bodies are saved and removed in groups. Each change waits for the disk, and until it ends it
+// holds every body that it has touched in memory.
 const group_size = 4 << 20
 const max_group_count = 1_000
 
@@ -75,9 +76,11 @@ fn read_wanted(edit connection: Connection, batch: Batch) -> Set<Id> {
 
 // ## Receiving
 
-// Returns a batch that's ready to merge, since its new messages' bodies are on disk.
+// Returns a batch that's ready to merge, since its new messages' bodies are on disk and its deleted
+// messages' are gone.
 pub fn receive_batch(edit connection: Connection) -> Batch {
   var batch = read_batch(edit connection)
+  discard_unwanted(batch)  // This comes first, since it may make room for the new bodies.
   wanted = database.state().wanted(batch)
   send_list(edit connection, wanted, id => :want(id))
 
@@ -94,7 +97,7 @@ pub fn receive_batch(edit connection: Connection) -> Batch {
       else => fail Rejection.bad
     }
 
-    if bytes_in_group >= group_size or group.size >= max_group_count {
+    if is_full_group(group.size, bytes_in_group) {
       stage(replace(edit group, []))
       bytes_in_group = 0
     }
@@ -122,3 +125,24 @@ fn stage(bodies: [Body]) {
     for body in bodies { state.stage(body) }
   })
 }
+
+fn discard_unwanted(batch: Batch) {
+  ids = database.state().unwanted(batch)
+  var done = 0
+  while done < ids.size {
+    done += database.change(rules.no_caller(), (state, tx) => {
+      tx.allow_when_full()
+      var count = 0, bytes = 0
+      for id in ids[done..] {
+        bytes += state.body_size(id)
+        state.discard(batch, id)
+        count += 1
+        if is_full_group(count, bytes) { break }
+      }
+
+      count
+    })
+  }
+}
+
+fn is_full_group(count: Int, bytes: Int) -> Bool { count >= max_group_count or bytes >= group_size }
