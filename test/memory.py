@@ -1,11 +1,14 @@
 #!/usr/bin/env python3
 """Runs built servers that have less memory than mail, which a simulation can't show."""
 import os
+import time
+from concurrent.futures import ThreadPoolExecutor
 
-from offices import MAX_MESSAGE_SIZE, PORT, Office, timed
+from offices import MAX_MESSAGE_SIZE, PORT, Office, id_of, timed
 
 MEMORY = 256 << 20
 MAIL_SIZE = 300 << 20
+CROWD = MAIL_SIZE // MAX_MESSAGE_SIZE
 
 
 def small_offices():
@@ -60,9 +63,26 @@ def check_every_change(size, caller_is_north):
         exchange([f"inbox 0 {2 * count + 1}", f"yes 0 {count + 1}"])
 
 
+def check_crowd():
+    """Many mail programs ask for the largest message at once, and are slow to read it."""
+    body = os.urandom(MAX_MESSAGE_SIZE)
+
+    def fetch(client):
+        size = client.size_of_reply("FETCH inbox 1")
+        time.sleep(0.2)
+        assert client.input.read(size) == body
+
+    with Office("north", PORT, MEMORY) as north:
+        north.start()
+        assert north.log_in().ask(f"DELIVER inbox {len(body)}", body) == f"OK inbox 1 {id_of(body)}"
+        with ThreadPoolExecutor(CROWD) as pool:
+            list(pool.map(fetch, [north.log_in() for _ in range(CROWD)]))
+
+
 def main():
     timed("changing the largest messages", lambda: check_every_change(MAX_MESSAGE_SIZE, True))
     timed("changing many messages", lambda: check_every_change(200_000, False))
+    timed("serving a crowd", check_crowd)
 
 
 main()
