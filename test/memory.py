@@ -4,28 +4,28 @@ import os
 import time
 from concurrent.futures import ThreadPoolExecutor
 
-from offices import MAX_MESSAGE_SIZE, PORT, Office, id_of, timed
+from offices import MAX_MESSAGE_SIZE, PEER_TOKEN, PORT, Connection, Office, id_of, timed
 
-MEMORY = 256 << 20
-MAIL_SIZE = 300 << 20
-CROWD = MAIL_SIZE // MAX_MESSAGE_SIZE
-
-
-def small_offices():
-    return Office("north", PORT, MEMORY), Office("south", PORT + 1, MEMORY)
+# The store makes five copies of a body as it saves it, so the largest ones need this much.
+MEMORY = 512 << 20
+LITTLE_MEMORY = 64 << 20
 
 
-def deliver_mail(client, size):
-    """Delivers more mail than fits in memory, and returns how many messages that took."""
-    count, filler = MAIL_SIZE // size, os.urandom(size - 8)
+def too_many(size, memory):
+    """Returns how many things of this size it takes to more than fill the memory."""
+    return memory // size + 2
+
+
+def deliver_mail(client, size, count):
+    filler = os.urandom(size - 8)
     for i in range(count):
         assert client.ask(f"DELIVER inbox {size}", b"%08d" % i + filler).startswith("OK ")
-    return count
 
 
-def check_every_change(size, caller_is_north):
+def check_every_change(size, memory, caller_is_north):
     """Whatever is done to all of north's mail, one exchange brings south into agreement."""
-    north, south = small_offices()
+    north, south = Office("north", PORT, memory), Office("south", PORT + 1, memory)
+    count = too_many(size, memory)
     caller, answerer = (north, south) if caller_is_north else (south, north)
 
     def exchange(folders):
@@ -41,7 +41,7 @@ def check_every_change(size, caller_is_north):
     with north, south:
         answerer.start()
         caller.start(peer=answerer)
-        count = deliver_mail(north.log_in(), size)
+        deliver_mail(north.log_in(), size, count)
         exchange([f"inbox {count} {count + 1}"])
 
         to_all_mail("FLAG inbox {} seen")
@@ -63,26 +63,54 @@ def check_every_change(size, caller_is_north):
         exchange([f"inbox 0 {2 * count + 1}", f"yes 0 {count + 1}"])
 
 
-def check_crowd():
-    """Many mail programs ask for the largest message at once, and are slow to read it."""
-    body = os.urandom(MAX_MESSAGE_SIZE)
+def check_crowds():
+    """However many ask for the largest replies at once, each is served in turn."""
+    north, body = Office("north", PORT, MEMORY), os.urandom(MAX_MESSAGE_SIZE)
+    id = id_of(body)
 
-    def fetch(client):
-        size = client.size_of_reply("FETCH inbox 1")
+    def receive_slowly(connection, request):
+        assert connection.ask(request).split()[1] == str(len(body))
+        time.sleep(0.5)
+        assert connection.input.read(len(body)) == body
+
+    def fetch():
+        receive_slowly(north.log_in(), "FETCH inbox 1")
+
+    def want():
+        peer = Connection(north.port, f"EXCHANGE {PEER_TOKEN}")
+        assert peer.ask("BATCH script 0 1\nEND") == "END" and peer.until_end() == []
+        peer.until_end()
+        receive_slowly(peer, f"WANT {id}\nEND")
+
+    def list_folders():
+        client = north.log_in()
+        count = client.size_of_reply("FOLDERS")
         time.sleep(0.2)
-        assert client.input.read(size) == body
+        assert [client.line() for _ in range(count)] == [f"{name} 0 2" for name in names]
 
-    with Office("north", PORT, MEMORY) as north:
+    def crowd(size, kinds):
+        with ThreadPoolExecutor(size) as pool:
+            list(pool.map(lambda i: kinds[i % len(kinds)](), range(size)))
+
+    with north:
         north.start()
-        assert north.log_in().ask(f"DELIVER inbox {len(body)}", body) == f"OK inbox 1 {id_of(body)}"
-        with ThreadPoolExecutor(CROWD) as pool:
-            list(pool.map(fetch, [north.log_in() for _ in range(CROWD)]))
+        assert north.log_in().ask(f"DELIVER inbox {len(body)}", body) == f"OK inbox 1 {id}"
+        for kinds in [fetch], [want], [fetch, want]:
+            crowd(2 * too_many(len(body), MEMORY), kinds)
+
+    with Office("north", PORT, LITTLE_MEMORY) as north:
+        north.start()
+        names = [f"{i:0255}" for i in range(10_000)]
+        peer = Connection(north.port, f"EXCHANGE {PEER_TOKEN}")
+        lines = ["BATCH script 0 1"] + [f"FOLDER {name} 2" for name in names] + ["END"]
+        assert peer.ask("\n".join(lines)) == "END" and peer.until_end() == []
+        crowd(too_many(sum(map(len, names)), LITTLE_MEMORY), [list_folders])
 
 
 def main():
-    timed("changing the largest messages", lambda: check_every_change(MAX_MESSAGE_SIZE, True))
-    timed("changing many messages", lambda: check_every_change(200_000, False))
-    timed("serving a crowd", check_crowd)
+    timed("changing large mail", lambda: check_every_change(MAX_MESSAGE_SIZE, MEMORY, True))
+    timed("changing small mail", lambda: check_every_change(200_000, LITTLE_MEMORY, False))
+    timed("serving crowds", check_crowds)
 
 
 main()
