@@ -112,6 +112,10 @@ fn State.mail_at(self, slot: Slot) -> (Id, Mail) {
   (id, message.entry.mail())
 }
 
+pub fn State.id_at(self, slot: Slot) -> Id { @mail_at(slot).0 }
+
+pub fn State.folder_count(self) -> Size { @folders.size() }
+
 // Returns each folder's name and next number, and how many messages it has.
 pub fn State.list_folders(self) -> List<(Folder, Number, Size)> {
   @folders.all().map(row => {

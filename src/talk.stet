@@ -16,6 +16,7 @@ import ./transfer
 import ./wire
 
 const page_size = 1_000
+const memory_per_folder = 1_024  // Building a reply to FOLDERS takes three copies of each line.
 
 pub const options: listener.Options = listener.Options {
   idle_timeout: 5m,
@@ -85,6 +86,7 @@ fn serve_mail_program(edit connection: listener.Connection, office: Office) {
 fn respond(edit connection: listener.Connection, office: Office, request: Request) {
   match request {
     :folders => {
+      connection.reserve_memory(database.state().folder_count() * memory_per_folder)
       folders = database.state().list_folders()
       connection.send(
         protocol.listing(folders.map(((name, next, count)) => "{name} {count} {next}"))
@@ -95,6 +97,7 @@ fn respond(edit connection: listener.Connection, office: Office, request: Reques
       connection.send(protocol.listing(page.map(((id, message)) => protocol.describe(id, message))))
     }
     :fetch(slot) => {
+      transfer.reserve_for_body(edit connection, database.state().id_at(slot))
       body = store.read_state(database.state(), state => state.fetch(slot))
       connection.send(concat(["OK {body.size}\n", body]))
     }

@@ -50,6 +50,7 @@ pub fn send_batch(edit connection: Connection, batch: Batch) {
   connection.send(buffer + Line.end.encode())
 
   for id in read_wanted(edit connection, batch) {
+    reserve_for_body(edit connection, id)
     match store.read_state(database.state(), state => state.body(id)) {
       some(body) => connection.send(concat([Line.body(size_of(body)).encode(), body]))
       none => connection.send(Line.gone.encode())
@@ -57,6 +58,12 @@ pub fn send_batch(edit connection: Connection, batch: Batch) {
   }
 
   connection.flush()
+}
+
+// Waits until there's memory to read this body and build a reply from it, which takes three copies.
+pub fn reserve_for_body(edit connection: Connection, id: Id) {
+  size = store.read_state(database.state(), state => state.body_size(id))
+  connection.reserve_memory(3 * size)
 }
 
 fn size_of(body: [u8]) -> mail.MessageSize {
