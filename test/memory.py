@@ -1,8 +1,10 @@
 #!/usr/bin/env python3
 """Runs built servers that have less memory than mail, which a simulation can't show."""
 import os
+import socket
 import time
 from concurrent.futures import ThreadPoolExecutor
+from contextlib import suppress
 
 from offices import MAX_MESSAGE_SIZE, PEER_TOKEN, PORT, Connection, Office, id_of, timed
 
@@ -107,10 +109,27 @@ def check_crowds():
         crowd(too_many(sum(map(len, names)), LITTLE_MEMORY), [list_folders])
 
 
+def check_oversized_answer():
+    """The office's own call gets an answer that's too large, while a mail program is connected."""
+    south = Office("south", PORT + 1)
+    with socket.create_server(("127.0.0.1", south.port)) as listening:
+        listening.settimeout(60)
+        with Office("north", PORT, LITTLE_MEMORY) as north:
+            north.start(peer=south)
+            client = north.log_in()
+            with listening.accept()[0] as call:
+                call.sendall(b"OK\nEND\nEND\nBATCH script 0 1\n")
+                with suppress(ConnectionError):
+                    for i in range(too_many(64_000, LITTLE_MEMORY)):
+                        call.sendall(b"".join(b"DELETED %061x%03d\n" % (i, j) for j in range(1000)))
+                assert client.ask("DELIVER inbox 4", b"owls") == f"OK inbox 1 {id_of(b'owls')}"
+
+
 def main():
     timed("changing large mail", lambda: check_every_change(MAX_MESSAGE_SIZE, MEMORY, True))
     timed("changing small mail", lambda: check_every_change(200_000, LITTLE_MEMORY, False))
     timed("serving crowds", check_crowds)
+    timed("getting an oversized answer", check_oversized_answer)
 
 
 main()
