@@ -109,27 +109,54 @@ def check_crowds():
         crowd(too_many(sum(map(len, names)), LITTLE_MEMORY), [list_folders])
 
 
-def check_oversized_answer():
-    """The office's own call gets an answer that's too large, while a mail program is connected."""
-    south = Office("south", PORT + 1)
+def flood(peer, opening, line):
+    """Sends a list that's too long for the office's memory, until the office hangs up."""
+    with suppress(ConnectionError):
+        peer.sendall(opening.encode())
+        for i in range(too_many(64_000, LITTLE_MEMORY)):
+            peer.sendall("".join(line.format(f"{i:061x}{j:03}") for j in range(1000)).encode())
+
+
+def check_oversized_exchanges():
+    """Whoever starts an exchange, one that's too large ends by itself, and mail goes on."""
+    north, south = Office("north", PORT, LITTLE_MEMORY), Office("south", PORT + 1)
+    heading = "BATCH script 0 1\n"
+    batches = [(heading, "FOLDER {} 2\n"), (heading, "DELETED {}\n")]
+    answers = [("", "RENUMBER caller {} inbox 1 2\n")] + [("END\n" + h, l) for h, l in batches]
+
+    def expect_service():
+        assert client.ask("DELIVER inbox 4", b"owls") == f"OK inbox 1 {id_of(b'owls')}"
+
     with socket.create_server(("127.0.0.1", south.port)) as listening:
         listening.settimeout(60)
-        with Office("north", PORT, LITTLE_MEMORY) as north:
-            north.start(peer=south)
-            client = north.log_in()
-            with listening.accept()[0] as call:
-                call.sendall(b"OK\nEND\nEND\nBATCH script 0 1\n")
-                with suppress(ConnectionError):
-                    for i in range(too_many(64_000, LITTLE_MEMORY)):
-                        call.sendall(b"".join(b"DELETED %061x%03d\n" % (i, j) for j in range(1000)))
-                assert client.ask("DELIVER inbox 4", b"owls") == f"OK inbox 1 {id_of(b'owls')}"
+        for opening, line in answers:
+            with north:
+                north.start(peer=south)
+                client = north.log_in()
+                with listening.accept()[0] as periodic_call:
+                    flood(periodic_call, "OK\nEND\n" + opening, line)
+                    expect_service()
+
+                client.socket.sendall(b"SYNC\n")
+                with listening.accept()[0] as requested_call:
+                    flood(requested_call, "OK\nEND\n" + opening, line)
+                    assert client.line() == "ERR peer"
+                    expect_service()
+
+    with north:
+        north.start()
+        client = north.log_in()
+        for opening, line in batches:
+            peer = Connection(north.port, f"EXCHANGE {PEER_TOKEN}")
+            flood(peer.socket, opening, line)
+            expect_service()
 
 
 def main():
     timed("changing large mail", lambda: check_every_change(MAX_MESSAGE_SIZE, MEMORY, True))
     timed("changing small mail", lambda: check_every_change(200_000, LITTLE_MEMORY, False))
     timed("serving crowds", check_crowds)
-    timed("getting an oversized answer", check_oversized_answer)
+    timed("refusing oversized exchanges", check_oversized_exchanges)
 
 
 main()
