@@ -29,7 +29,8 @@ pub fn call(office: Office) -> List<Step> {
 
   // Calls take turns. Overlapping ones would be safe, but each would carry the same changes.
   steps = slots.run_when_free("peer", () => 1, silence_timeout, () => {
-    call_or_start_over(office, address) catch e {
+    // If the answer is too large for memory, or there's a panic, only this call should end.
+    tasks.isolated(() => call_or_start_over(office, address)) catch e {
       Log.line("the exchange failed: {e}")
       fail Rejection.peer
     }
