@@ -107,6 +107,13 @@ fn fill_disk(bodies: [Text]) {
   expect deliver("ann", "inbox", "eels".repeat(100_000)) == "ERR down\n"
 }
 
+test "on a full disk, mail can be deleted, even if that frees nothing" {
+  with_server(() => {
+    fill_disk(["owls".repeat(each(0, 1_000))])
+    expect send("ann", "DELETE inbox 1\nFOLDERS\n") == "OK\nOK 1\ninbox 0 2\n"
+  })
+}
+
 test "a full disk takes the peer's deletions, even if the rest of the batch doesn't fit" {
   with_server(() => {
     (owls, eels) = ("owls".repeat(each(0, 1_000)), "eels".repeat(100_000))
