@@ -85,14 +85,26 @@ pub fn State.unwanted(self, batch: Batch) -> List<Id> {
   if ids.is_empty() or batch.is_possible() { ids } else { [] }
 }
 
-// Does one of the batch's deletions ahead of the merge. A deletion always wins, so it's right even
-// if the rest of the batch is never merged.
-pub fn State.discard(edit self, batch: Batch, id: Id) {
-  require batch.entries.get(id) is some(:deleted)
-  claim @entry(id) is some(:deleted)
-  claim every other: Id { other == id or @entry(other) == (old self).entry(other) }
+// Does some of the batch's deletions ahead of the merge, and returns how many of `ids` it got
+// through before it had freed `enough_bytes`. A deletion always wins, so this is right even if the
+// rest of the batch is never merged.
+pub fn State.discard(edit self, batch: Batch, ids: [Id], enough_bytes: Int) -> Size {
+  require ids.all(id => batch.entries.get(id) is some(:deleted))
+  claim @only_deletes(old self, batch)
+  claim result <= ids.size and (result > 0 or ids.is_empty())
+  claim every id in ids[..result] { @entry(id) is some(:deleted) }
 
-  @save(id, Message { entry: :deleted, changed: 0, numbered: 0 })
+  var freed = 0
+  for done, id in ids {
+    invariant @only_deletes(old self, batch)
+    invariant every each in ids[..done] { @entry(each) is some(:deleted) }
+
+    freed += @body_size(id)
+    @save(id, Message { entry: :deleted, changed: 0, numbered: 0 })
+    if freed >= enough_bytes { return done + 1 }
+  }
+
+  ids.size
 }
 
 // Returns none if the message has been deleted.

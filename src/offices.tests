@@ -26,7 +26,7 @@ pub fn TestOffice.accept(edit self, from: TestOffice, answer: Answer) -> List<St
 
 // Does what comes before the merge, which is all that happens if the exchange is then cut off.
 pub fn TestOffice.with_bodies(edit self, from: TestOffice, take batch: Batch) -> Batch {
-  for id in @state.unwanted(batch) { @state.discard(batch, id) }
+  _ = @state.discard(batch, @state.unwanted(batch), Int.max_value())
   for id in @state.wanted(batch) {
     match from.state.body(id) {
       some(bytes) => @state.stage(Body(bytes))

@@ -126,6 +126,16 @@ spec fn State.is_merging(self, before: State, batch: Batch) -> Bool {
     }
 }
 
+// Whether some of the deletions in `batch` have been done, and nothing else has happened.
+spec fn State.only_deletes(self, before: State, batch: Batch) -> Bool {
+  identical(@folders, before.folders)
+    and (not before.has_right_bodies() or @has_right_bodies())
+    and every id: Id {
+      @entry(id) == before.entry(id)
+        or (@entry(id) is some(:deleted) and batch.entries.get(id) is some(:deleted))
+    }
+}
+
 // Whether this message has taken its number since the peer last heard from us.
 spec fn State.has_news(self, id: Id, batch: Batch) -> Bool {
   @messages.row(id) is some(row) and min(row.changed, row.numbered) >= batch.merged

@@ -104,7 +104,7 @@ pub fn receive_batch(edit connection: Connection) -> Batch {
       else => fail Rejection.bad
     }
 
-    if is_full_group(group.size, bytes_in_group) {
+    if bytes_in_group >= group_size or group.size >= max_group_count {
       stage(replace(edit group, []))
       bytes_in_group = 0
     }
@@ -137,19 +137,10 @@ fn discard_unwanted(batch: Batch) {
   ids = database.state().unwanted(batch)
   var done = 0
   while done < ids.size {
+    group = ids[done..].first_items(max_group_count)
     done += database.change(rules.no_caller(), (state, tx) => {
       tx.allow_when_full()
-      var count = 0, bytes = 0
-      for id in ids[done..] {
-        bytes += state.body_size(id)
-        state.discard(batch, id)
-        count += 1
-        if is_full_group(count, bytes) { break }
-      }
-
-      count
+      state.discard(batch, group, group_size)
     })
   }
 }
-
-fn is_full_group(count: Int, bytes: Int) -> Bool { count >= max_group_count or bytes >= group_size }
