@@ -226,7 +226,7 @@ fn State.check(self, run: Run, batch: Batch) {
 fn State.unsettled(self, batch: Batch) -> List<Merging> {
   claim every message in result { message.is_from(self, batch) }
   claim every id: Id {
-    if batch.entries.has(id) or @has_news(id, batch) { includes(result, id) }
+    if @is_concerned(id, batch) { includes(result, id) }
   }
 
   var found = List<Merging>()

@@ -93,10 +93,11 @@ spec fn combined(ours: Entry?, theirs: Entry?) -> Entry? {
   entries.merge(a, b)
 }
 
-// Whether this message is as merging `batch` into `before` should leave it. It has the combined
-// folder and flags. At each office, its number is the one that it had there or one that's new
-// there, and it keeps a number that both agree on.
+// Whether merging `batch` into `before` concerns this message, and it's as that should leave it. It
+// has the combined folder and flags. At each office, its number is the one that it had there or one
+// that's new there, and it keeps a number that both agree on.
 spec fn State.has_merged(self, id: Id, before: State, batch: Batch) -> Bool {
+  if not before.is_concerned(id, batch) { return false }
   theirs = batch.entries.get(id)
   match combined(before.entry(id), theirs) {
     some(:kept(wanted)) => {
@@ -141,12 +142,17 @@ spec fn State.has_news(self, id: Id, batch: Batch) -> Bool {
   @messages.row(id) is some(row) and min(row.changed, row.numbered) >= batch.merged
 }
 
+// A merge leaves every other message alone.
+spec fn State.is_concerned(self, id: Id, batch: Batch) -> Bool {
+  batch.entries.has(id) or @has_news(id, batch)
+}
+
 // Whether all of it has been merged, and we won't give out a number that the peer has used.
 spec fn State.is_merge_of(self, before: State, batch: Batch) -> Bool {
   @is_merging(before, batch)
     and (every folder: Folder { @next_number(folder) >= batch.next_number(folder) })
     and every id: Id {
-      if batch.entries.has(id) or before.has_news(id, batch) { @has_merged(id, before, batch) }
+      if before.is_concerned(id, batch) { @has_merged(id, before, batch) }
     }
 }
 
@@ -170,8 +176,21 @@ pub proof fn collision_spares_both(
   claim after.entry(theirs) is some(:kept(_)) or before.entry(theirs) is some(:deleted)
 }
 
+// If the batch has only what we have, and the peer has heard all of our news, no message changes.
+pub proof fn nothing_new_alters_nothing(before: State, batch: Batch, after: State) {
+  require after.is_merge_of(before, batch)
+  require every id: Id {
+    if batch.entries.has(id) or before.has_news(id, batch) {
+      batch.entries.get(id) == before.entry(id)
+    }
+  }
+
+  claim every id: Id { after.entry(id) == before.entry(id) }
+}
+
 spec fn Merging.is_from(self, before: State, batch: Batch) -> Bool {
-  @ours == before.entry(@id)
+  before.is_concerned(@id, batch)
+    and @ours == before.entry(@id)
     and @theirs == batch.entries.get(@id)
     and combined(@ours, @theirs) == @merged
 }
