@@ -152,7 +152,7 @@ pub fn State.deliver(edit self, folder: Folder, body: Body) -> Slot {
         or (not (old @folders).has(folder) and (old @folders).size() >= 10_000) {
       fails Rejection.full
     } else if max(number, old @version) < mail.max_number {
-      succeeds and result == Slot { folder, number }
+      succeeds and result == Slot { folder, number } and @mail_of(body.id) == Mail { slot: result }
     }
   }
 
@@ -173,7 +173,10 @@ pub fn State.move(edit self, from: Slot, to: Folder) -> Slot {
     result.folder == to and any id: Id {
       (old self).shows(id, from)
         and @shows(id, result)
-        and @mail_of(id)?.toggles == (old self).mail_of(id)?.toggles
+        and @mail_of(id) is some(now)
+        and (old self).mail_of(id) is some(was)
+        and now.toggles == was.toggles
+        and (now == was or now.moves > was.moves)  // Otherwise an exchange could undo the move.
     }
   }
 
@@ -192,8 +195,11 @@ pub fn State.set_flag(edit self, slot: Slot, flag: Flag, is_on: Bool) {
     any id: Id {
       (old self).shows(id, slot)
         and @mail_of(id) is some(now)
+        and (old self).mail_of(id) is some(was)
         and now.slot == slot
+        and now.moves == was.moves
         and now.has(flag) == is_on
+        and every other: Flag { other == flag or now.has(other) == was.has(other) }
     }
   }
 
