@@ -1,12 +1,18 @@
 #!/usr/bin/env python3
-"""Runs built servers that have less memory than mail, which a simulation can't show."""
+"""Runs built servers that have less memory than mail, which a simulation can't show.
+
+With --largest, the mail that's exchanged is made of the largest messages, which takes longer.
+"""
 import os
 import socket
+import sys
 import time
 from concurrent.futures import ThreadPoolExecutor
 from contextlib import suppress
 
 from offices import MAX_MESSAGE_SIZE, PEER_TOKEN, PORT, Connection, Office, id_of, timed
+
+LARGEST = sys.argv[1:] == ["--largest"]
 
 # The store makes five copies of a body as it saves it, so the largest ones need this much.
 MEMORY = 512 << 20
@@ -153,8 +159,9 @@ def check_oversized_exchanges():
 
 
 def main():
-    timed("changing large mail", lambda: check_every_change(MAX_MESSAGE_SIZE, MEMORY, True))
-    timed("changing small mail", lambda: check_every_change(200_000, LITTLE_MEMORY, False))
+    size, memory = (MAX_MESSAGE_SIZE, MEMORY) if LARGEST else (400_000, LITTLE_MEMORY)
+    timed("changing the caller's mail", lambda: check_every_change(size, memory, True))
+    timed("changing the answerer's mail", lambda: check_every_change(size, memory, False))
     timed("serving crowds", check_crowds)
     timed("refusing oversized exchanges", check_oversized_exchanges)
 
