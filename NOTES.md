@@ -13,7 +13,18 @@ SPEC.md leaves these open. Each has the answer that the program gives today.
   the two once they have exchanged: a number that was given to different mail then means nothing.
 - **Must the answer itself have every step?** The answerer doesn't know the caller's number for a
   message that isn't in the call, or what arrives there meanwhile. So the answer has all of the
-  answerer's steps, and the caller's for the messages in the call. `SYNC` reports all that both took.
+  answerer's steps, and the caller's for the messages in the call. `SYNC` reports all that both took
+  in its own call. Nobody is told the steps of a periodic call.
+- **Must an office that's restored or replaced keep rule 1?** It can't tell that it was, and takes
+  mail at once, so it may give out a number again. It could refuse mail until its first exchange,
+  but then it couldn't start while the offices are apart. README.md says how to restore safely.
+- **Must a restore be safe while an exchange is under way?** If an office is still merging a batch
+  from the old server when it exchanges with the restored one, that batch's changes may not be
+  passed back until either office restarts. Ruling that out would change the saved data or the wire.
+- **Must the office that answers prove who it is?** It doesn't. Whoever answers at `--peer` is sent
+  the token, and can read and delete all of the mail. The alternative is TLS between the offices.
+- **Should deleted mail count toward the quota for good?** It does, since each deletion is
+  remembered. So after 250,000 messages in all, the mailbox never takes another.
 
 ## Rules that always hold
 1. A number that my mail program has seen at an office never means a different message there.
@@ -24,10 +35,11 @@ SPEC.md leaves these open. Each has the answer that the program gives today.
 5. A second exchange with no new changes alters nothing at either office.
 6. Mail that was accepted is never lost unless someone deletes it, and deleted mail never returns,
    even if a reply is lost or a server crashes.
-7. Only someone with a token can read or change the mail.
+7. Nobody who connects can read or change the mail without a token.
 8. The steps that `SYNC` reports, applied to what each office showed, give the numbers that it shows
    afterwards. A message that is new, deleted or now in another folder has no step.
 9. A fetch gives exactly the bytes that were delivered. Deleting a message frees them.
+10. The memory that an exchange needs doesn't grow with the total size of the messages in it.
 
 ## Other rules
 - Delivering mail that's already here changes nothing, and the reply says where it is. If it has
@@ -44,6 +56,10 @@ SPEC.md leaves these open. Each has the answer that the program gives today.
 - A message may have 25 MiB. An office refuses deliveries once it knows of 250,000 messages,
   counting deleted ones, and new folders once it has 10,000. An exchange may take it past either.
 - Every mail program's token gives access to all of the mail. The peer's token only allows exchanges.
-- An office that's restored from a backup has forgotten the numbers that it gave out after it. Let
-  it exchange before mail programs connect, so that it skips all that the other office knows of.
+- When memory is short, a large reply waits its turn. An exchange that doesn't fit fails, and mail
+  programs carry on.
+- An office whose disk is full still takes deletions, from mail programs and from the peer. No
+  exchange that has anything else for it succeeds until there's room.
+- A message whose bytes are damaged on disk gets `ERR down`, and so does every exchange that has to
+  carry it.
 - A connection is closed after five idle minutes, or a minute of silence inside a request.

@@ -13,11 +13,20 @@ deletions. If both have given one number to different mail, both messages get fr
 
 - `MAIL_TOKENS` has a `name:token` pair for each mail program, with commas between them.
 - `PEER_TOKEN` is the same at both offices. Make real tokens from 16 random bytes.
-- `DATA` is the folder that holds the mail, and is ./data by default.
+- `DATA` is the folder that holds the mail, and is ./data by default. After the first start, set
+  `DATA_THERE=1`, so that a missing folder stops the server, which would otherwise number from 1 again.
 - `--peer` is the other office. It's called at startup, and again after each `--pause` (30s).
   One office or both may have it. There can't be a third office.
 
-Nothing is encrypted, so connect the offices over a private network or a tunnel.
+Nothing is encrypted, and a caller trusts whoever answers, so connect the offices over a private
+network or a tunnel. Give each server at least 1 GB of memory. With 512 MB, a crowd that delivers the
+largest messages at once may have connections reset.
+
+An office that's restored from a backup, or replaced, has forgotten numbers that it gave out. So:
+1. Stop its old server, and then restart the other office.
+2. Start it with a token in `MAIL_TOKENS` that no mail program has, and wait for a `SYNC` at either
+   office to succeed. It then skips every number that the other office knows of.
+3. Restart it with the usual tokens.
 
 Once they're listening, this makes two numbers collide, in bash:
 
@@ -45,8 +54,9 @@ Each request is a line of words, over TCP. A reply to a write comes once it's on
 A message's `id` is the SHA-256 of its bytes. No newline follows a message's bytes.
 
 A refusal is `ERR word`, and src/rejection.stet explains each word but `down`. That one means that
-the disk failed, and a write may or may not have been saved. Any request is safe to send again. The
-server hangs up after `bad`, `denied` and `down`.
+the disk failed, or that it or memory is full, and a write may or may not have been saved. Any request
+is safe to send again. The server hangs up after `bad`, `denied` and `down`, and after `busy` unless
+that's the reply to a `SYNC`.
 
 ## The protocol between offices
 A connection carries one exchange. Here `>` is the caller, and the ids are shortened.
@@ -90,8 +100,9 @@ A connection carries one exchange. Here `>` is the caller, and the ids are short
 
 An office first does a batch's deletions, a few megabytes at a time, and they stand even if the
 exchange fails. It merges the rest whole or not at all, and its other writes wait meanwhile. With
-every number colliding, an exchange takes about 1.5 s for 10,000 messages at each office. At the quota of 250,000
-each, it takes 40 to 60 s and 1 GB (slow/quota.sh).
+every number colliding, an exchange takes about 1.5 s for 10,000 messages at each office. At the
+quota of 250,000 each, it takes 40 to 60 s and 1 GB (slow/quota.sh), or 2.3 GB if the folders have
+the longest names.
 
 ## How sure we are
 **Proved of every change to an office's mail,** including any that's added later (`rules` in
@@ -119,6 +130,9 @@ caller and the answerer alike (src/exchange.stet, in the terms of src/state_clai
 - If the batch has a number that we've given to other mail since the peer last heard from us, that
   number then means nothing, and both messages survive unless one has been deleted.
 - This office never again gives new mail a number that the batch says the peer has used.
+- No other message changes, unless it has taken its number since the peer last heard from us. So if
+  the batch has only what we have, and the peer has heard all of our news, no message changes.
+- The deletions that are done ahead of it only touch messages that the batch deletes.
 
 **Proved of the functions that decide** (src/numbering.stet and src/entries.stet):
 - Renumbered messages keep the order that they're handed over in. Sorting them first is only tested.
@@ -140,10 +154,11 @@ hasn't arrived, and so does a fetch that finds no body. A fetch doesn't hash the
 - In random histories with lost, late and repeated batches, restarts and restored backups: that one
   exchange brings agreement, that a second alters nothing, that no mail is lost between the offices,
   and that the `RENUMBER` steps lead from what each office showed to what it shows. These cover
-  choosing what goes in a batch, and keeping track of what the peer has heard.
+  choosing what goes in a batch, and keeping track of what the peer has heard. They leave out a
+  batch that arrives after its sender was restored, which NOTES.md asks about.
 - That a valid move, flag, deletion, fetch or exchange is accepted, and what `LIST` and `FOLDERS` show.
 - Both protocols, including the limits on silent connections, and that the peer's token only allows
   exchanges.
-- Recovery from crashes, power failures and partitions.
-
-**Not tested:** that a deletion gets through on the store's reserve when the disk is nearly full.
+- Recovery from crashes, power failures and partitions, and deleting mail on a full disk.
+- With less memory than mail: every kind of change, crowds that ask for the largest replies, and
+  exchanges that don't fit (test/memory.py and slow/largest.sh).

@@ -1,7 +1,7 @@
 // The three moves of an exchange: the caller makes an `offer`, the other office gives its `answer`,
 // and the caller `accept`s that. Mail programs carry on in between, and any batch may be lost, late
 // or repeated. That's safe because both offices merge in the same way, and neither takes a number
-// on trust.
+// on trust. The exception is a late batch from before the peer was restored (NOTES.md).
 part of state
 
 // Where our last exchange left off. The peer should have merged our changes before `sent`. If it

@@ -263,3 +263,17 @@ test "the peer's deletions are done ahead of the merge wherever there's a body t
   offer.folders["inbox"] = 1  // No office could have sent this.
   expect south.state.unwanted(offer) == []
 }
+
+// Until the restart, south lacks "eels". NOTES.md asks the owner about that.
+test "a restart brings agreement after a late batch from before the peer was restored" {
+  var (north, south) = agreed()
+  var restored = TestOffice { run: "restored", state: copy south.state }
+  south.deliver("inbox", "eels")
+  answer = restored.answer(north, north.state.offer_all(north.run))
+  _ = north.answer(south, south.offer())
+  _ = north.accept(restored, answer)
+
+  north.run = "restarted"
+  _ = exchange(edit north, edit restored)
+  expect_both(north, restored, ["inbox 1 old", "inbox 2 eels"])
+}
