@@ -58,8 +58,8 @@ SPEC.md leaves these open. Each has the answer that the program gives today.
 - Every mail program's token gives access to all of the mail. The peer's token only allows exchanges.
 - When memory is short, a large reply waits its turn. An exchange that doesn't fit fails, and mail
   programs carry on.
-- An office whose disk is full still takes deletions, from mail programs and from the peer. No
-  exchange that has anything else for it succeeds until there's room.
+- An office whose disk is full still takes deletions, from mail programs and from the peer. The rest
+  of an exchange may fail until there's room.
 - A message whose bytes are damaged on disk gets `ERR down`, and so does every exchange that has to
   carry it.
 - A connection is closed after five idle minutes, or a minute of silence inside a request.
