@@ -1,7 +1,8 @@
 // These tests run the real main on a simulated network, disk and clock.
 import tasks
 import server/scenarios {
-  close, listen_at, main_host, power_loss, set_disk_fault, start, wait, write_bytes,
+  close, kill, listen_at, main_host, power_loss, set_disk_fault, start, wait, write_bytes,
+  write_file,
 }
 import ./mail { id_of }
 
@@ -179,6 +180,23 @@ test "when two editors move one message at once, one of them is told that it has
     _ = deliver("ann", "inbox", "owls")
     replies = simulate(only: [], () => tasks.map_index(2, i => send("c{i}", "MOVE inbox 1 yes\n")))
     expect replies.sorted() == ["ERR missing\n", "OK yes 1\n"]
+  })
+}
+
+// A data folder that the first release wrote, less its two reserves of empty space.
+const first_layout = embed "../test/first_layout/"
+
+test "the first release's data still opens" {
+  with_server(() => {
+    kill()
+    main_host().edit_disk(disk => disk.files.retain((path, _) => not path.starts_with("data/")))
+    for (name, bytes) in first_layout { write_file("data/{name}", bytes) }
+    start([])
+
+    expect send("ann", "LIST inbox\nFETCH inbox 1\n") == "OK 1\n1 {id_of("owls")}\nOK 4\nowls"
+    expect deliver("ann", "inbox", "eels") == "ERR deleted\n"
+    expect deliver("ann", "inbox", "bats") == "OK inbox 3 {id_of("bats")}\n"
+    expect deliver("ann", "yes", "newts") == "OK yes 1 {id_of("newts")}\n"
   })
 }
 

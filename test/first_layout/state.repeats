@@ -1,0 +1,1 @@
+bRыб╥╧(ужgsG\ЖbL╗б≈q─╡?^ЛФ╘V╘в3Ш
