@@ -2,7 +2,9 @@
 import net
 import tasks
 import server/listener
-import server/scenarios { TestHost, heal_network, host, main_host, partition, wait }
+import server/scenarios {
+  TestHost, heal_network, host, main_host, partition, run_command, start, wait,
+}
 import ./mail { id_of }
 import ./main
 
@@ -47,7 +49,9 @@ fn converse(request: Str) -> Text {
   }
 }
 
-fn deliver(office: TestHost, body: Str) -> Text { ask(office, "DELIVER inbox {body.size}\n{body}") }
+fn deliver(office: TestHost, body: Str, folder: Str = "inbox") -> Text {
+  ask(office, "DELIVER {folder} {body.size}\n{body}")
+}
 
 // Returns the inbox as lines such as "3 owls seen".
 fn inbox(office: TestHost) -> List<Text> {
@@ -169,5 +173,89 @@ test "one office's calls take turns, so only the first has anything to renumber"
     _ = [deliver(north, "ants"), deliver(south, "bees")]
     replies = simulate(only: [], () => tasks.map_index(3, _ => ask(north, "SYNC")))
     expect replies.map(reply => Text(reply.lines()[0])).sorted() == ["OK 0", "OK 0", "OK 2"]
+  })
+}
+
+// ## Restores
+
+// Runs north on the scene's own machine, where its options can change. Only north calls.
+fn with_one_caller(scene: fn(TestHost, TestHost)) {
+  tokens: [Str] = ["MAIL_TOKENS=desk:{mail_token}", "PEER_TOKEN={peer_token}"]
+  scenarios.run(main.main, autostart: false, settings: tokens, () => {
+    south = host("south")
+    south.start_service("{tokens.join(" ")} --listen 0.0.0.0:8090")
+    start_north([])
+    scene(main_host(), south)
+  })
+}
+
+fn start_north(options: List<Text>) {
+  start(options + ["--listen", "0.0.0.0:8090", "--peer", "south:8090", "--pause", "24h"])
+  wait(20s)  // Its first call has ended by then, even if the offices are apart.
+}
+
+type Files = Map<Text, List<u8>>
+
+fn files_at(office: TestHost) -> Files { office.edit_disk(disk => copy disk.files) }
+
+fn restore(office: TestHost, backup: Files) {
+  office.kill()
+  office.edit_disk(disk => {
+    disk.files.retain((path, _) => backup.has(path))
+    for path, bytes in backup { disk.write_file(path, bytes) }
+  })
+}
+
+test "an office that's restored with --numbers-from gives no number to different mail" {
+  set_time_limit(120s)
+  with_one_caller((north, south) => {
+    _ = deliver(north, "old")
+    expect ask(north, "SYNC") == "OK 0\n"
+    backup = files_at(north)
+
+    partition([south])
+    expect deliver(north, "owls").starts_with("OK inbox 2 ")
+    expect deliver(north, "moths", "yes").starts_with("OK yes 1 ")
+    expect deliver(south, "bats").starts_with("OK inbox 2 ")
+    restore(north, backup)
+    start_north(["--numbers-from", "1000"])
+    expect ask(north, "FOLDERS\nFETCH inbox 1") == "OK 1\ninbox 1 1000\nOK 3\nold"
+    expect deliver(north, "eels").starts_with("OK inbox 1000 ")
+    expect deliver(north, "newts", "yes").starts_with("OK yes 1000 ")
+
+    heal_network()
+    expect ask(north, "SYNC") == "OK 1\nRENUMBER answerer {id_of("bats")} inbox 2 1001\n"
+    for office in [north, south] {
+      expect inbox(office) == ["1 old", "1000 eels", "1001 bats"]
+      expect ask(office, "LIST yes\nFETCH inbox 2") == "OK 1\n1000 {id_of("newts")}\nERR missing\n"
+    }
+
+    expect ask(north, "SYNC") == "OK 0\n"
+
+    // It holds without the option, and a lower one changes nothing.
+    start_north([])
+    expect ask(north, "MOVE inbox 1 maybe") == "OK maybe 1000\n"
+    start_north(["--numbers-from", "5"])
+    expect deliver(north, "voles", "later").starts_with("OK later 1000 ")
+
+    north.kill()
+    before = files_at(north)
+    for number in ["0", "x", "1000000000001", "-1", "2000.5"] {
+      expect run_command("--listen 0.0.0.0:8090 --numbers-from {number}").exit_code == 2
+      expect files_at(north) == before
+    }
+
+    start_north([])
+    expect deliver(north, "wrens").starts_with("OK inbox 1002 ")
+  })
+}
+
+test "--numbers-from is saved before anyone is served, even with nothing else to save" {
+  with_one_caller((north, south) => {
+    partition([south])
+    start(["--listen", "0.0.0.0:8090", "--numbers-from", "1000000000000"])
+    north.power_loss()
+    start_north([])
+    expect deliver(north, "owls").starts_with("OK inbox 1000000000000 ")
   })
 }
