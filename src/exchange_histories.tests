@@ -3,7 +3,7 @@
 import random
 import ./batches { Answer, Batch, Side, Step }
 import ./entries { Flag }
-import ./mail { Folder, Id, Slot, id_of }
+import ./mail { Folder, Id, Number, Slot, id_of }
 import ./offices { Exchanged, TestOffice, exchange, slot }
 import ./state { State }
 
@@ -13,7 +13,11 @@ const pitch_count = 30
 fn pitch(number: Int) -> Text { "pitch-{number}" }
 
 // A mail program that looks at one office after every event, and forgets nothing.
-type Witness { meanings: Map<Slot, Id> = Map(), shown: Map<Slot, Id> = Map() }
+type Witness {
+  meanings: Map<Slot, Id> = Map(),
+  shown: Map<Slot, Id> = Map(),
+  numbers_from: Number = 1,  // what the operator said at the last restore
+}
 
 fn shown_at(office: TestOffice) -> Map<Slot, Id> {
   var shown = Map<Slot, Id>()
@@ -40,7 +44,9 @@ fn Witness.look(edit self, office: TestOffice) {
   now = shown_at(office)
   for place, id in now {
     expect id_of(office.state.fetch(place)) == id
+    expect (@meanings.get(place) else id) == id
     if @shown.get(place) == id { continue }
+    expect place.number >= @numbers_from
     expect @meanings.all((seen, _) => seen.folder != place.folder or seen.number < place.number)
   }
 
@@ -240,13 +246,21 @@ test "while only one office is used, no exchange changes what it shows" {
   }
 }
 
-// The office forgets everything since the backup, and its mail programs start afresh. Whatever
-// either office still knows of has to be accounted for from now on.
+// The office forgets everything since the backup. Whatever either office still knows of has to be
+// accounted for from now on. Its mail programs start afresh, unless the operator gives it a number
+// that's above all that they've seen.
 fn World.restore(edit self, at: Size, take backup: State) {
   @restarts += 1
   @offices[at] = TestOffice { run: "restore-{@restarts}", state: backup }
-  @witnesses[at] = Witness {}
   @in_flight.clear()
+  if @rng.below(3) == 0 {
+    @witnesses[at] = Witness {}
+  } else {
+    edit witness = @witnesses[at]
+    highest = witness.meanings.keys().map(place => place.number).max() else 0
+    witness.numbers_from = highest + 1 + @rng.below(3)
+    witness.shown = shown_at(@offices[at])
+  }
 
   @delivered = Set()
   @deleted = Set()
