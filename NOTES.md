@@ -15,9 +15,6 @@ SPEC.md leaves these open. Each has the answer that the program gives today.
   message that isn't in the call, or what arrives there meanwhile. So the answer has all of the
   answerer's steps, and the caller's for the messages in the call. `SYNC` reports all that both took
   in its own call. Nobody is told the steps of a periodic call.
-- **Must an office that's restored or replaced keep rule 1?** It can't tell that it was, and takes
-  mail at once, so it may give out a number again. It could refuse mail until its first exchange,
-  but then it couldn't start while the offices are apart. README.md says how to restore safely.
 - **Must a restore be safe while an exchange is under way?** If an office is still merging a batch
   from the old server when it exchanges with the restored one, that batch's changes may not be
   passed back until either office restarts. Ruling that out would change the saved data or the wire.
@@ -27,7 +24,8 @@ SPEC.md leaves these open. Each has the answer that the program gives today.
   remembered. So after 250,000 messages in all, the mailbox never takes another.
 
 ## Rules that always hold
-1. A number that my mail program has seen at an office never means a different message there.
+1. A number that my mail program has seen at an office never means a different message there. After a
+   restore, that takes a high enough `--numbers-from`.
 2. Numbers only rise: whatever appears in a folder has a higher number than any that it had before.
 3. When both offices gave one number to different mail, both messages survive under fresh numbers.
 4. After an exchange, both offices show the same folders, numbers and flags, apart from what has
@@ -40,6 +38,7 @@ SPEC.md leaves these open. Each has the answer that the program gives today.
    afterwards. A message that is new, deleted or now in another folder has no step.
 9. A fetch gives exactly the bytes that were delivered. Deleting a message frees them.
 10. The memory that an exchange needs doesn't grow with the total size of the messages in it.
+11. An office started with `--numbers-from N` never again gives a message a number below N.
 
 ## Other rules
 - Delivering mail that's already here changes nothing, and the reply says where it is. If it has
@@ -50,6 +49,8 @@ SPEC.md leaves these open. Each has the answer that the program gives today.
 - If both offices change one flag, the office that changed it more times wins.
 - Mail that arrives during an exchange may collide with the answer's numbers. Then both are
   renumbered, and the other office learns of it in the next exchange.
+- A `--numbers-from` that isn't a whole number from 1 to 10^12 stops the start, with exit code 2,
+  before the data is opened.
 - A moved message gets the next number in its new folder. Moving it to its own folder does nothing.
 - A folder is created by its first message, and is never removed. Its name is one word of up to 255
   bytes, and case matters. Listing a folder that doesn't exist gives no lines.

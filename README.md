@@ -17,16 +17,11 @@ deletions. If both have given one number to different mail, both messages get fr
   `DATA_THERE=1`, so that a missing folder stops the server, which would otherwise number from 1 again.
 - `--peer` is the other office. It's called at startup, and again after each `--pause` (30s).
   One office or both may have it. There can't be a third office.
+- `--numbers-from` is for an office that has been restored or replaced, as described below.
 
 Nothing is encrypted, and a caller trusts whoever answers, so connect the offices over a private
 network or a tunnel. Give each server at least 1 GB of memory. With 512 MB, a crowd that delivers the
 largest messages at once may have connections reset.
-
-An office that's restored from a backup, or replaced, has forgotten numbers that it gave out. So:
-1. Stop its old server, and then restart the other office.
-2. Start it with a token in `MAIL_TOKENS` that no mail program has, and wait for a `SYNC` at either
-   office to succeed. It then skips every number that the other office knows of.
-3. Restart it with the usual tokens.
 
 Once they're listening, this makes two numbers collide, in bash:
 
@@ -35,6 +30,27 @@ Once they're listening, this makes two numbers collide, in bash:
     ask 7002 'DELIVER inbox 4\neels'   # inbox 1 too
     ask 7001 'SYNC\n'                  # two RENUMBER steps
     ask 7002 'LIST inbox\n'            # 2 and 3, as at 7001
+
+## Restoring or replacing an office
+An office with damaged files has to be restored from a backup, or replaced by an empty one. It has
+then forgotten numbers that it gave out, and can't know which, so you have to tell it:
+1. Stop its old server, and then restart the other office.
+2. Put the backup in `DATA`. To replace the office, empty that folder and leave out `DATA_THERE`.
+3. Start it with `--numbers-from N`. It serves mail programs at once, even while the offices are
+   apart, and the next exchange brings back whatever the other office has.
+
+The office then treats every number below N as used, in every folder, including those that don't
+exist yet. Mail that it already shows keeps its number, unless an exchange renumbers it by the usual
+rules. Anything else that appears there takes N or more. N is saved, so later starts needn't give
+it, and a lower one changes nothing. From their next exchange, the other office skips those numbers too.
+
+**N has to be above every number that the office has ever shown,** in any folder, and can be from 1
+to 10^12. Find the highest next number that `FOLDERS` gives at the other office, or the last N that
+you used if that's higher. Add far more than the deliveries, moves and renumberings that the offices
+could have made since they last exchanged. Unused numbers cost nothing, so a hundred million will do.
+
+**Each restore needs a higher N than any before it,** at either office and even from the same backup.
+With too low an N, or none, a number that a mail program has seen can be given to different mail.
 
 ## The protocol for mail programs
 Each request is a line of words, over TCP. A reply to a write comes once it's on disk.
@@ -87,6 +103,7 @@ A connection carries one exchange. Here `>` is the caller, and the ids are short
 - `BATCH run since until [your-run merged]` begins the sender's changes from its version `since` up
   to `until`, and says how far it has merged yours. `run` is a name that a server picks at random
   when it starts. A `since` of 0 means the whole mailbox.
+- `FLOOR n` says that the sender treats every number below `n` as used. It's left out if that's 1.
 - `FOLDER name next-number` is sent for every folder.
 - `MESSAGE id folder number moves seen answered flagged draft` counts how often the message has
   moved and each flag has changed, so an odd count is a flag that's set. `DELETED id` is the other

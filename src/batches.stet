@@ -1,6 +1,6 @@
 // What two offices tell each other in an exchange.
 import ./entries { Entry, Mail }
-import ./mail { Count, Folder, Id, Number, Slot }
+import ./mail { Count, Floor, Folder, Id, Number, Slot }
 
 // Each office counts its own changes from 1, and a change's version is its place in that count.
 pub type Version = Count
@@ -15,13 +15,16 @@ pub data Batch {
   run: Run,
   since: Version,
   until: Version,
-  receiver: Run?,                // the run whose versions `merged` counts, unless that's 0
-  merged: Version,               // It has merged the receiver's changes before this version.
+  receiver: Run?,   // the run whose versions `merged` counts, unless that's 0
+  merged: Version,  // It has merged the receiver's changes before this version.
+  floor: Floor,
   folders: Map<Folder, Number>,  // every folder, with its next number
   entries: Map<Id, Entry>,
 }
 
-pub fn Batch.next_number(self, folder: Folder) -> Number { @folders.get(folder) else 1 }
+pub fn Batch.next_number(self, folder: Folder) -> Number {
+  max(@folders.get(folder) else 1, @floor)
+}
 
 pub spec fn Batch.shows(self, id: Id, slot: Slot) -> Bool {
   @entries.get(id) is some(:kept(message)) and message.slot == slot

@@ -149,13 +149,13 @@ fn State.advance_link(edit self, run: Run, peer_run: Run, sent: Version) {
 
 fn State.batch(self, run: Run, since: Version, receiver: Run?) -> Batch {
   var folders = Map<Folder, Number>(), changed = Map<Id, Entry>()
-  for row in @folders.all() { folders[row.key()] = row.value().next }
+  for row in @folders.all() { folders[row.key()] = @next_number(row.key()) }
   for row in @messages.all_by(it => it.changed).from(since) {
     changed[row.key()] = row.value().entry
   }
 
   merged = if receiver is some(peer_run) { @received_from(peer_run) } else { 0 }
-  Batch { run, since, until: @version, receiver, merged, folders, entries: changed }
+  Batch { run, since, until: @version, receiver, merged, floor: @floor, folders, entries: changed }
 }
 
 // ## Merging
@@ -203,6 +203,8 @@ fn State.merge(edit self, batch: Batch) -> List<Step> {
     @settle_folder(folder, batch, messages, edit steps, proof_only(old self))
   }
 
+  // This comes after the folders, or it would renumber the mail that the peer had below its floor.
+  @raise_floor(batch.floor)
   if batch.until > @received_from(batch.run) {
     @received.put(batch.run, Received { until: batch.until })
   }
@@ -279,7 +281,9 @@ fn State.settle_folder(
   messages = unsorted.sorted_by(message => (message.merged.mail().slot.number, message.id[..]))
   next = numbering.Next { here: @next_number(folder), there: batch.next_number(folder) }
   assigned = numbering.assign(messages.map(message => message.proposal()), next)
-  if assigned.next != next.here { @folders.put(folder, FolderRow { next: assigned.next }) }
+  if assigned.next != next.here or not @folders.has(folder) {
+    @folders.put(folder, FolderRow { next: assigned.next })
+  }
 
   for i, message in messages {
     invariant @has_passed(old self) and @next_number(folder) == assigned.next

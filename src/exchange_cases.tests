@@ -157,6 +157,27 @@ test "an office that's restored from a backup, or replaced, gets back what it lo
   expect_both(north, south, ["inbox 1 old", "inbox 2 eels", "yes 1 bees"])
 }
 
+test "one exchange lifts the other office's mail over a floor, even in folders that it alone has" {
+  var (north, south) = agreed()
+  north.deliver("yes", "owls")
+  north.state.raise_floor(1_000)
+  for folder in ["maybe", "spiked"] { south.deliver(folder, "for {folder}") }
+  south.state.delete(slot("spiked", 1))
+  _ = if each(true, false) {
+    exchange(edit north, edit south)
+  } else {
+    exchange(edit south, edit north)
+  }
+
+  expect_both(north, south, ["inbox 1 old", "maybe 1000 for maybe", "yes 1 owls"])
+  expect north.state.list_folders() == south.state.list_folders()
+
+  // The other office now skips those numbers too, so its new mail needn't be renumbered.
+  south.deliver("later", "eels")
+  expect exchange(edit north, edit south).steps == []
+  expect north.view().has("later 1000 eels")
+}
+
 test "a batch that no office could have sent is refused" {
   var (north, south) = agreed()
   for body in ["owls", "eels"] { north.deliver("inbox", body) }

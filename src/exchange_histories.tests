@@ -260,6 +260,7 @@ fn World.restore(edit self, at: Size, take backup: State) {
     highest = witness.meanings.keys().map(place => place.number).max() else 0
     witness.numbers_from = highest + 1 + @rng.below(3)
     witness.shown = shown_at(@offices[at])
+    @offices[at].state.raise_floor(witness.numbers_from)
   }
 
   @delivered = Set()

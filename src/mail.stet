@@ -17,6 +17,9 @@ pub type Folder = Text where 1 <= it.size <= 255 and it.bytes.all(c => c > ' ' a
 pub type Number = Int where 1 <= it <= max_number
 pub type Count = Int where 0 <= it <= max_number
 
+// Every number below an office's floor counts as used, in every folder (--numbers-from).
+pub type Floor = Int where 1 <= it <= 1_000_000_000_000
+
 // Where a mail program finds a message.
 pub data Slot { folder: Folder, number: Number }
 

@@ -7,8 +7,10 @@ import settings
 import system
 import tasks
 import server/listener
+import server/rules
 import server/saved_state
 import server/saved_state_disk
+import ./mail { Floor }
 import ./office { Office }
 import ./peer
 import ./state { database, store_options }
@@ -18,11 +20,19 @@ data Options is cli.Cli {
   listen: net.Address,   // where mail programs and the other office connect
   peer: settings.Peer?,  // the other office, if this one is to call it
   pause: Pause = 30s,    // how long to wait between calls
+  numbers_from: Floor?,  // after a restore, a number above all that this office has given out
 }
 
 type Pause = Duration where it > 0s, "must be more than 0"
 
 fn serve(options: Options, office: Office) {
+  if options.numbers_from is some(floor) {
+    database.change(rules.no_caller(), (state, tx) => {
+      tx.allow_when_full()  // Otherwise it couldn't start, so nobody could make room.
+      state.raise_floor(floor)
+    })
+  }
+
   address = options.listen
   has_listened = listener.serve(
     address.host,

@@ -6,7 +6,7 @@ import server/saved_state
 import server/store
 import ./batches { Answer, Batch, Run, Side, Step, Version }
 import ./entries { Entry, Flag, Mail }
-import ./mail { Body, Folder, Id, Number, Slot }
+import ./mail { Body, Floor, Folder, Id, Number, Slot }
 import ./numbering
 import ./rejection { Rejection }
 
@@ -17,7 +17,7 @@ const max_folders = 10_000
 
 const body_part_size = 512 << 10  // Writing a much larger row would hold up every other client.
 
-// A folder's next number is above every number that it has ever had.
+// `next` is above every number that the folder has ever had. The floor may be higher still.
 data FolderRow { next: Number }
 
 // `changed` is the version of the entry's last change, and `numbered` of its slot's. Each is 0 if
@@ -44,6 +44,7 @@ pub type State {
   version: Version = 1,                             // the version that the next change will have
   received: store.Table<Run, Received> = store.Table(),
   link: Link? = none,
+  floor: Floor = 1,
 }
 
 pub State is store.Tables
@@ -61,10 +62,11 @@ pub State is saved_state.Stored {
   // These are proved of every change, including any that's added later. They also run after each
   // one, and nothing is saved if a rule is broken.
   fn rules(before: State, after: State, edit tx: saved_state.Tx) {
-    never_falls = after.folders.all_changes(
-      before.folders,
-      (folder, _, _) => after.next_number(folder) >= before.next_number(folder),
-    )
+    never_falls = after.floor >= before.floor
+      and after.folders.all_changes(
+        before.folders,
+        (folder, _, _) => after.next_number(folder) >= before.next_number(folder),
+      )
     kept_never_falls = tx.keeps_rule("a folder's next number never falls", never_falls)
     proved require kept_never_falls
 
@@ -100,7 +102,9 @@ pub State is saved_state.Stored {
 
 // ## Reading
 
-pub fn State.next_number(self, folder: Folder) -> Number { @folders.get(folder)?.next else 1 }
+pub fn State.next_number(self, folder: Folder) -> Number {
+  max(@folders.get(folder)?.next else 1, @floor)
+}
 
 fn State.mail_at(self, slot: Slot) -> (Id, Mail) {
   claim if succeeds {
@@ -119,7 +123,8 @@ pub fn State.folder_count(self) -> Size { @folders.size() }
 // Returns each folder's name and next number, and how many messages it has.
 pub fn State.list_folders(self) -> List<(Folder, Number, Size)> {
   @folders.all().map(row => {
-    (row.key(), row.value().next, @messages.all_by(it => it.slot).under(row.key()).count())
+    folder = row.key()
+    (folder, @next_number(folder), @messages.all_by(it => it.slot).under(folder).count())
   })
 }
 
@@ -134,6 +139,19 @@ pub fn State.fetch(self, slot: Slot) -> List<u8> {
 
   (id, _) = @mail_at(slot)
   @body(id) else panic("a deleted message has no slot")
+}
+
+// ## What the operator does
+
+// From now on, whatever appears in any folder takes this number or more.
+pub fn State.raise_floor(edit self, floor: Floor) {
+  claim every folder: Folder {
+    @next_number(folder) == max((old self).next_number(folder), floor)
+  }
+
+  claim identical(self, State { ..old self, floor: @floor })
+
+  @floor = max(@floor, floor)
 }
 
 // ## What mail programs do

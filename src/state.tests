@@ -31,6 +31,15 @@ test "the rules refuse a number that has been used, or that could be given again
   expect not is_allowed(state => state.folders.remove("inbox"))
 }
 
+test "the rules refuse to lower the floor, or to give a number below it" {
+  var before = State.new()
+  before.raise_floor(1_000)
+  var after = copy before, tx = saved_state.fake_tx("", Moment.epoch())
+  if each(true, false) { after.floor = 999 } else { put_at(edit after, "owls", inbox(999)) }
+  saved_state.run_rules(before, after, edit tx)
+  expect tx.broken_rule is not none
+}
+
 test "the rules refuse to forget a message, or to bring back a deleted one" {
   expect not is_allowed(state => state.messages.remove(mail.id_of("eels")))
   expect not is_allowed(state => put_at(edit state, "owls", state.take_slot("inbox")))

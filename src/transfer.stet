@@ -45,6 +45,7 @@ fn add_line(edit connection: Connection, edit buffer: Text, line: Line) {
 
 pub fn send_batch(edit connection: Connection, batch: Batch) {
   var buffer = Line.batch(Batch { ..batch, folders: Map(), entries: Map() }).encode()
+  if batch.floor > 1 { add_line(edit connection, edit buffer, :floor(batch.floor)) }
   for name, next in batch.folders { add_line(edit connection, edit buffer, :folder(name, next)) }
   for id, entry in batch.entries { add_line(edit connection, edit buffer, :entry(id, entry)) }
   connection.send(buffer + Line.end.encode())
@@ -119,6 +120,7 @@ fn read_batch(edit connection: Connection) -> Batch {
   var batch = heading
   loop {
     match read(edit connection) {
+      :floor(floor) if batch.floor == 1 => batch.floor = floor
       :folder(name, next) if not batch.folders.has(name) => batch.folders[name] = next
       :entry(id, entry) if not batch.entries.has(id) => batch.entries[id] = entry
       :end => return batch

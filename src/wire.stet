@@ -1,13 +1,14 @@
 // The lines of an exchange, which are the same in both directions. README.md shows them.
 import ./batches { Batch, Run, Side, Step }
 import ./entries { Entry, Mail }
-import ./mail { Count, Folder, Id, MessageSize, Number }
+import ./mail { Count, Floor, Folder, Id, MessageSize, Number }
 import ./protocol { parse_number, parse_size, parse_slot }
 
 pub type Line =
   | ok
   | error(Text)
-  | batch(Batch)  // This has no folders or entries, since those follow it.
+  | batch(Batch)  // This has no floor, folders or entries, since those follow it.
+  | floor(Floor)
   | folder(name: Folder, next: Number)
   | entry(Id, Entry)
   | want(Id)
@@ -24,6 +25,7 @@ pub fn Line.encode(self) -> Text {
       some(receiver) => "BATCH {batch.run} {batch.since} {batch.until} {receiver} {batch.merged}\n"
       none => "BATCH {batch.run} {batch.since} {batch.until}\n"
     }
+    :floor(floor) => "FLOOR {floor}\n"
     :folder(name, next) => "FOLDER {name} {next}\n"
     :entry(id, :kept(Mail { slot, moves, toggles })) => {
       flags: Text = "{toggles[0]} {toggles[1]} {toggles[2]} {toggles[3]}"
@@ -48,6 +50,7 @@ pub fn parse(line: [u8]) -> Line? {
       receiver: try Run.of(receiver),
       merged: try parse_count(merged),
     })
+    ["FLOOR", floor] => :floor(try Floor.of(try floor.parse_digits(10)))
     ["FOLDER", name, next] => :folder(try Folder.of(name), try parse_number(next))
     ["MESSAGE", id, folder, number, moves, seen, answered, flagged, draft] => {
       message = Mail {
@@ -88,6 +91,7 @@ fn parse_batch(run: Str, since: Str, until: Str) -> Batch? {
     until: try parse_count(until),
     receiver: none,
     merged: 0,
+    floor: 1,
     folders: Map(),
     entries: Map(),
   }

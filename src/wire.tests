@@ -19,6 +19,7 @@ test "the other lines read back too" {
     :error("stale"),
     :batch(whole),
     :batch(Batch { ..whole, since: 2, receiver: "south", merged: 5 }),
+    :floor(1_000_000_000_000),
     :folder("inbox", max_number),
     :entry(id, :deleted),
     :want(id),
@@ -30,6 +31,7 @@ test "the other lines read back too" {
   for line in lines { expect reads_back(line) }
 }
 
+expect parse("FLOOR 0") is none
 expect parse("FOLDER inbox 0") is none
 expect parse("FOLDER inbox 1000000000000001") is none
 expect parse("BATCH north -1 7") is none
