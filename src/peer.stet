@@ -4,9 +4,11 @@ import settings
 import tasks
 import server/listener { Connection }
 import server/rules
+import server/saved_state
 import server/slots
-import ./batches { Answer, Step }
+import ./batches { Answer, Run, Step }
 import ./office { Office }
+import ./peer_token { PeerToken }
 import ./rejection { Rejection }
 import ./state { database }
 import ./transfer
@@ -25,6 +27,8 @@ pub fn answer_call(edit connection: Connection, office: Office) {
 
 // Calls the other office, and returns both sides' steps. A call that fails is safe to repeat.
 pub fn call(office: Office) -> List<Step> {
+  claim never uses saved_state.Store except [exchange]
+
   address = office.peer else fail Rejection.alone
 
   // Calls take turns. Overlapping ones would be safe, but each would carry the same changes.
@@ -47,13 +51,23 @@ fn call_or_start_over(office: Office, address: settings.Peer) -> List<Step> {
 }
 
 fn exchange(office: Office, address: settings.Peer, is_whole: Bool) -> List<Step> {
+  // The mail isn't read or changed until the answerer has shown that it holds the token.
+  claim never uses saved_state.Store except [trade]
+  claim before trade(_, _, _) {
+    any PeerToken.accepts(_, side, meeting, _) returned true {
+      side is :answerer and meeting.caller.run == office.run
+    }
+  }
+
   socket = tasks.limit_waits(connect_timeout, () => net.connect(address.host, address.port))
   var connection = listener.wrap_outgoing(socket.id(), connect_timeout)
   connection.send(office.greeting())
   if transfer.read(edit connection) is not :ok { fail Rejection.bad }
   connection.idle_timeout = silence_timeout
+  trade(edit connection, office.run, is_whole)
+}
 
-  run = office.run
+fn trade(edit connection: Connection, run: Run, is_whole: Bool) -> List<Step> {
   offer = if is_whole { database.state().offer_all(run) } else { database.state().offer(run) }
   transfer.send_batch(edit connection, offer)
 
