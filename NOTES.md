@@ -18,8 +18,6 @@ SPEC.md leaves these open. Each has the answer that the program gives today.
 - **Must a restore be safe while an exchange is under way?** If an office is still merging a batch
   from the old server when it exchanges with the restored one, that batch's changes may not be
   passed back until either office restarts. Ruling that out would change the saved data or the wire.
-- **Must the office that answers prove who it is?** It doesn't. Whoever answers at `--peer` is sent
-  the token, and can read and delete all of the mail. The alternative is TLS between the offices.
 - **Should deleted mail count toward the quota for good?** It does, since each deletion is
   remembered. So after 250,000 messages in all, the mailbox never takes another.
 
@@ -33,7 +31,8 @@ SPEC.md leaves these open. Each has the answer that the program gives today.
 5. A second exchange with no new changes alters nothing at either office.
 6. Mail that was accepted is never lost unless someone deletes it, and deleted mail never returns,
    even if a reply is lost or a server crashes.
-7. Nobody who connects can read or change the mail without a token.
+7. Only someone with a token can read or change the mail, whether they call or answer. The peer's
+   token is never sent.
 8. The steps that `SYNC` reports, applied to what each office showed, give the numbers that it shows
    afterwards. A message that is new, deleted or now in another folder has no step.
 9. A fetch gives exactly the bytes that were delivered. Deleting a message frees them.
@@ -64,3 +63,4 @@ SPEC.md leaves these open. Each has the answer that the program gives today.
 - A message whose bytes are damaged on disk gets `ERR down`, and so does every exchange that has to
   carry it.
 - A connection is closed after five idle minutes, or a minute of silence inside a request.
+- A call fails if the answerer hasn't shown that it holds the token within 20 seconds.

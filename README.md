@@ -19,9 +19,13 @@ deletions. If both have given one number to different mail, both messages get fr
   One office or both may have it. There can't be a third office.
 - `--numbers-from` is for an office that has been restored or replaced, as described below.
 
-Nothing is encrypted, and a caller trusts whoever answers, so connect the offices over a private
-network or a tunnel. Give each server at least 1 GB of memory. With 512 MB, a crowd that delivers the
-largest messages at once may have connections reset.
+The offices show each other that they hold `PEER_TOKEN`, and never send it. That doesn't stop someone
+who listens in, or who relays between the two real offices, since nothing is encrypted or signed
+after that. So connect the offices over a private network or a tunnel. Whoever answers at `--peer`
+can also test guesses at the token in private, which is why it has to be random.
+
+Give each server at least 1 GB of memory. With 512 MB, a crowd that delivers the largest messages at
+once may have connections reset.
 
 Once they're listening, this makes two numbers collide, in bash:
 
@@ -75,10 +79,12 @@ is safe to send again. The server hangs up after `bad`, `denied` and `down`, and
 that's the reply to a `SYNC`.
 
 ## The protocol between offices
-A connection carries one exchange. Here `>` is the caller, and the ids are shortened.
+A connection carries one exchange. Here `>` is the caller, and the long words are shortened.
 
-    > EXCHANGE a-token-for-the-offices
-    < OK
+    > EXCHANGE south 5c1e…
+    < CHALLENGE north 9d04…
+    > PROOF 71aa…
+    < PROOF e3b8…
     > BATCH south 0 2
     > FOLDER inbox 2
     > MESSAGE beda… inbox 1 0 1 0 0 0
@@ -100,9 +106,15 @@ A connection carries one exchange. Here `>` is the caller, and the ids are short
     < BODY 4
     < eels
 
+- `EXCHANGE run nonce` and `CHALLENGE run nonce` introduce the offices. `run` is a name that a server
+  picks at random when it starts, and `nonce` is one that it picks for this connection.
+- `PROOF` has the HMAC-SHA-256, keyed by the token and in hex, of
+  `mailbox side caller-run caller-nonce answerer-run answerer-nonce`, where `side` is `caller` or
+  `answerer`. It's refused if the two runs are the same, as they are when a call is passed back to
+  the office that made it. A caller that fails gets `ERR denied`. If the answerer fails, the caller
+  hangs up and logs why, and `SYNC` gets `ERR peer`.
 - `BATCH run since until [your-run merged]` begins the sender's changes from its version `since` up
-  to `until`, and says how far it has merged yours. `run` is a name that a server picks at random
-  when it starts. A `since` of 0 means the whole mailbox.
+  to `until`, and says how far it has merged yours. A `since` of 0 means the whole mailbox.
 - `FLOOR n` says that the sender treats every number below `n` as used. It's left out if that's 1.
 - `FOLDER name next-number` is sent for every folder.
 - `MESSAGE id folder number moves seen answered flagged draft` counts how often the message has

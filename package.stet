@@ -6,4 +6,5 @@ limits src/main.stet
   may read $BACKUP_SENT
   may edit $DATA, data
   may connect to $--peer
+  only src/peer_token may use settings.Secret.expose
   nobody may use saved_state.Tx.skip_proof

@@ -1,4 +1,6 @@
 // These tests run the real main on a simulated network, disk and clock.
+import codec
+import sha256
 import tasks
 import server/scenarios {
   close, kill, listen_at, main_host, power_loss, set_disk_fault, start, wait, write_bytes,
@@ -38,6 +40,21 @@ fn send(connection: Str, text: Str) -> Text {
 
 fn deliver(connection: Str, folder: Str, body: Str) -> Text {
   send(connection, "DELIVER {folder} {body.size}\n{body}")
+}
+
+// Works out a PROOF line as README.md describes it, from the two lines that came before.
+fn proof_line(side: Str, exchange: Str, challenge: Str) -> Text {
+  hellos = [exchange, challenge].map(line => Text(line.trim_end().cut(' ').1 else ""))
+  "PROOF {codec.hex(sha256.hmac_bytes(peer_token, "mailbox {side} {hellos.join(" ")}"))}\n"
+}
+
+// Calls as the other office, and sends text once both have proved themselves.
+fn call_as_peer(connection: Str, text: Str, patience: Duration = 10s) -> Text {
+  exchange = "EXCHANGE south a-nonce\n"
+  challenge = send_raw(connection, exchange)
+  expect send_raw(connection, proof_line("caller", exchange, challenge))
+    == proof_line("answerer", exchange, challenge)
+  write_bytes(connection, text, patience).bytes().utf8_lossy()
 }
 
 test "each folder numbers its mail from 1, and keeps it through a power failure" {
@@ -119,10 +136,9 @@ test "a full disk takes the peer's deletions, even if the rest of the batch does
   with_server(() => {
     (owls, eels) = ("owls".repeat(each(0, 1_000)), "eels".repeat(100_000))
     fill_disk([owls])
-    _ = send_raw(
+    _ = call_as_peer(
       "peer",
       """
-        EXCHANGE {peer_token}
         BATCH south 0 4
         FOLDER inbox 3
         DELETED {id_of(owls)}
@@ -147,6 +163,7 @@ test "without a token, nobody reads or delivers mail" {
       "FETCH inbox 1",
       "LOGIN {peer_token}",
       "EXCHANGE {mail_token}",
+      "EXCHANGE {peer_token}",
     )
     reply = write_bytes("stranger", "{first_line}\nFETCH inbox 1\nDELIVER inbox 1\nx", 1s)
     expect reply.bytes() == "ERR denied\n"
@@ -224,14 +241,22 @@ test "a connection is closed after five idle minutes, counted from its last requ
 
 test "a minute of silence inside a request closes the connection, and saves nothing" {
   with_server(() => {
-    (login, unfinished) = each(
-      ("LOGIN {mail_token}", "DELIVER inb"),
-      ("LOGIN {mail_token}", "DELIVER inbox 4\n"),
-      ("LOGIN {mail_token}", "DELIVER inbox 4\now"),
-      ("EXCHANGE {peer_token}", "BATCH south 0 2\nFOLDER inbox 2\n"),
-    )
-    expect send_raw("ann", "{login}\n{unfinished}") == "OK\n"
+    unfinished = each("DELIVER inb", "DELIVER inbox 4\n", "DELIVER inbox 4\now")
+    expect send_raw("ann", "LOGIN {mail_token}\n{unfinished}") == "OK\n"
     expect_closed_after("ann", 1m)
+    expect send("bo", "FOLDERS\n") == "OK 0\n"
+  })
+}
+
+test "so does a minute of silence inside a peer's call" {
+  with_server(() => {
+    if each(true, false) {
+      expect send_raw("peer", "EXCHANGE south a-nonce\n").starts_with("CHALLENGE ")
+    } else {
+      expect call_as_peer("peer", "BATCH south 0 2\nFOLDER inbox 2\n", 1s) == ""
+    }
+
+    expect_closed_after("peer", 1m)
     expect send("bo", "FOLDERS\n") == "OK 0\n"
   })
 }
@@ -248,8 +273,7 @@ test "a slow delivery is accepted, as long as it's never silent for a minute" {
 
 // Calls as a peer whose inbox has only "owls", and returns the reply.
 fn offer_owls(connection: Str) -> Text {
-  send_raw(connection, """
-    EXCHANGE {peer_token}
+  call_as_peer(connection, """
     BATCH south 0 2
     FOLDER inbox 2
     MESSAGE {id_of("owls")} inbox 1 0 1 0 0 0
@@ -258,11 +282,31 @@ fn offer_owls(connection: Str) -> Text {
     """)
 }
 
+test "a caller without the right proof is denied, and nothing that it sends is acted on" {
+  with_server(() => {
+    _ = deliver("ann", "inbox", "owls")
+    exchange = "EXCHANGE south a-nonce\n"
+    challenge = send_raw("stranger", exchange)
+    attempt: Text = each(
+      "",
+      "PROOF\n",
+      "PROOF {"00".repeat(each(1, 32, 1_000))}\n",
+      "PROOF {peer_token}\n",
+      proof_line("answerer", exchange, challenge),
+      proof_line("caller", exchange, send_raw("other", exchange)),
+    )
+    batch = "BATCH south 0 2\nDELETED {id_of("owls")}\nEND\n"
+    reply = write_bytes("stranger", attempt + batch, 1s)
+    expect reply.bytes() == "ERR denied\n" and reply.is_closed()
+    expect send("ann", "FETCH inbox 1\n") == "OK 4\nowls"
+  })
+}
+
 test "a peer's call is answered with the steps, the changes and the bodies that it wants" {
   with_server(() => {
     (owls, eels) = (id_of("owls"), id_of("eels"))
     _ = deliver("ann", "inbox", "eels")
-    expect offer_owls("peer") == "OK\nWANT {owls}\nEND\n"
+    expect offer_owls("peer") == "WANT {owls}\nEND\n"
 
     answer = send_raw("peer", "BODY 4\nowls")
     run = answer.lines()[3].words().list()[1]
@@ -281,10 +325,8 @@ test "a peer's call is answered with the steps, the changes and the bodies that 
     expect send("ann", "LIST inbox\nFETCH inbox 1\nFETCH inbox 3\n")
       == "OK 2\n2 {eels}\n3 {owls} seen\nERR missing\nOK 4\nowls"
 
-    expect send_raw(
-      "again",
-      "EXCHANGE {peer_token}\nBATCH south 2 2 {run} 4\nFOLDER inbox 4\nEND\n",
-    ) == "OK\nEND\nEND\nBATCH {run} 4 4 south 2\nFOLDER inbox 4\nEND\n"
+    expect call_as_peer("again", "BATCH south 2 2 {run} 4\nFOLDER inbox 4\nEND\n")
+      == "END\nEND\nBATCH {run} 4 4 south 2\nFOLDER inbox 4\nEND\n"
   })
 }
 
@@ -319,12 +361,12 @@ test "a call that's out of order, or builds on an unknown exchange, is refused" 
       ("BATCH south 0 1\nDELETED {id_of("")}\nDELETED {id_of("")}\nEND\n", "ERR bad\n"),
       ("BATCH south 2 3 north 1\nFOLDER inbox 9\nEND\n", "END\nERR stale\n"),
     ] {
-      expect send_raw("peer", "EXCHANGE {peer_token}\n{lines}") == "OK\n{reply}"
+      expect call_as_peer("peer", lines) == reply
       close("peer")
     }
 
     expect send("ann", "FOLDERS\n") == "OK 0\n"
-    _ = send_raw("peer", "EXCHANGE {peer_token}\nBATCH south 0 1\nEND\n")
+    _ = call_as_peer("peer", "BATCH south 0 1\nEND\n")
     expect send_raw("peer", "WANT {id_of("owls")}\nEND\n") == "ERR bad\n"
   })
 }
@@ -332,7 +374,7 @@ test "a call that's out of order, or builds on an unknown exchange, is refused" 
 test "a peer can't ask for one body twice" {
   with_server(() => {
     _ = deliver("ann", "inbox", "owls")
-    _ = send_raw("peer", "EXCHANGE {peer_token}\nBATCH south 0 1\nEND\n")
+    _ = call_as_peer("peer", "BATCH south 0 1\nEND\n")
     expect send_raw("peer", "WANT {id_of("owls")}\n".repeat(2) + "END\n") == "ERR bad\n"
   })
 }
@@ -343,16 +385,41 @@ test "an office with no peer has nobody to call" {
 
 // ## Calling
 
-test "a caller gives a silent peer five minutes to merge, and then hangs up" {
+// Runs a server whose first call has come to the connection "peer", and passes on its first line.
+fn with_caller(scene: fn(Text)) {
   settings: List<Text> = ["MAIL_TOKENS=desk:{mail_token}", "PEER_TOKEN={peer_token}"]
   scenarios.run(
     main,
     settings: settings + ["--listen", "127.0.0.1:8090", "--peer", "127.0.0.1:7002"],
     () => {
       listen_at("peer", 7002)
-      expect write_bytes("peer", "", 1m).bytes() == "EXCHANGE {peer_token}\n"
-      expect send_raw("peer", "OK\n").starts_with("BATCH ")
-      expect_closed_after("peer", 5m)
+      scene(write_bytes("peer", "", 1m).bytes().utf8_lossy())
     },
   )
+}
+
+const south_challenge = "CHALLENGE south a-nonce\n"
+
+test "a caller gives a silent peer five minutes to merge, and then hangs up" {
+  with_caller(exchange => {
+    expect send_raw("peer", south_challenge) == proof_line("caller", exchange, south_challenge)
+    expect send_raw("peer", proof_line("answerer", exchange, south_challenge)).starts_with("BATCH ")
+    expect_closed_after("peer", 5m)
+  })
+}
+
+test "a caller hangs up on an answerer without the right proof, even one that echoes its own" {
+  with_caller(exchange => {
+    own_proof = send_raw("peer", south_challenge)
+    attempt: Text = each(own_proof, "OK\n", "PROOF 00\n", "ERR stale\n", south_challenge)
+    reply = write_bytes("peer", attempt, 1s)
+    expect reply.bytes().is_empty() and reply.is_closed()
+  })
+}
+
+test "a caller hangs up on an answerer that drags out its proof" {
+  with_caller(_ => {
+    for byte in ["C", "H"] { expect not write_bytes("peer", byte, 8s).is_closed() }
+    expect write_bytes("peer", "A", 8s).is_closed()
+  })
 }

@@ -5,47 +5,40 @@ import settings
 import server/auth_throttle
 import server/config
 import ./batches { Run }
-import ./protocol { Login }
+import ./peer_token { PeerToken }
 import ./rejection { Rejection }
 
 pub type Office {
   pub readonly run: Run,
   pub readonly peer: settings.Peer?,  // An office with none only answers calls.
+  pub readonly peer_token: PeerToken,
   mail_tokens: config.Tokens,
-  peer_tokens: config.Tokens,
-  peer_secret: settings.Secret,  // The same token, for the calls that this office makes.
 }
 
 pub fn Office.from_env(peer: settings.Peer?) -> Office {
+  mail_tokens = config.tokens_from_env("MAIL_TOKENS")
+
+  // This refuses a bad one, and warns of a short one.
+  _ = config.token_from_env("PEER_TOKEN", "peer")
   Office {
     run: codec.hex(Random.bytes(16)),
     peer,
-    mail_tokens: config.tokens_from_env("MAIL_TOKENS"),
-    peer_tokens: config.token_from_env("PEER_TOKEN", "peer"),
-    peer_secret: settings.secret("PEER_TOKEN") else panic("it has just been read"),
+    peer_token: PeerToken(settings.secret("PEER_TOKEN") else panic("it has just been read")),
+    mail_tokens,
   }
 }
 
-// Fails unless the token is one for this role.
-pub fn Office.log_in(self, socket: net.Conn, login: Login) {
+// Fails unless the token is a mail program's.
+pub fn Office.log_in(self, socket: net.Conn, token: Str) {
   claim if succeeds {
-    any auth_throttle.verify_token_text(_, token, tokens) returned :valid(_) {
-      token == login.token
-        and identical(tokens, if login.role is :peer { @peer_tokens } else { @mail_tokens })
+    any auth_throttle.verify_token_text(_, checked, tokens) returned :valid(_) {
+      checked == token and identical(tokens, @mail_tokens)
     }
   }
 
-  tokens = match login.role {
-    :mail_program => @mail_tokens
-    :peer => @peer_tokens
-  }
-
-  match auth_throttle.verify_token_text(socket, login.token, tokens) {
+  match auth_throttle.verify_token_text(socket, token, @mail_tokens) {
     :valid(_) => {}
     :invalid => fail Rejection.denied
     :try_later => fail Rejection.busy
   }
 }
-
-// The first line of a call to the other office.
-pub fn Office.greeting(self) -> Text { "EXCHANGE {@peer_secret.expose()}\n" }

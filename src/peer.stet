@@ -7,13 +7,14 @@ import server/rules
 import server/saved_state
 import server/slots
 import ./batches { Answer, Run, Step }
+import ./handshake
 import ./office { Office }
-import ./peer_token { PeerToken }
 import ./rejection { Rejection }
 import ./state { database }
 import ./transfer
 
 const connect_timeout = 10s
+const handshake_timeout = 20s  // Otherwise a stranger could keep a call going a byte at a time.
 const silence_timeout = 5m  // The peer says nothing while it merges, which may be a whole mailbox.
 
 // The merge is on disk before any of the answer is sent, so the caller never acts on a number that
@@ -53,16 +54,11 @@ fn call_or_start_over(office: Office, address: settings.Peer) -> List<Step> {
 fn exchange(office: Office, address: settings.Peer, is_whole: Bool) -> List<Step> {
   // The mail isn't read or changed until the answerer has shown that it holds the token.
   claim never uses saved_state.Store except [trade]
-  claim before trade(_, _, _) {
-    any PeerToken.accepts(_, side, meeting, _) returned true {
-      side is :answerer and meeting.caller.run == office.run
-    }
-  }
+  claim before trade(_, _, _) { handshake.greet_answerer returned _ }
 
   socket = tasks.limit_waits(connect_timeout, () => net.connect(address.host, address.port))
   var connection = listener.wrap_outgoing(socket.id(), connect_timeout)
-  connection.send(office.greeting())
-  if transfer.read(edit connection) is not :ok { fail Rejection.bad }
+  tasks.limit_waits(handshake_timeout, () => handshake.greet_answerer(edit connection, office))
   connection.idle_timeout = silence_timeout
   trade(edit connection, office.run, is_whole)
 }

@@ -1,6 +1,8 @@
 // How an office shows that it holds the peer's token, without sending it.
+import net
 import settings
 import sha256
+import server/auth_throttle
 import ./batches { Run, Side }
 
 // An office makes up a new nonce for each connection, so that no recorded proof fits it.
@@ -14,8 +16,8 @@ pub type PeerToken { secret: settings.Secret }
 
 pub fn PeerToken.new(take secret: settings.Secret) -> PeerToken { PeerToken { secret } }
 
-pub fn PeerToken.proof_for(self, side: Side, meeting: Meeting) -> [u8; 32] {
-  @mac(side, meeting).to_send()
+pub fn PeerToken.proof_for(self, side: Side, meeting: Meeting) -> List<u8> {
+  copy @mac(side, meeting).to_send()[..]
 }
 
 // Returns whether the other office made this proof, as that side of this meeting.
@@ -24,6 +26,13 @@ pub fn PeerToken.accepts(self, side: Side, meeting: Meeting, given: [u8]) -> Boo
   claim if result { meeting.caller.run != meeting.answerer.run }
 
   meeting.caller.run != meeting.answerer.run and @mac(side, meeting).matches(given)
+}
+
+// Counts a wrong proof against the caller's address, and returns false once that's out of tries.
+// As at a login, there's no limit for a token that's too long to guess.
+pub fn PeerToken.allows_try(self, socket: net.Conn, is_valid: Bool) -> Bool {
+  source = auth_throttle.from_conn(socket).unless_long_token_text(@secret.expose())
+  auth_throttle.attempt(source, () => if is_valid { some(true) } else { none }) is not :try_later
 }
 
 // Runs and nonces are single words, so no two meetings have the same text.

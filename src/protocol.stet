@@ -14,18 +14,8 @@ pub type Request =
   | delete(Slot)
   | sync
 
-pub type Role = mail_program | peer
-
-// A connection's first line.
-pub data Login { role: Role, token: Str }
-
-pub fn parse_login(line: [u8]) -> Login? {
-  match (try line.utf8()).cut(' ') {
-    ("LOGIN", some(token)) => Login { role: :mail_program, token }
-    ("EXCHANGE", some(token)) => Login { role: :peer, token }
-    else => none
-  }
-}
+// Returns the token, if this is a mail program's first line.
+pub fn parse_login(line: [u8]) -> Str? { (try line.utf8()).strip_prefix("LOGIN ") }
 
 pub fn parse(line: [u8]) -> Request? {
   match (try line.utf8()).words().list() {

@@ -6,6 +6,7 @@ import server/listener
 import server/rules
 import server/saved_state
 import server/store
+import ./handshake
 import ./mail
 import ./office { Office }
 import ./peer
@@ -27,25 +28,26 @@ pub const options: listener.Options = listener.Options {
 pub fn handle_connection(edit connection: listener.Connection, office: Office) {
   // The mail isn't read or changed until a token has been accepted, and then only in its role.
   claim never uses saved_state.Store except [serve_mail_program, serve_peer]
-  claim before serve_mail_program(_, _) {
-    any Office.log_in(_, _, login) returned _ { login.role is :mail_program }
-  }
-
-  claim before serve_peer(_, _) {
-    any Office.log_in(_, _, login) returned _ { login.role is :peer }
-  }
+  claim before serve_mail_program(_, _) { Office.log_in returned _ }
+  claim before serve_peer(_, _) { handshake.admit_caller returned _ }
 
   connection.mark_idle()
   line = connection.read_line(protocol.max_line_size)
-  login = protocol.parse_login(line) else return connection.send("ERR denied\n")
-  office.log_in(connection.socket, login) catch reason {
-    return connection.send("ERR {reason.name}\n")
-  }
+  if protocol.parse_login(line) is some(token) {
+    office.log_in(connection.socket, token) catch reason {
+      return connection.send("ERR {reason.name}\n")
+    }
 
-  connection.send("OK\n")
-  match login.role {
-    :mail_program => serve_mail_program(edit connection, office)
-    :peer => serve_peer(edit connection, office)
+    connection.send("OK\n")
+    serve_mail_program(edit connection, office)
+  } else if wire.parse(line) is some(:exchange(caller)) {
+    handshake.admit_caller(edit connection, office, caller) catch Rejection(reason) {
+      return connection.send("ERR {reason.name}\n")
+    }
+
+    serve_peer(edit connection, office)
+  } else {
+    connection.send("ERR denied\n")
   }
 }
 

@@ -1,11 +1,15 @@
 // The lines of an exchange, which are the same in both directions. README.md shows them.
+import codec
 import ./batches { Batch, Run, Side, Step }
 import ./entries { Entry, Mail }
 import ./mail { Count, Floor, Folder, Id, MessageSize, Number }
+import ./peer_token { Hello, Nonce }
 import ./protocol { parse_number, parse_size, parse_slot }
 
 pub type Line =
-  | ok
+  | exchange(Hello)
+  | challenge(Hello)
+  | mac(List<u8>)  // The proof that an office holds the token.
   | error(Text)
   | batch(Batch)  // This has no floor, folders or entries, since those follow it.
   | floor(Floor)
@@ -19,7 +23,9 @@ pub type Line =
 
 pub fn Line.encode(self) -> Text {
   match self {
-    :ok => "OK\n"
+    :exchange(hello) => "EXCHANGE {hello.run} {hello.nonce}\n"
+    :challenge(hello) => "CHALLENGE {hello.run} {hello.nonce}\n"
+    :mac(bytes) => "PROOF {codec.hex(bytes)}\n"
     :error(reason) => "ERR {reason}\n"
     :batch(batch) => match batch.receiver {
       some(receiver) => "BATCH {batch.run} {batch.since} {batch.until} {receiver} {batch.merged}\n"
@@ -42,7 +48,9 @@ pub fn Line.encode(self) -> Text {
 
 pub fn parse(line: [u8]) -> Line? {
   match (try line.utf8()).words().list() {
-    ["OK"] => :ok
+    ["EXCHANGE", run, nonce] => :exchange(try parse_hello(run, nonce))
+    ["CHALLENGE", run, nonce] => :challenge(try parse_hello(run, nonce))
+    ["PROOF", hex] => :mac(try codec.from_hex(hex))
     ["ERR", reason] => :error(reason)
     ["BATCH", run, since, until] => :batch(try parse_batch(run, since, until))
     ["BATCH", run, since, until, receiver, merged] => :batch(Batch {
@@ -80,6 +88,10 @@ pub fn parse(line: [u8]) -> Line? {
     ["END"] => :end
     else => none
   }
+}
+
+fn parse_hello(run: Str, nonce: Str) -> Hello? {
+  Hello { run: try Run.of(run), nonce: try Nonce.of(nonce) }
 }
 
 fn parse_count(word: Str) -> Count? { Count.of(try word.parse_digits(10)) }

@@ -15,7 +15,9 @@ test "the other lines read back too" {
   id = id_of("owls")
   whole = parse_batch("north", "0", "7") else panic("it's a valid batch")
   lines: List<Line> = [
-    :ok,
+    :exchange(Hello { run: "north", nonce: "one" }),
+    :challenge(Hello { run: "south", nonce: "two" }),
+    :mac(List.filled(32, u8(0xab))),
     :error("stale"),
     :batch(whole),
     :batch(Batch { ..whole, since: 2, receiver: "south", merged: 5 }),

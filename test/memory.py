@@ -10,7 +10,7 @@ import time
 from concurrent.futures import ThreadPoolExecutor
 from contextlib import suppress
 
-from offices import MAX_MESSAGE_SIZE, PEER_TOKEN, PORT, Connection, Office, id_of, timed
+from offices import MAX_MESSAGE_SIZE, PORT, Office, answer_as_peer, id_of, timed
 
 LARGEST = sys.argv[1:] == ["--largest"]
 
@@ -85,7 +85,7 @@ def check_crowds():
         receive_slowly(north.log_in(), "FETCH inbox 1")
 
     def want():
-        peer = Connection(north.port, f"EXCHANGE {PEER_TOKEN}")
+        peer = north.call_as_peer()
         assert peer.ask("BATCH script 0 1\nEND") == "END" and peer.until_end() == []
         peer.until_end()
         receive_slowly(peer, f"WANT {id}\nEND")
@@ -109,7 +109,7 @@ def check_crowds():
     with Office("north", PORT, LITTLE_MEMORY) as north:
         north.start()
         names = [f"{i:0255}" for i in range(10_000)]
-        peer = Connection(north.port, f"EXCHANGE {PEER_TOKEN}")
+        peer = north.call_as_peer()
         lines = ["BATCH script 0 1"] + [f"FOLDER {name} 2" for name in names] + ["END"]
         assert peer.ask("\n".join(lines)) == "END" and peer.until_end() == []
         crowd(too_many(sum(map(len, names)), LITTLE_MEMORY), [list_folders])
@@ -140,12 +140,14 @@ def check_oversized_exchanges():
                 north.start(peer=south)
                 client = north.log_in()
                 with listening.accept()[0] as periodic_call:
-                    flood(periodic_call, "OK\nEND\n" + opening, line)
+                    answer_as_peer(periodic_call)
+                    flood(periodic_call, "END\n" + opening, line)
                     expect_service()
 
                 client.socket.sendall(b"SYNC\n")
                 with listening.accept()[0] as requested_call:
-                    flood(requested_call, "OK\nEND\n" + opening, line)
+                    answer_as_peer(requested_call)
+                    flood(requested_call, "END\n" + opening, line)
                     assert client.line() == "ERR peer"
                     expect_service()
 
@@ -153,7 +155,7 @@ def check_oversized_exchanges():
         north.start()
         client = north.log_in()
         for opening, line in batches:
-            peer = Connection(north.port, f"EXCHANGE {PEER_TOKEN}")
+            peer = north.call_as_peer()
             flood(peer.socket, opening, line)
             expect_service()
 

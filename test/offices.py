@@ -1,5 +1,6 @@
 """Starts built servers and talks to them, for the scripts in this folder."""
 import hashlib
+import hmac
 import os
 import shutil
 import socket
@@ -16,11 +17,28 @@ def id_of(body):
     return hashlib.sha256(body).hexdigest()
 
 
+def proof(side, exchange, challenge):
+    """Works out a PROOF line as README.md describes it, from the two lines that came before."""
+    text = " ".join(["mailbox", side] + exchange.split()[1:] + challenge.split()[1:])
+    return "PROOF " + hmac.new(PEER_TOKEN.encode(), text.encode(), "sha256").hexdigest()
+
+
+def connect(port):
+    return Connection(socket.create_connection(("127.0.0.1", port)))
+
+
+def answer_as_peer(accepted):
+    caller = Connection(accepted)
+    exchange, challenge = caller.line(), "CHALLENGE script a-nonce"
+    assert caller.ask(challenge) == proof("caller", exchange, challenge)
+    assert caller.ask(proof("answerer", exchange, challenge)).startswith("BATCH ")
+
+
 class Connection:
-    def __init__(self, port, greeting):
-        self.socket = socket.create_connection(("127.0.0.1", port), timeout=600)
+    def __init__(self, connected):
+        self.socket = connected
+        self.socket.settimeout(600)
         self.input = self.socket.makefile("rb")
-        assert self.ask(greeting) == "OK"
 
     def line(self):
         line = self.input.readline()
@@ -70,12 +88,20 @@ class Office:
             self.process.wait()
 
     def log_in(self):
-        return Connection(self.port, f"LOGIN {MAIL_TOKEN}")
+        client = connect(self.port)
+        assert client.ask(f"LOGIN {MAIL_TOKEN}") == "OK"
+        return client
+
+    def call_as_peer(self):
+        peer, exchange = connect(self.port), "EXCHANGE script a-nonce"
+        challenge = peer.ask(exchange)
+        assert peer.ask(proof("caller", exchange, challenge)) == proof("answerer", exchange, challenge)
+        return peer
 
     def fill(self, bodies, first=1, deleted=()):
         """Plays a peer whose inbox has these messages, which is faster than delivering them."""
         by_id = {id_of(body): body for body in bodies}
-        peer = Connection(self.port, f"EXCHANGE {PEER_TOKEN}")
+        peer = self.call_as_peer()
         lines = ["BATCH script 0 1", f"FOLDER inbox {first + len(bodies)}"]
         lines += [f"MESSAGE {id} inbox {first + i} 0 0 0 0 0" for i, id in enumerate(by_id)]
         lines += [f"DELETED {id}" for id in deleted]
