@@ -80,27 +80,45 @@ def check_busy_offices(north, south):
 
 
 def check_quota(office):
-    """Deleted messages count toward the quota, which stops mail programs and not the peer."""
-    office.start()
-    office.fill([], deleted=[id_of(b"%d" % i) for i in range(QUOTA - 1)])
-    client = office.log_in()
-    accepted = f"OK inbox 1 {id_of(b'owls')}"
-    assert client.ask("DELIVER inbox 4", b"owls") == accepted
-    assert client.ask("DELIVER inbox 4", b"eels") == "ERR full"
-    assert client.ask("DELIVER inbox 4", b"owls") == accepted, "a retry should still be answered"
-    assert client.ask("DELETE inbox 1") == "OK"
-    assert client.ask("DELIVER inbox 4", b"eels") == "ERR full"
+    """Only undeleted messages count toward the quota, which stops mail programs and not the peer."""
 
-    office.fill([b"eels"], first=2)
-    assert office.inbox() == [(2, id_of(b"eels"))]
+    def deliver(body):
+        return office.log_in().ask(f"DELIVER inbox {len(body)}", body)
+
+    office.start()
+    office.fill([b"%d" % i for i in range(QUOTA)])
+    assert deliver(b"owls") == "ERR full"
+    assert office.log_in().ask("DELETE inbox 1") == "OK"
+    accepted = f"OK inbox {QUOTA + 1} {id_of(b'owls')}"
+    assert deliver(b"owls") == accepted
+    assert deliver(b"eels") == "ERR full"
+    assert deliver(b"owls") == accepted, "a retry should still be answered"
+    assert deliver(b"0") == "ERR deleted"
+
     office.kill()
+    office.start()
+    assert deliver(b"eels") == "ERR full"
+    office.fill([b"eels"], first=QUOTA + 2)
+    assert deliver(b"eels") == f"OK inbox {QUOTA + 2} {id_of(b'eels')}"
+
+
+def check_emptied(office):
+    """However much mail has been deleted, an empty mailbox takes more."""
+    office.start()
+    office.fill([], deleted=[id_of(b"%d" % i) for i in range(QUOTA)])
+    client = office.log_in()
+    assert client.ask("DELIVER inbox 4", b"owls") == f"OK inbox 1 {id_of(b'owls')}"
+    assert client.ask("DELIVER inbox 1", b"0") == "ERR deleted"
 
 
 def main():
     north, south = Office("north", PORT), Office("south", PORT + 1)
-    crowded = Office("crowded", PORT + 2)
-    try:
+    with Office("emptied", PORT + 2) as emptied:
+        timed("emptying a mailbox", lambda: check_emptied(emptied))
+    with Office("crowded", PORT + 2) as crowded:
         timed("reaching the quota", lambda: check_quota(crowded))
+
+    try:
         check_collisions(north, south)
         if AT_QUOTA:
             assert north.log_in().ask("DELIVER inbox 4", b"owls") == "ERR full"
@@ -111,7 +129,7 @@ def main():
             office.process.terminate()
             assert office.process.wait(30) == 0, "the server didn't stop cleanly"
     finally:
-        for office in (north, south, crowded):
+        for office in (north, south):
             office.kill()
 
 
