@@ -166,7 +166,7 @@ pub fn State.deliver(edit self, folder: Folder, body: Body) -> Slot {
   // New mail gets the folder's next number, and is refused just when a quota is used up.
   claim if (old self).entry(body.id) is none {
     number = (old self).next_number(folder)
-    if (old @messages).size() >= 250_000
+    if (old self).undeleted_count() >= 250_000
         or (not (old @folders).has(folder) and (old @folders).size() >= 10_000) {
       fails Rejection.full
     } else if max(number, old @version) < mail.max_number {

@@ -11,6 +11,10 @@ spec fn State.mail_of(self, id: Id) -> Mail? {
   if @entry(id) is some(:kept(message)) { message } else { none }
 }
 
+spec fn State.undeleted_count(self) -> Int {
+  @messages.contents().filter((_, message) => message.entry is not :deleted).size()
+}
+
 // Whether every message is as it was, apart from any that was in this slot.
 spec fn State.differs_only_at(self, earlier: State, slot: Slot) -> Bool {
   every id: Id { earlier.shows(id, slot) or @entry(id) == earlier.entry(id) }
