@@ -18,8 +18,6 @@ SPEC.md leaves these open. Each has the answer that the program gives today.
 - **Must a restore be safe while an exchange is under way?** If an office is still merging a batch
   from the old server when it exchanges with the restored one, that batch's changes may not be
   passed back until either office restarts. Ruling that out would change the saved data or the wire.
-- **Should deleted mail count toward the quota for good?** It does, since each deletion is
-  remembered. So after 250,000 messages in all, the mailbox never takes another.
 
 ## Rules that always hold
 1. A number that my mail program has seen at an office never means a different message there. After a
@@ -53,8 +51,8 @@ SPEC.md leaves these open. Each has the answer that the program gives today.
 - A moved message gets the next number in its new folder. Moving it to its own folder does nothing.
 - A folder is created by its first message, and is never removed. Its name is one word of up to 255
   bytes, and case matters. Listing a folder that doesn't exist gives no lines.
-- A message may have 25 MiB. An office refuses deliveries once it knows of 250,000 messages,
-  counting deleted ones, and new folders once it has 10,000. An exchange may take it past either.
+- A message may have 25 MiB. An office refuses deliveries while it has 250,000 messages that
+  aren't deleted, and new folders once it has 10,000. An exchange may take it past either.
 - Every mail program's token gives access to all of the mail. The peer's token only allows exchanges.
 - When memory is short, a large reply waits its turn. An exchange that doesn't fit fails, and mail
   programs carry on.

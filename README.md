@@ -143,9 +143,9 @@ src/state.stet):
 - Each kept message has the bytes that its id stands for, and a deleted one has none.
 
 **Proved of what mail programs ask for** (src/state.stet, src/talk.stet and src/office.stet):
-- New mail gets its folder's next number. It's refused once there are 250,000 messages, or if it
-  would make a folder past the 10,000th, and otherwise accepted until a counter reaches 10^15.
-  Delivering it again changes nothing.
+- New mail gets its folder's next number. It's refused while there are 250,000 undeleted messages,
+  or if it would make a folder past the 10,000th, and otherwise accepted until a counter reaches
+  10^15. Delivering it again changes nothing.
 - A move, flag or deletion that succeeds does that to the message with that number. Neither those
   nor a delivery change any other message. A fetch gives that message's bytes.
 - Someone who connects can't have the mail read or changed until a token for their role is accepted.

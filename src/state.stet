@@ -11,8 +11,8 @@ import ./numbering
 import ./rejection { Rejection }
 
 // These quotas only stop mail programs. An exchange is never refused for its size, so they're also
-// what keeps the largest one to about a minute.
-const max_messages = 250_000  // Deleted ones count too.
+// what keeps the largest one to about a minute, apart from the deleted messages that it lists.
+const max_messages = 250_000  // Deleted ones don't count.
 const max_folders = 10_000
 
 const body_part_size = 512 << 10  // Writing a much larger row would hold up every other client.
@@ -27,12 +27,19 @@ data BodyPart { bytes: List<u8> }
 type Bodies = store.Table<(Id, Int), BodyPart, store.OnDisk>
 data Staged {}
 
-data MessageIndexes { slot: store.Index<(Folder, Number)>, changed: store.Index<Version> }
+data MessageIndexes {
+  slot: store.Index<(Folder, Number)>,
+  changed: store.Index<Version>,
+  is_kept: store.Index<Bool>,  // Deleted messages are left out, since they're never counted.
+}
 
 MessageIndexes is store.Indexes<Id, Message> {
   fn add_keys(edit self, _id: Id, message: Message) {
     @changed.add(message.changed)
-    if message.entry.slot() is some(slot) { @slot.add_unique((slot.folder, slot.number)) }
+    if message.entry.slot() is some(slot) {
+      @slot.add_unique((slot.folder, slot.number))
+      @is_kept.add(true)
+    }
   }
 }
 
@@ -118,6 +125,12 @@ fn State.mail_at(self, slot: Slot) -> (Id, Mail) {
 
 pub fn State.id_at(self, slot: Slot) -> Id { @mail_at(slot).0 }
 
+fn State.kept_count(self) -> Int {
+  claim result == min(@undeleted_count(), 1 << 50)  // The store counts no higher.
+
+  @messages.count_by(it => it.is_kept, true)
+}
+
 pub fn State.folder_count(self) -> Size { @folders.size() }
 
 // Returns each folder's name and next number, and how many messages it has.
@@ -176,7 +189,7 @@ pub fn State.deliver(edit self, folder: Folder, body: Body) -> Slot {
 
   id = body.id
   if @messages.get(id) is some(known) { return known.entry.slot() else fail Rejection.deleted }
-  if @messages.size() >= max_messages { fail Rejection.full }
+  if @kept_count() >= max_messages { fail Rejection.full }
 
   slot = @take_slot(folder)
   if not @staged.has(id) { save_body(edit @bodies, body) }

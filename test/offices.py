@@ -98,12 +98,12 @@ class Office:
         assert peer.ask(proof("caller", exchange, challenge)) == proof("answerer", exchange, challenge)
         return peer
 
-    def fill(self, bodies, first=1, deleted=()):
-        """Plays a peer whose inbox has these messages, which is faster than delivering them."""
+    def fill(self, bodies, folder="inbox", deleted=()):
+        """Plays a peer whose folder has these messages, which is faster than delivering them."""
         by_id = {id_of(body): body for body in bodies}
         peer = self.call_as_peer()
-        lines = ["BATCH script 0 1", f"FOLDER inbox {first + len(bodies)}"]
-        lines += [f"MESSAGE {id} inbox {first + i} 0 0 0 0 0" for i, id in enumerate(by_id)]
+        lines = ["BATCH script 0 1", f"FOLDER {folder} {1 + len(bodies)}"]
+        lines += [f"MESSAGE {id} {folder} {1 + i} 0 0 0 0 0" for i, id in enumerate(by_id)]
         lines += [f"DELETED {id}" for id in deleted]
         peer.socket.sendall("\n".join(lines + ["END\n"]).encode())
         wanted = [by_id[line.split()[1]] for line in peer.until_end()]

@@ -98,8 +98,8 @@ def check_quota(office):
     office.kill()
     office.start()
     assert deliver(b"eels") == "ERR full"
-    office.fill([b"eels"], first=QUOTA + 2)
-    assert deliver(b"eels") == f"OK inbox {QUOTA + 2} {id_of(b'eels')}"
+    office.fill([b"eels"], folder="yes")
+    assert deliver(b"eels") == f"OK yes 1 {id_of(b'eels')}"
 
 
 def check_emptied(office):
