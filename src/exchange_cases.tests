@@ -285,8 +285,7 @@ test "the peer's deletions are done ahead of the merge wherever there's a body t
   expect south.state.unwanted(offer) == []
 }
 
-// Until the restart, south lacks "eels". NOTES.md asks the owner about that.
-test "a restart brings agreement after a late batch from before the peer was restored" {
+test "the next exchange brings agreement after a late batch from before the peer was restored" {
   var (north, south) = agreed()
   var restored = TestOffice { run: "restored", state: copy south.state }
   south.deliver("inbox", "eels")
@@ -294,7 +293,22 @@ test "a restart brings agreement after a late batch from before the peer was res
   _ = north.answer(south, south.offer())
   _ = north.accept(restored, answer)
 
-  north.run = "restarted"
-  _ = exchange(edit north, edit restored)
+  _ = if each(true, false) {
+    exchange(edit north, edit restored)
+  } else {
+    exchange(edit restored, edit north)
+  }
+
   expect_both(north, restored, ["inbox 1 old", "inbox 2 eels"])
+}
+
+test "so does it after a late deletion, whose batch is never merged" {
+  var (north, south) = agreed()
+  var restored = TestOffice { run: "restored", state: copy south.state }
+  south.state.delete(slot("inbox", 1))
+  _ = exchange(edit north, edit restored)
+  _ = north.with_bodies(south, south.offer())
+
+  _ = exchange(edit north, edit restored)
+  expect_both(north, restored, [])
 }
