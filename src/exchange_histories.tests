@@ -84,7 +84,16 @@ fn expect_order_kept(steps: [Step], side: Side, at_other_office: Map<Slot, Id>) 
 }
 
 type Content = offer(Batch) | answer(Answer)
-data Packet { to: Size, content: Content }
+
+// If its sender has since been restored, `old_server` is that office as it was just before.
+data Packet { to: Size, content: Content, old_server: TestOffice? = none }
+
+fn Packet.batch(self) -> Batch {
+  match @content {
+    :offer(offer) => offer
+    :answer(answer) => answer.batch
+  }
+}
 
 type World {
   rng: random.Rng,
@@ -131,7 +140,11 @@ fn World.use_mail(edit self, at: Size) {
 }
 
 fn World.call_from(edit self, caller: Size) {
-  @in_flight.push(Packet { to: 1 - caller, content: :offer(@offices[caller].offer()) })
+  office = @offices[caller]
+
+  // A caller offers everything after it's been told that an offer was stale.
+  offer = if @rng.below(4) == 0 { office.state.offer_all(office.run) } else { office.offer() }
+  @in_flight.push(Packet { to: 1 - caller, content: :offer(offer) })
 }
 
 // One of the batches in flight arrives, and may arrive again later. Or it's lost, or it's cut off
@@ -142,14 +155,20 @@ fn World.carry_packet(edit self) {
   packet = if @rng.below(5) == 0 { copy @in_flight[index] } else { @in_flight.remove(index) }
   if @rng.below(5) == 0 { return }
 
-  sender = copy @offices[1 - packet.to]
-  if @rng.below(8) == 0 {
-    batch = match packet.content {
-      :offer(offer) => offer
-      :answer(answer) => answer.batch
-    }
+  @receive(packet)
 
-    _ = @offices[packet.to].with_bodies(sender, batch)
+  // What a restore lost counts again, once the other office has had it from the old server.
+  if packet.old_server is some(old_server) {
+    receiver = @offices[packet.to]
+    @delivered.extend(shown_at(receiver).values().filter(id => packet.batch().entries.has(id)))
+    @deleted.add_all(Set.of(deleted_at(receiver)).intersection(Set.of(deleted_at(old_server))))
+  }
+}
+
+fn World.receive(edit self, packet: Packet) {
+  sender = copy (packet.old_server else @offices[1 - packet.to])
+  if @rng.below(8) == 0 {
+    _ = @offices[packet.to].with_bodies(sender, packet.batch())
     return
   }
 
@@ -250,9 +269,12 @@ test "while only one office is used, no exchange changes what it shows" {
 // accounted for from now on. Its mail programs start afresh, unless the operator gives it a number
 // that's above all that they've seen.
 fn World.restore(edit self, at: Size, take backup: State) {
+  for edit packet in @in_flight {
+    if packet.to != at and packet.old_server is none { packet.old_server = copy @offices[at] }
+  }
+
   @restarts += 1
   @offices[at] = TestOffice { run: "restore-{@restarts}", state: backup }
-  @in_flight.clear()
   if @rng.below(3) == 0 {
     @witnesses[at] = Witness {}
   } else {
@@ -300,4 +322,36 @@ test "after a restore, the offices agree, keep what either still had, and reuse 
   }
 
   world.check_exchange(seed % 2)
+}
+
+test "whatever arrives late from an office's old server, the next exchange brings agreement" {
+  seed = each(0..600)
+  var world = World { rng: random.new(u64(seed)) }
+  for at in [0, 1, 1] { world.use_mail(at) }
+  world.check_exchange(seed % 2)
+
+  // The old server's last batches are under way, and have changes that the backup lacks.
+  backup = copy world.offices[1].state
+  for _ in 0..6 {
+    at = world.rng.below(2)
+    if world.rng.below(2) == 0 { world.use_mail(1) } else { world.use_network(at) }
+    world.look()
+  }
+
+  for _ in 0..2 { world.call_from(1) }
+  world.restore(1, backup)
+
+  for _ in 0..world.rng.below(16) {
+    at = world.rng.below(2)
+    match world.rng.below(8) {
+      0 => world.use_mail(at)
+      1 => world.check_exchange(at)
+      2..=3 => world.call_from(at)
+      else => world.carry_packet()
+    }
+
+    world.look()
+  }
+
+  world.check_exchange(seed / 2 % 2)
 }
