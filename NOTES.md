@@ -1,31 +1,31 @@
 # Notes
 
 ## Open questions
-SPEC.md leaves these open. Each has the answer that the program gives today.
+None.
 
-- **What is a message's permanent identity?** The SHA-256 of its bytes. So the same mail, delivered
-  twice or to both offices, is one message, and it's in one folder at a time.
-- **What if one office deletes a message while the other moves or flags it?** The deletion wins.
-- **What if the offices move a message to different folders?** The office that moved it more times
-  wins, and in a tie the folder whose name sorts last. No clock is involved.
-- **Which mail program is "a mail program"?** While the offices are apart, each may give out the
-  same number, and nothing can stop that. So the rule holds at each office at all times, and across
-  the two once they have exchanged: a number that was given to different mail then means nothing.
-- **Must the answer itself have every step?** The answerer doesn't know the caller's number for a
-  message that isn't in the call, or what arrives there meanwhile. So the answer has all of the
-  answerer's steps, and the caller's for the messages in the call. `SYNC` reports all that both took
-  in its own call. Nobody is told the steps of a periodic call.
-- **Must a restore be safe while an exchange is under way?** If an office is still merging a batch
-  from the old server when it exchanges with the restored one, that batch's changes may not be
-  passed back until either office restarts. Ruling that out would change the saved data or the wire.
+## Settled by the owner
+SPEC.md left these open. The owner has also accepted rules 8 to 10, and that a failed exchange's
+deletions stand.
+
+- A message's permanent identity is the SHA-256 of its bytes. So the same mail, delivered twice or to
+  both offices, is one message, and it's in one folder at a time.
+- If one office deletes a message while the other moves or flags it, the deletion wins.
+- If the offices move a message to different folders, the one that moved it more times wins, and in
+  a tie the folder whose name sorts last. No clock is involved.
+- While the offices are apart, each may give out the same number. So rule 1 holds at each office at
+  all times, and across the two once they have exchanged: a number that was given to different mail
+  then means nothing.
+- The answer has all of the answerer's steps, but the caller's only for the messages in the call.
+  `SYNC` reports all that both took in its own call. Nobody is told the steps of a periodic call.
 
 ## Rules that always hold
-1. A number that my mail program has seen at an office never means a different message there. After a
-   restore, that takes a high enough `--numbers-from`.
+1. A number that my mail program has seen at an office never means a different message there.
+   After a restore, that takes a high enough `--numbers-from`.
 2. Numbers only rise: whatever appears in a folder has a higher number than any that it had before.
 3. When both offices gave one number to different mail, both messages survive under fresh numbers.
 4. After an exchange, both offices show the same folders, numbers and flags, apart from what has
-   changed since it began.
+   changed since it began. That holds whatever arrived late before it, even from the old server of
+   an office that has been restored.
 5. A second exchange with no new changes alters nothing at either office.
 6. Mail that was accepted is never lost unless someone deletes it, and deleted mail never returns,
    even if a reply is lost or a server crashes.

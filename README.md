@@ -38,7 +38,7 @@ Once they're listening, this makes two numbers collide, in bash:
 ## Restoring or replacing an office
 An office with damaged files has to be restored from a backup, or replaced by an empty one. It has
 then forgotten numbers that it gave out, and can't know which, so you have to tell it:
-1. Stop its old server, and then restart the other office.
+1. Stop its old server. The other office can keep running.
 2. Put the backup in `DATA`. To replace the office, empty that folder and leave out `DATA_THERE`.
 3. Start it with `--numbers-from N`. It serves mail programs at once, even while the offices are
    apart, and the next exchange brings back whatever the other office has.
@@ -125,7 +125,8 @@ A connection carries one exchange. Here `>` is the caller, and the long words ar
   new numbers, and the answerer has saved its own steps. It has steps for the caller only for the
   messages in the call, so the caller works out its own as it merges the entries.
 - `ERR stale` tells the caller to call again with the whole mailbox. So the first exchange after a
-  restart compares every entry, which is also how a restored or replaced office catches up.
+  restart compares every entry, which is also how a restored or replaced office catches up. So does
+  the next exchange after a late batch from the peer's old server.
 
 An office first does a batch's deletions, a few megabytes at a time, and they stand even if the
 exchange fails. It merges the rest whole or not at all, and its other writes wait meanwhile. With
@@ -183,8 +184,8 @@ hasn't arrived, and so does a fetch that finds no body. A fetch doesn't hash the
 - In random histories with lost, late and repeated batches, restarts and restored backups: that one
   exchange brings agreement, that a second alters nothing, that no mail is lost between the offices,
   and that the `RENUMBER` steps lead from what each office showed to what it shows. These cover
-  choosing what goes in a batch, and keeping track of what the peer has heard. They leave out a
-  batch that arrives after its sender was restored, which NOTES.md asks about.
+  choosing what goes in a batch, and keeping track of what the peer has heard. They include
+  batches that arrive after their sender was restored.
 - That a valid move, flag, deletion, fetch or exchange is accepted, and what `LIST` and `FOLDERS` show.
 - Both protocols, including the limits on silent connections, and that the peer's token only allows
   exchanges.

@@ -1,12 +1,16 @@
 // The three moves of an exchange: the caller makes an `offer`, the other office gives its `answer`,
 // and the caller `accept`s that. Mail programs carry on in between, and any batch may be lost, late
 // or repeated. That's safe because both offices merge in the same way, and neither takes a number
-// on trust. The exception is a late batch from before the peer was restored (NOTES.md).
+// on trust.
 part of state
 
 // Where our last exchange left off. The peer should have merged our changes before `sent`. If it
 // hasn't, because our answer was lost, it says that the next offer is stale.
-data Link { run: Run, peer_run: Run, sent: Version }
+//
+// A row's version of 0 only says that some run of the peer had the same, and a restored one may
+// not. If that's in doubt when a link begins, the link carries only whole batches until the peer
+// has merged one that reaches `doubt_until`.
+data Link { run: Run, peer_run: Run, sent: Version, doubt_until: Version = 0 }
 
 // We've merged the changes that one of the peer's runs had before this version. Each run has its
 // own row, so that a late batch from an earlier one can't make us forget.
@@ -15,9 +19,12 @@ data Received { until: Version }
 // A message that's being merged. `ours` and `theirs` are none if that office has never had it.
 data Merging { id: Id, ours: Entry?, theirs: Entry?, merged: Entry }
 
-// Returns the changes since the last exchange, or everything if there's been none in this run.
+// Returns the changes since the last exchange, or everything if there's none to build on.
 pub fn State.offer(self, run: Run) -> Batch {
-  if @link is some(link) and link.run == run { return @batch(run, link.sent, link.peer_run) }
+  if @link is some(link) and link.run == run and link.sent >= link.doubt_until {
+    return @batch(run, link.sent, link.peer_run)
+  }
+
   @offer_all(run)
 }
 
@@ -30,10 +37,14 @@ pub fn State.answer(edit self, run: Run, offer: Batch) -> Answer {
   @check(run, offer)
 
   // If our data was restored, it may lack changes of our own, which only a whole offer has.
-  if offer.since > 0 and @sent_to(run, offer.run) is none { fail Rejection.stale }
+  if offer.since > 0 {
+    link = @link_between(run, offer.run) else fail Rejection.stale
+    if offer.merged < link.doubt_until { fail Rejection.stale }
+  }
 
   steps = @merge(offer)
-  @advance_link(run, offer.run, @version)
+  link = @link_to_sender(run, offer)
+  @link = Link { ..link, sent: @version }
   Answer { batch: @batch(run, offer.merged, offer.run), steps }
 }
 
@@ -48,7 +59,8 @@ pub fn State.accept(edit self, run: Run, answer: Answer) -> List<Step> {
   batch = answer.batch
   @check(run, batch)
   ours = @merge(batch).filter(step => step.side is :answerer)
-  @advance_link(run, batch.run, batch.merged)
+  link = @link_to_sender(run, batch)
+  @link = Link { ..link, sent: max(link.sent, batch.merged) }
   answer.steps.filter(step => step.side is :answerer)
     + ours.map(step => Step { ..step, side: :caller })
 }
@@ -94,6 +106,9 @@ pub fn State.discard(edit self, batch: Batch, ids: [Id], enough_bytes: Int) -> S
   claim result <= ids.size and (result > 0 or ids.is_empty())
   claim every id in ids[..result] { @entry(id) is some(:deleted) }
 
+  // The run that we're linked to may not have these deletions.
+  if @link?.peer_run != batch.run { @link = none }
+
   var freed = 0
   for done, id in ids {
     invariant @only_deletes(old self, batch)
@@ -137,14 +152,30 @@ pub fn State.body_size(self, id: Id) -> Int {
 fn State.received_from(self, peer_run: Run) -> Version { @received.get(peer_run)?.until else 0 }
 
 // Returns none unless our last exchange was between these two runs.
-fn State.sent_to(self, run: Run, peer_run: Run) -> Version? {
+fn State.link_between(self, run: Run, peer_run: Run) -> Link? {
   link = try @link
-  if link.run == run and link.peer_run == peer_run { link.sent } else { none }
+  if link.run == run and link.peer_run == peer_run { link } else { none }
 }
 
-fn State.advance_link(edit self, run: Run, peer_run: Run, sent: Version) {
-  if @sent_to(run, peer_run) is some(earlier) and earlier >= sent { return }
-  @link = Link { run, peer_run, sent }
+// Returns our link to the run whose batch we've just merged, which may be a new one.
+fn State.link_to_sender(edit self, run: Run, batch: Batch) -> Link {
+  if @link_between(run, batch.run) is some(link) { return link }
+  if @is_borne_out_by(batch) { return Link { run, peer_run: batch.run, sent: 0 } }
+
+  // Skipping a version tells the batches that we make from now on from any that are under way.
+  _ = @take_version()
+  Link { run, peer_run: batch.run, sent: 0, doubt_until: @version }
+}
+
+// Returns whether this batch has all that our rows say the peer has.
+fn State.is_borne_out_by(self, batch: Batch) -> Bool {
+  for row in @messages.all() {
+    (ours, theirs) = (row.value(), batch.entries.get(row.key()))
+    if ours.changed == 0 and theirs != ours.entry { return false }
+    if ours.numbered == 0 and slot_of(theirs) != ours.entry.slot() { return false }
+  }
+
+  true
 }
 
 fn State.batch(self, run: Run, since: Version, receiver: Run?) -> Batch {

@@ -21,7 +21,7 @@ const body_part_size = 512 << 10  // Writing a much larger row would hold up eve
 data FolderRow { next: Number }
 
 // `changed` is the version of the entry's last change, and `numbered` of its slot's. Each is 0 if
-// the peer has shown that it has the same.
+// the peer has shown that it has the same (but see Link).
 data Message { entry: Entry, changed: Version, numbered: Version }
 data BodyPart { bytes: List<u8> }
 type Bodies = store.Table<(Id, Int), BodyPart, store.OnDisk>
@@ -270,8 +270,7 @@ fn State.record(edit self, id: Id, entry: Entry) {
 // Returns the row for this entry, with a new version for whatever differs from the known one.
 fn State.revised(edit self, known: Message?, entry: Entry) -> Message {
   if known is some(same) and same.entry == entry { return same }
-  changed = @version
-  @version = Version.of(changed + 1) else fail Rejection.full
+  changed = @take_version()
   numbered = if known is some(was) and was.entry.slot() == entry.slot() {
     was.numbered
   } else {
@@ -279,6 +278,12 @@ fn State.revised(edit self, known: Message?, entry: Entry) -> Message {
   }
 
   Message { entry, changed, numbered }
+}
+
+fn State.take_version(edit self) -> Version {
+  taken = @version
+  @version = Version.of(taken + 1) else fail Rejection.full
+  taken
 }
 
 fn State.save(edit self, id: Id, row: Message) {
