@@ -134,6 +134,17 @@ every number colliding, an exchange takes about 1.5 s for 10,000 messages at eac
 quota of 250,000 each, it takes 40 to 60 s and 1 GB (slow/quota.sh), or 2.3 GB if the folders have
 the longest names.
 
+Deleted messages don't count toward the quota, but each is remembered for good, and is listed in the
+first exchange after a restart. slow/deleted.py measures what a million of them cost:
+
+| | Time | Memory at each office |
+|-|-|-|
+| At rest | 2 s to start | 110 MB |
+| The first exchange after a restart | 7 s | 620 MB at its peak, which fits a limit of 1 GB |
+| The first exchange with an office that has none of them | 11 s | 1.1 GB at that office, which needs a limit of 2 GB |
+
+Later exchanges don't list them. Three million cost three times as much, so add memory as they grow.
+
 ## How sure we are
 **Proved of every change to an office's mail,** including any that's added later (`rules` in
 src/state.stet):
