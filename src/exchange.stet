@@ -223,7 +223,7 @@ fn State.merge(edit self, batch: Batch) -> List<Step> {
   for folder, messages in by_folder {
     invariant @is_merging(old self, batch)
     invariant every each: Folder {
-      _rest.has(each) or @next_number(each) >= batch.next_number(each)
+      _rest.has(each) or max(@next_number(each), batch.floor) >= batch.next_number(each)
     }
 
     invariant every each in found {

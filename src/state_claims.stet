@@ -21,7 +21,8 @@ spec fn State.differs_only_at(self, earlier: State, slot: Slot) -> Bool {
 }
 
 spec fn State.has_passed(self, earlier: State) -> Bool {
-  every folder: Folder { @next_number(folder) >= earlier.next_number(folder) }
+  @floor >= earlier.floor
+    and every folder: Folder { @next_number(folder) >= earlier.next_number(folder) }
 }
 
 // ## Numbers
