@@ -150,17 +150,23 @@ Later exchanges don't list them. Three million cost three times as much, so add 
 src/state.stet):
 - A number never comes to mean a different message, and no two messages share one.
 - A folder's next number never falls, and a message only takes a number above all that its folder
-  has had.
+  has had. Once `--numbers-from N` has been saved, that's N or more in every folder.
 - No message is forgotten, and a deleted one never returns.
 - Each kept message has the bytes that its id stands for, and a deleted one has none.
 
-**Proved of what mail programs ask for** (src/state.stet, src/talk.stet and src/office.stet):
+**Proved of what mail programs ask for** (src/state.stet):
 - New mail gets its folder's next number. It's refused while there are 250,000 undeleted messages,
   or if it would make a folder past the 10,000th, and otherwise accepted until a counter reaches
   10^15. Delivering it again changes nothing.
 - A move, flag or deletion that succeeds does that to the message with that number. Neither those
   nor a delivery change any other message. A fetch gives that message's bytes.
-- Someone who connects can't have the mail read or changed until a token for their role is accepted.
+
+**Proved of who gets in** (src/talk.stet, src/office.stet, src/peer.stet and src/handshake.stet):
+- A mail program can't have the mail read or changed until its token is accepted.
+- Nor can the other end of an exchange, whether it calls or answers, until its `PROOF` is accepted.
+  That's checked for its own side and for a nonce that this office made for the connection, and
+  never passes if it names this server's run for both offices. That nonces don't repeat, and that a
+  `PROOF` only passes with the right token, side and nonces, is only tested.
 
 **Proved of a merge that succeeds,** from the batch that came to the rows that are saved, at the
 caller and the answerer alike (src/exchange.stet, in the terms of src/state_claims.stet):
@@ -197,6 +203,10 @@ hasn't arrived, and so does a fetch that finds no body. A fetch doesn't hash the
   and that the `RENUMBER` steps lead from what each office showed to what it shows. These cover
   choosing what goes in a batch, and keeping track of what the peer has heard. They include
   batches that arrive after their sender was restored.
+- That `--numbers-from` is saved before anyone is served, that a high enough one keeps a restored
+  office from reusing a number, and that the first release's data still opens.
+- That the peer's token is never sent, though the compiler lets only src/peer_token.stet read it, and
+  that a stranger gets nothing by bluffing, replaying or passing a call back to its caller.
 - That a valid move, flag, deletion, fetch or exchange is accepted, and what `LIST` and `FOLDERS` show.
 - Both protocols, including the limits on silent connections, and that the peer's token only allows
   exchanges.
