@@ -299,6 +299,8 @@ fn save_body(edit bodies: Bodies, body: Body) {
   (id, bytes) = (body.id, body.bytes)
   for part in 0..bytes.size.ceil_div(body_part_size) {
     invariant differ_only_in(bodies, old bodies, id)
+
+    // The parts so far are saved, and the rest are untouched.
     invariant every i: Int {
       if 0 <= i < part {
         is_part(bodies.row((id, i)), bytes, i)
