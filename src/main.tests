@@ -132,6 +132,14 @@ test "on a full disk, mail can be deleted, even if that frees nothing" {
   })
 }
 
+test "on a full disk, an office still starts with --numbers-from" {
+  with_server(() => {
+    fill_disk(["owls"])
+    start(["--listen", "127.0.0.1:8090", "--numbers-from", "1000"])
+    expect send("ann", "FOLDERS\n") == "OK 1\ninbox 1 1000\n"
+  })
+}
+
 test "a full disk takes the peer's deletions, even if the rest of the batch doesn't fit" {
   with_server(() => {
     (owls, eels) = ("owls".repeat(each(0, 1_000)), "eels".repeat(100_000))

@@ -230,7 +230,9 @@ test "an office that's restored with --numbers-from gives no number to different
       expect ask(office, "LIST yes\nFETCH inbox 2") == "OK 1\n1000 {id_of("newts")}\nERR missing\n"
     }
 
+    settled = [north, south].map(office => files_at(office))
     expect ask(north, "SYNC") == "OK 0\n"
+    expect [north, south].map(office => files_at(office)) == settled
 
     // It holds without the option, and a lower one changes nothing.
     start_north([])
