@@ -1,14 +1,18 @@
 # Notes
 
 ## Open questions
-None.
+Each has the answer that the program gives today.
+
+- **Should the other office take up `--numbers-from` too?** It does, at their next exchange, as it
+  skips any number that its peer has used. So its new folders start at N. Otherwise they'd start at
+  1, and their mail would be renumbered at the exchange after that.
 
 ## Settled by the owner
 SPEC.md left these open. The owner has also accepted rules 8 to 10, and that a failed exchange's
 deletions stand.
 
-- A message's permanent identity is the SHA-256 of its bytes. So the same mail, delivered twice or to
-  both offices, is one message, and it's in one folder at a time.
+- A message's permanent identity is the SHA-256 of its bytes. So the same mail, delivered twice or
+  to both offices, is one message, and it's in one folder at a time.
 - If one office deletes a message while the other moves or flags it, the deletion wins.
 - If the offices move a message to different folders, the one that moved it more times wins, and in
   a tie the folder whose name sorts last. No clock is involved.

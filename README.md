@@ -24,6 +24,9 @@ who listens in, or who relays between the two real offices, since nothing is enc
 after that. So connect the offices over a private network or a tunnel. Whoever answers at `--peer`
 can also test guesses at the token in private, which is why it has to be random.
 
+Upgrade both offices together, and back up first, since the first release may not open a data folder
+that this one has written to.
+
 Give each server at least 1 GB of memory. With 512 MB, a crowd that delivers the largest messages at
 once may have connections reset.
 
@@ -45,16 +48,18 @@ then forgotten numbers that it gave out, and can't know which, so you have to te
 
 The office then treats every number below N as used, in every folder, including those that don't
 exist yet. Mail that it already shows keeps its number, unless an exchange renumbers it by the usual
-rules. Anything else that appears there takes N or more. N is saved, so later starts needn't give
-it, and a lower one changes nothing. From their next exchange, the other office skips those numbers too.
+rules. Anything else that appears there takes N or more, so mail that only the other office has is
+renumbered there too. N is saved, so later starts needn't give it, and a lower one changes nothing.
+From their next exchange on, the other office also skips the numbers below N.
 
 **N has to be above every number that the office has ever shown,** in any folder, and can be from 1
 to 10^12. Find the highest next number that `FOLDERS` gives at the other office, or the last N that
 you used if that's higher. Add far more than the deliveries, moves and renumberings that the offices
-could have made since they last exchanged. Unused numbers cost nothing, so a hundred million will do.
+could have made since they last exchanged. Unused numbers cost nothing, so add a hundred million.
 
-**Each restore needs a higher N than any before it,** at either office and even from the same backup.
-With too low an N, or none, a number that a mail program has seen can be given to different mail.
+**Each restore needs a higher N than any before it,** at either office and even from the same
+backup. With too low an N, or none, a number that a mail program has seen can be given to different
+mail.
 
 ## The protocol for mail programs
 Each request is a line of words, over TCP. A reply to a write comes once it's on disk.

@@ -37,7 +37,8 @@ def restart_and_exchange(what, north, south):
 def main():
     with Office("north", PORT) as north, Office("south", PORT + 1) as south:
         north.start()
-        timed("filling north", lambda: north.fill([], deleted=[id_of(b"%d" % i) for i in range(COUNT)]))
+        ids = [id_of(b"%d" % i) for i in range(COUNT)]
+        timed("filling north", lambda: north.fill([], deleted=ids))
         restart_and_exchange("the first exchange with an empty office", north, south)
         restart_and_exchange("the first exchange after a restart", north, south)
         assert south.log_in().ask("DELIVER inbox 4", b"owls") == f"OK inbox 1 {id_of(b'owls')}"

@@ -1,4 +1,4 @@
-// MAIL_TOKENS=NAME:TOKEN,… PEER_TOKEN=TOKEN mailbox --listen HOST:PORT [--peer HOST:PORT]
+// MAIL_TOKENS=NAME:TOKEN,… PEER_TOKEN=TOKEN mailbox --listen HOST:PORT [OPTIONS]
 //
 // One office's replica of a shared mailbox. README.md describes the protocol.
 import cli

@@ -95,7 +95,8 @@ class Office:
     def call_as_peer(self):
         peer, exchange = connect(self.port), "EXCHANGE script a-nonce"
         challenge = peer.ask(exchange)
-        assert peer.ask(proof("caller", exchange, challenge)) == proof("answerer", exchange, challenge)
+        reply = peer.ask(proof("caller", exchange, challenge))
+        assert reply == proof("answerer", exchange, challenge)
         return peer
 
     def fill(self, bodies, folder="inbox", deleted=()):
