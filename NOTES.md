@@ -1,11 +1,7 @@
 # Notes
 
 ## Open questions
-Each has the answer that the program gives today.
-
-- **Should the other office take up `--numbers-from` too?** It does, at their next exchange, as it
-  skips any number that its peer has used. So its new folders start at N. Otherwise they'd start at
-  1, and their mail would be renumbered at the exchange after that.
+None.
 
 ## Settled by the owner
 SPEC.md left these open. The owner has also accepted rules 8 to 10, and that a failed exchange's
@@ -20,7 +16,9 @@ deletions stand.
   all times, and across the two once they have exchanged: a number that was given to different mail
   then means nothing.
 - The answer has all of the answerer's steps, but the caller's only for the messages in the call.
-  `SYNC` reports all that both took in its own call. Nobody is told the steps of a periodic call.
+  `SYNC` reports all that both took in its own call. Nobody is told the steps of a periodic call,
+  but `CHANGES` gives the new numbers.
+- The other office takes up `--numbers-from` too, at their next exchange.
 
 ## Rules that always hold
 1. A number that my mail program has seen at an office never means a different message there.
@@ -40,6 +38,11 @@ deletions stand.
 9. A fetch gives exactly the bytes that were delivered. Deleting a message frees them.
 10. The memory that an exchange needs doesn't grow with the total size of the messages in it.
 11. An office started with `--numbers-from N` never again gives a message a number below N.
+12. A mail program that starts from `CHANGES 0` and applies each reply has, whenever it catches up,
+    exactly what the office showed at that reply. Whatever happened between its requests, it misses
+    nothing, or it's told `ERR stale`.
+13. A request by id only ever reads or changes that message.
+14. Asking for changes alters no mail, and needs a mail program's token.
 
 ## Other rules
 - Delivering mail that's already here changes nothing, and the reply says where it is. If it has
@@ -64,5 +67,9 @@ deletions stand.
   of an exchange may fail until there's room.
 - A message whose bytes are damaged on disk gets `ERR down`, and so does every exchange that has to
   carry it.
+- A mark covers every change up to its reply, even if more pages were to come. So it's stale after
+  a restore that loses any of them. A mark that has been altered or cut short is stale too.
+- `CHANGES` doesn't list a message that this office only ever heard of as deleted, or one whose flag
+  the other office changed and changed back between two exchanges.
 - A connection is closed after five idle minutes, or a minute of silence inside a request.
 - A call fails if the answerer hasn't shown that it holds the token within 20 seconds.
