@@ -1,7 +1,7 @@
 // Exchanges between two offices, one situation at a time.
 import ./batches { Step }
 import ./mail { Body, id_of }
-import ./offices { TestOffice, exchange, slot }
+import ./offices { TestOffice, at, exchange }
 import ./rejection { Rejection }
 
 // Returns two offices that have exchanged, and both have "old" as inbox 1.
@@ -51,7 +51,7 @@ test "if the offices have mail in opposite orders, it's renumbered by its higher
 test "a number isn't reused though its mail was deleted before the peer saw it" {
   var (north, south) = agreed()
   north.deliver("inbox", "owls")
-  north.state.delete(slot("inbox", 2))
+  north.state.delete(at("inbox", 2))
   is_apart = each(true, false)
   if not is_apart { _ = exchange(edit north, edit south) }
   south.deliver("inbox", "eels")
@@ -61,13 +61,13 @@ test "a number isn't reused though its mail was deleted before the peer saw it" 
 
 test "a flag follows a message that the other office moved, and a deletion beats both" {
   var (north, south) = agreed()
-  _ = north.state.move(slot("inbox", 1), "yes")
-  south.state.set_flag(slot("inbox", 1), :seen, true)
+  _ = north.state.move(at("inbox", 1), "yes")
+  south.state.set_flag(at("inbox", 1), :seen, true)
   _ = exchange(edit north, edit south)
   expect_both(north, south, ["yes 1 old seen"])
 
-  _ = north.state.move(slot("yes", 1), "printed")
-  south.state.delete(slot("yes", 1))
+  _ = north.state.move(at("yes", 1), "printed")
+  south.state.delete(at("yes", 1))
   _ = exchange(edit north, edit south)
   expect_both(north, south, [])
 }
@@ -119,7 +119,7 @@ test "the caller has a step for mail that was renumbered after it last changed a
 
 test "mail that left its folder and came back has a step at the other office, whoever calls" {
   var (north, south) = agreed()
-  _ = south.state.move(south.state.move(slot("inbox", 1), "yes"), "inbox")
+  _ = south.state.move(:slot(south.state.move(at("inbox", 1), "yes")), "inbox")
   step = Step { side: :caller, id: id_of("old"), folder: "inbox", from: 1, to: 2 }
   if each(true, false) {
     expect exchange(edit north, edit south).steps == [step]
@@ -162,7 +162,7 @@ test "one exchange lifts the other office's mail over a floor, even in folders t
   north.deliver("yes", "owls")
   north.state.raise_floor(1_000)
   for folder in ["maybe", "spiked"] { south.deliver(folder, "for {folder}") }
-  south.state.delete(slot("spiked", 1))
+  south.state.delete(at("spiked", 1))
   _ = if each(true, false) {
     exchange(edit north, edit south)
   } else {
@@ -240,7 +240,7 @@ test "the same mail that arrives during an exchange keeps the number that both g
   south.deliver("inbox", "owls")
   answer = south.answer(north, north.offer())
   north.deliver("inbox", "owls")
-  north.state.set_flag(slot("inbox", 2), :seen, true)
+  north.state.set_flag(at("inbox", 2), :seen, true)
   expect north.accept(south, answer) == []
   expect exchange(edit south, edit north).steps == []
   expect_both(north, south, ["inbox 1 old", "inbox 2 owls seen"])
@@ -275,9 +275,7 @@ test "the peer's deletions are done ahead of the merge wherever there's a body t
   var (north, south) = agreed()
   for body in ["owls", "eels", "bees"] { north.deliver("inbox", body) }
   south.state.stage(Body(copy "owls".bytes))
-  for number in [slot("inbox", 1), slot("inbox", 2), slot("inbox", 3)] {
-    north.state.delete(number)
-  }
+  for number in [at("inbox", 1), at("inbox", 2), at("inbox", 3)] { north.state.delete(number) }
 
   var offer = north.offer()
   expect south.state.unwanted(offer) == [id_of("old"), id_of("owls")]
@@ -305,7 +303,7 @@ test "the next exchange brings agreement after a late batch from before the peer
 test "so does it after a late deletion, whose batch is never merged" {
   var (north, south) = agreed()
   var restored = TestOffice { run: "restored", state: copy south.state }
-  south.state.delete(slot("inbox", 1))
+  south.state.delete(at("inbox", 1))
   _ = exchange(edit north, edit restored)
   _ = north.with_bodies(south, south.offer())
 

@@ -3,7 +3,7 @@
 import random
 import ./batches { Answer, Batch, Side, Step }
 import ./entries { Flag }
-import ./mail { Folder, Id, Number, Slot, id_of }
+import ./mail { Folder, Id, Number, Slot, Target, id_of }
 import ./offices { Exchanged, TestOffice, exchange, slot }
 import ./state { State }
 
@@ -43,7 +43,8 @@ fn shown_in(batch: Batch) -> Map<Slot, Id> {
 fn Witness.look(edit self, office: TestOffice) {
   now = shown_at(office)
   for place, id in now {
-    expect id_of(office.state.fetch(place)) == id
+    expect id_of(office.state.fetch(:slot(place))) == id
+      and id_of(office.state.fetch(:id(id))) == id
     expect (@meanings.get(place) else id) == id
     if @shown.get(place) == id { continue }
     expect place.number >= @numbers_from
@@ -129,11 +130,12 @@ fn World.use_mail(edit self, at: Size) {
   }
 
   chosen = slots[@rng.below(slots.size)]
+  target: Target = if chosen.key.number % 2 == 0 { :slot(chosen.key) } else { :id(chosen.value) }
   match @rng.below(5) {
-    0 | 1 => _ = @offices[at].state.move(chosen.key, folder)
-    2 | 3 => @offices[at].state.set_flag(chosen.key, flag, is_on)
+    0 | 1 => _ = @offices[at].state.move(target, folder)
+    2 | 3 => @offices[at].state.set_flag(target, flag, is_on)
     else => {
-      @offices[at].state.delete(chosen.key)
+      @offices[at].state.delete(target)
       @deleted.add(chosen.value)
     }
   }

@@ -23,6 +23,9 @@ pub type Floor = Int where 1 <= it <= 1_000_000_000_000
 // Where a mail program finds a message.
 pub data Slot { folder: Folder, number: Number }
 
+// The message that a request is about.
+pub type Target = slot(Slot) | id(Id)
+
 pub fn id_of(body: [u8]) -> Id { codec.hex(sha256.sha256(body)) }
 
 // A message's bytes, with the id that they have. There's no way to pair them with another.

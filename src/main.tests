@@ -127,8 +127,10 @@ fn fill_disk(bodies: [Text]) {
 
 test "on a full disk, mail can be deleted, even if that frees nothing" {
   with_server(() => {
-    fill_disk(["owls".repeat(each(0, 1_000))])
-    expect send("ann", "DELETE inbox 1\nFOLDERS\n") == "OK\nOK 1\ninbox 0 2\n"
+    body = "owls".repeat(each(0, 1_000))
+    fill_disk([body])
+    target: Text = each("inbox 1", id_of(body))
+    expect send("ann", "DELETE {target}\nFOLDERS\n") == "OK\nOK 1\ninbox 0 2\n"
   })
 }
 
@@ -222,6 +224,59 @@ test "the first release's data still opens" {
     expect deliver("ann", "inbox", "eels") == "ERR deleted\n"
     expect deliver("ann", "inbox", "bats") == "OK inbox 3 {id_of("bats")}\n"
     expect deliver("ann", "yes", "newts") == "OK yes 1 {id_of("newts")}\n"
+  })
+}
+
+// ## Acting by id
+
+test "a request by id does what one by number does, and to no other message" {
+  with_server(() => {
+    for body in ["owls", "eels"] { _ = deliver("ann", "inbox", body) }
+    (owls, eels) = (id_of("owls"), id_of("eels"))
+    expect send("ann", "FLAG {eels} seen\nFLAG {eels} draft\nUNFLAG {eels} seen\n")
+      == "OK\nOK\nOK\n"
+    expect send("ann", "MOVE {eels} yes\n".repeat(2)) == "OK yes 1\nOK yes 1\n"
+    expect send("ann", "FETCH {eels}\nLIST yes\n") == "OK 4\neelsOK 1\n1 {eels} draft\n"
+
+    expect send("ann", "DELETE {eels}\n".repeat(2)) == "OK\nOK\n"
+    expect send("ann", "FETCH {eels}\nMOVE {eels} x\nFLAG {eels} seen\nUNFLAG {eels} seen\n")
+      == "ERR deleted\n".repeat(4)
+    expect send("ann", "FOLDERS\nLIST inbox\n") == "OK 2\ninbox 1 3\nyes 0 2\nOK 1\n1 {owls}\n"
+  })
+}
+
+test "an id that isn't shown yet is missing, even once an exchange has saved its body" {
+  with_server(() => {
+    body = "owls".repeat(1 << 20)  // This is large enough to be saved before the next arrives.
+    owls = id_of(body)
+    if each(true, false) {
+      entries = "MESSAGE {owls} inbox 1 0 0 0 0 0\nMESSAGE {id_of("eels")} inbox 2 0 0 0 0 0\n"
+      _ = call_as_peer("peer", "BATCH south 0 3\nFOLDER inbox 3\n{entries}END\n")
+      _ = send_raw("peer", "BODY {body.size}\n{body}")
+      close("peer")
+      expect call_as_peer("again", "BATCH south 0 3\nFOLDER inbox 3\n{entries}END\n")
+        == "WANT {id_of("eels")}\nEND\n"
+    }
+
+    expect send("ann", "FETCH {owls}\nMOVE {owls} x\nFLAG {owls} seen\nDELETE {owls}\nFOLDERS\n")
+      == "ERR missing\n".repeat(4) + "OK 0\n"
+    expect deliver("ann", "inbox", body) == "OK inbox 1 {owls}\n"
+  })
+}
+
+test "an id is 64 lower-case hex digits, and a folder may be named like one" {
+  with_server(() => {
+    owls = id_of("owls")
+    _ = deliver("ann", "inbox", "owls")
+    _ = deliver("ann", owls, "eels")
+    expect send("ann", "FETCH {owls} 1\nMOVE {owls} 1\n") == "OK 4\neelsOK 1 1\n"
+
+    words: List<Text> = ["", "inbox", owls.upper_ascii(), owls[1..], "{owls}0", "g{owls[1..]}"]
+    for word in words {
+      for line in ["FETCH {word}", "MOVE {word} x", "FLAG {word} seen", "DELETE {word}"] {
+        expect send("ann", "{line}\nFOLDERS\n") == "ERR bad\n"
+      }
+    }
   })
 }
 

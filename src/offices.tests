@@ -1,12 +1,14 @@
 // Two offices' states, with no network between them, for the tests of exchanges.
 import ./batches { Answer, Batch, Run, Step }
 import ./entries { Flag }
-import ./mail { Body, Folder, Number, Slot }
+import ./mail { Body, Folder, Number, Slot, Target }
 import ./state { State }
 
 pub data TestOffice { run: Run, state: State = State.new() }
 
 pub fn slot(folder: Folder, number: Number) -> Slot { Slot { folder, number } }
+
+pub fn at(folder: Folder, number: Number) -> Target { :slot(slot(folder, number)) }
 
 pub fn TestOffice.deliver(edit self, folder: Folder, body: Str) {
   _ = @state.deliver(folder, Body(copy body.bytes))
@@ -56,7 +58,8 @@ pub fn TestOffice.view(self) -> List<Text> {
   var lines = List<Text>()
   for (folder, _, count) in @state.list_folders() {
     for (_, message) in @state.list(folder, 1, count) {
-      var line: Text = "{folder} {message.slot.number} {@state.fetch(message.slot).utf8_lossy()}"
+      body = @state.fetch(:slot(message.slot)).utf8_lossy()
+      var line: Text = "{folder} {message.slot.number} {body}"
       for flag in Flag.all {
         if message.has(flag) { line.add(" {flag.name}") }
       }

@@ -1,35 +1,36 @@
 // Parses a client's line into a request.
 import ./entries { Flag, Mail }
-import ./mail { Folder, Id, MessageSize, Number, Slot }
+import ./mail { Folder, Id, MessageSize, Number, Slot, Target }
 
 pub const max_line_size = 1_024
 
 pub type Request =
   | folders
   | list(folder: Folder, first: Number)
-  | fetch(Slot)
+  | fetch(Target)
   | deliver(folder: Folder, size: MessageSize)
-  | move(from: Slot, to: Folder)
-  | set_flag(slot: Slot, flag: Flag, is_on: Bool)
-  | delete(Slot)
+  | move(target: Target, to: Folder)
+  | set_flag(target: Target, flag: Flag, is_on: Bool)
+  | delete(Target)
   | sync
 
 // Returns the token, if this is a mail program's first line.
 pub fn parse_login(line: [u8]) -> Str? { (try line.utf8()).strip_prefix("LOGIN ") }
 
 pub fn parse(line: [u8]) -> Request? {
-  match (try line.utf8()).words().list() {
+  words = (try line.utf8()).words().list()
+  match words {
     ["FOLDERS"] => :folders
     ["LIST", folder] => :list(try Folder.of(folder), 1)
     ["LIST", folder, first] => :list(try Folder.of(folder), try parse_number(first))
-    ["FETCH", folder, number] => :fetch(try parse_slot(folder, number))
+    ["FETCH", ..] => :fetch(try parse_target(words[1..]))
     ["DELIVER", folder, size] => :deliver(try Folder.of(folder), try parse_size(size))
-    ["MOVE", folder, number, to] => :move(try parse_slot(folder, number), try Folder.of(to))
-    ["FLAG", folder, number, flag] =>
-      :set_flag(try parse_slot(folder, number), try Flag.from_name(flag), true)
-    ["UNFLAG", folder, number, flag] =>
-      :set_flag(try parse_slot(folder, number), try Flag.from_name(flag), false)
-    ["DELETE", folder, number] => :delete(try parse_slot(folder, number))
+    ["MOVE", .., to] => :move(try parse_target(words[1..words.size - 1]), try Folder.of(to))
+    ["FLAG" | "UNFLAG", .., flag] => {
+      target = try parse_target(words[1..words.size - 1])
+      :set_flag(target, try Flag.from_name(flag), words[0] == "FLAG")
+    }
+    ["DELETE", ..] => :delete(try parse_target(words[1..]))
     ["SYNC"] => :sync
     else => none
   }
@@ -41,6 +42,14 @@ pub fn parse_number(word: Str) -> Number? { Number.of(try word.parse_digits(10))
 
 pub fn parse_slot(folder: Str, number: Str) -> Slot? {
   Slot { folder: try Folder.of(folder), number: try parse_number(number) }
+}
+
+fn parse_target(words: [Str]) -> Target? {
+  match words {
+    [folder, number] => :slot(try parse_slot(folder, number))
+    [id] => :id(try Id.of(id))
+    else => none
+  }
 }
 
 // A reply of several lines begins with their count.

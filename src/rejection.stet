@@ -1,7 +1,7 @@
 // Why a request was rejected. The client gets "ERR" and the case's name.
 pub type Rejection =
   | bad      // The line isn't a command, or one of its arguments is malformed or out of range.
-  | missing  // The folder has no message with that number.
+  | missing  // The office shows no message with that number, or has never shown that id.
   | deleted  // The mail was delivered before, and has been deleted.
   | full     // A quota is used up, or a counter has reached its end.
   | stale    // The batch builds on an exchange that this office doesn't know of.

@@ -6,7 +6,7 @@ import server/saved_state
 import server/store
 import ./batches { Answer, Batch, Run, Side, Step, Version }
 import ./entries { Entry, Flag, Mail }
-import ./mail { Body, Floor, Folder, Id, Number, Slot }
+import ./mail { Body, Floor, Folder, Id, Number, Slot, Target }
 import ./numbering
 import ./rejection { Rejection }
 
@@ -113,17 +113,35 @@ pub fn State.next_number(self, folder: Folder) -> Number {
   max(@folders.get(folder)?.next else 1, @floor)
 }
 
-fn State.mail_at(self, slot: Slot) -> (Id, Mail) {
+fn State.mail_at(self, target: Target) -> (Id, Mail) {
   claim if succeeds {
-    @entry(result.0) == some(Entry.kept(result.1)) and result.1.slot == slot
+    @entry(result.0) == some(Entry.kept(result.1)) and @means(target, result.0)
   }
 
-  (id, message) =
-    @messages.find(it => it.slot, (slot.folder, slot.number)) else fail Rejection.missing
-  (id, message.entry.mail())
+  // A staged body doesn't count, since its message isn't shown yet.
+  claim if target is :id(id) {
+    match @entry(id) {
+      some(:kept(_)) => succeeds
+      some(:deleted) => fails Rejection.deleted
+      none => fails Rejection.missing
+    }
+  }
+
+  match target {
+    :slot(slot) => {
+      (id, message) =
+        @messages.find(it => it.slot, (slot.folder, slot.number)) else fail Rejection.missing
+      (id, message.entry.mail())
+    }
+    :id(id) => {
+      message = @messages.get(id) else fail Rejection.missing
+      :kept(kept) = message.entry else fail Rejection.deleted
+      (id, kept)
+    }
+  }
 }
 
-pub fn State.id_at(self, slot: Slot) -> Id { @mail_at(slot).0 }
+pub fn State.id_at(self, target: Target) -> Id { @mail_at(target).0 }
 
 fn State.kept_count(self) -> Int {
   claim result == min(@undeleted_count(), 1 << 50)  // The store counts no higher.
@@ -147,10 +165,10 @@ pub fn State.list(self, folder: Folder, first: Number, limit: Size) -> List<(Id,
   walk.map(row => (row.key(), row.value().entry.mail()))
 }
 
-pub fn State.fetch(self, slot: Slot) -> List<u8> {
-  claim if succeeds and @has_right_bodies() { @shows(mail.id_of(result), slot) }
+pub fn State.fetch(self, target: Target) -> List<u8> {
+  claim if succeeds and @has_right_bodies() { @means(target, mail.id_of(result)) }
 
-  (id, _) = @mail_at(slot)
+  (id, _) = @mail_at(target)
   @body(id) else panic("a deleted message has no slot")
 }
 
@@ -198,11 +216,11 @@ pub fn State.deliver(edit self, folder: Folder, body: Body) -> Slot {
 }
 
 // Returns the message's new slot.
-pub fn State.move(edit self, from: Slot, to: Folder) -> Slot {
-  claim @differs_only_at(old self, from)
+pub fn State.move(edit self, target: Target, to: Folder) -> Slot {
+  claim @differs_only_at(old self, target)
   claim if succeeds {
     result.folder == to and any id: Id {
-      (old self).shows(id, from)
+      (old self).means(target, id)
         and @shows(id, result)
         and @mail_of(id) is some(now)
         and (old self).mail_of(id) is some(was)
@@ -211,8 +229,8 @@ pub fn State.move(edit self, from: Slot, to: Folder) -> Slot {
     }
   }
 
-  var (id, message) = @mail_at(from)
-  if to == from.folder { return from }
+  var (id, message) = @mail_at(target)
+  if to == message.slot.folder { return message.slot }
 
   slot = @take_slot(to)
   message.move_to(slot)
@@ -220,34 +238,36 @@ pub fn State.move(edit self, from: Slot, to: Folder) -> Slot {
   slot
 }
 
-pub fn State.set_flag(edit self, slot: Slot, flag: Flag, is_on: Bool) {
-  claim @differs_only_at(old self, slot)
+pub fn State.set_flag(edit self, target: Target, flag: Flag, is_on: Bool) {
+  claim @differs_only_at(old self, target)
   claim if succeeds {
     any id: Id {
-      (old self).shows(id, slot)
+      (old self).means(target, id)
         and @mail_of(id) is some(now)
         and (old self).mail_of(id) is some(was)
-        and now.slot == slot
+        and now.slot == was.slot
         and now.moves == was.moves
         and now.has(flag) == is_on
         and every other: Flag { other == flag or now.has(other) == was.has(other) }
     }
   }
 
-  var (id, message) = @mail_at(slot)
+  var (id, message) = @mail_at(target)
   if message.has(flag) == is_on { return }
 
   message.set(flag, is_on)
   @record(id, :kept(message))
 }
 
-pub fn State.delete(edit self, slot: Slot) {
-  claim @differs_only_at(old self, slot)
+pub fn State.delete(edit self, target: Target) {
+  claim @differs_only_at(old self, target)
   claim if succeeds {
-    any id: Id { (old self).shows(id, slot) and @entry(id) is some(:deleted) }
+    any id: Id {
+      (old self).means(target, id) and @entry(id) is some(:deleted)
+    }
   }
 
-  (id, _) = @mail_at(slot)
+  (id, _) = @mail_at(target) catch :deleted { return }
   @record(id, :deleted)
 }
 

@@ -12,7 +12,7 @@ fn deliver(edit state: State, folder: Folder, body: Str) -> Slot {
 fn is_allowed(make_edit: fn(edit State) fails Rejection) -> Bool {
   var before = State.new()
   for body in ["owls", "eels"] { _ = deliver(edit before, "inbox", body) }
-  before.delete(inbox(1))
+  before.delete(:slot(inbox(1)))
 
   var after = copy before, tx = saved_state.fake_tx("", Moment.epoch())
   make_edit(edit after)
@@ -64,8 +64,8 @@ test "a body of any size reads back whole, and deleting it frees all of it" {
   body = List.filled_by(size, i => u8(i % 251))
   var state = State.new()
   slot = state.deliver("inbox", Body(body))
-  expect state.fetch(slot) == body and state.body_size(mail.id_of(body)) == size
-  state.delete(inbox(1))
+  expect state.fetch(:slot(slot)) == body and state.body_size(mail.id_of(body)) == size
+  state.delete(:slot(inbox(1)))
   expect state.bodies.size() == 0
 }
 
@@ -74,17 +74,17 @@ test "a message whose body has gone missing isn't fetched as empty" {
   slot = deliver(edit state, "inbox", "owls")
   state.bodies.remove((mail.id_of("owls"), 0))
   sim.allow_panics(1)
-  expect tasks.isolated(() => state.fetch(slot)) fails tasks.StopReport { .. }
+  expect tasks.isolated(() => state.fetch(:slot(slot))) fails tasks.StopReport { .. }
 }
 
 test "mail that's delivered while the peer's copy is staged has one body, which a deletion frees" {
   var state = State.new()
   state.stage(Body(copy "owls".bytes))
   slot = deliver(edit state, "inbox", "owls")
-  expect state.fetch(slot) == "owls"
+  expect state.fetch(:slot(slot)) == "owls"
   expect state.bodies.size() == 1 and state.staged.size() == 0
 
-  state.delete(slot)
+  state.delete(:slot(slot))
   state.stage(Body(copy "owls".bytes))
   expect state.bodies.size() == 0 and state.staged.size() == 0
 }

@@ -15,9 +15,16 @@ spec fn State.undeleted_count(self) -> Int {
   @messages.contents().filter((_, message) => message.entry is not :deleted).size()
 }
 
-// Whether every message is as it was, apart from any that was in this slot.
-spec fn State.differs_only_at(self, earlier: State, slot: Slot) -> Bool {
-  every id: Id { earlier.shows(id, slot) or @entry(id) == earlier.entry(id) }
+spec fn State.means(self, target: Target, id: Id) -> Bool {
+  match target {
+    :slot(slot) => @shows(id, slot)
+    :id(named) => named == id
+  }
+}
+
+// Whether every message is as it was, apart from any that the target meant.
+spec fn State.differs_only_at(self, earlier: State, target: Target) -> Bool {
+  every id: Id { earlier.means(target, id) or @entry(id) == earlier.entry(id) }
 }
 
 spec fn State.has_passed(self, earlier: State) -> Bool {

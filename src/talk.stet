@@ -98,9 +98,9 @@ fn respond(edit connection: listener.Connection, office: Office, request: Reques
       page = database.state().list(folder, first, page_size)
       connection.send(protocol.listing(page.map(((id, message)) => protocol.describe(id, message))))
     }
-    :fetch(slot) => {
-      transfer.reserve_for_body(edit connection, database.state().id_at(slot))
-      body = store.read_state(database.state(), state => state.fetch(slot))
+    :fetch(target) => {
+      transfer.reserve_for_body(edit connection, database.state().id_at(target))
+      body = store.read_state(database.state(), state => state.fetch(target))
       connection.send(concat(["OK {body.size}\n", body]))
     }
     :deliver(folder, size) => {
@@ -108,18 +108,18 @@ fn respond(edit connection: listener.Connection, office: Office, request: Reques
       slot = database.change(rules.no_caller(), (state, _) => state.deliver(folder, body))
       connection.send("OK {slot.folder} {slot.number} {body.id}\n")
     }
-    :move(from, to) => {
-      slot = database.change(rules.no_caller(), (state, _) => state.move(from, to))
+    :move(target, to) => {
+      slot = database.change(rules.no_caller(), (state, _) => state.move(target, to))
       connection.send("OK {slot.folder} {slot.number}\n")
     }
-    :set_flag(slot, flag, is_on) => {
-      database.change(rules.no_caller(), (state, _) => state.set_flag(slot, flag, is_on))
+    :set_flag(target, flag, is_on) => {
+      database.change(rules.no_caller(), (state, _) => state.set_flag(target, flag, is_on))
       connection.send("OK\n")
     }
-    :delete(slot) => {
+    :delete(target) => {
       database.change(rules.no_caller(), (state, tx) => {
         tx.allow_when_full()  // This is how room is made.
-        state.delete(slot)
+        state.delete(target)
       })
 
       connection.send("OK\n")
