@@ -46,6 +46,14 @@ pub fn Mail.move_to(edit self, slot: Slot) {
 
 fn one_more(count: Count) -> Count { Count.of(count + 1) else fail Rejection.full }
 
+// Returns whether a mail program would see no difference between the two. It can't see the counts.
+pub fn look_alike(a: Entry, b: Entry) -> Bool {
+  match (a, b) {
+    (:kept(x), :kept(y)) => x.slot == y.slot and Flag.all.all(flag => x.has(flag) == y.has(flag))
+    else => a == b
+  }
+}
+
 // ## Merging
 
 // Combines what two offices know about one message. The number in the result is only a proposal,

@@ -379,7 +379,7 @@ fn State.settle(edit self, message: Merging, entry: Entry) {
   }
 
   if slot_of(message.theirs) == entry.slot() { row.numbered = 0 }
-  if known != row { @save(id, row) }
+  @save(id, row)
 }
 
 fn slot_of(entry: Entry?) -> Slot? { (try entry).slot() }

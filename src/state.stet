@@ -1,5 +1,5 @@
 // One office's copy of the mailbox, and the rules that every change to it has to follow.
-part exchange, state_claims
+part changes, exchange, state_claims
 
 import system
 import server/saved_state
@@ -7,6 +7,7 @@ import server/store
 import ./batches { Answer, Batch, Run, Side, Step, Version }
 import ./entries { Entry, Flag, Mail }
 import ./mail { Body, Floor, Folder, Id, Number, Slot, Target }
+import ./marks { Mark, Place, Stamp }
 import ./numbering
 import ./rejection { Rejection }
 
@@ -21,8 +22,9 @@ const body_part_size = 512 << 10  // Writing a much larger row would hold up eve
 data FolderRow { next: Number }
 
 // `changed` is the version of the entry's last change, and `numbered` of its slot's. Each is 0 if
-// the peer has shown that it has the same (but see Link).
-data Message { entry: Entry, changed: Version, numbered: Version }
+// the peer has shown that it has the same (but see Link). `stamp` is 0 if mail programs have seen
+// no change since there were stamps, and only `save` sets it.
+data Message { entry: Entry, changed: Version, numbered: Version, stamp: Stamp = 0 }
 data BodyPart { bytes: List<u8> }
 type Bodies = store.Table<(Id, Int), BodyPart, store.OnDisk>
 data Staged {}
@@ -30,7 +32,8 @@ data Staged {}
 data MessageIndexes {
   slot: store.Index<(Folder, Number)>,
   changed: store.Index<Version>,
-  is_kept: store.Index<Bool>,  // Deleted messages are left out, since they're never counted.
+  is_kept: store.Index<Bool>,         // Deleted messages are left out, since they're never counted.
+  stamp: store.Index<(Bool, Stamp)>,  // The Bool is whether it's deleted.
 }
 
 MessageIndexes is store.Indexes<Id, Message> {
@@ -39,6 +42,9 @@ MessageIndexes is store.Indexes<Id, Message> {
     if message.entry.slot() is some(slot) {
       @slot.add_unique((slot.folder, slot.number))
       @is_kept.add(true)
+      @stamp.add((false, message.stamp))
+    } else if message.stamp > 0 {
+      @stamp.add((true, message.stamp))
     }
   }
 }
@@ -52,6 +58,7 @@ pub type State {
   received: store.Table<Run, Received> = store.Table(),
   link: Link? = none,
   floor: Floor = 1,
+  stamp: Stamp = 1,  // the stamp that the next change will have
 }
 
 pub State is store.Tables
@@ -306,7 +313,12 @@ fn State.take_version(edit self) -> Version {
   taken
 }
 
-fn State.save(edit self, id: Id, row: Message) {
+// Every entry is written here, so that none changes without mail programs being told.
+fn State.save(edit self, id: Id, take row: Message) {
+  known = @messages.get(id)
+  row.stamp = @stamp_for(known, row.entry)
+  if known == row { return }
+
   @messages.put(id, row)
   @staged.remove(id)
   if row.entry is :deleted { remove_body(edit @bodies, id) }

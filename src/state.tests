@@ -88,3 +88,28 @@ test "mail that's delivered while the peer's copy is staged has one body, which 
   state.stage(Body(copy "owls".bytes))
   expect state.bodies.size() == 0 and state.staged.size() == 0
 }
+
+test "mail from before there were stamps is paged through once, whatever changes meanwhile" {
+  var state = State.new()
+  for i in 0..6 { _ = deliver(edit state, "inbox", "{i}") }
+  state.delete(:slot(inbox(6)))
+  for id in state.messages.all().keys() {
+    _ = state.messages.update(id, row => { row.stamp = 0 })
+  }
+
+  state.stamp = 1
+  ids = state.list("inbox", 1, 9).map(((id, _)) => id).sorted()
+
+  first = state.changes(state.first_mark(), 2)
+  state.delete(:id(ids[0]))
+  state.set_flag(:id(ids[2]), :seen, true)
+  limit = each(1..6)
+  var listed = first.changes, mark = first.mark
+  for _ in 0..5 {
+    page = state.changes(mark, limit)
+    listed += page.changes
+    mark = page.mark
+  }
+
+  expect listed.map(((id, _)) => id) == [0, 1, 3, 4, 0, 2].map(i => ids[i])
+}

@@ -1,0 +1,48 @@
+// What has changed at this office since a mail program last asked.
+part of state
+
+// The mark goes on from the last of the changes.
+pub data Page { changes: List<(Id, Entry)>, mark: Mark }
+
+// Returns the mark of a mail program that has nothing yet.
+pub fn State.first_mark(self) -> Mark { Mark { place: Place { stamp: 0 }, began: @stamp } }
+
+// Returns the first `limit` messages that have changed since the mark, in the order of their last
+// changes.
+pub fn State.changes(self, mark: Mark, limit: Size) -> Page {
+  require limit > 0
+
+  // Deleted mail is walked by itself, so that any amount of it can be skipped at once.
+  deleted_from = if mark.began > mark.place.stamp {
+    Place { stamp: mark.began }
+  } else {
+    mark.place
+  }
+
+  var rows = @rows_after(mark.place, false, limit) + @rows_after(deleted_from, true, limit)
+  rows.sort_by(((_, row)) => row.stamp)
+  rows.truncate(limit)
+
+  place = match rows.get(limit - 1) {
+    some((id, last)) => Place { stamp: last.stamp, id }
+    none => Place { stamp: @stamp }
+  }
+
+  Page { changes: rows.map(((id, row)) => (id, row.entry)), mark: Mark { ..mark, place } }
+}
+
+fn State.rows_after(self, place: Place, is_deleted: Bool, limit: Size) -> List<(Id, Message)> {
+  key = (is_deleted, place.stamp)
+  tied = @messages.all_with_key(it => it.stamp, key).after(place.id).limit(limit).to_list()
+  later = @messages.all_by(it => it.stamp).under(is_deleted).after(key)
+  tied + later.limit(limit - tied.size).to_list()
+}
+
+// Returns the stamp for a message that's about to have this entry.
+fn State.stamp_for(edit self, known: Message?, entry: Entry) -> Stamp {
+  if entries.look_alike(known?.entry else :deleted, entry) { return known?.stamp else 0 }
+
+  taken = @stamp
+  @stamp += 1
+  taken
+}

@@ -1,0 +1,15 @@
+// How far a mail program has got through an office's changes.
+import ./mail { Id }
+
+// Each office counts, from 1, the changes that its mail programs can see. A message's stamp is its
+// last change's place in that count. The peer never hears of these.
+pub type Stamp = Int where it >= 0
+
+// Changes are listed by stamp, and then by id, since all the mail from before there were stamps has
+// 0. A place is just after that message, or with no id, before all that have the stamp.
+pub data Place { stamp: Stamp, id: Id? = none }
+
+pub data Mark {
+  place: Place,
+  began: Stamp,  // Mail that was deleted before this stamp is left out.
+}
