@@ -162,8 +162,10 @@ test "both offices call at once, while mail arrives at both" {
 test "whatever fails during an exchange, the next one brings agreement and no mail is lost" {
   with_offices(scene: (north, south) => {
     replies = [deliver(north, "ants"), deliver(south, "bees")]
-    _ = simulate(() => ask(north, "SYNC"))
-    wait(10s)
+    reply = simulate(() => ask(north, "SYNC"))
+
+    // If south lost power as it merged, the call waits out its five minutes, and holds up the next.
+    wait(if reply.is_empty() { 5m } else { 10s })
     expect_agreement(north, south, ["ants", "bees"], replies)
   })
 }
