@@ -3,6 +3,7 @@ import ./entries { Flag }
 import ./mail { id_of }
 import ./marks { Mark }
 import ./offices { TestOffice, at, exchange }
+import ./rejection { Rejection }
 
 // Returns a line such as "inbox 1 owls seen" for each change, and moves the mark past them.
 fn TestOffice.changes(self, edit mark: Mark, limit: Size = 1_000) -> List<Text> {
@@ -21,6 +22,8 @@ fn deleted(id: Str) -> Text { "deleted {id}" }
 // Returns two offices that both have these in their inboxes, and a mark that's caught up at south.
 fn caught_up(bodies: [Str]) -> (TestOffice, TestOffice, Mark) {
   var north = TestOffice { run: "north" }, south = TestOffice { run: "south" }
+  north.start("north")
+  south.start("south")
   for body in bodies { north.deliver("inbox", body) }
   _ = exchange(edit north, edit south)
   var mark = south.state.first_mark()
@@ -92,4 +95,51 @@ test "a first mark leaves out mail that was already deleted, on its later pages 
   expect south.changes(edit mark, 2) == ["inbox 4 bats", "inbox 5 cats"]
   expect south.changes(edit mark, 2) == [deleted(id_of("owls")), "inbox 3 ants seen"]
   expect south.changes(edit mark, 2) == []
+}
+
+// ## Restarts and restores
+
+test "a mark works after any number of restarts, and not at the other office" {
+  var (north, south, mark) = caught_up(if each(true, false) { ["owls"] } else { [] })
+  expect north.changes(edit mark) fails Rejection.stale
+  for run in ["ants", "bats"] {
+    south.start("idle-{run}")
+    south.start(run)
+    south.deliver(run, run)
+  }
+
+  expect south.changes(edit mark) == ["ants 1 ants", "bats 1 bats"]
+}
+
+test "after a restore, a mark is stale just if it covers a lost change" {
+  var (_, south, kept) = caught_up(["owls"])
+  backup = copy south.state
+  if each(true, false) { south.start("later") }
+  expect south.changes(edit kept) == []
+  var lost = copy kept
+  south.deliver("inbox", "moths")
+  expect south.changes(edit lost) == ["inbox 2 moths"]
+
+  south.state = backup
+  south.start("restored")
+  count = each(0..4)
+  for i in 0..count { south.deliver("later", "{i}") }
+  expect south.changes(edit lost) fails Rejection.stale
+  expect south.changes(edit kept).size == count
+}
+
+test "a page that passed over a message for its later change is stale once that's lost" {
+  var (_, south, _) = caught_up(["owls", "eels", "ants"])
+  backup = copy south.state
+  var mark = south.state.first_mark()
+  if each(true, false) {
+    south.state.set_flag(at("inbox", 1), :seen, true)
+  } else {
+    south.state.delete(at("inbox", 1))
+  }
+
+  expect south.changes(edit mark, 1) == ["inbox 2 eels"]
+  south.state = backup
+  south.start("restored")
+  expect south.changes(edit mark) fails Rejection.stale
 }

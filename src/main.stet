@@ -26,12 +26,11 @@ data Options is cli.Cli {
 type Pause = Duration where it > 0s, "must be more than 0"
 
 fn serve(options: Options, office: Office) {
-  if options.numbers_from is some(floor) {
-    database.change(rules.no_caller(), (state, tx) => {
-      tx.allow_when_full()  // Otherwise it couldn't start, so nobody could make room.
-      state.raise_floor(floor)
-    })
-  }
+  database.change(rules.no_caller(), (state, tx) => {
+    tx.allow_when_full()  // Otherwise it couldn't start, so nobody could make room.
+    state.start(office.run)
+    if options.numbers_from is some(floor) { state.raise_floor(floor) }
+  })
 
   address = options.listen
   has_listened = listener.serve(

@@ -142,6 +142,16 @@ test "on a full disk, an office still starts with --numbers-from" {
   })
 }
 
+test "an office restarts and can be read, even if no write works" {
+  with_server(() => {
+    _ = deliver("ann", "inbox", "owls")
+    kill()
+    set_disk_fault(:full)
+    start([])
+    expect send("ann", "FOLDERS\n") == "OK 1\ninbox 1 2\n"
+  })
+}
+
 test "a full disk takes the peer's deletions, even if the rest of the batch doesn't fit" {
   with_server(() => {
     (owls, eels) = ("owls".repeat(each(0, 1_000)), "eels".repeat(100_000))

@@ -1,4 +1,5 @@
 // How far a mail program has got through an office's changes.
+import ./batches { Run }
 import ./mail { Id }
 
 // Each office counts, from 1, the changes that its mail programs can see. A message's stamp is its
@@ -9,7 +10,11 @@ pub type Stamp = Int where it >= 0
 // 0. A place is just after that message, or with no id, before all that have the stamp.
 pub data Place { stamp: Stamp, id: Id? = none }
 
+// A mark rests on every change before `until`, even those that it hasn't reached. A message that
+// its page passed over, because it had changed again, would be missed if a restore undid that.
 pub data Mark {
+  run: Run,  // the run that made the last of those changes
+  until: Stamp,
   place: Place,
   began: Stamp,  // Mail that was deleted before this stamp is left out.
 }

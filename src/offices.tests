@@ -6,6 +6,12 @@ import ./state { State }
 
 pub data TestOffice { run: Run, state: State = State.new() }
 
+// Starts a new run of the office's server.
+pub fn TestOffice.start(edit self, run: Run) {
+  @run = run
+  @state.start(run)
+}
+
 pub fn slot(folder: Folder, number: Number) -> Slot { Slot { folder, number } }
 
 pub fn at(folder: Folder, number: Number) -> Target { :slot(slot(folder, number)) }

@@ -4,7 +4,7 @@ pub type Rejection =
   | missing  // The office shows no message with that number, or has never shown that id.
   | deleted  // The mail was delivered before, and has been deleted.
   | full     // A quota is used up, or a counter has reached its end.
-  | stale    // The batch builds on an exchange that this office doesn't know of.
+  | stale    // The mark or the batch builds on changes that this office doesn't know of.
   | denied   // The connection didn't begin with a valid token, or with proof of the peer's.
   | busy     // The server can't take this connection or this call now.
   | alone    // This office has no --peer to call.

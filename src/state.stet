@@ -58,7 +58,10 @@ pub type State {
   received: store.Table<Run, Received> = store.Table(),
   link: Link? = none,
   floor: Floor = 1,
-  stamp: Stamp = 1,  // the stamp that the next change will have
+  stamp: Stamp = 1,      // the stamp that the next change will have
+  stamper: Run? = none,  // the run that gave the last stamp, or else the first to start
+  past_stampers: store.Table<Run, PastStamper> = store.Table(),
+  running: store.Table<Int, Run, store.Unsaved> = store.Table(),  // this run, in row 0
 }
 
 pub State is store.Tables

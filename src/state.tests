@@ -91,6 +91,7 @@ test "mail that's delivered while the peer's copy is staged has one body, which 
 
 test "mail from before there were stamps is paged through once, whatever changes meanwhile" {
   var state = State.new()
+  state.start("north")
   for i in 0..6 { _ = deliver(edit state, "inbox", "{i}") }
   state.delete(:slot(inbox(6)))
   for id in state.messages.all().keys() {
