@@ -4,7 +4,7 @@ import sha256
 import tasks
 import server/scenarios {
   close, kill, listen_at, main_host, power_loss, set_disk_fault, start, wait, write_bytes,
-  write_file,
+  write_bytes_until, write_file,
 }
 import ./mail { id_of }
 
@@ -181,6 +181,7 @@ test "without a token, nobody reads or delivers mail" {
       "LOGIN desk",
       "LOGIN {mail_token}x",
       "FETCH inbox 1",
+      "CHANGES 0",
       "LOGIN {peer_token}",
       "EXCHANGE {mail_token}",
       "EXCHANGE {peer_token}",
@@ -223,13 +224,19 @@ test "when two editors move one message at once, one of them is told that it has
 // A data folder that the first release wrote, less its two reserves of empty space.
 const first_layout = embed "../test/first_layout/"
 
+// And one that the last release without CHANGES wrote. It has "owls", and has deleted "eels".
+const second_layout = embed "../test/second_layout/"
+
+fn start_with_data(files: [(Str, [u8])]) {
+  kill()
+  main_host().edit_disk(disk => disk.files.retain((path, _) => not path.starts_with("data/")))
+  for (name, bytes) in files { write_file("data/{name}", bytes) }
+  start([])
+}
+
 test "the first release's data still opens" {
   with_server(() => {
-    kill()
-    main_host().edit_disk(disk => disk.files.retain((path, _) => not path.starts_with("data/")))
-    for (name, bytes) in first_layout { write_file("data/{name}", bytes) }
-    start([])
-
+    start_with_data(first_layout)
     expect send("ann", "LIST inbox\nFETCH inbox 1\n") == "OK 1\n1 {id_of("owls")}\nOK 4\nowls"
     expect deliver("ann", "inbox", "eels") == "ERR deleted\n"
     expect deliver("ann", "inbox", "bats") == "OK inbox 3 {id_of("bats")}\n"
@@ -287,6 +294,111 @@ test "an id is 64 lower-case hex digits, and a folder may be named like one" {
         expect send("ann", "{line}\nFOLDERS\n") == "ERR bad\n"
       }
     }
+  })
+}
+
+// ## Asking what has changed
+
+// Returns the reply's mark and its lines.
+fn changes(mark: Str) -> (Text, List<Text>) {
+  lines = send("follower", "CHANGES {mark}\n").lines().map(line => Text(line))
+  ["OK", count, next] = lines[0].words().list() else panic("CHANGES gave {lines[0]}")
+  expect count == "{lines.size - 1}"
+  (next, lines[1..])
+}
+
+fn message(body: Str, rest: Str) -> Text { "MESSAGE {id_of(body)} {rest}" }
+
+test "a mailbox comes in pages of 1,000, which keep up with what changes between them" {
+  with_server(() => {
+    requests = List.filled_by(2_600, i => Text("DELIVER inbox 4\n{(i + 1).zero_pad(4)}"))
+      + List.filled_by(100, i => Text("DELETE inbox {2_501 + i}\n"))
+    _ = send_raw("ann", "LOGIN {mail_token}\n")
+    for some_requests in requests.chunks(300) {
+      _ = write_bytes_until(
+        "ann",
+        some_requests.join(""),
+        1m,
+        reply => reply.bytes().count(byte => byte == '\n') == some_requests.size,
+      )
+    }
+
+    all = List.filled_by(2_501, n => message(n.zero_pad(4), "inbox {n}"))
+    (first, first_lines) = changes("0")
+    expect first_lines == all[1..1_001]
+    expect send("bo", "DELETE inbox 1\nFLAG inbox 1500 seen\n") == "OK\nOK\n"
+    (second, second_lines) = changes(first)
+    expect second_lines == all[1_001..1_500] + all[1_501..2_002]
+    expect changes(second).1 == all[2_002..] + ["DELETED {id_of("0001")}", "{all[1_500]} seen"]
+  })
+}
+
+test "mail from before there was CHANGES is listed, unless it's deleted" {
+  with_server(() => {
+    start_with_data(second_layout)
+    (mark, lines) = changes("0")
+    expect lines == [message("owls", "inbox 1")] and changes(mark).1 == []
+    expect send("ann", "FLAG {id_of("owls")} seen\n") == "OK\n"
+    expect changes(mark).1 == [message("owls", "inbox 1 seen")]
+
+    // That data was another office's, or is this one's backup.
+    start_with_data(second_layout)
+    expect send("ann", "CHANGES {mark}\n") == "ERR stale\n"
+  })
+}
+
+test "a word that isn't a mark is stale, and the connection stays open" {
+  with_server(() => {
+    mark = changes("0").0
+    _ = send_raw("ann", "LOGIN {mail_token}\n")
+    words: List<Text> = ["nonsense", "00", "1", ".....", mark[1..], "{mark}0", "x".repeat(201)]
+    for word in words { expect send_raw("ann", "CHANGES {word}\n") == "ERR stale\n" }
+    expect write_bytes("ann", concat(["CHANGES ", [0xff], "\n"]), 1s).bytes() == "ERR stale\n"
+    expect write_bytes("ann", concat(["LIST ", [0xff], "\n"]), 1s).bytes() == "ERR bad\n"
+    expect send("bo", "CHANGES\n") == "ERR bad\n"
+  })
+}
+
+test "CHANGES works on a full disk, and lists what's deleted there" {
+  with_server(() => {
+    fill_disk(["owls"])
+    if each(true, false) { start([]) }
+    (mark, lines) = changes("0")
+    expect lines == [message("owls", "inbox 1")]
+    expect send("ann", "DELETE {id_of("owls")}\n") == "OK\n"
+    expect changes(mark).1 == ["DELETED {id_of("owls")}"]
+  })
+}
+
+test "whatever fails, a mark that was given out still works, and misses nothing" {
+  with_server(() => {
+    reply = simulate(() => send("ann", "DELIVER inbox 4\nowlsCHANGES 0\n")).lines()
+    _ = deliver("bo", "inbox", "eels")
+    if reply.size == 3 {
+      expect changes(reply[1].words().list()[2]).1 == [message("eels", "inbox 2")]
+    }
+  })
+}
+
+test "a lost change's mark is stale, even if the restored office's first write failed" {
+  with_server(() => {
+    _ = deliver("ann", "inbox", "owls")
+    backup = main_host().edit_disk(disk => copy disk.files)
+    _ = deliver("ann", "inbox", "moths")
+    mark = changes("0").0
+
+    kill()
+    main_host().edit_disk(disk => {
+      for path, bytes in backup { disk.write_file(path, bytes) }
+    })
+
+    start([])
+    set_disk_fault(each(:full, :error))
+    expect deliver("ann", "inbox", "eels") == "ERR down\n"
+    set_disk_fault(:ok)
+    wait(1m)
+    for body in ["newts", "voles"] { expect deliver("ann", "later", body).starts_with("OK ") }
+    expect send("ann", "CHANGES {mark}\n") == "ERR stale\n"
   })
 }
 
@@ -429,6 +541,7 @@ test "a call that's out of order, or builds on an unknown exchange, is refused" 
   with_server(() => {
     for (lines, reply) in [
       ("LIST inbox\n", "ERR bad\n"),
+      ("CHANGES 0\n", "ERR bad\n"),
       ("END\n", "ERR bad\n"),
       ("BATCH south 0 1\nFOLDER inbox 2\nFOLDER inbox 3\nEND\n", "ERR bad\n"),
       ("BATCH south 0 1\nDELETED {id_of("")}\nDELETED {id_of("")}\nEND\n", "ERR bad\n"),

@@ -1,6 +1,6 @@
 // How far a mail program has got through an office's changes.
 import ./batches { Run }
-import ./mail { Id }
+import ./mail { Id, id_of }
 
 // Each office counts, from 1, the changes that its mail programs can see. A message's stamp is its
 // last change's place in that count. The peer never hears of these.
@@ -18,3 +18,23 @@ pub data Mark {
   place: Place,
   began: Stamp,  // Mail that was deleted before this stamp is left out.
 }
+
+// It ends with a checksum, since a mark that's been damaged might otherwise skip some changes.
+pub fn Mark.encode(self) -> Text {
+  fields = "{@run}.{@until}.{@began}.{@place.stamp}.{@place.id else ""}"
+  "{fields}.{id_of(fields)[..8]}"
+}
+
+pub fn parse(word: Str) -> Mark? {
+  [run, until, began, stamp, id, _] = word.split('.').list() else return none
+  mark = Mark {
+    run: try Run.of(run),
+    until: try parse_stamp(until),
+    place: Place { stamp: try parse_stamp(stamp), id: Id.of(id) },
+    began: try parse_stamp(began),
+  }
+
+  if mark.encode() == word { mark } else { none }
+}
+
+fn parse_stamp(word: Str) -> Stamp? { Stamp.of(try word.parse_digits(10)) }

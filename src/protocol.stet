@@ -1,6 +1,7 @@
 // Parses a client's line into a request.
-import ./entries { Flag, Mail }
+import ./entries { Entry, Flag, Mail }
 import ./mail { Folder, Id, MessageSize, Number, Slot, Target }
+import ./marks { Mark }
 
 pub const max_line_size = 1_024
 
@@ -12,14 +13,18 @@ pub type Request =
   | move(target: Target, to: Folder)
   | set_flag(target: Target, flag: Flag, is_on: Bool)
   | delete(Target)
+  | changes(mark: Text)
   | sync
 
 // Returns the token, if this is a mail program's first line.
 pub fn parse_login(line: [u8]) -> Str? { (try line.utf8()).strip_prefix("LOGIN ") }
 
 pub fn parse(line: [u8]) -> Request? {
-  words = (try line.utf8()).words().list()
+  text = line.utf8_lossy()
+  words = text.words().list()
   match words {
+    ["CHANGES", mark] => :changes(mark)
+    _ if line.utf8() is none => none  // A mark that isn't even text is still only stale.
     ["FOLDERS"] => :folders
     ["LIST", folder] => :list(try Folder.of(folder), 1)
     ["LIST", folder, first] => :list(try Folder.of(folder), try parse_number(first))
@@ -60,8 +65,24 @@ pub fn listing(lines: [Text]) -> Text {
   reply
 }
 
-pub fn describe(id: Id, message: Mail) -> Text {
-  var line: Text = "{message.slot.number} {id}"
+pub fn describe(id: Id, message: Mail) -> Text { with_flags("{message.slot.number} {id}", message) }
+
+pub fn list_changes(changes: [(Id, Entry)], mark: Mark) -> Text {
+  var reply: Text = "OK {changes.size} {mark.encode()}\n"
+  for (id, entry) in changes {
+    line: Text = match entry {
+      :kept(message) =>
+        with_flags("MESSAGE {id} {message.slot.folder} {message.slot.number}", message)
+      :deleted => "DELETED {id}"
+    }
+
+    reply.add("{line}\n")
+  }
+
+  reply
+}
+
+fn with_flags(take line: Text, message: Mail) -> Text {
   for flag in Flag.all {
     if message.has(flag) { line.add(" {flag.name}") }
   }

@@ -8,6 +8,7 @@ import server/saved_state
 import server/store
 import ./handshake
 import ./mail
+import ./marks
 import ./office { Office }
 import ./peer
 import ./protocol { Request }
@@ -18,6 +19,7 @@ import ./wire
 
 const page_size = 1_000
 const memory_per_folder = 1_024  // Building a reply to FOLDERS takes three copies of each line.
+const memory_per_change = 2_048  // And one to CHANGES takes five.
 
 pub const options: listener.Options = listener.Options {
   idle_timeout: 5m,
@@ -124,6 +126,7 @@ fn respond(edit connection: listener.Connection, office: Office, request: Reques
 
       connection.send("OK\n")
     }
+    :changes(word) => send_changes(edit connection, word)
     :sync => {
       connection.flush()
       steps = peer.call(office)
@@ -132,6 +135,22 @@ fn respond(edit connection: listener.Connection, office: Office, request: Reques
       )
     }
   }
+}
+
+fn send_changes(edit connection: listener.Connection, word: Str) {
+  claim saved_state.Database.change never called
+
+  mark = if word == "0" {
+    database.state().first_mark()
+  } else {
+    marks.parse(word) else fail Rejection.stale
+  }
+
+  // The page is read twice, so as not to hold it while we wait for memory.
+  count = database.state().changes(mark, page_size).changes.size
+  connection.reserve_memory(count * memory_per_change)
+  page = database.state().changes(mark, page_size)
+  connection.send(protocol.list_changes(page.changes, page.mark))
 }
 
 pub fn send_goodbye(socket: net.Conn, reason: listener.EndReason) {

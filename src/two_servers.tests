@@ -263,3 +263,81 @@ test "--numbers-from is saved before anyone is served, even with nothing else to
     expect deliver(north, "owls").starts_with("OK inbox 1000000000000 ")
   })
 }
+
+// ## Keeping up
+
+// Returns the reply's mark, and its lines with "owls" and the like in place of their ids.
+fn changes(office: TestHost, arguments: Str) -> (Text, List<Text>) {
+  var reply = ask(office, "CHANGES {arguments}")
+  for body in ["eels", "owls", "bats", "moths", "newts", "voles"] {
+    reply = reply.replace(id_of(body), body)
+  }
+
+  lines = reply.lines().map(line => Text(line))
+  ["OK", count, mark] = lines[0].words().list() else panic("CHANGES gave {lines[0]}")
+  expect count == "{lines.size - 1}"
+  (mark, lines[1..])
+}
+
+// Returns south's mark, once each office has taken an inbox 1 and they've exchanged.
+fn follow_a_collision(north: TestHost, south: TestHost) -> Text {
+  (a, nothing) = changes(south, "0")
+  expect nothing == [] and ask(north, "CHANGES {a}") == "ERR stale\n"
+  expect deliver(south, "eels").starts_with("OK inbox 1 ")
+  expect ask(south, "FLAG inbox 1 seen") == "OK\n"
+  (b, first) = changes(south, a)
+  expect first == ["MESSAGE eels inbox 1 seen"]
+  expect changes(south, b).1 == [] and changes(south, a).1 == first
+
+  expect deliver(north, "owls").starts_with("OK inbox 1 ")
+  start_north([])  // This makes a timed call.
+  (c, renumbered) = changes(south, b)
+  expect renumbered.sorted() == ["MESSAGE eels inbox 2 seen", "MESSAGE owls inbox 3"]
+
+  expect ask(north, "SYNC") == "OK 0\n"
+  south.kill()
+  south.start()
+  wait(2s)
+  start_north([])
+  expect ask(north, "SYNC") == "OK 0\n" and changes(south, c).1 == []
+  c
+}
+
+fn follow_requests_by_id(south: TestHost, c: Str) -> Text {
+  (eels, owls) = (id_of("eels"), id_of("owls"))
+  expect ask(south, "FLAG inbox 1 answered\nFLAG {eels} answered") == "ERR missing\nOK\n"
+  expect ask(south, "MOVE {owls} yes\nMOVE {owls} yes\nFETCH {owls}")
+    == "OK yes 1\nOK yes 1\nOK 4\nowls"
+  expect ask(south, "DELETE {eels}\nDELETE {eels}\nFETCH {eels}") == "OK\nOK\nERR deleted\n"
+  expect ask(south, "DELETE {id_of("bats")}") == "ERR missing\n"
+  expect deliver(south, "bats").starts_with("OK inbox 4 ")
+  (d, lines) = changes(south, c)
+  expect lines == ["MESSAGE owls yes 1", "DELETED eels", "MESSAGE bats inbox 4"]
+  expect changes(south, "0").1 == [lines[0], lines[2]]
+  d
+}
+
+fn follow_a_restore(north: TestHost, south: TestHost, e: Str) {
+  backup = files_at(south)
+  expect deliver(south, "moths").starts_with("OK inbox 5 ")
+  (f, lost) = changes(south, e)
+  expect lost == ["MESSAGE moths inbox 5"]
+
+  restore(south, backup)
+  south.start()
+  wait(2s)
+  for body in ["newts", "voles"] { _ = deliver(south, body, "later") }
+  expect ask(south, "CHANGES {f}\nCHANGES nonsense\nCHANGES {e}")
+    .starts_with("ERR stale\nERR stale\nOK 2 ")
+  expect changes(south, e).1 == ["MESSAGE newts later 1", "MESSAGE voles later 2"]
+  expect ask(north, "CHANGES {e}") == "ERR stale\n"
+}
+
+test "a mail program keeps up through exchanges, restarts and a restore" {
+  set_time_limit(120s)
+  with_one_caller((north, south) => {
+    c = follow_a_collision(north, south)
+    d = follow_requests_by_id(south, c)
+    follow_a_restore(north, south, d)
+  })
+}
