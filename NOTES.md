@@ -71,5 +71,7 @@ deletions stand.
   a restore that loses any of them. A mark that has been altered or cut short is stale too.
 - `CHANGES` doesn't list a message that this office only ever heard of as deleted, or one whose flag
   the other office changed and changed back between two exchanges.
+- A shutdown ends a wait as if its time had run out. Requests that follow a waiting `CHANGES` on
+  its connection are answered after it, and closing the sending side doesn't end the wait.
 - A connection is closed after five idle minutes, or a minute of silence inside a request.
 - A call fails if the answerer hasn't shown that it holds the token within 20 seconds.

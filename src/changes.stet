@@ -16,6 +16,8 @@ pub fn State.start(edit self, run: Run) {
 
 // ## Reading
 
+pub fn State.next_stamp(self) -> Stamp { @stamp }
+
 // Returns the mark of a mail program that has nothing yet.
 pub fn State.first_mark(self) -> Mark { @mark_at(Place { stamp: 0 }, began: @stamp) }
 

@@ -3,8 +3,8 @@ import codec
 import sha256
 import tasks
 import server/scenarios {
-  close, kill, listen_at, main_host, power_loss, set_disk_fault, start, wait, write_bytes,
-  write_bytes_until, write_file,
+  close, kill, listen_at, main_host, send_sigterm, power_loss, set_disk_fault, start, wait,
+  write_bytes, write_bytes_until, write_file,
 }
 import ./mail { id_of }
 
@@ -399,6 +399,97 @@ test "a lost change's mark is stale, even if the restored office's first write f
     wait(1m)
     for body in ["newts", "voles"] { expect deliver("ann", "later", body).starts_with("OK ") }
     expect send("ann", "CHANGES {mark}\n") == "ERR stale\n"
+  })
+}
+
+// ## Waiting
+
+// Sends text, and returns what comes back within that time.
+fn listen(connection: Str, text: Str, time: Duration) -> Text {
+  write_bytes(connection, text, time).bytes().utf8_lossy()
+}
+
+// Leaves a mail program waiting. It has had the reply to its earlier request.
+fn begin_waiting(connection: Str, mark: Str, seconds: Int) {
+  expect listen(connection, "LOGIN {mail_token}\nCHANGES {mark} {seconds}\n", 1s) == "OK\n"
+}
+
+test "a wait that runs out gives no lines, and then the connection carries on" {
+  with_server(() => {
+    seconds = each(2, 240)
+    begin_waiting("ann", each("0", changes("0").0), seconds)
+    expect listen("ann", "FOLDERS\n", Duration.from_seconds(seconds) - 500ms) == ""
+    expect listen("ann", "", 1s) == "OK 0 {changes("0").0}\nOK 0\n"
+    expect_closed_after("ann", 5m)
+  })
+}
+
+test "a change ends every wait at once, and what isn't one ends none" {
+  with_server(() => {
+    _ = deliver("bo", "inbox", "owls")
+    mark = changes("0").0
+    for i in 0..3 { begin_waiting("c{i}", mark, 60) }
+    _ = deliver("bo", "inbox", "owls")
+    expect send("bo", "UNFLAG inbox 1 seen\n") == "OK\n"
+    expect call_as_peer("peer", "BATCH south 0 2\nDELETED {id_of("eels")}\nEND\n").contains("BATCH")
+    expect listen("c0", "", 5s) == ""
+
+    expect send("bo", "FLAG inbox 1 seen\n") == "OK\n"
+    for i in 0..3 {
+      expect listen("c{i}", "", 100ms)
+        == "OK 1 {changes(mark).0}\n{message("owls", "inbox 1 seen")}\n"
+    }
+  })
+}
+
+test "a change is never missed by a wait that begins at the same time" {
+  with_server(() => {
+    mark = changes("0").0
+    (reply, _) = simulate(
+      only: [],
+      () => tasks.all(
+        () => write_bytes_until(
+          "ann",
+          "LOGIN {mail_token}\nCHANGES {mark} 240\n",
+          30s,
+          reply => reply.bytes().contains("MESSAGE"),
+        ),
+        () => deliver("bo", "inbox", "owls"),
+      ),
+    )
+    expect reply.bytes().ends_with("{message("owls", "inbox 1")}\n")
+  })
+}
+
+test "there's no wait for a reply that has lines, for a stale mark or for bad seconds" {
+  with_server(() => {
+    _ = deliver("bo", "inbox", "owls")
+    expect changes("0 240").1 == [message("owls", "inbox 1")]
+    expect send("ann", "CHANGES nonsense 60\n") == "ERR stale\n"
+    for seconds in ["0", "241", "-1", "+1", "1.5", "1s", "1 1", "99999999999999999999"] {
+      expect send("ann", "CHANGES 0 {seconds}\nFOLDERS\n") == "ERR bad\n"
+    }
+  })
+}
+
+test "a shutdown ends a wait, and doesn't wait for it" {
+  with_server(() => {
+    empty: Text = "OK 0 {changes("0").0}\n"
+    begin_waiting("ann", "0", 240)
+    (next, replies) = each(("", empty), ("CHANGES 0 240\n", empty.repeat(2)))
+    expect listen("ann", next, 1s) == ""
+
+    tasks.all(
+      () => {
+        (before, began) = (scenarios.checkpoint(), Clock.monotonic())
+        send_sigterm()
+        expect Clock.monotonic() - began < 500ms and before.exit_codes() == [0]
+      },
+      () => {
+        reply = write_bytes("ann", "", 1s)
+        expect reply.bytes() == replies and reply.is_closed()
+      },
+    )
   })
 }
 

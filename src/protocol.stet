@@ -5,6 +5,8 @@ import ./marks { Mark }
 
 pub const max_line_size = 1_024
 
+type WaitSeconds = Int where 1 <= it <= 240
+
 pub type Request =
   | folders
   | list(folder: Folder, first: Number)
@@ -13,7 +15,7 @@ pub type Request =
   | move(target: Target, to: Folder)
   | set_flag(target: Target, flag: Flag, is_on: Bool)
   | delete(Target)
-  | changes(mark: Text)
+  | changes(mark: Text, wait: Duration?)
   | sync
 
 // Returns the token, if this is a mail program's first line.
@@ -23,7 +25,8 @@ pub fn parse(line: [u8]) -> Request? {
   text = line.utf8_lossy()
   words = text.words().list()
   match words {
-    ["CHANGES", mark] => :changes(mark)
+    ["CHANGES", mark] => :changes(mark, none)
+    ["CHANGES", mark, seconds] => :changes(mark, try parse_wait(seconds))
     _ if line.utf8() is none => none  // A mark that isn't even text is still only stale.
     ["FOLDERS"] => :folders
     ["LIST", folder] => :list(try Folder.of(folder), 1)
@@ -47,6 +50,10 @@ pub fn parse_number(word: Str) -> Number? { Number.of(try word.parse_digits(10))
 
 pub fn parse_slot(folder: Str, number: Str) -> Slot? {
   Slot { folder: try Folder.of(folder), number: try parse_number(number) }
+}
+
+fn parse_wait(word: Str) -> Duration? {
+  Duration.from_seconds(try WaitSeconds.of(try word.parse_digits(10)))
 }
 
 fn parse_target(words: [Str]) -> Target? {

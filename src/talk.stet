@@ -8,7 +8,7 @@ import server/saved_state
 import server/store
 import ./handshake
 import ./mail
-import ./marks
+import ./marks { Mark }
 import ./office { Office }
 import ./peer
 import ./protocol { Request }
@@ -20,6 +20,7 @@ import ./wire
 const page_size = 1_000
 const memory_per_folder = 1_024  // Building a reply to FOLDERS takes three copies of each line.
 const memory_per_change = 2_048  // And one to CHANGES takes five.
+const shutdown_check = 250ms     // A change wakes a waiting connection, but a shutdown doesn't.
 
 pub const options: listener.Options = listener.Options {
   idle_timeout: 5m,
@@ -126,7 +127,7 @@ fn respond(edit connection: listener.Connection, office: Office, request: Reques
 
       connection.send("OK\n")
     }
-    :changes(word) => send_changes(edit connection, word)
+    :changes(word, wait) => send_changes(edit connection, word, wait)
     :sync => {
       connection.flush()
       steps = peer.call(office)
@@ -137,7 +138,7 @@ fn respond(edit connection: listener.Connection, office: Office, request: Reques
   }
 }
 
-fn send_changes(edit connection: listener.Connection, word: Str) {
+fn send_changes(edit connection: listener.Connection, word: Str, wait: Duration?) {
   claim saved_state.Database.change never called
 
   mark = if word == "0" {
@@ -146,11 +147,32 @@ fn send_changes(edit connection: listener.Connection, word: Str) {
     marks.parse(word) else fail Rejection.stale
   }
 
+  if wait is some(limit) { wait_for_change(edit connection, mark, limit) }
+
   // The page is read twice, so as not to hold it while we wait for memory.
   count = database.state().changes(mark, page_size).changes.size
   connection.reserve_memory(count * memory_per_change)
   page = database.state().changes(mark, page_size)
   connection.send(protocol.list_changes(page.changes, page.mark))
+}
+
+// Returns once something has changed since the mark, the time is up or the server is stopping.
+fn wait_for_change(edit connection: listener.Connection, mark: Mark, limit: Duration) {
+  deadline = Clock.monotonic() + limit
+  connection.flush()
+  loop {
+    stamp = database.state().next_stamp()
+    if not database.state().changes(mark, 1).changes.is_empty() { return }
+
+    news = database.watch(state => state.next_stamp() != stamp)
+    while not news.is_due() {
+      left = deadline - Clock.monotonic()
+      if left <= 0s or listener.is_draining() { return }
+
+      // A program that has closed its sending side may still be reading, so that doesn't end this.
+      _ = connection.wait_for(news.key, min(left, shutdown_check), () => news.is_due())
+    }
+  }
 }
 
 pub fn send_goodbye(socket: net.Conn, reason: listener.EndReason) {

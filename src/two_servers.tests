@@ -317,6 +317,21 @@ fn follow_requests_by_id(south: TestHost, c: Str) -> Text {
   d
 }
 
+fn follow_by_waiting(north: TestHost, south: TestHost, d: Str) -> Text {
+  began = Clock.monotonic()
+  expect changes(south, "{d} 2").1 == [] and 2s <= Clock.monotonic() - began < 3s
+  (((e, lines), woken), synced) = tasks.all(
+    () => (changes(south, "{d} 60"), Clock.monotonic()),
+    () => {
+      _ = tasks.sleep(10s)
+      expect ask(north, "FLAG {id_of("owls")} flagged\nSYNC").starts_with("OK\nOK ")
+      Clock.monotonic()
+    },
+  )
+  expect lines == ["MESSAGE owls yes 1 flagged"] and woken - synced < 1s
+  e
+}
+
 fn follow_a_restore(north: TestHost, south: TestHost, e: Str) {
   backup = files_at(south)
   expect deliver(south, "moths").starts_with("OK inbox 5 ")
@@ -338,6 +353,7 @@ test "a mail program keeps up through exchanges, restarts and a restore" {
   with_one_caller((north, south) => {
     c = follow_a_collision(north, south)
     d = follow_requests_by_id(south, c)
-    follow_a_restore(north, south, d)
+    e = follow_by_waiting(north, south, d)
+    follow_a_restore(north, south, e)
   })
 }
