@@ -3,6 +3,7 @@
 import random
 import ./batches { Answer, Batch, Side, Step }
 import ./entries { Flag }
+import ./followers { Diary, Follower }
 import ./mail { Folder, Id, Number, Slot, Target, id_of }
 import ./offices { Exchanged, TestOffice, exchange, slot }
 import ./state { State }
@@ -237,7 +238,7 @@ fn World.use_network(edit self, at: Size) {
     3..=7 => @carry_packet()
     8 => {
       @restarts += 1
-      @offices[at].run = "restart-{@restarts}"
+      @offices[at].start("restart-{@restarts}")
     }
     else => @check_exchange(at)
   }
@@ -276,7 +277,8 @@ fn World.restore(edit self, at: Size, take backup: State) {
   }
 
   @restarts += 1
-  @offices[at] = TestOffice { run: "restore-{@restarts}", state: backup }
+  @offices[at].state = backup
+  @offices[at].start("restore-{@restarts}")
   if @rng.below(3) == 0 {
     @witnesses[at] = Witness {}
   } else {
@@ -356,4 +358,38 @@ test "whatever arrives late from an office's old server, the next exchange bring
   }
 
   world.check_exchange(seed / 2 % 2)
+}
+
+test "mail programs are told just what has changed, and are stale just when a restore lost some" {
+  seed = each(0..300)
+  var world = World { rng: random.new(u64(seed)) }
+  for edit office in world.offices { office.start(copy office.run) }
+  var diaries = [Diary(), Diary()], followers = List.filled(6, Follower())
+  var backups = world.offices.map(office => (copy office.state, Diary()))
+  for event in 0..100 {
+    at = world.rng.below(2)
+    match world.rng.below(24) {
+      0 | 1 => backups[at] = (copy world.offices[at].state, copy diaries[at])
+      2 => {
+        world.restore(at, copy backups[at].0)
+        diaries[at] = copy backups[at].1
+      }
+      3..=12 => world.use_network(at)
+      else => world.use_mail(at)
+    }
+
+    world.look()
+    for i, office in world.offices { diaries[i].look(office, event) }
+
+    // Some ask often and some seldom, and one may go back to an earlier mark.
+    for i in 0..followers.size {
+      if world.rng.below(2 + 3 * i) > 0 { continue }
+      if i < 4 and world.rng.below(8) == 0 { followers[i] = copy followers[i + 2] }
+      _ = followers[i].ask(world.offices[i % 2], diaries[i % 2], 1 + world.rng.below(4))
+    }
+  }
+
+  for i, edit follower in followers {
+    while not follower.ask(world.offices[i % 2], diaries[i % 2], 3) {}
+  }
 }
