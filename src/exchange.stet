@@ -115,7 +115,7 @@ pub fn State.discard(edit self, batch: Batch, ids: [Id], enough_bytes: Int) -> S
     invariant every each in ids[..done] { @entry(each) is some(:deleted) }
 
     freed += @body_size(id)
-    @save(id, Message { entry: :deleted, changed: 0, numbered: 0 })
+    @save(id, @messages.get(id), Message { entry: :deleted, changed: 0, numbered: 0 })
     if freed >= enough_bytes { return done + 1 }
   }
 
@@ -379,7 +379,7 @@ fn State.settle(edit self, message: Merging, entry: Entry) {
   }
 
   if slot_of(message.theirs) == entry.slot() { row.numbered = 0 }
-  @save(id, row)
+  @save(id, known, row)
 }
 
 fn slot_of(entry: Entry?) -> Slot? { (try entry).slot() }

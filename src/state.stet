@@ -293,8 +293,9 @@ fn State.take_slot(edit self, folder: Folder) -> Slot {
 
 // Makes a change that the peer has to be told of.
 fn State.record(edit self, id: Id, entry: Entry) {
-  row = @revised(@messages.get(id), entry)
-  @save(id, row)
+  known = @messages.get(id)
+  row = @revised(known, entry)
+  @save(id, known, row)
 }
 
 // Returns the row for this entry, with a new version for whatever differs from the known one.
@@ -317,8 +318,9 @@ fn State.take_version(edit self) -> Version {
 }
 
 // Every entry is written here, so that none changes without mail programs being told.
-fn State.save(edit self, id: Id, take row: Message) {
-  known = @messages.get(id)
+fn State.save(edit self, id: Id, known: Message?, take row: Message) {
+  proved require known == @messages.row(id)
+
   row.stamp = @stamp_for(known, row.entry)
   if known == row { return }
 
