@@ -36,6 +36,11 @@ fn State.knows(self, mark: Mark) -> Bool {
 // changes.
 pub fn State.changes(self, mark: Mark, limit: Size) -> Page {
   require limit > 0
+  claim succeeds == @knows(mark)
+  claim if succeeds { result.changes.size <= limit and @knows(result.mark) }
+  claim if succeeds {
+    every (id, entry) in result.changes { @entry(id) == entry }
+  }
 
   if not @knows(mark) { fail Rejection.stale }
 
@@ -59,6 +64,8 @@ pub fn State.changes(self, mark: Mark, limit: Size) -> Page {
 }
 
 fn State.rows_after(self, place: Place, is_deleted: Bool, limit: Size) -> List<(Id, Message)> {
+  claim every (id, row) in result { @messages.row(id) == row }
+
   key = (is_deleted, place.stamp)
   tied = @messages.all_with_key(it => it.stamp, key).after(place.id).limit(limit).to_list()
   later = @messages.all_by(it => it.stamp).under(is_deleted).after(key)

@@ -322,6 +322,7 @@ fn State.settle_folder(
       @entry(id) == (old self).entry(id) or @has_merged(id, before, batch)
     }
 
+    invariant @has_stamped(before)
     invariant if before.is_well_numbered() { @is_well_numbered() }
     invariant if before.has_right_bodies() { @has_right_bodies() }
     invariant every id: Id {
@@ -337,6 +338,7 @@ fn State.settle_folder(
     invariant every j in 0..i { @has_merged(messages[j].id, before, batch) }
 
     slot = Slot { folder, number: assigned.numbers[i] }
+    prove if before.is_well_numbered() { @can_only_mean(slot, message.id) }
     @settle(message, :kept(Mail { ..message.merged.mail(), slot }))
     for (side, entry) in [(Side.caller, message.theirs), (Side.answerer, message.ours)] {
       if slot_of(entry) is some(was) and was.folder == folder and was.number != slot.number {
@@ -359,7 +361,7 @@ fn Merging.proposal(self) -> numbering.Proposal {
 fn State.settle(edit self, message: Merging, entry: Entry) {
   claim if succeeds { @entry(message.id) == entry }
   claim every id: Id { id == message.id or @entry(id) == (old self).entry(id) }
-  claim identical(@folders, old @folders)
+  claim identical(@folders, old @folders) and @has_stamped(old self)
   claim if succeeds
       and (old self).has_right_bodies()
       and (entry is :deleted or (old self).entry(message.id) is not some(:deleted)) {

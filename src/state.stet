@@ -112,6 +112,7 @@ pub State is saved_state.Stored {
     if not tx.skips_proof {
       proved require if before.is_well_numbered() { after.is_well_numbered() }
       proved require after.keeps_meanings(before)
+      proved require after.has_stamped(before)
       proved require if before.has_right_bodies() { after.has_right_bodies() }
     }
   }
@@ -277,6 +278,11 @@ pub fn State.delete(edit self, target: Target) {
     }
   }
 
+  // Deleting by id is safe to repeat, and can't delete mail ahead of its arrival.
+  claim if target is :id(id) and (old self).mail_of(id) is none {
+    identical(self, old self) and succeeds == ((old self).entry(id) is some(:deleted))
+  }
+
   (id, _) = @mail_at(target) catch :deleted { return }
   @record(id, :deleted)
 }
@@ -320,6 +326,14 @@ fn State.take_version(edit self) -> Version {
 // Every entry is written here, so that none changes without mail programs being told.
 fn State.save(edit self, id: Id, known: Message?, take row: Message) {
   proved require known == @messages.row(id)
+  claim @has_stamped(old self)
+
+  // No other message is stamped, and nor is this one unless it's shown differently.
+  claim every each: Id {
+    if is_shown_alike(@mail_of(each), (old self).mail_of(each)) {
+      @stamp_of(each) == (old self).stamp_of(each)
+    }
+  }
 
   row.stamp = @stamp_for(known, row.entry)
   if known == row { return }

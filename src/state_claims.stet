@@ -96,6 +96,31 @@ pub proof fn new_state_is_sound() {
   claim State {}.is_well_numbered() and State {}.has_right_bodies()
 }
 
+// ## Changes
+
+// Whether `LIST` would show the same of both, where none is a message that it doesn't show.
+spec fn is_shown_alike(a: Mail?, b: Mail?) -> Bool {
+  match (a, b) {
+    (some(x), some(y)) => x.slot == y.slot and every flag: Flag { x.has(flag) == y.has(flag) }
+    (none, none) => true
+    else => false
+  }
+}
+
+spec fn State.stamp_of(self, id: Id) -> Int { @messages.row(id)?.stamp else 0 }
+
+// Whether each message that's shown differently has a new stamp, and no mark has gone stale.
+spec fn State.has_stamped(self, earlier: State) -> Bool {
+  opaque
+  @stamp >= earlier.stamp
+    and (every mark: Mark { not earlier.knows(mark) or @knows(mark) })
+    and every id: Id {
+      earlier.stamp <= @stamp_of(id) < @stamp
+        or (@stamp_of(id) == earlier.stamp_of(id)
+          and is_shown_alike(@mail_of(id), earlier.mail_of(id)))
+    }
+}
+
 // ## Merging
 
 // What the two offices know of a message between them, if either has heard of it.
@@ -132,6 +157,7 @@ spec fn State.has_merged(self, id: Id, before: State, batch: Batch) -> Bool {
 // Whether some of `batch` has been merged into `before`, and nothing else has happened.
 spec fn State.is_merging(self, before: State, batch: Batch) -> Bool {
   @has_passed(before)
+    and @has_stamped(before)
     and (not before.is_well_numbered() or @is_well_numbered())
     and (not before.has_right_bodies() or @has_right_bodies())
     and every id: Id {
@@ -142,6 +168,7 @@ spec fn State.is_merging(self, before: State, batch: Batch) -> Bool {
 // Whether some of the deletions in `batch` have been done, and nothing else has happened.
 spec fn State.only_deletes(self, before: State, batch: Batch) -> Bool {
   identical(@folders, before.folders)
+    and @has_stamped(before)
     and (not before.has_right_bodies() or @has_right_bodies())
     and every id: Id {
       @entry(id) == before.entry(id)
