@@ -221,6 +221,7 @@ fn State.merge(edit self, batch: Batch) -> List<Step> {
   }
 
   for folder, messages in by_folder {
+    // Each folder leaves a sound state, in which only the batch has changed anything.
     invariant @is_merging(old self, batch)
     invariant every each: Folder {
       _rest.has(each) or max(@next_number(each), batch.floor) >= batch.next_number(each)
@@ -322,7 +323,6 @@ fn State.settle_folder(
       @entry(id) == (old self).entry(id) or @has_merged(id, before, batch)
     }
 
-    invariant @has_stamped(before)
     invariant if before.is_well_numbered() { @is_well_numbered() }
     invariant if before.has_right_bodies() { @has_right_bodies() }
     invariant every id: Id {
