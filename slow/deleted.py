@@ -20,11 +20,23 @@ def print_memory(when, *offices):
         print(f"{office.name} {when}: {now} MB, and {peak} MB at most", flush=True)
 
 
+def fill_and_delete(office):
+    """The office shows each message first, since CHANGES only has to remember those."""
+    for first in range(0, COUNT, 50_000):
+        bodies = [b"%d" % i for i in range(first, first + 50_000)]
+        office.fill(bodies, folder=f"from-{first}")
+        office.fill([], deleted=[id_of(body) for body in bodies])
+
+
 def restart_and_exchange(what, north, south):
     for office in (north, south):
         office.kill()
     timed("starting south", south.start)
     print_memory("at rest", south)
+
+    north.start()
+    print_memory("at rest", north)
+    north.kill()
 
     north.start(peer=south)
     assert timed(what, lambda: north.log_in().listing("SYNC")) == []
@@ -37,8 +49,7 @@ def restart_and_exchange(what, north, south):
 def main():
     with Office("north", PORT) as north, Office("south", PORT + 1) as south:
         north.start()
-        ids = [id_of(b"%d" % i) for i in range(COUNT)]
-        timed("filling north", lambda: north.fill([], deleted=ids))
+        timed("filling north", lambda: fill_and_delete(north))
         restart_and_exchange("the first exchange with an empty office", north, south)
         restart_and_exchange("the first exchange after a restart", north, south)
         assert south.log_in().ask("DELIVER inbox 4", b"owls") == f"OK inbox 1 {id_of(b'owls')}"
