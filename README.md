@@ -24,8 +24,8 @@ who listens in, or who relays between the two real offices, since nothing is enc
 after that. So connect the offices over a private network or a tunnel. Whoever answers at `--peer`
 can also test guesses at the token in private, which is why it has to be random.
 
-Upgrade both offices together, and back up first, since the first release may not open a data folder
-that this one has written to.
+Upgrade both offices together, and back up first, since an earlier release won't open a data folder
+that this one has started on. The first start after an upgrade needs a little free disk.
 
 Give each server at least 1 GB of memory. With 512 MB, a crowd that delivers the largest messages at
 once may have connections reset.
@@ -74,14 +74,53 @@ Each request is a line of words, over TCP. A reply to a write comes once it's on
 | `MOVE folder number to-folder` | `OK to-folder number` |
 | `FLAG folder number flag`, or `UNFLAG` | `OK`. A flag is `seen`, `answered`, `flagged` or `draft` |
 | `DELETE folder number` | `OK` |
+| `CHANGES mark [seconds]` | `OK n new-mark`, and n lines of `MESSAGE id folder number flags…` or `DELETED id`, 1,000 at most |
 | `SYNC` | Calls the peer now. `OK n`, and n `RENUMBER` steps: those that the peer took, then those that this office took |
 
 A message's `id` is the SHA-256 of its bytes. No newline follows a message's bytes.
 
+`FETCH`, `MOVE`, `FLAG`, `UNFLAG` and `DELETE` also take an id in place of `folder number`, and that
+still works after the message has been moved or renumbered. A deleted message gets `ERR deleted`,
+except that `DELETE` gets `OK`. An id that this office doesn't show yet gets `ERR missing`.
+
 A refusal is `ERR word`, and src/rejection.stet explains each word but `down`. That one means that
 the disk failed, or that it or memory is full, and a write may or may not have been saved. Any request
-is safe to send again. The server hangs up after `bad`, `denied` and `down`, and after `busy` unless
-that's the reply to a `SYNC`.
+is safe to send again, but a `MOVE` or `DELETE` by number then gets `ERR missing` if the first took
+effect, since the message has left that number. By id it gets `OK` again. The server hangs up after
+`bad`, `denied` and `down`, and after `busy` unless that's the reply to a `SYNC`.
+
+## Keeping a copy of the mailbox
+A mail program keeps its messages by id, along with one mark, which starts as `0`:
+1. Send `CHANGES mark 240`.
+2. For each `MESSAGE`, add that id, or replace its folder, number and flags. For each `DELETED`,
+   remove that id, if you have it.
+3. Save the new mark with those changes, or after them, and go back to step 1. After a reply of fewer
+   than 1,000 lines, your copy is exactly what the office showed.
+4. On `ERR stale`, empty the copy and start again from `0`. The connection stays open.
+
+Here `>` is the mail program, and ids and marks are shortened.
+
+    > CHANGES 0
+    < OK 1 5c1e…a1
+    < MESSAGE 0ee9… inbox 1 seen
+    > CHANGES 5c1e…a1 240            (This waits, until an exchange brings a collision.)
+    < OK 2 5c1e…7f
+    < MESSAGE 0ee9… inbox 2 seen
+    < MESSAGE beda… inbox 3
+    > FLAG 0ee9… answered
+    < OK
+
+- A message is listed if it has arrived, moved, been renumbered, had a flag changed or been deleted
+  at this office since the mark. One that changed back, or came and went, may be too. Each is listed
+  once, as it is now, and the oldest change comes first.
+- `0` gives the whole mailbox, and leaves out mail that was already deleted.
+- With seconds, from 1 to 240, a reply that would have no lines waits until it has one or the time
+  is up. Use a second connection for your other requests meanwhile.
+- A mark is one word of up to 200 bytes. It works any number of times, with any mail token, and after
+  restarts and crashes. It's stale at the other office, and after a restore that lost changes which
+  it covers, with or without `--numbers-from`. Marks from before the backup still work.
+
+`CHANGES` and `DELETE` work on a full disk.
 
 ## The protocol between offices
 A connection carries one exchange. Here `>` is the caller, and the long words are shortened.
@@ -136,7 +175,7 @@ A connection carries one exchange. Here `>` is the caller, and the long words ar
 An office first does a batch's deletions, a few megabytes at a time, and they stand even if the
 exchange fails. It merges the rest whole or not at all, and its other writes wait meanwhile. With
 every number colliding, an exchange takes about 1.5 s for 10,000 messages at each office. At the
-quota of 250,000 each, it takes 40 to 60 s and 1 GB (slow/quota.sh), or 2.3 GB if the folders have
+quota of 250,000 each, it takes 60 to 90 s and 1.2 GB (slow/quota.sh), or 2.6 GB if the folders have
 the longest names.
 
 Deleted messages don't count toward the quota, but each is remembered for good, and is listed in the
@@ -144,8 +183,8 @@ first exchange after a restart. slow/deleted.py measures what a million of them 
 
 | | Time | Memory at each office |
 |-|-|-|
-| At rest | 2 s to start | 110 MB |
-| The first exchange after a restart | 7 s | 620 MB at its peak, which fits a limit of 1 GB |
+| At rest | 2 s to start | 230 MB, or 120 MB at an office that never showed them |
+| The first exchange after a restart | 7 s | 690 MB at its peak, which fits a limit of 1 GB |
 | The first exchange with an office that has none of them | 11 s | 1.1 GB at that office, which needs a limit of 2 GB |
 
 Later exchanges don't list them. Three million cost three times as much, so add memory as they grow.
@@ -158,13 +197,19 @@ src/state.stet):
   has had. Once `--numbers-from N` has been saved, that's N or more in every folder.
 - No message is forgotten, and a deleted one never returns.
 - Each kept message has the bytes that its id stands for, and a deleted one has none.
+- A message that appears, goes, or changes its folder, number or flags gets a new stamp, which is
+  what `CHANGES` finds it by. No change makes a good mark stale.
 
-**Proved of what mail programs ask for** (src/state.stet):
+**Proved of what mail programs ask for** (src/state.stet, src/changes.stet and src/talk.stet):
 - New mail gets its folder's next number. It's refused while there are 250,000 undeleted messages,
   or if it would make a folder past the 10,000th, and otherwise accepted until a counter reaches
   10^15. Delivering it again changes nothing.
-- A move, flag or deletion that succeeds does that to the message with that number. Neither those
-  nor a delivery change any other message. A fetch gives that message's bytes.
+- A move, flag or deletion that succeeds does that to the message with that number or id. Neither
+  those nor a delivery change any other message. A fetch gives that message's bytes.
+- Deleting by id changes nothing if the office doesn't show that message, and then succeeds just if
+  it's already deleted.
+- `CHANGES` saves nothing, and each message in its page is as it is now. Choosing which messages go
+  in the page is only tested.
 
 **Proved of who gets in** (src/talk.stet, src/office.stet, src/peer.stet and src/handshake.stet):
 - A mail program can't have the mail read or changed until its token is accepted.
@@ -208,8 +253,13 @@ hasn't arrived, and so does a fetch that finds no body. A fetch doesn't hash the
   and that the `RENUMBER` steps lead from what each office showed to what it shows. These cover
   choosing what goes in a batch, and keeping track of what the peer has heard. They include
   batches that arrive after their sender was restored.
+- In such histories, against a slow model: that `CHANGES` lists just what has changed and in order,
+  that a mail program's copy is right whenever it catches up, and that a mark is stale just when a
+  restore has lost changes that it covers.
+- That marks survive crashes and are stale at the other office, and that a wait ends at a change, at
+  its time or at a shutdown. A short reply is quick with 250,000 messages (test/changes.py).
 - That `--numbers-from` is saved before anyone is served, that a high enough one keeps a restored
-  office from reusing a number, and that the first release's data still opens.
+  office from reusing a number, and that earlier releases' data still opens.
 - That the peer's token is never sent, though the compiler lets only src/peer_token.stet read it, and
   that a stranger gets nothing by bluffing, replaying or passing a call back to its caller.
 - That a valid move, flag, deletion, fetch or exchange is accepted, and what `LIST` and `FOLDERS` show.
