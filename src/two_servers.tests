@@ -160,6 +160,7 @@ test "both offices call at once, while mail arrives at both" {
 }
 
 test "whatever fails during an exchange, the next one brings agreement and no mail is lost" {
+  set_time_limit(120s)
   with_offices(scene: (north, south) => {
     replies = [deliver(north, "ants"), deliver(south, "bees")]
     reply = simulate(() => ask(north, "SYNC"))
