@@ -1,7 +1,9 @@
 # Notes
 
 ## Open questions
-None.
+- While the offices are apart, one removes a folder, and at the other some mail comes into it and
+  leaves again. Should the folder stay? No clock says which came first. For now it's removed, since
+  an empty folder that came back would look as if it had done so by itself.
 
 ## Settled by the owner
 SPEC.md left these open. The owner has also accepted rules 8 to 10, and that a failed exchange's
@@ -43,6 +45,10 @@ deletions stand.
     nothing, or it's told `ERR stale`.
 13. A request by id only ever reads or changes that message.
 14. Asking for changes alters no mail, and needs a mail program's token.
+15. A removed folder doesn't come back by itself, after any restart, crash or exchange. Only mail
+    that's put in it brings it back.
+16. Removing a folder changes no message and no other folder, and needs a mail program's token.
+17. A folder that has mail is always shown. One that becomes empty stays until someone removes it.
 
 ## Other rules
 - Delivering mail that's already here changes nothing, and the reply says where it is. If it has
@@ -56,15 +62,20 @@ deletions stand.
 - A `--numbers-from` that isn't a whole number from 1 to 10^12 stops the start, with exit code 2,
   before the data is opened.
 - A moved message gets the next number in its new folder. Moving it to its own folder does nothing.
-- A folder is created by its first message, and is never removed. Its name is one word of up to 255
-  bytes, and case matters. Listing a folder that doesn't exist gives no lines.
+- A folder is created by its first message. Its name is one word of up to 255 bytes, and case
+  matters. Listing a folder that doesn't exist gives no lines.
+- A removed folder that's made again goes on from the numbers that it had (rules 1 and 2).
+- If an exchange leaves mail in a folder that one office removed, the folder is shown at both, and
+  stays when that mail leaves (rules 6 and 17).
+- A restored office shows the folders that its backup had, until an exchange brings their removals.
 - A message may have 25 MiB. An office refuses deliveries while it has 250,000 messages that
-  aren't deleted, and new folders once it has 10,000. An exchange may take it past either.
+  aren't deleted, and new or removed folders once it shows 10,000. An exchange may take it past
+  either.
 - Every mail program's token gives access to all of the mail. The peer's token only allows exchanges.
 - When memory is short, a large reply waits its turn. An exchange that doesn't fit fails, and mail
   programs carry on.
 - An office whose disk is full still takes deletions, from mail programs and from the peer. The rest
-  of an exchange may fail until there's room.
+  of an exchange may fail until there's room, and so may `REMOVE`, which frees nothing.
 - A message whose bytes are damaged on disk gets `ERR down`, and so does every exchange that has to
   carry it.
 - A mark covers every change up to its reply, even if more pages were to come. So it's stale after
