@@ -314,7 +314,7 @@ fn State.settle_folder(
   next = numbering.Next { here: @next_number(folder), there: batch.next_number(folder) }
   assigned = numbering.assign(messages.map(message => message.proposal()), next)
   if assigned.next != next.here or not @folders.has(folder) {
-    @folders.put(folder, FolderRow { next: assigned.next })
+    @folders.put(folder, FolderRow { next: assigned.next, removals: @removals_of(folder) })
   }
 
   for i, message in messages {

@@ -15,6 +15,7 @@ pub type Request =
   | move(target: Target, to: Folder)
   | set_flag(target: Target, flag: Flag, is_on: Bool)
   | delete(Target)
+  | remove(Folder)
   | changes(mark: Text, wait: Duration?)
   | sync
 
@@ -39,6 +40,7 @@ pub fn parse(line: [u8]) -> Request? {
       :set_flag(target, try Flag.from_name(flag), words[0] == "FLAG")
     }
     ["DELETE", ..] => :delete(try parse_target(words[1..]))
+    ["REMOVE", folder] => :remove(try Folder.of(folder))
     ["SYNC"] => :sync
     else => none
   }

@@ -10,16 +10,25 @@ import ./mail { Body, Floor, Folder, Id, Number, Slot, Target }
 import ./marks { Mark, Place, Stamp }
 import ./numbering
 import ./rejection { Rejection }
+import ./removals { Removals }
 
 // These quotas only stop mail programs. An exchange is never refused for its size, so they're also
 // what keeps the largest one to about a minute, apart from the deleted messages that it lists.
 const max_messages = 250_000  // Deleted ones don't count.
-const max_folders = 10_000
+const max_folders = 10_000    // Nor do removed ones.
 
 const body_part_size = 512 << 10  // Writing a much larger row would hold up every other client.
 
-// `next` is above every number that the folder has ever had. The floor may be higher still.
-data FolderRow { next: Number }
+// `next` is above every number that the folder has ever had. The floor may be higher still. A
+// removed folder keeps its row, so that its numbers aren't given again.
+data FolderRow { next: Number, removals: Removals = Removals {} }
+data FolderIndexes { is_shown: store.Index<Bool> }
+
+FolderIndexes is store.Indexes<Folder, FolderRow> {
+  fn add_keys(edit self, _folder: Folder, row: FolderRow) {
+    if not row.removals.any_stands() { @is_shown.add(true) }
+  }
+}
 
 // `changed` is the version of the entry's last change, and `numbered` of its slot's. Each is 0 if
 // the peer has shown that it has the same (but see Link). `stamp` is 0 if mail programs have seen
@@ -50,7 +59,7 @@ MessageIndexes is store.Indexes<Id, Message> {
 }
 
 pub type State {
-  folders: store.Table<Folder, FolderRow> = store.Table(),
+  folders: store.Table<Folder, FolderRow, store.InMemory, FolderIndexes> = store.Table(),
   messages: store.Table<Id, Message, store.InMemory, MessageIndexes> = store.Table(),
   bodies: store.Table<(Id, Int), BodyPart, store.OnDisk> = store.Table(),
   staged: store.Table<Id, Staged> = store.Table(),  // bodies from the peer that have no entry yet
@@ -160,11 +169,25 @@ fn State.kept_count(self) -> Int {
   @messages.count_by(it => it.is_kept, true)
 }
 
-pub fn State.folder_count(self) -> Size { @folders.size() }
+fn State.removals_of(self, folder: Folder) -> Removals {
+  @folders.get(folder)?.removals else Removals {}
+}
+
+fn State.has_folder(self, folder: Folder) -> Bool {
+  @folders.get(folder) is some(row) and not row.removals.any_stands()
+}
+
+fn State.has_mail_in(self, folder: Folder) -> Bool {
+  for _ in @messages.all_by(it => it.slot).under(folder) { return true }
+
+  false
+}
+
+pub fn State.folder_count(self) -> Int { @folders.count_by(it => it.is_shown, true) }
 
 // Returns each folder's name and next number, and how many messages it has.
 pub fn State.list_folders(self) -> List<(Folder, Number, Size)> {
-  @folders.all().map(row => {
+  @folders.all_with_key(it => it.is_shown, true).map(row => {
     folder = row.key()
     (folder, @next_number(folder), @messages.all_by(it => it.slot).under(folder).count())
   })
@@ -287,11 +310,19 @@ pub fn State.delete(edit self, target: Target) {
   @record(id, :deleted)
 }
 
-// Uses up the folder's next number, and creates the folder if it's new.
+pub fn State.remove_folder(edit self, run: Run, folder: Folder) {
+  if not @has_folder(folder) { fail Rejection.missing }
+  if @has_mail_in(folder) { fail Rejection.occupied }
+  _ = @folders.update(folder, row => row.removals.add(run))
+}
+
+// Uses up the folder's next number, and creates the folder if it's new or has been removed.
 fn State.take_slot(edit self, folder: Folder) -> Slot {
-  if not @folders.has(folder) and @folders.size() >= max_folders { fail Rejection.full }
+  if not @has_folder(folder) and @folder_count() >= max_folders { fail Rejection.full }
   number = @next_number(folder)
-  @folders.put(folder, FolderRow { next: Number.of(number + 1) else fail Rejection.full })
+  var removals = @removals_of(folder)
+  removals.undo()
+  @folders.put(folder, FolderRow { next: Number.of(number + 1) else fail Rejection.full, removals })
   Slot { folder, number }
 }
 

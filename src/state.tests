@@ -59,6 +59,18 @@ test "at the quota of folders, only those that exist take mail" {
   expect deliver(edit state, "7", "owls").number == 2
 }
 
+test "a removed folder doesn't count toward the quota, and is only made again if there's room" {
+  var state = State.new()
+  for name in 0..max_folders { _ = state.take_slot("{name}") }
+  state.remove_folder("north", "7")
+  slot = deliver(edit state, "inbox", "owls")
+  expect deliver(edit state, "7", "eels") fails Rejection.full
+  expect state.move(:slot(slot), "7") fails Rejection.full
+
+  state.remove_folder("north", "8")
+  expect state.move(:slot(slot), "7").number == 2
+}
+
 test "a body of any size reads back whole, and deleting it frees all of it" {
   size = each(0, 1, body_part_size, body_part_size + 1, 2 * body_part_size + 7)
   body = List.filled_by(size, i => u8(i % 251))

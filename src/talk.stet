@@ -127,6 +127,10 @@ fn respond(edit connection: listener.Connection, office: Office, request: Reques
 
       connection.send("OK\n")
     }
+    :remove(folder) => {
+      database.change(rules.no_caller(), (state, _) => state.remove_folder(office.run, folder))
+      connection.send("OK\n")
+    }
     :changes(word, wait) => send_changes(edit connection, word, wait)
     :sync => {
       connection.flush()
