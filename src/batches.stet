@@ -1,6 +1,7 @@
 // What two offices tell each other in an exchange.
 import ./entries { Entry, Mail }
 import ./mail { Count, Floor, Folder, Id, Number, Slot }
+import ./removals { Removals }
 
 // Each office counts its own changes from 1, and a change's version is its place in that count.
 pub type Version = Count
@@ -18,7 +19,8 @@ pub data Batch {
   receiver: Run?,   // the run whose versions `merged` counts, unless that's 0
   merged: Version,  // It has merged the receiver's changes before this version.
   floor: Floor,
-  folders: Map<Folder, Number>,  // every folder, with its next number
+  folders: Map<Folder, Number>,     // every folder, even a removed one, with its next number
+  removals: Map<Folder, Removals>,  // those of every folder that has ever been removed
   entries: Map<Id, Entry>,
 }
 

@@ -179,14 +179,30 @@ fn State.is_borne_out_by(self, batch: Batch) -> Bool {
 }
 
 fn State.batch(self, run: Run, since: Version, receiver: Run?) -> Batch {
-  var folders = Map<Folder, Number>(), changed = Map<Id, Entry>()
-  for row in @folders.all() { folders[row.key()] = @next_number(row.key()) }
+  var folders = Map<Folder, Number>(), removals = Map<Folder, Removals>()
+  for row in @folders.all() {
+    folder = row.key()
+    folders[folder] = @next_number(folder)
+    if not row.value().removals.counts.is_empty() { removals[folder] = row.value().removals }
+  }
+
+  var changed = Map<Id, Entry>()
   for row in @messages.all_by(it => it.changed).from(since) {
     changed[row.key()] = row.value().entry
   }
 
   merged = if receiver is some(peer_run) { @received_from(peer_run) } else { 0 }
-  Batch { run, since, until: @version, receiver, merged, floor: @floor, folders, entries: changed }
+  Batch {
+    run,
+    since,
+    until: @version,
+    receiver,
+    merged,
+    floor: @floor,
+    folders,
+    removals,
+    entries: changed,
+  }
 }
 
 // ## Merging
@@ -234,6 +250,8 @@ fn State.merge(edit self, batch: Batch) -> List<Step> {
 
     @settle_folder(folder, batch, messages, edit steps, proof_only(old self))
   }
+
+  @settle_removals(batch)
 
   // This comes after the folders, or it would renumber the mail that the peer had below its floor.
   @raise_floor(batch.floor)
@@ -345,6 +363,16 @@ fn State.settle_folder(
         steps.push(Step { side, id: message.id, folder, from: was.number, to: slot.number })
       }
     }
+  }
+}
+
+// Takes up the peer's removals, and undoes either office's wherever there's mail. Every message has
+// to be settled first, since the batch may empty a folder as well as remove it.
+fn State.settle_removals(edit self, batch: Batch) {
+  for (folder, row) in @folders.all().to_list() {
+    var merged = row.removals.merge(batch.removals.get(folder) else Removals {})
+    if merged.any_stands() and @has_mail_in(folder) { merged.undo() }
+    if merged != row.removals { @folders.put(folder, FolderRow { ..row, removals: merged }) }
   }
 }
 

@@ -1,6 +1,6 @@
 // Exchanges between two offices, one situation at a time.
 import ./batches { Step }
-import ./mail { Body, id_of }
+import ./mail { Body, Folder, id_of }
 import ./offices { TestOffice, at, exchange }
 import ./rejection { Rejection }
 
@@ -309,4 +309,96 @@ test "so does it after a late deletion, whose batch is never merged" {
 
   _ = exchange(edit north, edit restored)
   expect_both(north, restored, [])
+}
+
+// ## Removed folders
+
+fn remove(edit office: TestOffice, folder: Folder) {
+  office.state.remove_folder(office.run, folder)
+}
+
+// Returns two offices that have exchanged, and both show an empty inbox whose next number is 2.
+fn agreed_on_empty() -> (TestOffice, TestOffice) {
+  var (north, south) = agreed()
+  north.state.delete(at("inbox", 1))
+  _ = exchange(edit north, edit south)
+  (north, south)
+}
+
+fn folders_at(office: TestOffice) -> List<Text> {
+  office.state.list_folders().map(((name, next, count)) => "{name} {count} {next}")
+}
+
+// Checks the folders after an exchange that either office begins, and after a second.
+fn expect_folders(edit north: TestOffice, edit south: TestOffice, lines: List<Text>) {
+  north_calls = each(true, false)
+  for _ in 0..2 {
+    _ = if north_calls {
+      exchange(edit north, edit south)
+    } else {
+      exchange(edit south, edit north)
+    }
+
+    expect folders_at(north) == lines and folders_at(south) == lines
+  }
+}
+
+test "one exchange both empties a folder and removes it" {
+  var (north, south) = agreed()
+  south.state.set_flag(at("inbox", 1), :seen, true)
+  _ = north.state.move(at("inbox", 1), "yes")
+  remove(edit north, "inbox")
+  expect_folders(edit north, edit south, ["yes 1 2"])
+}
+
+test "mail that the remover hadn't seen keeps the folder, which stays once that has left" {
+  var (north, south) = agreed_on_empty()
+  north.deliver("inbox", "owls")
+  north.state.delete(at("inbox", 2))
+  remove(edit north, "inbox")
+  south.deliver("inbox", "eels")
+  expect_folders(edit north, edit south, ["inbox 1 4"])
+  south.state.delete(at("inbox", 3))
+  expect_folders(edit north, edit south, ["inbox 0 4"])
+}
+
+test "mail that came and went while the offices were apart doesn't keep the folder" {
+  var (north, south) = agreed_on_empty()
+  remove(edit north, "inbox")
+  south.deliver("inbox", "eels")
+  south.state.delete(at("inbox", 2))
+  expect_folders(edit north, edit south, [])
+  north.deliver("inbox", "owls")
+  expect_folders(edit north, edit south, ["inbox 1 4"])
+}
+
+test "a folder that's made again and emptied is shown at both offices" {
+  var (north, south) = agreed_on_empty()
+  remove(edit north, "inbox")
+  if each(true, false) { expect_folders(edit north, edit south, []) }
+  north.deliver("inbox", "owls")
+  north.state.delete(at("inbox", 2))
+  expect_folders(edit north, edit south, ["inbox 0 3"])
+}
+
+test "mail that undid one office's removal doesn't undo the other's, which came after it left" {
+  var (north, south) = agreed_on_empty()
+  remove(edit north, "inbox")
+  south.deliver("inbox", "eels")
+  _ = north.answer(south, south.offer())  // The answer is lost.
+  south.state.delete(at("inbox", 2))
+  remove(edit south, "inbox")
+  expect_folders(edit north, edit south, [])
+}
+
+test "neither a backup that has the folder nor a floor brings it back" {
+  var (north, south) = agreed()
+  backup = copy south.state
+  south.state.delete(at("inbox", 1))
+  remove(edit south, "inbox")
+  _ = exchange(edit north, edit south)
+
+  south = TestOffice { run: "restored", state: backup }
+  south.state.raise_floor(1_000)
+  expect_folders(edit north, edit south, [])
 }

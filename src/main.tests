@@ -684,6 +684,16 @@ test "a peer's call is answered with the steps, the changes and the bodies that 
   })
 }
 
+test "the answer undoes a removal of a folder that has mail here" {
+  with_server(() => {
+    _ = deliver("ann", "inbox", "owls")
+    lines = "FOLDER inbox 1\nFOLDER spam 2\nREMOVAL inbox south 1\nREMOVAL spam south 1\n"
+    expect call_as_peer("peer", "BATCH south 0 1\n{lines}END\n").lines()[3..7]
+      == ["FOLDER inbox 2", "FOLDER spam 2", "REMOVAL inbox south 2", "REMOVAL spam south 1"]
+    expect send("ann", "FOLDERS\n") == "OK 1\ninbox 1 2\n"
+  })
+}
+
 test "a body that isn't the message's, or is cut short, merges nothing" {
   with_server(() => {
     _ = offer_owls("liar")
@@ -714,6 +724,8 @@ test "a call that's out of order, or builds on an unknown exchange, is refused" 
       ("REMOVE inbox\n", "ERR bad\n"),
       ("END\n", "ERR bad\n"),
       ("BATCH south 0 1\nFOLDER inbox 2\nFOLDER inbox 3\nEND\n", "ERR bad\n"),
+      ("BATCH south 0 1\nREMOVAL inbox south 1\nEND\n", "ERR bad\n"),
+      ("BATCH south 0 1\nFOLDER a 2\nREMOVAL a south 1\nREMOVAL a south 2\nEND\n", "ERR bad\n"),
       ("BATCH south 0 1\nDELETED {id_of("")}\nDELETED {id_of("")}\nEND\n", "ERR bad\n"),
       ("BATCH south 2 3 north 1\nFOLDER inbox 9\nEND\n", "END\nERR stale\n"),
     ] {

@@ -25,3 +25,13 @@ pub fn Removals.undo(edit self) {
     if count % 2 == 1 { @counts[run] = count + 1 }
   }
 }
+
+// Combines what two offices know of a folder's removals.
+pub fn Removals.merge(self, theirs: Removals) -> Removals {
+  var merged = copy self
+  for run, count in theirs.counts {
+    if count > merged.count(run) { merged.counts[run] = count }
+  }
+
+  merged
+}

@@ -7,6 +7,7 @@ import ./batches { Batch }
 import ./mail { Body, Id }
 import ./protocol
 import ./rejection { Rejection }
+import ./removals { Removals }
 import ./state { database }
 import ./wire { Line }
 
@@ -44,9 +45,16 @@ fn add_line(edit connection: Connection, edit buffer: Text, line: Line) {
 // ## Sending
 
 pub fn send_batch(edit connection: Connection, batch: Batch) {
-  var buffer = Line.batch(Batch { ..batch, folders: Map(), entries: Map() }).encode()
+  var buffer =
+    Line.batch(Batch { ..batch, folders: Map(), removals: Map(), entries: Map() }).encode()
   if batch.floor > 1 { add_line(edit connection, edit buffer, :floor(batch.floor)) }
   for name, next in batch.folders { add_line(edit connection, edit buffer, :folder(name, next)) }
+  for folder, removals in batch.removals {
+    for run, count in removals.counts {
+      add_line(edit connection, edit buffer, :removal(folder, run, count))
+    }
+  }
+
   for id, entry in batch.entries { add_line(edit connection, edit buffer, :entry(id, entry)) }
   connection.send(buffer + Line.end.encode())
 
@@ -122,6 +130,10 @@ fn read_batch(edit connection: Connection) -> Batch {
     match read(edit connection) {
       :floor(floor) if batch.floor == 1 => batch.floor = floor
       :folder(name, next) if not batch.folders.has(name) => batch.folders[name] = next
+      :removal(folder, run, count) if batch.folders.has(folder) => {
+        edit removals = batch.removals.get_or_insert(folder, Removals {})
+        if removals.counts.put(run, count) is not none { fail Rejection.bad }
+      }
       :entry(id, entry) if not batch.entries.has(id) => batch.entries[id] = entry
       :end => return batch
       else => fail Rejection.bad

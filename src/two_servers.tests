@@ -358,3 +358,76 @@ test "a mail program keeps up through exchanges, restarts and a restore" {
     follow_a_restore(north, south, e)
   })
 }
+
+// ## Removing folders
+
+fn expect_folders(offices: [TestHost], reply: Str) {
+  for office in offices { expect ask(office, "FOLDERS") == reply }
+}
+
+test "a folder that's removed before the first exchange is never shown at the other office" {
+  with_one_caller((north, south) => {
+    _ = deliver(south, "owls")
+    expect ask(south, "MOVE inbox 1 acepted\nMOVE acepted 1 accepted\nREMOVE acepted")
+      == "OK acepted 1\nOK accepted 1\nOK\n"
+    expect ask(north, "SYNC") == "OK 0\n"
+    expect_folders([north, south], "OK 2\naccepted 1 2\ninbox 0 2\n")
+  })
+}
+
+test "either office or both may remove a folder while they're apart" {
+  with_offices(scene: (north, south) => {
+    for (body, folder) in [("eels", "spring"), ("bats", "summer"), ("moths", "autumn")] {
+      expect deliver(north, body, folder).starts_with("OK {folder} 1 ")
+      expect ask(north, "DELETE {folder} 1") == "OK\n"
+    }
+
+    expect deliver(north, "newts").starts_with("OK inbox 1 ")
+    expect ask(north, "SYNC") == "OK 0\n"
+    expect_folders([north, south], "OK 4\nautumn 0 2\ninbox 1 2\nspring 0 2\nsummer 0 2\n")
+
+    partition([south])
+    marks = [north, south].map(office => changes(office, "0").0)
+    expect ask(north, "REMOVE spring\nREMOVE autumn") == "OK\nOK\n"
+    expect ask(south, "REMOVE summer\nREMOVE autumn") == "OK\nOK\n"
+    heal_network()
+    caller = if each(true, false) { north } else { south }
+    for _ in 0..2 {
+      expect ask(caller, "SYNC") == "OK 0\n"
+      expect_folders([north, south], "OK 1\ninbox 1 2\n")
+      for i, office in [north, south] {
+        expect changes(office, marks[i]).1 == []
+        office.kill()
+        office.start()
+      }
+
+      wait(2s)
+    }
+  })
+}
+
+// Both offices' data folders, from the last release without REMOVE. They have exchanged, and have
+// "owls" as inbox 1, and "eels" deleted from spam 1.
+const third_layout = embed "../test/third_layout/"
+
+test "an empty folder from before there was REMOVE can be removed" {
+  with_offices(scene: (north, south) => {
+    for office in [north, south] { office.kill() }
+    for (office, prefix) in [(north, "north/"), (south, "south/")] {
+      office.edit_disk(disk => {
+        disk.files.retain((path, _) => not path.starts_with("data/"))
+        for (path, bytes) in third_layout {
+          if path.strip_prefix(prefix) is some(name) { disk.write_file("data/{name}", bytes) }
+        }
+      })
+
+      office.start()
+    }
+
+    wait(2s)
+    expect_folders([north, south], "OK 2\ninbox 1 2\nspam 0 2\n")
+    expect ask(south, "REMOVE spam") == "OK\n"
+    expect ask(north, "SYNC") == "OK 0\n"
+    expect_folders([north, south], "OK 1\ninbox 1 2\n")
+  })
+}

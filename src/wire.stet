@@ -11,9 +11,10 @@ pub type Line =
   | challenge(Hello)
   | mac(List<u8>)  // The proof that an office holds the token.
   | error(Text)
-  | batch(Batch)  // This has no floor, folders or entries, since those follow it.
+  | batch(Batch)  // This has no floor, folders, removals or entries, since those follow it.
   | floor(Floor)
   | folder(name: Folder, next: Number)
+  | removal(folder: Folder, run: Run, count: Count)
   | entry(Id, Entry)
   | want(Id)
   | body(MessageSize)  // Its bytes follow.
@@ -33,6 +34,7 @@ pub fn Line.encode(self) -> Text {
     }
     :floor(floor) => "FLOOR {floor}\n"
     :folder(name, next) => "FOLDER {name} {next}\n"
+    :removal(folder, run, count) => "REMOVAL {folder} {run} {count}\n"
     :entry(id, :kept(Mail { slot, moves, toggles })) => {
       flags: Text = "{toggles[0]} {toggles[1]} {toggles[2]} {toggles[3]}"
       "MESSAGE {id} {slot.folder} {slot.number} {moves} {flags}\n"
@@ -60,6 +62,8 @@ pub fn parse(line: [u8]) -> Line? {
     })
     ["FLOOR", floor] => :floor(try Floor.of(try floor.parse_digits(10)))
     ["FOLDER", name, next] => :folder(try Folder.of(name), try parse_number(next))
+    ["REMOVAL", folder, run, count] =>
+      :removal(try Folder.of(folder), try Run.of(run), try parse_count(count))
     ["MESSAGE", id, folder, number, moves, seen, answered, flagged, draft] => {
       message = Mail {
         slot: try parse_slot(folder, number),
@@ -105,6 +109,7 @@ fn parse_batch(run: Str, since: Str, until: Str) -> Batch? {
     merged: 0,
     floor: 1,
     folders: Map(),
+    removals: Map(),
     entries: Map(),
   }
 }

@@ -23,6 +23,7 @@ test "the other lines read back too" {
     :batch(Batch { ..whole, since: 2, receiver: "south", merged: 5 }),
     :floor(1_000_000_000_000),
     :folder("inbox", max_number),
+    :removal("x".repeat(255), "n".repeat(64), max_number),
     :entry(id, :deleted),
     :want(id),
     :body(0),
@@ -36,6 +37,7 @@ test "the other lines read back too" {
 expect parse("FLOOR 0") is none
 expect parse("FOLDER inbox 0") is none
 expect parse("FOLDER inbox 1000000000000001") is none
+expect parse("REMOVAL inbox north -1") is none
 expect parse("BATCH north -1 7") is none
 expect parse("DELETED owls") is none
 expect parse("BODY 26214401") is none

@@ -1,0 +1,2 @@
+
+3343165798 5189 14 2 4192

@@ -1,0 +1,1 @@
+ÚûFëïÍÓˆk'x4&ø'‚ß]ìp¯')MØ©)z

@@ -1,0 +1,1 @@
+DÄH‹È†%éu[°I,»ê´~v^­Ch"íý®‚ljü	A8
