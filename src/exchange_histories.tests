@@ -3,6 +3,7 @@
 import random
 import ./batches { Answer, Batch, Side, Step }
 import ./entries { Flag }
+import ./folder_stories { Heard, Story, sight }
 import ./followers { Diary, Follower }
 import ./mail { Folder, Id, Number, Slot, Target, id_of }
 import ./offices { Exchanged, TestOffice, exchange, slot }
@@ -88,7 +89,7 @@ fn expect_order_kept(steps: [Step], side: Side, at_other_office: Map<Slot, Id>) 
 type Content = offer(Batch) | answer(Answer)
 
 // If its sender has since been restored, `old_server` is that office as it was just before.
-data Packet { to: Size, content: Content, old_server: TestOffice? = none }
+data Packet { to: Size, content: Content, heard: Heard, old_server: TestOffice? = none }
 
 fn Packet.batch(self) -> Batch {
   match @content {
@@ -105,6 +106,7 @@ type World {
   delivered: Set<Id> = Set(),
   deleted: Set<Id> = Set(),
   restarts: Int = 0,
+  heard: List<Heard> = [Set(), Set()],  // what each office knows of a Story
 }
 
 fn World.look(edit self) {
@@ -147,7 +149,7 @@ fn World.call_from(edit self, caller: Size) {
 
   // A caller offers everything after it's been told that an offer was stale.
   offer = if @rng.below(4) == 0 { office.state.offer_all(office.run) } else { office.offer() }
-  @in_flight.push(Packet { to: 1 - caller, content: :offer(offer) })
+  @in_flight.push(Packet { to: 1 - caller, content: :offer(offer), heard: @heard[caller] })
 }
 
 // One of the batches in flight arrives, and may arrive again later. Or it's lost, or it's cut off
@@ -181,13 +183,16 @@ fn World.receive(edit self, packet: Packet) {
       answer = @offices[packet.to].answer(sender, offer) catch :stale { return }
       expect_steps_lead(answer.steps, :answerer, before, shown_at(@offices[packet.to]))
       expect_steps_lead(answer.steps, :caller, shown_in(offer), shown_at(@offices[packet.to]))
-      @in_flight.push(Packet { to: 1 - packet.to, content: :answer(answer) })
+      heard = @heard[packet.to].union(packet.heard)
+      @in_flight.push(Packet { to: 1 - packet.to, content: :answer(answer), heard })
     }
     :answer(answer) => {
       steps = @offices[packet.to].accept(sender, answer) catch :stale { return }
       expect_steps_lead(steps, :caller, before, shown_at(@offices[packet.to]))
     }
   }
+
+  @heard[packet.to].add_all(packet.heard)
 }
 
 fn World.exchange_from(edit self, caller: Size) {
@@ -200,6 +205,8 @@ fn World.exchange_from(edit self, caller: Size) {
     expect_order_kept(steps, :caller, at_answerer)
     expect_order_kept(steps, :answerer, at_caller)
   })
+
+  @heard = List.filled(2, @heard[0].union(@heard[1]))
 }
 
 // An exchange that nothing interrupts.
@@ -392,4 +399,75 @@ test "mail programs are told just what has changed, and are stale just when a re
   for i, edit follower in followers {
     while not follower.ask(world.offices[i % 2], diaries[i % 2], 3) {}
   }
+}
+
+// A mail program moves or deletes all of a folder's mail.
+fn World.empty_folder(edit self, at: Size, folder: Folder) {
+  for (id, _) in @offices[at].state.list(folder, 1, 1_000) {
+    if @rng.below(2) == 0 {
+      _ = @offices[at].state.move(:id(id), if folder == "yes" { "inbox" } else { "yes" })
+    } else {
+      @offices[at].state.delete(:id(id))
+      @deleted.add(id)
+    }
+  }
+}
+
+// Returns whether the folder was removed.
+fn World.try_removal(edit self, at: Size, folder: Folder) -> Bool {
+  edit office = @offices[at]
+  (listed, view) = (office.state.list_folders(), office.view())
+  count = listed.first_where(((name, _, _)) => name == folder).map(((_, _, count)) => count)
+  office.state.remove_folder(copy office.run, folder) catch reason {
+    expect count != 0 and reason == if count is none { :missing } else { :occupied }
+    expect office.state.list_folders() == listed
+    return false
+  }
+
+  expect count == 0 and office.view() == view
+  expect office.state.list_folders() == listed.filter(((name, _, _)) => name != folder)
+  true
+}
+
+fn World.use_folders(edit self, at: Size, edit story: Story) {
+  (before, folder) = (shown_at(@offices[at]), @any_folder())
+  match @rng.below(4) {
+    0 => @use_mail(at)
+    1 => @empty_folder(at, folder)
+    else => if @try_removal(at, folder) { story.add(edit @heard[at], :removal, folder) }
+  }
+
+  for place, _ in shown_at(@offices[at]) {
+    if not before.has(place) { story.add(edit @heard[at], :mail_put, place.folder) }
+  }
+}
+
+test "only mail brings a removed folder back, and only a removal takes a folder away" {
+  seed = each(0..600)
+  var world = World { rng: random.new(u64(seed)) }, story = Story()
+  var backups = world.offices.map(office => (copy office.state, Heard()))
+  for _ in 0..150 {
+    at = world.rng.below(2)
+    var before = [0, 1].map(i => sight(world.offices[i], world.heard[i]))
+    match world.rng.below(30) {
+      0 => backups[at] = (copy world.offices[at].state, copy world.heard[at])
+      1 if seed % 2 == 0 => {
+        world.restore(at, copy backups[at].0)
+        world.heard[at] = copy backups[at].1
+        before[at] = sight(world.offices[at], world.heard[at])
+      }
+      2..=10 => world.use_network(at)
+      else => world.use_folders(at, edit story)
+    }
+
+    world.look()
+    for i, office in world.offices {
+      for folder in folders {
+        has_mail = not office.state.list(folder, 1, 1).is_empty()
+        story.check(folder, has_mail, before[i], sight(office, world.heard[i]))
+      }
+    }
+  }
+
+  world.check_exchange(seed / 2 % 2)
 }
