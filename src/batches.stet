@@ -28,6 +28,10 @@ pub fn Batch.next_number(self, folder: Folder) -> Number {
   max(@folders.get(folder) else 1, @floor)
 }
 
+pub fn Batch.removals_of(self, folder: Folder) -> Removals {
+  @removals.get(folder) else Removals {}
+}
+
 pub spec fn Batch.shows(self, id: Id, slot: Slot) -> Bool {
   @entries.get(id) is some(:kept(message)) and message.slot == slot
 }

@@ -32,6 +32,7 @@ pub fn State.offer_all(self, run: Run) -> Batch { @batch(run, 0, none) }
 
 pub fn State.answer(edit self, run: Run, offer: Batch) -> Answer {
   claim if succeeds { @is_merge_of(old self, offer) }
+  claim if succeeds { @has_merged_folders(old self, offer) and @hides_no_mail() }
 
   if (offer.since == 0) != (offer.merged == 0) { fail Rejection.bad }
   @check(run, offer)
@@ -55,6 +56,9 @@ pub fn State.answer(edit self, run: Run, offer: Batch) -> Answer {
 // since the answerer only knows those of our numbers that were in the offer.
 pub fn State.accept(edit self, run: Run, answer: Answer) -> List<Step> {
   claim if succeeds { @is_merge_of(old self, answer.batch) }
+  claim if succeeds {
+    @has_merged_folders(old self, answer.batch) and @hides_no_mail()
+  }
 
   batch = answer.batch
   @check(run, batch)
@@ -79,7 +83,7 @@ pub fn State.wanted(self, batch: Batch) -> List<Id> {
 
 // Saves a body ahead of its entry, so an exchange that's cut off needn't send it again.
 pub fn State.stage(edit self, body: Body) {
-  claim identical(@messages, old @messages)
+  claim identical(@messages, old @messages) and identical(@folders, old @folders)
 
   if not @lacks(body.id) { return }
   @staged.insert(body.id, Staged {})
@@ -211,6 +215,7 @@ fn State.batch(self, run: Run, since: Version, receiver: Run?) -> Batch {
 fn State.merge(edit self, batch: Batch) -> List<Step> {
   proved require batch.is_well_numbered()
   claim if succeeds { @is_merge_of(old self, batch) }
+  claim if succeeds { @has_merged_folders(old self, batch) and @hides_no_mail() }
 
   // Every folder of the peer's is settled, so that we skip the numbers that it has used.
   var by_folder = Map<Folder, List<Merging>>(), steps = List<Step>()
@@ -218,6 +223,7 @@ fn State.merge(edit self, batch: Batch) -> List<Step> {
   found = @unsettled(batch)
   for done, message in found {
     invariant @is_merging(old self, batch)
+    invariant identical(@folders, old @folders)
     invariant every folder, _ in batch.folders { by_folder.has(folder) }
     invariant every folder, messages in by_folder {
       every each in messages { each.is_from(old self, batch) and each.is_in(folder) }
@@ -239,6 +245,8 @@ fn State.merge(edit self, batch: Batch) -> List<Step> {
   for folder, messages in by_folder {
     // Each folder leaves a sound state, in which only the batch has changed anything.
     invariant @is_merging(old self, batch)
+    invariant @keeps_folders(old self)
+    invariant every each, _ in batch.folders { _rest.has(each) or @folders.row(each) is not none }
     invariant every each: Folder {
       _rest.has(each) or max(@next_number(each), batch.floor) >= batch.next_number(each)
     }
@@ -317,6 +325,10 @@ fn State.settle_folder(
   claim if succeeds { @is_merging(before, batch) and @has_passed(old self) }
   claim if succeeds { @next_number(folder) >= batch.next_number(folder) }
   claim if succeeds {
+    @keeps_folders(old self) and @folders.row(folder) is not none
+  }
+
+  claim if succeeds {
     every each in unsorted { @has_merged(each.id, before, batch) }
   }
 
@@ -336,6 +348,7 @@ fn State.settle_folder(
   }
 
   for i, message in messages {
+    invariant @keeps_folders(old self) and @folders.row(folder) is not none
     invariant @has_passed(old self) and @next_number(folder) == assigned.next
     invariant every id: Id {
       @entry(id) == (old self).entry(id) or @has_merged(id, before, batch)
@@ -369,8 +382,23 @@ fn State.settle_folder(
 // Takes up the peer's removals, and undoes either office's wherever there's mail. Every message has
 // to be settled first, since the batch may empty a folder as well as remove it.
 fn State.settle_removals(edit self, batch: Batch) {
-  for (folder, row) in @folders.all().to_list() {
-    var merged = row.removals.merge(batch.removals.get(folder) else Removals {})
+  claim identical(self, State { ..old self, folders: @folders })
+  claim every folder: Folder {
+    @folders.row(folder)?.next == (old @folders).row(folder)?.next
+  }
+
+  claim every folder: Folder {
+    @folders.row(folder) is none or @has_merged_removals(folder, old self, batch)
+  }
+
+  rows = @folders.all().to_list()
+  for done, (folder, row) in rows {
+    invariant identical(self, State { ..old self, folders: @folders })
+    invariant every each: Folder { @folders.row(each)?.next == (old @folders).row(each)?.next }
+    invariant every i in 0..done { @has_merged_removals(rows[i].0, old self, batch) }
+    invariant every i in done..rows.size { identical(@folders.row(rows[i].0), some(rows[i].1)) }
+
+    var merged = row.removals.merge(batch.removals_of(folder))
     if merged.any_stands() and @has_mail_in(folder) { merged.undo() }
     if merged != row.removals { @folders.put(folder, FolderRow { ..row, removals: merged }) }
   }

@@ -122,6 +122,7 @@ pub State is saved_state.Stored {
       proved require if before.is_well_numbered() { after.is_well_numbered() }
       proved require after.keeps_meanings(before)
       proved require after.has_stamped(before)
+      proved require if before.hides_no_mail() { after.hides_no_mail() }
       proved require if before.has_right_bodies() { after.has_right_bodies() }
     }
   }
@@ -178,12 +179,18 @@ fn State.has_folder(self, folder: Folder) -> Bool {
 }
 
 fn State.has_mail_in(self, folder: Folder) -> Bool {
+  claim result == @is_occupied(folder)
+
   for _ in @messages.all_by(it => it.slot).under(folder) { return true }
 
   false
 }
 
-pub fn State.folder_count(self) -> Int { @folders.count_by(it => it.is_shown, true) }
+pub fn State.folder_count(self) -> Int {
+  claim result == min(@listed_count(), 1 << 50)
+
+  @folders.count_by(it => it.is_shown, true)
+}
 
 // Returns each folder's name and next number, and how many messages it has.
 pub fn State.list_folders(self) -> List<(Folder, Number, Size)> {
@@ -228,14 +235,19 @@ pub fn State.deliver(edit self, folder: Folder, body: Body) -> Slot {
   claim every id: Id { id == body.id or @entry(id) == (old self).entry(id) }
   claim if (old self).entry(body.id) is not none { identical(self, old self) }
 
+  claim @folders_differ_only_at(old self, folder)
+
   // New mail gets the folder's next number, and is refused just when a quota is used up.
   claim if (old self).entry(body.id) is none {
     number = (old self).next_number(folder)
     if (old self).undeleted_count() >= 250_000
-        or (not (old @folders).has(folder) and (old @folders).size() >= 10_000) {
+        or (not (old self).is_listed(folder) and (old self).listed_count() >= 10_000) {
       fails Rejection.full
     } else if max(number, old @version) < mail.max_number {
-      succeeds and result == Slot { folder, number } and @mail_of(body.id) == Mail { slot: result }
+      succeeds
+        and result == Slot { folder, number }
+        and @mail_of(body.id) == Mail { slot: result }
+        and @is_listed(folder)
     }
   }
 
@@ -251,7 +263,7 @@ pub fn State.deliver(edit self, folder: Folder, body: Body) -> Slot {
 
 // Returns the message's new slot.
 pub fn State.move(edit self, target: Target, to: Folder) -> Slot {
-  claim @differs_only_at(old self, target)
+  claim @differs_only_at(old self, target) and @folders_differ_only_at(old self, to)
   claim if succeeds {
     result.folder == to and any id: Id {
       (old self).means(target, id)
@@ -273,7 +285,7 @@ pub fn State.move(edit self, target: Target, to: Folder) -> Slot {
 }
 
 pub fn State.set_flag(edit self, target: Target, flag: Flag, is_on: Bool) {
-  claim @differs_only_at(old self, target)
+  claim @differs_only_at(old self, target) and identical(@folders, old @folders)
   claim if succeeds {
     any id: Id {
       (old self).means(target, id)
@@ -294,7 +306,7 @@ pub fn State.set_flag(edit self, target: Target, flag: Flag, is_on: Bool) {
 }
 
 pub fn State.delete(edit self, target: Target) {
-  claim @differs_only_at(old self, target)
+  claim @differs_only_at(old self, target) and identical(@folders, old @folders)
   claim if succeeds {
     any id: Id {
       (old self).means(target, id) and @entry(id) is some(:deleted)
@@ -311,6 +323,20 @@ pub fn State.delete(edit self, target: Target) {
 }
 
 pub fn State.remove_folder(edit self, run: Run, folder: Folder) {
+  claim if not (old self).is_listed(folder) {
+    fails Rejection.missing
+  } else if (old self).is_occupied(folder) {
+    fails Rejection.occupied
+  } else if (old self).removals_of(folder).count(run) < mail.max_number {
+    succeeds and @is_removed(folder)
+  }
+
+  // No message, stamp or other folder changes, and the folder's numbers stay used.
+  claim if fails { identical(self, old self) }
+  claim identical(self, State { ..old self, folders: @folders })
+  claim @folders_differ_only_at(old self, folder)
+  claim @next_number(folder) == (old self).next_number(folder)
+
   if not @has_folder(folder) { fail Rejection.missing }
   if @has_mail_in(folder) { fail Rejection.occupied }
   _ = @folders.update(folder, row => row.removals.add(run))

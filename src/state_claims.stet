@@ -56,6 +56,83 @@ spec fn State.keeps_meanings(self, earlier: State) -> Bool {
   }
 }
 
+// ## Folders
+
+spec fn State.is_removed(self, folder: Folder) -> Bool { @removals_of(folder).any_stands() }
+
+// Whether it's one of the folders that `FOLDERS` should list.
+spec fn State.is_listed(self, folder: Folder) -> Bool {
+  @folders.row(folder) is not none and not @is_removed(folder)
+}
+
+spec fn State.listed_count(self) -> Int {
+  @folders.contents().filter((_, row) => not row.removals.any_stands()).size()
+}
+
+spec fn State.is_occupied(self, folder: Folder) -> Bool {
+  any id: Id {
+    @entry(id) is some(:kept(message)) and message.slot.folder == folder
+  }
+}
+
+spec fn State.hides_no_mail(self) -> Bool {
+  every id: Id {
+    if @entry(id) is some(:kept(message)) { not @is_removed(message.slot.folder) }
+  }
+}
+
+spec fn State.folders_differ_only_at(self, earlier: State, folder: Folder) -> Bool {
+  every other: Folder {
+    other == folder or identical(@folders.row(other), earlier.folders.row(other))
+  }
+}
+
+// Whether no folder has been forgotten, removed or brought back.
+spec fn State.keeps_folders(self, earlier: State) -> Bool {
+  every folder: Folder {
+    identical(@removals_of(folder), earlier.removals_of(folder))
+      and (earlier.folders.row(folder) is none or @folders.row(folder) is not none)
+  }
+}
+
+// Whether a folder with mail isn't removed, and an empty one has just the removals that the two
+// offices had between them.
+spec fn State.has_merged_removals(self, folder: Folder, before: State, batch: Batch) -> Bool {
+  if @is_occupied(folder) { return not @is_removed(folder) }
+  (ours, theirs) = (before.removals_of(folder), batch.removals_of(folder))
+  every run: Run {
+    @removals_of(folder).count(run) == max(ours.count(run), theirs.count(run))
+  }
+}
+
+// Whether that's so of every folder that either office has.
+spec fn State.has_merged_folders(self, before: State, batch: Batch) -> Bool {
+  every folder: Folder {
+    if before.folders.row(folder) is not none or batch.folders.has(folder) {
+      @folders.row(folder) is not none and @has_merged_removals(folder, before, batch)
+    }
+  }
+}
+
+// An exchange only brings a removed folder back if there's mail in it, or if the other office has
+// already undone each removal. It only takes one away for a removal that's news here.
+pub proof fn exchange_needs_a_reason(before: State, batch: Batch, after: State, folder: Folder) {
+  require after.has_merged_folders(before, batch)
+
+  claim if before.is_removed(folder) and not after.is_removed(folder) {
+    after.is_occupied(folder) or every run: Run {
+      count = before.removals_of(folder).count(run)
+      count % 2 == 0 or batch.removals_of(folder).count(run) > count
+    }
+  }
+
+  claim if before.is_listed(folder) and not after.is_listed(folder) {
+    not after.is_occupied(folder)
+      and batch.removals_of(folder).any_stands()
+      and not before.removals_of(folder).has_passed(batch.removals_of(folder))
+  }
+}
+
 // ## Bodies
 
 // Whether each message that's kept or staged has the bytes that its id stands for, and no other
@@ -93,7 +170,7 @@ spec fn differ_only_in(a: Bodies, b: Bodies, id: Id) -> Bool {
 }
 
 pub proof fn new_state_is_sound() {
-  claim State {}.is_well_numbered() and State {}.has_right_bodies()
+  claim State {}.is_well_numbered() and State {}.has_right_bodies() and State {}.hides_no_mail()
 }
 
 // ## Changes
