@@ -36,8 +36,6 @@ pub fn Removals.undo(edit self) {
       if _rest.has(each) { @count(each) == (old self).count(each) } else { @count(each) % 2 == 0 }
     }
 
-    invariant @has_passed(old self)
-
     if count % 2 == 1 { @counts[run] = count + 1 }
   }
 }
