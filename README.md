@@ -89,6 +89,10 @@ is safe to send again, but a `MOVE` or `DELETE` by number then gets `ERR missing
 effect, since the message has left that number. By id it gets `OK` again. The server hangs up after
 `bad`, `denied` and `down`, and after `busy` unless that's the reply to a `SYNC`.
 
+An office makes one call at a time. A call waits up to five minutes for an answerer that has gone
+silent, as one does if it loses power, and the next `SYNC` waits behind it. A `SYNC` whose turn
+hasn't come in five minutes gets `ERR busy`.
+
 ## Keeping a copy of the mailbox
 A mail program keeps its messages by id, along with one mark, which starts as `0`:
 1. Send `CHANGES mark 240`.

@@ -776,6 +776,18 @@ test "a caller gives a silent peer five minutes to merge, and then hangs up" {
   })
 }
 
+test "the next SYNC waits behind a call whose answerer has gone silent" {
+  with_caller(exchange => {
+    _ = send_raw("peer", south_challenge)
+    _ = send_raw("peer", proof_line("answerer", exchange, south_challenge))
+    wait(1m)
+    listen_at("next call", 7002)
+    expect send_raw("ann", "LOGIN {mail_token}\nSYNC\n") == "OK\n"
+    expect listen("next call", "", 4m - 2s) == ""
+    expect listen("next call", "", 4s).starts_with("EXCHANGE ")
+  })
+}
+
 test "a caller hangs up on an answerer without the right proof, even one that echoes its own" {
   with_caller(exchange => {
     own_proof = send_raw("peer", south_challenge)
