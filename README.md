@@ -74,6 +74,7 @@ Each request is a line of words, over TCP. A reply to a write comes once it's on
 | `MOVE folder number to-folder` | `OK to-folder number` |
 | `FLAG folder number flag`, or `UNFLAG` | `OK`. A flag is `seen`, `answered`, `flagged` or `draft` |
 | `DELETE folder number` | `OK` |
+| `REMOVE folder` | `OK`, if this office shows the folder and it has no messages |
 | `CHANGES mark [seconds]` | `OK n new-mark`, and n lines of `MESSAGE id folder number flags…` or `DELETED id`, 1,000 at most |
 | `SYNC` | Calls the peer now. `OK n`, and n `RENUMBER` steps: those that the peer took, then those that this office took |
 
@@ -86,12 +87,25 @@ except that `DELETE` gets `OK`. An id that this office doesn't show yet gets `ER
 A refusal is `ERR word`, and src/rejection.stet explains each word but `down`. That one means that
 the disk failed, or that it or memory is full, and a write may or may not have been saved. Any request
 is safe to send again, but a `MOVE` or `DELETE` by number then gets `ERR missing` if the first took
-effect, since the message has left that number. By id it gets `OK` again. The server hangs up after
-`bad`, `denied` and `down`, and after `busy` unless that's the reply to a `SYNC`.
+effect, since the message has left that number. By id it gets `OK` again. A repeated `REMOVE` gets
+`ERR missing` too. The server hangs up after `bad`, `denied` and `down`, and after `busy` unless
+that's the reply to a `SYNC`.
 
 An office makes one call at a time. A call waits up to five minutes for an answerer that has gone
 silent, as one does if it loses power, and the next `SYNC` waits behind it. A `SYNC` whose turn
 hasn't come in five minutes gets `ERR busy`.
+
+## Removing a folder
+A folder that becomes empty stays until someone sends `REMOVE folder`. Then `FOLDERS` no longer lists
+it, and it doesn't count toward the limit of 10,000. A folder that has a message gets `ERR occupied`,
+and one that this office doesn't show gets `ERR missing`.
+
+- It works while the offices are apart, and both may remove the same folder. The next exchange
+  removes it at the other office too, unless that leaves mail in it, such as a delivery that the
+  remover hadn't seen. Then both offices show the folder and its mail.
+- A later delivery or move makes the folder again, if the limit allows. Its numbers go on from where
+  they were, and don't start again at 1.
+- A removal adds no line to `CHANGES`, and marks go on working.
 
 ## Keeping a copy of the mailbox
 A mail program keeps its messages by id, along with one mark, which starts as `0`:
@@ -164,7 +178,10 @@ A connection carries one exchange. Here `>` is the caller, and the long words ar
 - `BATCH run since until [your-run merged]` begins the sender's changes from its version `since` up
   to `until`, and says how far it has merged yours. A `since` of 0 means the whole mailbox.
 - `FLOOR n` says that the sender treats every number below `n` as used. It's left out if that's 1.
-- `FOLDER name next-number` is sent for every folder.
+- `FOLDER name next-number` is sent for every folder, even a removed one.
+- `REMOVAL folder run count` follows those, for each run that has ever removed a folder. It counts
+  how often that run's removal has been made, or undone by mail, and the higher count wins. A folder
+  is removed while any of its counts is odd.
 - `MESSAGE id folder number moves seen answered flagged draft` counts how often the message has
   moved and each flag has changed, so an odd count is a flag that's set. `DELETED id` is the other
   kind of entry.
@@ -193,6 +210,9 @@ first exchange after a restart. slow/deleted.py measures what a million of them 
 
 Later exchanges don't list them. Three million cost three times as much, so add memory as they grow.
 
+Removed folders are remembered for good too, and every exchange lists them. With 100,000 of them, an
+exchange takes 0.2 s and 100 MB, or 1 s if they have the longest names (test/folders.py).
+
 ## How sure we are
 **Proved of every change to an office's mail,** including any that's added later (`rules` in
 src/state.stet):
@@ -203,15 +223,21 @@ src/state.stet):
 - Each kept message has the bytes that its id stands for, and a deleted one has none.
 - A message that appears, goes, or changes its folder, number or flags gets a new stamp, which is
   what `CHANGES` finds it by. No change makes a good mark stale.
+- No message is ever in a removed folder.
 
 **Proved of what mail programs ask for** (src/state.stet, src/changes.stet and src/talk.stet):
 - New mail gets its folder's next number. It's refused while there are 250,000 undeleted messages,
-  or if it would make a folder past the 10,000th, and otherwise accepted until a counter reaches
-  10^15. Delivering it again changes nothing.
+  or if its folder isn't shown and 10,000 others are, and otherwise accepted until a counter reaches
+  10^15. Its folder is then shown. Delivering it again changes nothing.
 - A move, flag or deletion that succeeds does that to the message with that number or id. Neither
   those nor a delivery change any other message. A fetch gives that message's bytes.
 - Deleting by id changes nothing if the office doesn't show that message, and then succeeds just if
   it's already deleted.
+- `REMOVE` gets `ERR missing` if the folder isn't shown, and `ERR occupied` if it has a message, and
+  then nothing changes. Otherwise it removes the folder, until a counter reaches 10^15. It changes no
+  message, mark, next number or other folder.
+- A delivery or a move makes or brings back no folder but the one that it names. A flag or a
+  deletion makes, removes and brings back none.
 - `CHANGES` saves nothing, and each message in its page is as it is now. Choosing which messages go
   in the page is only tested.
 
@@ -233,6 +259,9 @@ caller and the answerer alike (src/exchange.stet, in the terms of src/state_clai
 - This office never again gives new mail a number that the batch says the peer has used.
 - No other message changes, unless it has taken its number since the peer last heard from us. So if
   the batch has only what we have, and the peer has heard all of our news, no message changes.
+- A folder that's left empty has both offices' removals. So a removed one only comes back if there's
+  mail in it, or the batch says that each removal has been undone. A folder only goes if it's empty,
+  and the batch says that it's removed.
 - The deletions that are done ahead of it only touch messages that the batch deletes.
 
 **Proved of the functions that decide** (src/numbering.stet and src/entries.stet):
@@ -260,6 +289,8 @@ hasn't arrived, and so does a fetch that finds no body. A fetch doesn't hash the
 - In such histories, against a slow model: that `CHANGES` lists just what has changed and in order,
   that a mail program's copy is right whenever it catches up, and that a mark is stale just when a
   restore has lost changes that it covers.
+- In such histories, against another model: that between the two offices, a removed folder is only
+  brought back by mail that the remover hadn't seen, and a folder only goes for a new removal.
 - That marks survive crashes and are stale at the other office, and that a wait ends at a change, at
   its time or at a shutdown. A short reply is quick with 250,000 messages (test/changes.py).
 - That `--numbers-from` is saved before anyone is served, that a high enough one keeps a restored
