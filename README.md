@@ -221,8 +221,8 @@ src/state.stet):
   has had. Once `--numbers-from N` has been saved, that's N or more in every folder.
 - No message is forgotten, and a deleted one never returns.
 - Each kept message has the bytes that its id stands for, and a deleted one has none.
-- A message that appears, goes, or changes its folder, number or flags gets a new stamp, which is
-  what `CHANGES` finds it by. No change makes a good mark stale.
+- A message that appears, goes, or changes its folder, number or flags is recorded as changed, for
+  `CHANGES` to find. No change makes a good mark stale.
 - No message is ever in a removed folder.
 
 **Proved of what mail programs ask for** (src/state.stet, src/changes.stet and src/talk.stet):
@@ -231,8 +231,8 @@ src/state.stet):
   10^15. Its folder is then shown. Delivering it again changes nothing.
 - A move, flag or deletion that succeeds does that to the message with that number or id. Neither
   those nor a delivery change any other message. A fetch gives that message's bytes.
-- Deleting by id changes nothing if the office doesn't show that message, and then succeeds just if
-  it's already deleted.
+- Deleting an id that the office doesn't show changes nothing. It succeeds if that message is already
+  deleted, and is refused otherwise.
 - `REMOVE` gets `ERR missing` if the folder isn't shown, and `ERR occupied` if it has a message, and
   then nothing changes. Otherwise it removes the folder, until a counter reaches 10^15. It changes no
   message, mark, next number or other folder.
@@ -244,47 +244,55 @@ src/state.stet):
 **Proved of who gets in** (src/talk.stet, src/office.stet, src/peer.stet and src/handshake.stet):
 - A mail program can't have the mail read or changed until its token is accepted.
 - Nor can the other end of an exchange, whether it calls or answers, until its `PROOF` is accepted.
-  That's checked for its own side and for a nonce that this office made for the connection, and
-  never passes if it names this server's run for both offices. That nonces don't repeat, and that a
-  `PROOF` only passes with the right token, side and nonces, is only tested.
+- A `PROOF` is checked against a nonce that this office made for the connection, and is refused if
+  the other end gives this server's own run. That a forged or replayed one fails is only tested.
 
 **Proved of a merge that succeeds,** from the batch that came to the rows that are saved, at the
 caller and the answerer alike (src/exchange.stet, in the terms of src/state_claims.stet):
 - Every message in the batch is saved with the two offices' combined folder and flags. No message
   is lost unless one of them deleted it.
-- Each keeps the number that an office shows it under, or takes one that's above all that the office
-  has used in that folder. It keeps a number that both agree on.
-- If the batch has a number that we've given to other mail since the peer last heard from us, that
-  number then means nothing, and both messages survive unless one has been deleted.
+- At each office, its number is the one that it had there, or is above all that the office has used
+  in that folder. It keeps a number that both agree on.
+- If the batch gives one of this office's unsent numbers to different mail, that number then means
+  nothing, and both messages survive unless one has been deleted.
 - This office never again gives new mail a number that the batch says the peer has used.
-- No other message changes, unless it has taken its number since the peer last heard from us. So if
-  the batch has only what we have, and the peer has heard all of our news, no message changes.
-- A folder that's left empty has both offices' removals. So a removed one only comes back if there's
+- A message outside the batch only changes if its number is unsent. So if there are no such messages,
+  and the batch has nothing new, no message changes.
+- A folder that's left empty takes both offices' removals. A removed one only comes back if there's
   mail in it, or the batch says that each removal has been undone. A folder only goes if it's empty,
   and the batch says that it's removed.
-- The deletions that are done ahead of it only touch messages that the batch deletes.
+
+A number is *unsent* if this office's records say that the peer hasn't heard of it. Keeping those
+records right is only tested, and so is choosing what goes in a batch. So it isn't proved that every
+collision is found, that the offices agree afterwards, or that a second exchange alters nothing.
 
 **Proved of the functions that decide** (src/numbering.stet and src/entries.stet):
 - Renumbered messages keep the order that they're handed over in. Sorting them first is only tested.
 - A message keeps a number that the other office hasn't reached.
 - Merging two entries gives the same result at either office and in any order, and repeating it
   changes nothing. A deletion always wins, and otherwise the office that moved it, or changed a
-  flag, more often.
+  flag, more often. That each move or change of a flag counts exactly once is only tested.
 - Setting or clearing a flag leaves the other flags alone.
 
-**Where the proofs stop.** They're about one office, and about calls that don't panic. They take the
-store, SHA-256 and the token check on trust. That numbers are unique and bodies right is proved of a
-new store and of each change to it, so it doesn't cover files that were altered in some other way.
+**Where the proofs stop:**
+- They're about one office, and about calls that don't panic. They take the store, SHA-256 and the
+  token check on trust.
+- Reading a request or a batch, handing it to the proved code and writing the reply are only tested.
+  A request that the rules accept can still fail if the disk does, or if it or memory is full.
+- They don't cover files that are damaged or put back from a backup. A restored office shows mail
+  that was deleted since its backup, until an exchange brings the deletion, and it can reuse numbers
+  unless `--numbers-from` is high enough.
+- A deleted message can't be fetched, but its bytes stay in the files until the store rewrites them.
 
-**Also checked at run time:** the rules on rising numbers, shared numbers and forgotten or deleted
-mail, on every change, which isn't saved if it breaks one. A merge panics if a new message's body
-hasn't arrived, and so does a fetch that finds no body. A fetch doesn't hash the bytes again.
+**Checked at run time:** the rules on rising numbers, shared numbers and forgotten or deleted
+mail, on every change, which isn't saved if it breaks one. Each deletion that's done ahead of a merge
+is checked to be one that the batch asks for. A merge panics if a new message's body hasn't arrived,
+and so does a fetch that finds no body. A fetch doesn't hash the bytes again.
 
 **Only tested:**
 - In random histories with lost, late and repeated batches, restarts and restored backups: that one
   exchange brings agreement, that a second alters nothing, that no mail is lost between the offices,
-  and that the `RENUMBER` steps lead from what each office showed to what it shows. These cover
-  choosing what goes in a batch, and keeping track of what the peer has heard. They include
+  and that the `RENUMBER` steps lead from what each office showed to what it shows. They include
   batches that arrive after their sender was restored.
 - In such histories, against a slow model: that `CHANGES` lists just what has changed and in order,
   that a mail program's copy is right whenever it catches up, and that a mark is stale just when a
