@@ -63,3 +63,71 @@ Each of these follows a written rule or a named gap, but could hurt someone.
   use, and two servers on one folder. Each was refused, or lost nothing.
 
 I didn't try a full disk or a real power failure.
+
+## 2027-01-07, of 4ec31f2
+The code is the same as above, so those two bugs are still open. This review looked where that one
+didn't: full and failing disks, upgrades, backups, and mail programs during a large exchange.
+Everything was seen in the built program. North calls south, and "1 GB" is `STET_MEMORY=1024M`.
+
+### Bugs
+**3. An exchange that doesn't fit in memory resets mail programs' connections.** It loses no mail.
+- Input: each office has 1 GB, and 240,000 short messages that the other lacks, in the same 24
+  folders of 10,000. A mail program sends south `LIST f0`, which is one of them, five times a second,
+  and reconnects if it's cut off. Start north with `--peer`.
+- Right answer: the exchange fails, and each `LIST` gets its 1,000 lines, even if it has to wait.
+  NOTES.md says: "When memory is short, a large reply waits its turn. An exchange that doesn't fit
+  fails, and mail programs carry on."
+- What it did: the exchange failed, but `LIST` also had its connection reset with no reply, 6 times
+  running in one trial and 21 times in another. South logged `task stopped: Memory` for tasks that
+  were using under 200 KB. `FOLDERS`, `FETCH`, `CHANGES` and `DELIVER` weren't cut off.
+- It depends on timing. It happened in both trials on fresh data, and not in two more that restarted
+  the servers on data where the exchange had already failed.
+
+**4. A waiting `CHANGES` can get `ERR busy` after a half-close, so the gate fails at random.** The
+gate found this one, in `check_waiting_crowd` of test/changes.py. It loses no mail.
+- Input: with `STET_MEMORY=64M`, 300 mail programs send `CHANGES 0 240`, and the first closes its
+  sending side and goes on reading. The peer then brings 1,000 messages, in a folder whose name has
+  255 bytes.
+- Right answer: all 300 get the 1,000 changes, as that test expects. NOTES.md says that "a large
+  reply waits its turn", and that "closing the sending side doesn't end the wait".
+- What it did: the first program, and no other, got `ERR busy`. With four servers running at once,
+  that happened in 19 of 100 runs, and on another occasion in 2 of 100. With no sending side closed,
+  it happened in none of 120.
+- This is question 7 above, met in `CHANGES`. If the owner accepts that behavior, then NOTES.md and
+  the test promise too much. Until one side changes, any commit can fail the gate here.
+
+### For the owner to decide
+10. **Deleting mail may not free a full disk that's shared with another program.** South filled a
+    disk of 1,500 MB with 1,360 messages of 1 MB, and then something else took the last 186 MB. Every
+    `DELETE` got `OK`, but with no messages left the folder still took 1,315 MB, and a delivery of
+    1 KB got `ERR down`. That lasted through 4 minutes and a restart. Freeing 5 MB by hand didn't
+    help, and 30 MB did. Should README.md ask for a disk of its own, or say to free some room?
+11. **One damaged message later stops every delivery and deletion.** With one bit flipped in a
+    store/*.table file, south took 6,930 more messages of 1 MiB. Then `DELIVER` and `DELETE` of
+    other mail got `ERR down`, even after a restart. Its log had warned that merges were failing.
+    README.md says to restore a damaged office, but NOTES.md reads as if only that message and its
+    exchanges suffer.
+12. **An office can outgrow 1 GB unnoticed, and find out at its next restart.** With 249,900 messages
+    and 900,000 deleted ones at both offices, every `SYNC` after a restart got `ERR peer`, and new
+    mail didn't pass. With 500,000 deleted it worked. README.md says to add memory as they grow, but
+    its figure of a million in 1 GB is for an empty mailbox.
+13. **A copy of a running office's folder may not open.** Of 25 made by `cp -a` during deliveries, 3
+    were refused for a missing file. The others had the right bytes for all that they showed. This
+    adds to question 1, on how to take a backup.
+
+### Tried, with nothing found
+- A disk that the office fills by itself, with messages of 20 KB to 26 MB, retries and restarts.
+  Deletions from a mail program or the peer worked, and it took mail again within a minute.
+- I/O errors in writes and syncs during deliveries and exchanges. No accepted mail or mark was lost.
+- Upgrades from b60488d, 4f20e85 and 4be2fae, the last two with 249,000 messages in 1 GB, and kills
+  during that first start. Numbers, flags, folders, bytes and `CHANGES 0` were right.
+- A backup copied over the newer data, and an office replaced by a copy of the other.
+- With 1 GB: a million deleted messages and 25 MiB at 400 KB/s in each direction, both offices
+  calling at once near the quota, and mail programs during a merge of 100,000 collisions.
+- A minute of steady mail at both offices while they call each other over a link with delay, fetches
+  that race with deletions, and SIGTERM at each side during an exchange of 480,000 messages.
+- Empty and malformed tokens in the settings, `DATA_THERE` with an empty folder, calls 1 ms apart,
+  200 abandoned waits, and strangers who fill every connection and stall in the handshake.
+
+The full disk was simulated, by a tracer that made the server's writes fail at a set size. I didn't
+try a real one, or a real power failure.
