@@ -98,18 +98,20 @@ def check_waiting_crowd(office):
     clients = [office.log_in() for _ in range(300)]
     for client in clients:
         client.socket.sendall(b"CHANGES 0 240\n")
-    clients[0].socket.shutdown(1)  # It's still reading.
+    for client in clients[::10]:
+        client.socket.shutdown(1)  # It's still reading.
     office.fill([b"%d" % i for i in range(1000)], folder="x" * 255)
     with ThreadPoolExecutor(len(clients)) as pool:
         replies = list(pool.map(lambda client: read_changes(client, client.line()), clients))
     assert all(len(lines) == 1000 for _, lines in replies)
 
-    for client, (mark, _) in zip(clients[1:], replies):
+    del clients[::10]
+    for client, (mark, _) in zip(clients, replies):
         client.socket.sendall(f"CHANGES {mark} 240\n".encode())
     assert len(office.log_in().listing("FOLDERS")) == 1
     office.process.terminate()
     assert timed("stopping", lambda: office.process.wait(30)) == 0
-    assert all(read_changes(client, client.line())[1] == [] for client in clients[1:])
+    assert all(read_changes(client, client.line())[1] == [] for client in clients)
 
 
 def main():
