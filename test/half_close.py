@@ -36,9 +36,103 @@ def check_largest_fetches(office):
     assert replies == [(f"OK {len(body)}", True)] * 40, replies
 
 
+def check_every_request(office):
+    """Whatever they ask for while others fill the memory, those that close get the usual reply."""
+    folder, large = "x" * 255, os.urandom(3 << 20)
+    office.fill([b"%d" % i for i in range(1000)], folder=folder)
+    peer = office.call_as_peer()
+    lines = ["BATCH script 0 1"] + [f"FOLDER {i:0255} 2" for i in range(5000)] + ["END"]
+    assert peer.ask("\n".join(lines)) == "END" and peer.until_end() == []
+    peer.until_end()
+    peer.socket.sendall(b"END\n")
+    assert office.log_in().ask(f"DELIVER inbox {len(large)}", large).startswith("OK inbox 1 ")
+
+    def ask(request, body, closes):
+        """The bad line ends the reply."""
+        client = pipe_in(office, request, body + b"BYE\n", closes)
+        heading = client.line()
+        time.sleep(0.1)
+        return heading[:8], id_of(client.input.read())
+
+    differing = []
+    for request, body in [
+        ("FOLDERS", b""),
+        (f"LIST {folder}", b""),
+        ("FETCH inbox 1", b""),
+        ("CHANGES 0", b""),
+        ("CHANGES 0 240", b""),
+        (f"DELIVER inbox {len(large)}", large),
+        ("DELIVER inbox 150000", large[:150_000]),
+        (f"MOVE {folder} 1 {folder}", b""),
+        (f"UNFLAG {folder} 1 seen", b""),
+        (f"DELETE {folder} 1001", b""),
+        ("REMOVE inbox", b""),
+        ("SYNC", b""),
+    ]:
+        alone = ask(request, body, closes=False)
+        crowd = [("FETCH inbox 1", b"", False)] * 15
+        askers = [(request, body, True), (request, body, False)] * 20
+        replies = set(at_once(55, lambda i: ask(*(crowd + askers)[i]))[15:])
+        if replies != {alone}:
+            differing.append((request[:20], replies))
+    assert differing == [], differing
+
+
+def check_turns(office):
+    """A program that has closed is served ahead of those that ask later, however many they are."""
+    body = os.urandom(4 << 20)
+    assert office.log_in().ask(f"DELIVER inbox {len(body)}", body).startswith("OK inbox 1 ")
+    served, crowd_size = [], 20
+
+    def fetch(closes=False):
+        client = pipe_in(office, "FETCH inbox 1", closes=closes)
+        assert client.line() == f"OK {len(body)}"
+        served.append(closes)
+        time.sleep(0.1)
+        assert client.input.read(len(body)) == body
+
+    def deliver():
+        client = pipe_in(office, f"DELIVER inbox {len(body)}", body[:-1], closes=False)
+        time.sleep(0.1)
+        client.socket.sendall(body[-1:])
+        assert client.line().startswith("OK inbox 1 ")
+        served.append(False)
+
+    def take_part(i, request):
+        if i < crowd_size:
+            for _ in range(5):
+                request()
+        else:
+            time.sleep(0.3)
+            before = len(served)
+            fetch(closes=True)
+            assert served.index(True) - before < 2 * crowd_size, request.__name__
+
+    for request in fetch, deliver:
+        served.clear()
+        at_once(crowd_size + 1, lambda i: take_part(i, request))
+
+
+def check_shutdown(office):
+    """Programs that left while they waited for memory don't hold up a shutdown."""
+    body = os.urandom(4 << 20)
+    assert office.log_in().ask(f"DELIVER inbox {len(body)}", body).startswith("OK inbox 1 ")
+    clients = [pipe_in(office, "FETCH inbox 1") for _ in range(200)]
+    time.sleep(0.5)
+    for client in clients:
+        client.input.close()
+        client.socket.close()
+    began = time.monotonic()
+    office.process.terminate()
+    assert office.process.wait(30) == 0 and time.monotonic() - began < 2
+
+
 def main():
     for check, memory in [
         (check_largest_fetches, 1 << 30),
+        (check_every_request, 64 << 20),
+        (check_turns, 64 << 20),
+        (check_shutdown, 64 << 20),
     ]:
         with Office("south", PORT, memory) as office:
             office.start()
