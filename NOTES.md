@@ -49,6 +49,7 @@ deletions stand.
     that's put in it brings it back.
 16. Removing a folder changes no message and no other folder, and needs a mail program's token.
 17. A folder that has mail is always shown. One that becomes empty stays until someone removes it.
+18. Closing my sending side doesn't change the replies that I get.
 
 ## Other rules
 - Delivering mail that's already here changes nothing, and the reply says where it is. If it has
@@ -72,8 +73,11 @@ deletions stand.
   aren't deleted, and new or removed folders once it shows 10,000. An exchange may take it past
   either.
 - Every mail program's token gives access to all of the mail. The peer's token only allows exchanges.
-- When memory is short, a large reply waits its turn. An exchange that doesn't fit fails, and mail
-  programs carry on.
+- When memory is short, a large reply waits its turn, and gets `ERR busy` if a minute in the queue
+  isn't enough. A program that has closed its sending side waits for everyone ahead of it, and later
+  large requests wait for it, for up to a minute more. It can't be told from one that has gone, so a
+  shutdown ends its wait at once, with `ERR busy`. That's the one exception to rule 18.
+- An exchange that doesn't fit in memory fails, and mail programs carry on.
 - An office whose disk is full still takes deletions, from mail programs and from the peer. The rest
   of an exchange may fail until there's room, and so may `REMOVE`, which frees nothing.
 - A message whose bytes are damaged on disk gets `ERR down`, and so does every exchange that has to

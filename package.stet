@@ -7,4 +7,5 @@ limits src/main.stet
   may edit $DATA, data
   may connect to $--peer
   only src/peer_token may use settings.Secret.expose
+  only src/memory may use listener.Connection.reserve_memory
   nobody may use saved_state.Tx.skip_proof

@@ -9,6 +9,7 @@ import server/store
 import ./handshake
 import ./mail
 import ./marks { Mark }
+import ./memory
 import ./office { Office }
 import ./peer
 import ./protocol { Request }
@@ -91,7 +92,7 @@ fn serve_mail_program(edit connection: listener.Connection, office: Office) {
 fn respond(edit connection: listener.Connection, office: Office, request: Request) {
   match request {
     :folders => {
-      connection.reserve_memory(database.state().folder_count() * memory_per_folder)
+      memory.reserve(edit connection, database.state().folder_count() * memory_per_folder)
       folders = database.state().list_folders()
       connection.send(
         protocol.listing(folders.map(((name, next, count)) => "{name} {count} {next}"))
@@ -107,6 +108,7 @@ fn respond(edit connection: listener.Connection, office: Office, request: Reques
       connection.send(concat(["OK {body.size}\n", body]))
     }
     :deliver(folder, size) => {
+      memory.hold_back(edit connection, 3 * size)  // The read reserves this much by itself.
       body = mail.Body(connection.read_exact(size))
       slot = database.change(rules.no_caller(), (state, _) => state.deliver(folder, body))
       connection.send("OK {slot.folder} {slot.number} {body.id}\n")
@@ -155,7 +157,7 @@ fn send_changes(edit connection: listener.Connection, word: Str, wait: Duration?
 
   // The page is read twice, so as not to hold it while we wait for memory.
   count = database.state().changes(mark, page_size).changes.size
-  connection.reserve_memory(count * memory_per_change)
+  memory.reserve(edit connection, count * memory_per_change)
   page = database.state().changes(mark, page_size)
   connection.send(protocol.list_changes(page.changes, page.mark))
 }

@@ -5,6 +5,7 @@ import server/rules
 import server/store
 import ./batches { Batch }
 import ./mail { Body, Id }
+import ./memory
 import ./protocol
 import ./rejection { Rejection }
 import ./removals { Removals }
@@ -72,7 +73,7 @@ pub fn send_batch(edit connection: Connection, batch: Batch) {
 // Waits until there's memory to read this body and build a reply from it, which takes three copies.
 pub fn reserve_for_body(edit connection: Connection, id: Id) {
   size = store.read_state(database.state(), state => state.body_size(id))
-  connection.reserve_memory(3 * size)
+  memory.reserve(edit connection, 3 * size)
 }
 
 fn size_of(body: [u8]) -> mail.MessageSize {
