@@ -5,6 +5,7 @@ import os
 import shutil
 import socket
 import subprocess
+import tempfile
 import time
 
 MAIL_TOKEN = "a-token-for-the-desk"
@@ -62,8 +63,9 @@ class Connection:
 
 
 class Office:
-    def __init__(self, name, port, memory=None):
+    def __init__(self, name, port, memory=None, keeps_log=False):
         self.name, self.port, self.memory, self.process = name, port, memory, None
+        self.keeps_log, self.log = keeps_log, None
 
     def __enter__(self):
         return self
@@ -79,8 +81,26 @@ class Office:
         settings = {"DATA": self.name, "MAIL_TOKENS": f"desk:{MAIL_TOKEN}", "PEER_TOKEN": PEER_TOKEN}
         if self.memory:
             settings["STET_MEMORY"] = f"{self.memory >> 20}M"
-        self.process = subprocess.Popen(command, env=os.environ | settings, stdout=subprocess.PIPE)
+        if self.keeps_log:
+            self.log = tempfile.TemporaryFile("a+")
+        self.process = subprocess.Popen(
+            command, env=os.environ | settings, stdout=subprocess.PIPE, stderr=self.log
+        )
         assert self.process.stdout.readline().startswith(b"listening on")
+
+    def expect_logged(self, text):
+        """Looks at what it has logged since it last started."""
+        for _ in range(100):
+            self.log.seek(0)
+            logged = self.log.read()
+            if text in logged:
+                return
+            time.sleep(0.1)
+        raise AssertionError(f"{self.name} didn't log {text}, but only:\n{logged}")
+
+    def stop(self):
+        self.process.terminate()
+        assert self.process.wait(30) == 0, "the server didn't stop cleanly"
 
     def kill(self):
         if self.process:
