@@ -1,6 +1,7 @@
 #!/usr/bin/env python3
 """Flips a bit of a message in a built server's files, which only a large store has."""
 import glob
+import itertools
 import random
 import shutil
 
@@ -55,8 +56,89 @@ def check_one_message(north, south):
     south.expect_logged("the store failed: saved rows can't be read because they're damaged")
 
 
+def stage(office, bodies):
+    """Has the office save these bodies in an exchange that's cut off, so it shows none of them."""
+    ids = [id_of(body) for body in bodies] + [id_of(b"never sent")]
+    lines = ["BATCH script 0 1", f"FOLDER cut {len(ids) + 1}"]
+    lines += [f"MESSAGE {id} cut {i + 1} 0 0 0 0 0" for i, id in enumerate(ids)]
+    peer = office.call_as_peer()
+    peer.socket.sendall("\n".join(lines + ["END\n"]).encode())
+    assert peer.until_end() == [f"WANT {id}" for id in ids]
+    peer.socket.sendall(b"".join(b"BODY %d\n%s" % (len(body), body) for body in bodies))
+    assert peer.ask("END") == "ERR bad"
+
+
+def beside(body):
+    """Returns new mail whose id is so like this body's that the store files them together."""
+    prefix = id_of(body)[:4]
+    return next(new for i in itertools.count() if id_of(new := b"%d" % i).startswith(prefix))
+
+
+def ask_all(client, requests):
+    """Sends the requests together. Returns each reply's first line, and what follows it."""
+    client.socket.sendall(b"".join(line.encode() + b"\n" + body for line, body in requests))
+    replies = []
+    for line, _ in requests:
+        heading, rest = client.line(), None
+        if heading.startswith("OK") and line.startswith("FETCH"):
+            rest = client.input.read(int(heading.split()[1]))
+        replies.append((heading, rest))
+    return replies
+
+
+def check_any_request(north, south):
+    """Whatever is asked of damaged mail or its neighbors, every request gets a reply that's true."""
+    rng = random.Random(7)
+    staged = [rng.randbytes(2000) for _ in range(1000)]
+    shown = [rng.randbytes(rng.choice([100, 2000, 9000])) for _ in range(8000)]
+    south.start()
+    stage(south, staged)
+    south.fill(shown)
+    south.stop()
+    damaged = rng.sample(staged, 6) + rng.sample(shown[:2000], 12)
+    for body in damaged:
+        flip_bit(south, body[40:80])
+    south.start()
+
+    client, is_shown = south.log_in(), dict.fromkeys(shown, True)
+    for body in damaged + [beside(body) for body in damaged] + rng.sample(shown, 10):
+        id = id_of(body)
+        fetch, look = (f"FETCH {id}", b""), (f"UNFLAG {id} draft", b"")
+        deliver, delete = (f"DELIVER inbox {len(body)}", body), (f"DELETE {id}", b"")
+        others = [fetch, (f"MOVE {id} yes", b""), (f"FLAG {id} seen", b"")]
+        for request in rng.sample(others + [deliver], 4) + [delete, deliver]:
+            replies = ask_all(client, [look, request, look, fetch])
+            before, (reply, _), after, fetched = replies
+            assert (before[0] == "OK") == is_shown.get(body, False), replies
+            assert reply.startswith("OK") or reply in (before[0], "ERR down"), replies
+            if not reply.startswith("OK"):
+                assert after == before, replies
+            elif request is deliver:
+                assert fetched[1] == body, replies
+            elif request is delete:
+                assert after[0] == "ERR deleted", replies
+            if request not in (fetch, deliver, delete) and is_shown.get(body):
+                assert reply.startswith("OK"), "only its bytes are damaged"
+            assert fetched[1] is None if body in damaged else fetched[1] in (None, body)
+            is_shown[body] = after[0] == "OK"
+
+    # A peer that deletes one is told why it's refused.
+    for body in damaged:
+        peer = south.call_as_peer()
+        assert peer.ask(f"BATCH script 0 1\nDELETED {id_of(body)}\nEND") == "ERR down"
+        assert peer.input.read() == b""
+
+    # An office that meets damage in its own call carries on too.
+    north.start()
+    south.stop()
+    south.start(peer=north)
+    replies = ask_all(south.log_in(), [("SYNC", b""), ("REMOVE none", b"")])
+    assert replies == [("ERR peer", None), ("ERR missing", None)]
+    south.expect_logged("the exchange failed: saved rows can't be read because they're damaged")
+
+
 def main():
-    for check in [check_one_message]:
+    for check in [check_one_message, check_any_request]:
         with Office("north", PORT, keeps_log=True) as north:
             with Office("south", PORT + 1, keeps_log=True) as south:
                 timed(check.__name__, lambda: check(north, south))
