@@ -50,6 +50,7 @@ deletions stand.
 16. Removing a folder changes no message and no other folder, and needs a mail program's token.
 17. A folder that has mail is always shown. One that becomes empty stays until someone removes it.
 18. Closing my sending side doesn't change the replies that I get.
+19. A damaged message never costs another request its reply.
 
 ## Other rules
 - Delivering mail that's already here changes nothing, and the reply says where it is. If it has
@@ -80,8 +81,11 @@ deletions stand.
 - An exchange that doesn't fit in memory fails, and mail programs carry on.
 - An office whose disk is full still takes deletions, from mail programs and from the peer. The rest
   of an exchange may fail until there's room, and so may `REMOVE`, which frees nothing.
-- A message whose bytes are damaged on disk gets `ERR down`, and so does every exchange that has to
-  carry it.
+- Fetching, deleting or delivering a message whose bytes are damaged on disk gets `ERR down`, changes
+  nothing and leaves the connection open. An exchange that has to carry or delete it is refused as
+  `down`. It can't be deleted, since the store can't free bytes that it can't read (rule 9). Nor can
+  a message whose id the store files among the damaged bytes.
+- A delivery only gets `OK` if the message can then be fetched.
 - A mark covers every change up to its reply, even if more pages were to come. So it's stale after
   a restore that loses any of them. A mark that has been altered or cut short is stale too.
 - `CHANGES` doesn't list a message that this office only ever heard of as deleted, or one whose flag

@@ -85,11 +85,12 @@ still works after the message has been moved or renumbered. A deleted message ge
 except that `DELETE` gets `OK`. An id that this office doesn't show yet gets `ERR missing`.
 
 A refusal is `ERR word`, and src/rejection.stet explains each word but `down`. That one means that
-the disk failed, or that it or memory is full, and a write may or may not have been saved. Any request
+the disk failed, or that it or memory is full, and a write may or may not have been saved. It's also
+the reply to fetching, deleting or delivering a message whose bytes are damaged. Any request
 is safe to send again, but a `MOVE` or `DELETE` by number then gets `ERR missing` if the first took
 effect, since the message has left that number. By id it gets `OK` again. A repeated `REMOVE` gets
-`ERR missing` too. The server hangs up after `bad`, `denied` and `down`, and after `busy` unless
-that's the reply to a `SYNC`.
+`ERR missing` too. The server hangs up after `bad` and `denied`, after `down` unless it's for
+damage, and after `busy` unless that's the reply to a `SYNC`.
 
 An office makes one call at a time. A call waits up to five minutes for an answerer that has gone
 silent, as one does if it loses power, and the next `SYNC` waits behind it. A `SYNC` whose turn

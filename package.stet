@@ -8,4 +8,5 @@ limits src/main.stet
   may connect to $--peer
   only src/peer_token may use settings.Secret.expose
   only src/memory may use listener.Connection.reserve_memory
+  only src/saving may use saved_state.Database.change
   nobody may use saved_state.Tx.skip_proof

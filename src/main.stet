@@ -7,12 +7,12 @@ import settings
 import system
 import tasks
 import server/listener
-import server/rules
 import server/saved_state
 import server/saved_state_disk
 import ./mail { Floor }
 import ./office { Office }
 import ./peer
+import ./saving
 import ./state { database, store_options }
 import ./talk
 
@@ -26,7 +26,7 @@ data Options is cli.Cli {
 type Pause = Duration where it > 0s, "must be more than 0"
 
 fn serve(options: Options, office: Office) {
-  database.change(rules.no_caller(), (state, tx) => {
+  saving.change((state, tx) => {
     tx.allow_when_full()  // Otherwise it couldn't start, so nobody could make room.
     state.start(office.run)
     if options.numbers_from is some(floor) { state.raise_floor(floor) }

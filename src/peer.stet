@@ -3,13 +3,13 @@ import net
 import settings
 import tasks
 import server/listener { Connection }
-import server/rules
 import server/saved_state
 import server/slots
 import ./batches { Answer, Run, Step }
 import ./handshake
 import ./office { Office }
 import ./rejection { Rejection }
+import ./saving
 import ./state { database }
 import ./transfer
 
@@ -21,7 +21,7 @@ const silence_timeout = 5m  // The peer says nothing while it merges, which may 
 // this office could forget.
 pub fn answer_call(edit connection: Connection, office: Office) {
   offer = transfer.receive_batch(edit connection)
-  answer = database.change(rules.no_caller(), (state, _) => state.answer(office.run, offer))
+  answer = saving.change((state, _) => state.answer(office.run, offer))
   transfer.send_list(edit connection, answer.steps, step => :renumber(step))
   transfer.send_batch(edit connection, answer.batch)
 }
@@ -70,7 +70,7 @@ fn trade(edit connection: Connection, run: Run, is_whole: Bool) -> List<Step> {
   steps = read_steps(edit connection)
   answer = Answer { batch: transfer.receive_batch(edit connection), steps }
   connection.flush()
-  database.change(rules.no_caller(), (state, _) => state.accept(run, answer))
+  saving.change((state, _) => state.accept(run, answer))
 }
 
 fn read_steps(edit connection: Connection) -> List<Step> {

@@ -3,7 +3,6 @@
 import error
 import net
 import server/listener
-import server/rules
 import server/saved_state
 import server/store
 import ./handshake
@@ -14,6 +13,7 @@ import ./office { Office }
 import ./peer
 import ./protocol { Request }
 import ./rejection { Rejection }
+import ./saving
 import ./state { database }
 import ./transfer
 import ./wire
@@ -82,7 +82,12 @@ fn serve_mail_program(edit connection: listener.Connection, office: Office) {
     respond(edit connection, office, request) catch e {
       match e {
         Rejection(reason) => connection.send("ERR {reason.name}\n")
-        error.Error(failure) => return report_store_failure(edit connection, failure)
+        error.Error(failure) => {
+          report_store_failure(edit connection, failure)
+
+          // Damage is met before anything is saved, so the requests that follow are safe to run.
+          if failure.cause is not :damaged { return }
+        }
         listener.EndReason(reason) => fail reason
       }
     }
@@ -110,19 +115,24 @@ fn respond(edit connection: listener.Connection, office: Office, request: Reques
     :deliver(folder, size) => {
       memory.hold_back(edit connection, 3 * size)  // The read reserves this much by itself.
       body = mail.Body(connection.read_exact(size))
-      slot = database.change(rules.no_caller(), (state, _) => state.deliver(folder, body))
+      slot = saving.change((state, _) => {
+        taken = state.deliver(folder, body)
+        _ = state.body(body.id)  // The sender may now drop its copy, so ours mustn't be damaged.
+        taken
+      })
+
       connection.send("OK {slot.folder} {slot.number} {body.id}\n")
     }
     :move(target, to) => {
-      slot = database.change(rules.no_caller(), (state, _) => state.move(target, to))
+      slot = saving.change((state, _) => state.move(target, to))
       connection.send("OK {slot.folder} {slot.number}\n")
     }
     :set_flag(target, flag, is_on) => {
-      database.change(rules.no_caller(), (state, _) => state.set_flag(target, flag, is_on))
+      saving.change((state, _) => state.set_flag(target, flag, is_on))
       connection.send("OK\n")
     }
     :delete(target) => {
-      database.change(rules.no_caller(), (state, tx) => {
+      saving.change((state, tx) => {
         tx.allow_when_full()  // This is how room is made.
         state.delete(target)
       })
@@ -130,7 +140,7 @@ fn respond(edit connection: listener.Connection, office: Office, request: Reques
       connection.send("OK\n")
     }
     :remove(folder) => {
-      database.change(rules.no_caller(), (state, _) => state.remove_folder(office.run, folder))
+      saving.change((state, _) => state.remove_folder(office.run, folder))
       connection.send("OK\n")
     }
     :changes(word, wait) => send_changes(edit connection, word, wait)

@@ -1,7 +1,6 @@
 // Carries one batch across a connection, with the bodies that the receiver lacks. The offer and the
 // answer both travel this way.
 import server/listener { Connection }
-import server/rules
 import server/store
 import ./batches { Batch }
 import ./mail { Body, Id }
@@ -9,6 +8,7 @@ import ./memory
 import ./protocol
 import ./rejection { Rejection }
 import ./removals { Removals }
+import ./saving
 import ./state { database }
 import ./wire { Line }
 
@@ -72,7 +72,13 @@ pub fn send_batch(edit connection: Connection, batch: Batch) {
 
 // Waits until there's memory to read this body and build a reply from it, which takes three copies.
 pub fn reserve_for_body(edit connection: Connection, id: Id) {
-  size = store.read_state(database.state(), state => state.body_size(id))
+  size = store.read_state(database.state(), state => state.body_size(id)) catch e {
+    if e.cause is not :damaged { fail e }
+
+    // Finding the last part also reads what's filed beside it, so this body may still be sound.
+    store.read_state(database.state(), state => state.body(id)?.size else 0)
+  }
+
   memory.reserve(edit connection, 3 * size)
 }
 
@@ -143,7 +149,7 @@ fn read_batch(edit connection: Connection) -> Batch {
 }
 
 fn stage(bodies: [Body]) {
-  database.change(rules.no_caller(), (state, _) => {
+  saving.change((state, _) => {
     for body in bodies { state.stage(body) }
   })
 }
@@ -153,7 +159,7 @@ fn discard_unwanted(batch: Batch) {
   var done = 0
   while done < ids.size {
     group = ids[done..].first_items(max_group_count)
-    done += database.change(rules.no_caller(), (state, tx) => {
+    done += saving.change((state, tx) => {
       tx.allow_when_full()
       state.discard(batch, group, group_size)
     })
