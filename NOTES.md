@@ -51,6 +51,7 @@ deletions stand.
 17. A folder that has mail is always shown. One that becomes empty stays until someone removes it.
 18. Closing my sending side doesn't change the replies that I get.
 19. A damaged message never costs another request its reply.
+20. A slow line, within README.md's limit, only makes an exchange take longer.
 
 ## Other rules
 - Delivering mail that's already here changes nothing, and the reply says where it is. If it has
@@ -93,4 +94,6 @@ deletions stand.
 - A shutdown ends a wait as if its time had run out. Requests that follow a waiting `CHANGES` on
   its connection are answered after it, and closing the sending side doesn't end the wait.
 - A connection is closed after five idle minutes, or a minute of silence inside a request.
+- Once the offices have proved themselves, either gives up five minutes after the last byte that
+  reached it, whether it's reading or writing.
 - A call fails if the answerer hasn't shown that it holds the token within 20 seconds.

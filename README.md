@@ -24,6 +24,11 @@ who listens in, or who relays between the two real offices, since nothing is enc
 after that. So connect the offices over a private network or a tunnel. Whoever answers at `--peer`
 can also test guesses at the token in private, which is why it has to be random.
 
+**The slowest line that works carries 200 bytes a second each way,** however much it holds in transit.
+A slow line only makes an exchange take longer: at 32 KB/s, the first one after a restart takes under
+three minutes for 25,000 messages. But the handshake, which is two round trips, has to get through
+in 20 seconds, so a call fails if other traffic has already filled the line.
+
 Upgrade both offices together, and back up first, since an earlier release won't open a data folder
 that this one has started on. The first start after an upgrade needs a little free disk.
 
@@ -190,6 +195,9 @@ A connection carries one exchange. Here `>` is the caller, and the long words ar
 - `RENUMBER side id folder from to` is a step for one side. The answer's entries already have the
   new numbers, and the answerer has saved its own steps. It has steps for the caller only for the
   messages in the call, so the caller works out its own as it merges the entries.
+- `MORE` may come before any line after the proofs, and is skipped. An office sends it if bytes are
+  still arriving and it has sent nothing for 30 seconds. Either office gives up five minutes after
+  the last byte that reached it, even if it's the one that's sending.
 - `ERR stale` tells the caller to call again with the whole mailbox. So the first exchange after a
   restart compares every entry, which is also how a restored or replaced office catches up. So does
   the next exchange after a late batch from the peer's old server.

@@ -602,16 +602,39 @@ test "a minute of silence inside a request closes the connection, and saves noth
   })
 }
 
-test "so does a minute of silence inside a peer's call" {
+test "a caller may be silent for a minute before it has proved itself, and for five afterwards" {
   with_server(() => {
     if each(true, false) {
       expect send_raw("peer", "EXCHANGE south a-nonce\n").starts_with("CHALLENGE ")
+      expect_closed_after("peer", 1m)
     } else {
       expect call_as_peer("peer", "BATCH south 0 2\nFOLDER inbox 2\n", 1s) == ""
+      expect_closed_after("peer", 5m)
     }
 
-    expect_closed_after("peer", 1m)
     expect send("bo", "FOLDERS\n") == "OK 0\n"
+  })
+}
+
+test "an office says MORE while a call keeps arriving, and a body may look like that line" {
+  with_server(() => {
+    body = "MORE\n"
+    lines = "BATCH south 0 2\nMORE\nFOLDER inbox 2\nMESSAGE {id_of(body)} inbox 1 0 0 0 0 0\nEND\n"
+    expect call_as_peer("peer", lines) == "WANT {id_of(body)}\nEND\n"
+    expect listen("peer", "MORE\nBODY 5\n", 40s) == ""
+    expect listen("peer", "MO", 1s) == "MORE\n"
+    expect listen("peer", "R", 4m) == ""
+    expect listen("peer", "E\n", 1s).starts_with("END\nBATCH ")
+    expect send("ann", "FETCH inbox 1\n") == "OK 5\n{body}"
+  })
+}
+
+test "a shutdown doesn't wait for a caller that has had its answer to hang up" {
+  with_server(() => {
+    expect call_as_peer("peer", "BATCH south 0 1\nEND\nEND\n").contains("BATCH ")
+    (before, began) = (scenarios.checkpoint(), Clock.monotonic())
+    send_sigterm()
+    expect Clock.monotonic() - began < 500ms and before.exit_codes() == [0]
   })
 }
 

@@ -1,4 +1,5 @@
 // Shares out the process's memory, so that what doesn't fit yet waits its turn.
+import net
 import runtime
 import tasks
 import server/listener { Connection }
@@ -26,6 +27,15 @@ pub fn reserve(edit connection: Connection, bytes: Int) {
   })
 
   if is_reserved != true { fail listener.EndReason.full }
+}
+
+// The same for a socket that the listener doesn't read or write. The memory is ours until `f` ends.
+pub fn with_reserved<T: Owned, E>(socket: net.ConnId, bytes: Int, f: fn() -> T fails E) -> T {
+  var holder = listener.wrap_outgoing(socket, max_wait)
+  reserve(edit holder, bytes)
+  result = f()
+  holder.mark_idle()
+  result
 }
 
 // Lets the programs in our own queue go first, unless this needs too little to be in their way.

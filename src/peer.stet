@@ -2,10 +2,11 @@
 import net
 import settings
 import tasks
-import server/listener { Connection }
+import server/listener
 import server/saved_state
 import server/slots
 import ./batches { Answer, Run, Step }
+import ./channel { Channel, Refused, silence_timeout }
 import ./handshake
 import ./office { Office }
 import ./rejection { Rejection }
@@ -15,15 +16,14 @@ import ./transfer
 
 const connect_timeout = 10s
 const handshake_timeout = 20s  // Otherwise a stranger could keep a call going a byte at a time.
-const silence_timeout = 5m  // The peer says nothing while it merges, which may be a whole mailbox.
 
 // The merge is on disk before any of the answer is sent, so the caller never acts on a number that
 // this office could forget.
-pub fn answer_call(edit connection: Connection, office: Office) {
-  offer = transfer.receive_batch(edit connection)
+pub fn answer_call(edit channel: Channel, office: Office) {
+  offer = transfer.receive_batch(edit channel)
   answer = saving.change((state, _) => state.answer(office.run, offer))
-  transfer.send_list(edit connection, answer.steps, step => :renumber(step))
-  transfer.send_batch(edit connection, answer.batch)
+  transfer.send_list(edit channel, answer.steps, step => :renumber(step))
+  transfer.send_batch(edit channel, answer.batch)
 }
 
 // Calls the other office, and returns both sides' steps. A call that fails is safe to repeat.
@@ -45,7 +45,7 @@ pub fn call(office: Office) -> List<Step> {
 }
 
 fn call_or_start_over(office: Office, address: settings.Peer) -> List<Step> {
-  exchange(office, address, is_whole: false) catch transfer.Refused(refusal) {
+  exchange(office, address, is_whole: false) catch Refused(refusal) {
     if refusal.reason != Rejection.stale.name { fail refusal }
     exchange(office, address, is_whole: true)
   }
@@ -59,24 +59,23 @@ fn exchange(office: Office, address: settings.Peer, is_whole: Bool) -> List<Step
   socket = tasks.limit_waits(connect_timeout, () => net.connect(address.host, address.port))
   var connection = listener.wrap_outgoing(socket.id(), connect_timeout)
   tasks.limit_waits(handshake_timeout, () => handshake.greet_answerer(edit connection, office))
-  connection.idle_timeout = silence_timeout
-  trade(edit connection, office.run, is_whole)
+  var channel = Channel(edit connection)
+  trade(edit channel, office.run, is_whole)
 }
 
-fn trade(edit connection: Connection, run: Run, is_whole: Bool) -> List<Step> {
+fn trade(edit channel: Channel, run: Run, is_whole: Bool) -> List<Step> {
   offer = if is_whole { database.state().offer_all(run) } else { database.state().offer(run) }
-  transfer.send_batch(edit connection, offer)
+  transfer.send_batch(edit channel, offer)
 
-  steps = read_steps(edit connection)
-  answer = Answer { batch: transfer.receive_batch(edit connection), steps }
-  connection.flush()
+  steps = read_steps(edit channel)
+  answer = Answer { batch: transfer.receive_batch(edit channel), steps }
   saving.change((state, _) => state.accept(run, answer))
 }
 
-fn read_steps(edit connection: Connection) -> List<Step> {
+fn read_steps(edit channel: Channel) -> List<Step> {
   var steps = List<Step>()
   loop {
-    match transfer.read(edit connection) {
+    match channel.read() {
       :renumber(step) => steps.push(step)
       :end => return steps
       else => fail Rejection.bad

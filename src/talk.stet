@@ -5,6 +5,7 @@ import net
 import server/listener
 import server/saved_state
 import server/store
+import ./channel { Channel, Refused }
 import ./handshake
 import ./mail
 import ./marks { Mark }
@@ -57,20 +58,25 @@ pub fn handle_connection(edit connection: listener.Connection, office: Office) {
 
 // The connection ends after one exchange.
 fn serve_peer(edit connection: listener.Connection, office: Office) {
-  peer.answer_call(edit connection, office) catch e {
+  var channel = Channel(edit connection)
+  peer.answer_call(edit channel, office) catch e {
     match e {
-      Rejection(reason) => connection.send("ERR {reason.name}\n")
-      transfer.Refused(refusal) => Log.line("the peer gave up its call: {refusal.reason}")
-      error.Error(failure) => report_store_failure(edit connection, failure)
+      Rejection(reason) => channel.send(:error(reason.name))
+      Refused(refusal) => Log.line("the peer gave up its call: {refusal.reason}")
+      error.Error(failure) => {
+        log_store_failure(failure)
+        channel.send(:error("down"))
+      }
       listener.EndReason(reason) => fail reason
     }
   }
+
+  channel.flush()
+  connection.mark_idle()  // A shutdown doesn't wait for the peer to hang up.
+  channel.hang_up()
 }
 
-fn report_store_failure(edit connection: listener.Connection, failure: error.Error) {
-  Log.line("the store failed: {failure}")
-  connection.send("ERR down\n")
-}
+fn log_store_failure(failure: error.Error) { Log.line("the store failed: {failure}") }
 
 fn serve_mail_program(edit connection: listener.Connection, office: Office) {
   loop {
@@ -83,7 +89,8 @@ fn serve_mail_program(edit connection: listener.Connection, office: Office) {
       match e {
         Rejection(reason) => connection.send("ERR {reason.name}\n")
         error.Error(failure) => {
-          report_store_failure(edit connection, failure)
+          log_store_failure(failure)
+          connection.send("ERR down\n")
 
           // Damage is met before anything is saved, so the requests that follow are safe to run.
           if failure.cause is not :damaged { return }
@@ -108,7 +115,7 @@ fn respond(edit connection: listener.Connection, office: Office, request: Reques
       connection.send(protocol.listing(page.map(((id, message)) => protocol.describe(id, message))))
     }
     :fetch(target) => {
-      transfer.reserve_for_body(edit connection, database.state().id_at(target))
+      memory.reserve(edit connection, transfer.memory_to_send(database.state().id_at(target)))
       body = store.read_state(database.state(), state => state.fetch(target))
       connection.send(concat(["OK {body.size}\n", body]))
     }

@@ -1,77 +1,59 @@
 // Carries one batch across a connection, with the bodies that the receiver lacks. The offer and the
 // answer both travel this way.
-import server/listener { Connection }
 import server/store
 import ./batches { Batch }
+import ./channel { Channel }
 import ./mail { Body, Id }
 import ./memory
-import ./protocol
 import ./rejection { Rejection }
 import ./removals { Removals }
 import ./saving
 import ./state { database }
 import ./wire { Line }
 
-const send_buffer_size = 64 << 10
-
 // Bodies are saved and removed in groups. Each change waits for the disk, and until it ends it
 // holds every body that it has touched in memory.
 const group_size = 4 << 20
 const max_group_count = 1_000
 
-// The other office sent ERR.
-pub data Refused { reason: Text }
-
-pub fn read(edit connection: Connection) -> Line {
-  line = wire.parse(connection.read_line(protocol.max_line_size)) else fail Rejection.bad
-  if line is :error(reason) { fail Refused { reason } }
-  line
-}
-
 // Sends the lines, and then END.
-pub fn send_list<T>(edit connection: Connection, items: [T], to_line: fn(T) -> Line) {
-  var buffer: Text = ""
-  for item in items { add_line(edit connection, edit buffer, to_line(item)) }
-  connection.send(buffer + Line.end.encode())
-}
-
-fn add_line(edit connection: Connection, edit buffer: Text, line: Line) {
-  buffer.add(line.encode())
-  if buffer.size >= send_buffer_size {
-    connection.send(buffer)
-    buffer.clear()
-  }
+pub fn send_list<T>(edit channel: Channel, items: [T], to_line: fn(T) -> Line) {
+  for item in items { channel.send(to_line(item)) }
+  channel.send(:end)
 }
 
 // ## Sending
 
-pub fn send_batch(edit connection: Connection, batch: Batch) {
-  var buffer =
-    Line.batch(Batch { ..batch, folders: Map(), removals: Map(), entries: Map() }).encode()
-  if batch.floor > 1 { add_line(edit connection, edit buffer, :floor(batch.floor)) }
-  for name, next in batch.folders { add_line(edit connection, edit buffer, :folder(name, next)) }
+pub fn send_batch(edit channel: Channel, batch: Batch) {
+  channel.send(:batch(Batch { ..batch, folders: Map(), removals: Map(), entries: Map() }))
+  if batch.floor > 1 { channel.send(:floor(batch.floor)) }
+  for name, next in batch.folders { channel.send(:folder(name, next)) }
   for folder, removals in batch.removals {
-    for run, count in removals.counts {
-      add_line(edit connection, edit buffer, :removal(folder, run, count))
+    for run, count in removals.counts { channel.send(:removal(folder, run, count)) }
+  }
+
+  for id, entry in batch.entries { channel.send(:entry(id, entry)) }
+  channel.send(:end)
+
+  for id in read_wanted(edit channel, batch) {
+    found = memory.with_reserved(channel.socket, memory_to_send(id), () => {
+      store.read_state(database.state(), state => state.body(id))
+    })
+
+    match found {
+      some(body) => {
+        channel.send(:body(size_of(body)))
+        channel.send_bytes(body)
+      }
+      none => channel.send(:gone)
     }
   }
 
-  for id, entry in batch.entries { add_line(edit connection, edit buffer, :entry(id, entry)) }
-  connection.send(buffer + Line.end.encode())
-
-  for id in read_wanted(edit connection, batch) {
-    reserve_for_body(edit connection, id)
-    match store.read_state(database.state(), state => state.body(id)) {
-      some(body) => connection.send(concat([Line.body(size_of(body)).encode(), body]))
-      none => connection.send(Line.gone.encode())
-    }
-  }
-
-  connection.flush()
+  channel.flush()
 }
 
-// Waits until there's memory to read this body and build a reply from it, which takes three copies.
-pub fn reserve_for_body(edit connection: Connection, id: Id) {
+// Reading a body and building a reply from it takes three copies.
+pub fn memory_to_send(id: Id) -> Int {
   size = store.read_state(database.state(), state => state.body_size(id)) catch e {
     if e.cause is not :damaged { fail e }
 
@@ -79,17 +61,17 @@ pub fn reserve_for_body(edit connection: Connection, id: Id) {
     store.read_state(database.state(), state => state.body(id)?.size else 0)
   }
 
-  memory.reserve(edit connection, 3 * size)
+  3 * size
 }
 
 fn size_of(body: [u8]) -> mail.MessageSize {
   mail.MessageSize.of(body.size) else panic("a body's size was checked when it arrived")
 }
 
-fn read_wanted(edit connection: Connection, batch: Batch) -> Set<Id> {
+fn read_wanted(edit channel: Channel, batch: Batch) -> Set<Id> {
   var wanted = Set<Id>()
   loop {
-    match read(edit connection) {
+    match channel.read() {
       :want(id) => if not batch.entries.has(id) or not wanted.add(id) { fail Rejection.bad }
       :end => return wanted
       else => fail Rejection.bad
@@ -101,17 +83,17 @@ fn read_wanted(edit connection: Connection, batch: Batch) -> Set<Id> {
 
 // Returns a batch that's ready to merge, since its new messages' bodies are on disk and its deleted
 // messages' are gone.
-pub fn receive_batch(edit connection: Connection) -> Batch {
-  var batch = read_batch(edit connection)
+pub fn receive_batch(edit channel: Channel) -> Batch {
+  var batch = read_batch(edit channel)
   discard_unwanted(batch)  // This comes first, since it may make room for the new bodies.
   wanted = database.state().wanted(batch)
-  send_list(edit connection, wanted, id => :want(id))
+  send_list(edit channel, wanted, id => :want(id))
 
   var group = List<Body>(), bytes_in_group = 0
   for id in wanted {
-    match read(edit connection) {
+    match channel.read() {
       :body(size) => {
-        body = Body(connection.read_exact(size))
+        body = Body(memory.with_reserved(channel.socket, 3 * size, () => channel.read_bytes(size)))
         if body.id != id { fail Rejection.bad }
         group.push(body)
         bytes_in_group += size
@@ -126,15 +108,16 @@ pub fn receive_batch(edit connection: Connection) -> Batch {
     }
   }
 
+  channel.flush()  // If nothing was wanted, no read has sent the END.
   if not group.is_empty() { stage(group) }
   batch
 }
 
-fn read_batch(edit connection: Connection) -> Batch {
-  :batch(heading) = read(edit connection) else fail Rejection.bad
+fn read_batch(edit channel: Channel) -> Batch {
+  :batch(heading) = channel.read() else fail Rejection.bad
   var batch = heading
   loop {
-    match read(edit connection) {
+    match channel.read() {
       :floor(floor) if batch.floor == 1 => batch.floor = floor
       :folder(name, next) if not batch.folders.has(name) => batch.folders[name] = next
       :removal(folder, run, count) if batch.folders.has(folder) => {

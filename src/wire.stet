@@ -20,6 +20,7 @@ pub type Line =
   | body(MessageSize)  // Its bytes follow.
   | gone               // The message was deleted after the batch was made.
   | renumber(Step)
+  | more  // The sender of this is still receiving. It may come before any other line.
   | end
 
 pub fn Line.encode(self) -> Text {
@@ -44,6 +45,7 @@ pub fn Line.encode(self) -> Text {
     :body(size) => "BODY {size}\n"
     :gone => "GONE\n"
     :renumber(step) => "RENUMBER {step.side.name} {step.id} {step.folder} {step.from} {step.to}\n"
+    :more => "MORE\n"
     :end => "END\n"
   }
 }
@@ -89,6 +91,7 @@ pub fn parse(line: [u8]) -> Line? {
       from: try parse_number(from),
       to: try parse_number(to),
     })
+    ["MORE"] => :more
     ["END"] => :end
     else => none
   }

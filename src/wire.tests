@@ -29,6 +29,7 @@ test "the other lines read back too" {
     :body(0),
     :gone,
     :renumber(Step { side: :answerer, id, folder: "inbox", from: 2, to: 4 }),
+    :more,
     :end,
   ]
   for line in lines { expect reads_back(line) }
