@@ -3,12 +3,14 @@
 
 With --largest, it has 256 MB, which takes longer.
 """
+import itertools
 import sys
 import threading
+import time
 from concurrent.futures import ThreadPoolExecutor
 from contextlib import contextmanager
 
-from offices import PORT, Office, timed
+from offices import PORT, Office, id_of, timed
 
 SCALE = 4 if sys.argv[1:] == ["--largest"] else 1
 MEMORY = SCALE * (64 << 20)
@@ -50,8 +52,61 @@ def check_listing():
                 assert north.log_in().ask("SYNC") == "ERR peer"
 
 
+def every_request(body):
+    count = itertools.count()
+
+    def follow(client):
+        assert client.ask("CHANGES 0").startswith("OK 1000 ")
+        assert all(client.line().startswith("MESSAGE ") for _ in range(1000))
+
+    def fetch(client):
+        assert client.input.read(client.size_of_reply(f"FETCH {id_of(body)}")) == body
+
+    def write(client):
+        new = b"%d" % next(count) + body
+        assert client.ask(f"DELIVER new {len(new)}", new).startswith("OK new ")
+        for request in "FLAG {} seen", "MOVE {} old", "DELETE {}":
+            assert client.ask(request.format(id_of(new))).startswith("OK")
+        assert client.ask("REMOVE old") == "OK" and len(client.listing("FOLDERS")) >= 2
+        time.sleep(0.05)
+
+    return [list_inbox, list_inbox, follow, fetch, write]
+
+
+def check_every_request(count, callers, folder="theirs", deleted=0):
+    """Wherever an exchange runs out of memory, or if it only just fits, mail programs are served."""
+    north, south = Office("north", PORT, MEMORY), Office("south", PORT + 1)
+    offices, body = {"north": (north, south), "south": (south, north)}, b"x" * 200_000
+    with north, south:
+        north.start()
+        north.fill([body] + [b"north %d" % i for i in range(999)])
+        north.kill()
+        south.start()
+        ids = [id_of(b"deleted %d" % i) for i in range(SCALE * deleted)]
+        south.fill([b"south %d" % i for i in range(SCALE * count)], folder, ids)
+        north.start(peer=south if "north" in callers else None)
+        with in_use(north, every_request(body)):
+            if "south" in callers:
+                south.kill()
+                south.start(peer=north)
+            with ThreadPoolExecutor() as pool:
+                replies = list(pool.map(lambda name: offices[name][0].log_in().ask("SYNC"), callers))
+    assert all(reply == "ERR peer" or reply.startswith("OK ") for reply in replies), replies
+    return replies
+
+
 def main():
     timed("listing the inbox", check_listing)
+    assert check_every_request(8_000, ["north"])[0].startswith("OK "), "this one fits"
+    for case in [
+        (15_000, ["south"]),
+        (19_000, ["north"]),
+        (25_000, ["north", "south"]),
+        (12_000, ["south"], "x" * 255),
+        (0, ["north", "south"], "theirs", 60_000),
+        (0, ["north", "south"], "theirs", 200_000),
+    ]:
+        print(timed(f"{case[0]} messages", lambda: check_every_request(*case)))
 
 
 main()
