@@ -79,7 +79,11 @@ deletions stand.
   isn't enough. A program that has closed its sending side waits for everyone ahead of it, and later
   large requests wait for it, for up to a minute more. It can't be told from one that has gone, so a
   shutdown ends its wait at once, with `ERR busy`. That's the one exception to rule 18.
-- An exchange that doesn't fit in memory fails, and mail programs carry on.
+- An exchange that doesn't fit in memory, by README.md's rule, fails by itself. The answerer refuses
+  it as `down`. Mail programs carry on, and may have to wait for its merge to end.
+- An exchange can only get a mail program's connection reset if a request that carries megabytes was
+  already under way, and the two together fill three quarters of the memory. That request, or any
+  other that's under way just then, may be the one.
 - An office whose disk is full still takes deletions, from mail programs and from the peer. The rest
   of an exchange may fail until there's room, and so may `REMOVE`, which frees nothing.
 - Fetching, deleting or delivering a message whose bytes are damaged on disk gets `ERR down`, changes

@@ -33,7 +33,16 @@ Upgrade both offices together, and back up first, since an earlier release won't
 that this one has started on. The first start after an upgrade needs a little free disk.
 
 Give each server at least 1 GB of memory. With 512 MB, a crowd that delivers the largest messages at
-once may have connections reset.
+once may have connections reset. The limit is `STET_MEMORY`, or else the container's or the machine's.
+
+**An exchange may fill the memory up to 74% of the limit less 32 MB,** which is 726 MB of 1 GB,
+counting all else that the office holds. (Under 192 MB, it's 57%. It can always have 1% for itself.)
+One that would need more fails, and the log says so. It's refused early if less than 200 bytes are
+left for each line that has come, or 400 for each that's to be offered. Mail programs are still
+answered, though they may have to wait for the merge to end. There's one case where a connection can
+be reset: a request that carries megabytes was already under way, and it and the exchange together
+fill three quarters of the memory. Any request that's under way just then may be cut off. That has
+been seen with fetches of 25 MiB in 256 MB.
 
 Once they're listening, this makes two numbers collide, in bash:
 

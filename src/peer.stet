@@ -5,9 +5,10 @@ import tasks
 import server/listener
 import server/saved_state
 import server/slots
-import ./batches { Answer, Run, Step }
+import ./batches { Answer, Batch, Run, Step }
 import ./channel { Channel, Refused, silence_timeout }
 import ./handshake
+import ./memory
 import ./office { Office }
 import ./rejection { Rejection }
 import ./saving
@@ -21,7 +22,7 @@ const handshake_timeout = 20s  // Otherwise a stranger could keep a call going a
 // this office could forget.
 pub fn answer_call(edit channel: Channel, office: Office) {
   offer = transfer.receive_batch(edit channel)
-  answer = saving.change((state, _) => state.answer(office.run, offer))
+  answer = saving.change_for_exchange((state, _) => state.answer(office.run, offer))
   transfer.send_list(edit channel, answer.steps, step => :renumber(step))
   transfer.send_batch(edit channel, answer.batch)
 }
@@ -64,23 +65,31 @@ fn exchange(office: Office, address: settings.Peer, is_whole: Bool) -> List<Step
 }
 
 fn trade(edit channel: Channel, run: Run, is_whole: Bool) -> List<Step> {
-  offer = if is_whole { database.state().offer_all(run) } else { database.state().offer(run) }
-  transfer.send_batch(edit channel, offer)
+  transfer.send_batch(edit channel, make_offer(run, is_whole))
 
   steps = read_steps(edit channel)
   answer = Answer { batch: transfer.receive_batch(edit channel), steps }
-  saving.change((state, _) => state.accept(run, answer))
+  saving.change_for_exchange((state, _) => state.accept(run, answer))
+}
+
+// Nothing else runs while it's made, and it's only kept if there's room for it and for a like
+// answer.
+fn make_offer(run: Run, is_whole: Bool) -> Batch {
+  memory.with_room(room => {
+    offer = if is_whole { database.state().offer_all(run) } else { database.state().offer(run) }
+    memory.check_lines(2 * (offer.entries.size + offer.folders.size), room)
+    offer
+  })
 }
 
 fn read_steps(edit channel: Channel) -> List<Step> {
   var steps = List<Step>()
-  loop {
-    match channel.read() {
-      :renumber(step) => steps.push(step)
-      :end => return steps
-      else => fail Rejection.bad
-    }
-  }
+  transfer.read_list(edit channel, line => {
+    :renumber(step) = line else fail Rejection.bad
+    steps.push(step)
+  })
+
+  steps
 }
 
 // Calls now, and again after each pause, until the server stops.

@@ -3,14 +3,28 @@ import error
 import tasks
 import server/rules
 import server/saved_state
+import ./memory
 import ./state { State, database }
 
 // Returns once the change is on disk. The store stops a change that meets a damaged row as if it
 // had panicked, so it runs by itself, and whoever asked for it only gets a failure.
-pub inline fn change<T: Copy + Owned, E: Copy + Owned>(f: saved_state.Edit<State, T, E>) -> T {
-  tasks.isolated(() => database.change(rules.no_caller(), f)) catch tasks.StopReport(report) {
+pub inline fn change<T: Copy + Owned, E: Copy + Owned>(
+  limits: tasks.Limits = tasks.Limits {},
+  f: saved_state.Edit<State, T, E>,
+) -> T {
+  tasks.isolated(
+    limits,
+    () => database.change(rules.no_caller(), f),
+  ) catch tasks.StopReport(report) {
     fail error_for(report)
   }
+}
+
+// An exchange's change may be any size, so it's stopped before it takes mail programs' memory.
+pub inline fn change_for_exchange<T: Copy + Owned, E: Copy + Owned>(
+  f: saved_state.Edit<State, T, E>,
+) -> T {
+  memory.with_room(room => change(tasks.Limits { memory: room }, f))
 }
 
 fn error_for(report: tasks.StopReport) -> error.Error {

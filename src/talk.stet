@@ -85,6 +85,7 @@ fn serve_mail_program(edit connection: listener.Connection, office: Office) {
 
     // A bad line closes the connection, since a message's bytes may follow it.
     request = protocol.parse(line) else return connection.send("ERR bad\n")
+    memory.wait_out_exchange(edit connection)
     respond(edit connection, office, request) catch e {
       match e {
         Rejection(reason) => connection.send("ERR {reason.name}\n")
@@ -120,7 +121,7 @@ fn respond(edit connection: listener.Connection, office: Office, request: Reques
       connection.send(concat(["OK {body.size}\n", body]))
     }
     :deliver(folder, size) => {
-      memory.hold_back(edit connection, 3 * size)  // The read reserves this much by itself.
+      memory.wait_to_read(edit connection, 3 * size)
       body = mail.Body(connection.read_exact(size))
       slot = saving.change((state, _) => {
         taken = state.deliver(folder, body)

@@ -16,10 +16,24 @@ import ./wire { Line }
 const group_size = 4 << 20
 const max_group_count = 1_000
 
+const lines_per_check = 1_000
+
 // Sends the lines, and then END.
 pub fn send_list<T>(edit channel: Channel, items: [T], to_line: fn(T) -> Line) {
   for item in items { channel.send(to_line(item)) }
   channel.send(:end)
+}
+
+// Passes on each line up to END. It fails as soon as there are too many to merge.
+pub fn read_list(edit channel: Channel, take_line: fn(Line) fails Rejection) {
+  var count = 0
+  loop {
+    line = channel.read()
+    if line is :end { return }
+    take_line(line)
+    count += 1
+    if count % lines_per_check == 0 { memory.with_room(room => memory.check_lines(count, room)) }
+  }
 }
 
 // ## Sending
@@ -92,19 +106,18 @@ pub fn receive_batch(edit channel: Channel) -> Batch {
   var group = List<Body>(), bytes_in_group = 0
   for id in wanted {
     match channel.read() {
-      :body(size) => {
-        body = Body(memory.with_reserved(channel.socket, 3 * size, () => channel.read_bytes(size)))
+      :body(size) => memory.with_reserved(channel.socket, 3 * size, () => {
+        body = Body(channel.read_bytes(size))
         if body.id != id { fail Rejection.bad }
         group.push(body)
         bytes_in_group += size
-      }
+        if bytes_in_group >= group_size or group.size >= max_group_count {
+          stage(replace(edit group, []))
+          bytes_in_group = 0
+        }
+      })
       :gone => batch.entries[id] = :deleted
       else => fail Rejection.bad
-    }
-
-    if bytes_in_group >= group_size or group.size >= max_group_count {
-      stage(replace(edit group, []))
-      bytes_in_group = 0
     }
   }
 
@@ -116,8 +129,8 @@ pub fn receive_batch(edit channel: Channel) -> Batch {
 fn read_batch(edit channel: Channel) -> Batch {
   :batch(heading) = channel.read() else fail Rejection.bad
   var batch = heading
-  loop {
-    match channel.read() {
+  read_list(edit channel, line => {
+    match line {
       :floor(floor) if batch.floor == 1 => batch.floor = floor
       :folder(name, next) if not batch.folders.has(name) => batch.folders[name] = next
       :removal(folder, run, count) if batch.folders.has(folder) => {
@@ -125,14 +138,15 @@ fn read_batch(edit channel: Channel) -> Batch {
         if removals.counts.put(run, count) is not none { fail Rejection.bad }
       }
       :entry(id, entry) if not batch.entries.has(id) => batch.entries[id] = entry
-      :end => return batch
       else => fail Rejection.bad
     }
-  }
+  })
+
+  batch
 }
 
 fn stage(bodies: [Body]) {
-  saving.change((state, _) => {
+  saving.change_for_exchange((state, _) => {
     for body in bodies { state.stage(body) }
   })
 }
@@ -142,7 +156,7 @@ fn discard_unwanted(batch: Batch) {
   var done = 0
   while done < ids.size {
     group = ids[done..].first_items(max_group_count)
-    done += saving.change((state, tx) => {
+    done += saving.change_for_exchange((state, tx) => {
       tx.allow_when_full()
       state.discard(batch, group, group_size)
     })

@@ -16,6 +16,11 @@ SCALE = 4 if sys.argv[1:] == ["--largest"] else 1
 MEMORY = SCALE * (64 << 20)
 
 
+def expect_reply(client, start, request, body=b""):
+    reply = client.ask(request, body)
+    assert reply.startswith(start), f"{request} gave {reply}"
+
+
 def list_inbox(client):
     assert len(client.listing("LIST inbox")) == 1000
 
@@ -56,7 +61,7 @@ def every_request(body):
     count = itertools.count()
 
     def follow(client):
-        assert client.ask("CHANGES 0").startswith("OK 1000 ")
+        expect_reply(client, "OK 1000 ", "CHANGES 0")
         assert all(client.line().startswith("MESSAGE ") for _ in range(1000))
 
     def fetch(client):
@@ -64,49 +69,57 @@ def every_request(body):
 
     def write(client):
         new = b"%d" % next(count) + body
-        assert client.ask(f"DELIVER new {len(new)}", new).startswith("OK new ")
-        for request in "FLAG {} seen", "MOVE {} old", "DELETE {}":
-            assert client.ask(request.format(id_of(new))).startswith("OK")
-        assert client.ask("REMOVE old") == "OK" and len(client.listing("FOLDERS")) >= 2
+        expect_reply(client, "OK new ", f"DELIVER new {len(new)}", new)
+        for request in "FLAG {} seen", "MOVE {} old", "DELETE {}", "REMOVE old":
+            expect_reply(client, "OK", request.format(id_of(new)))
+        assert len(client.listing("FOLDERS")) >= 2
         time.sleep(0.05)
 
     return [list_inbox, list_inbox, follow, fetch, write]
 
 
-def check_every_request(count, callers, folder="theirs", deleted=0):
+def check_every_request(callers, count=0, size=0, folder="theirs", deleted=0, deleted_here=0):
     """Wherever an exchange runs out of memory, or if it only just fits, mail programs are served."""
-    north, south = Office("north", PORT, MEMORY), Office("south", PORT + 1)
-    offices, body = {"north": (north, south), "south": (south, north)}, b"x" * 200_000
+    north, south = Office("north", PORT), Office("south", PORT + 1)
+    offices, body = {"north": north, "south": south}, b"x" * 200_000
+
+    def ids(count):
+        return [id_of(b"deleted %d" % i) for i in range(SCALE * count)]
+
     with north, south:
         north.start()
-        north.fill([body] + [b"north %d" % i for i in range(999)])
-        north.kill()
+        north.fill([body] + [b"north %d" % i for i in range(999)], deleted=ids(deleted_here))
+        north.stop()
         south.start()
-        ids = [id_of(b"deleted %d" % i) for i in range(SCALE * deleted)]
-        south.fill([b"south %d" % i for i in range(SCALE * count)], folder, ids)
+        bodies = [(b"south %d" % i).ljust(size) for i in range(SCALE * count)]
+        south.fill(bodies, folder, ids(deleted))
+        north.memory = MEMORY
         north.start(peer=south if "north" in callers else None)
         with in_use(north, every_request(body)):
             if "south" in callers:
                 south.kill()
                 south.start(peer=north)
             with ThreadPoolExecutor() as pool:
-                replies = list(pool.map(lambda name: offices[name][0].log_in().ask("SYNC"), callers))
+                replies = list(pool.map(lambda name: offices[name].log_in().ask("SYNC"), callers))
     assert all(reply == "ERR peer" or reply.startswith("OK ") for reply in replies), replies
     return replies
 
 
 def main():
     timed("listing the inbox", check_listing)
-    assert check_every_request(8_000, ["north"])[0].startswith("OK "), "this one fits"
+    assert check_every_request(["north"], count=8_000)[0].startswith("OK "), "this one fits"
+    both = ["north", "south"]
     for case in [
-        (15_000, ["south"]),
-        (19_000, ["north"]),
-        (25_000, ["north", "south"]),
-        (12_000, ["south"], "x" * 255),
-        (0, ["north", "south"], "theirs", 60_000),
-        (0, ["north", "south"], "theirs", 200_000),
+        dict(callers=["south"], count=15_000),
+        dict(callers=["north"], count=19_000),
+        dict(callers=both, count=25_000),
+        dict(callers=["south"], count=12_000, folder="x" * 255),
+        dict(callers=both, deleted=60_000),
+        dict(callers=both, deleted=200_000),
+        dict(callers=["north"], deleted_here=150_000),
+        dict(callers=both, count=2, size=9 << 20),
     ]:
-        print(timed(f"{case[0]} messages", lambda: check_every_request(*case)))
+        print(timed(str(case)[:80], lambda: check_every_request(**case)))
 
 
 main()
