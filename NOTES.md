@@ -1,9 +1,7 @@
 # Notes
 
 ## Open questions
-- While the offices are apart, one removes a folder, and at the other some mail comes into it and
-  leaves again. Should the folder stay? No clock says which came first. For now it's removed, since
-  an empty folder that came back would look as if it had done so by itself.
+None.
 
 ## Settled by the owner
 SPEC.md left these open. The owner has also accepted rules 8 to 10, and that a failed exchange's
@@ -21,6 +19,8 @@ deletions stand.
   `SYNC` reports all that both took in its own call. Nobody is told the steps of a periodic call,
   but `CHANGES` gives the new numbers.
 - The other office takes up `--numbers-from` too, at their next exchange.
+- If one office removes a folder while at the other some mail comes into it and leaves again, the
+  removal wins.
 
 ## Rules that always hold
 1. A number that my mail program has seen at an office never means a different message there.
