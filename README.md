@@ -32,8 +32,11 @@ in 20 seconds, so a call fails if other traffic has already filled the line.
 Upgrade both offices together, and back up first, since an earlier release won't open a data folder
 that this one has started on. The first start after an upgrade needs a little free disk.
 
-Give each server at least 1 GB of memory. With 512 MB, a crowd that delivers the largest messages at
-once may have connections reset. The limit is `STET_MEMORY`, or else the container's or the machine's.
+Give each server at least 1 GB of memory. **A mailbox near the quota needs 2 GB.** With 250,000
+messages and 900,000 deleted, no exchange after a restart fits in 1 GB, and you won't find out until
+that restart. It fits in 2 GB, but filling an empty replacement from such a mailbox takes 3 GB. With
+512 MB, a crowd that delivers the largest messages at once may have connections reset. The limit is
+`STET_MEMORY`, or else the container's or the machine's.
 
 **An exchange may fill the memory up to 74% of the limit less 32 MB,** which is 726 MB of 1 GB,
 counting all else that the office holds. (Under 192 MB, it's 57%. It can always have 1% for itself.)
@@ -52,13 +55,53 @@ Once they're listening, this makes two numbers collide, in bash:
     ask 7001 'SYNC\n'                  # two RENUMBER steps
     ask 7002 'LIST inbox\n'            # 2 and 3, as at 7001
 
+## Backing up
+**Never copy a running office's folder.** The copy may not open, or may open with its log cut short
+and reuse numbers. Back up one office at a time, so that the other can serve meanwhile:
+1. Stop its server with SIGTERM, and wait for it to exit. If the exit code isn't 0, start it and
+   stop it again.
+2. Copy the whole folder to a new one, and check the copy:
+
+       cp -a data/south backup && diff -r data/south backup && sync -f backup
+
+3. Start the server again on its own folder, as usual. That isn't a restore.
+4. Move the backup to another machine. It has all of the mail, so keep it as private.
+
+A backup that's taken this way refuses to open if its log has been cut short. Keep a few, since
+damage can go unnoticed until it's read, and a copy has it too. The server doesn't know of these
+backups, so set `BACKUP_SENT=none` to quiet its warning that there are none.
+
+**Any start from a copy is a restore, and needs `--numbers-from`,** however fresh the copy is.
+
+## Damage
+Damage to a message's bytes is found when they're next read, and not at startup. The log then has
+lines like these:
+
+    the store failed: saved rows can't be read because they're damaged
+    store: a flush or a merge failed: "9017407999.table is damaged at byte 4195985"
+    store: 9017407999.table is damaged, so reads of some of its rows fail with a 500. …
+
+That message, and any that's filed beside it, can't be fetched, deleted or delivered again, and each
+of those gets `ERR down`. An exchange fails if it has to carry or delete one, as it does once the
+other office has deleted its good copy. The caller logs `Refused { reason: "down" }` if the damage is
+at the answerer, and `the exchange failed: saved rows can't be read…` if it's its own.
+
+**Restore promptly. One damaged message in time stops all deliveries and deletions, even after a
+restart,** since the store can no longer merge its files. The log then says `it can't be saved now`,
+and the server hangs up after each `ERR down`, as on a failing disk. Try a `SYNC` first, and fetch
+any mail that only this office has, so that you can deliver it again. Then follow the steps below,
+and not the log's advice to copy one file.
+
 ## Restoring or replacing an office
 An office with damaged files has to be restored from a backup, or replaced by an empty one. It has
 then forgotten numbers that it gave out, and can't know which, so you have to tell it:
 1. Stop its old server. The other office can keep running.
-2. Put the backup in `DATA`. To replace the office, empty that folder and leave out `DATA_THERE`.
+2. Move its `DATA` folder away, and copy the backup there, as in `cp -a backup data/south`. To replace
+   the office, leave the folder empty, and leave out `DATA_THERE`.
 3. Start it with `--numbers-from N`. It serves mail programs at once, even while the offices are
    apart, and the next exchange brings back whatever the other office has.
+4. **Exchange before anyone moves or flags mail there.** The office has forgotten its changes since
+   the backup, but the other office hasn't, and those can win over new ones.
 
 The office then treats every number below N as used, in every folder, including those that don't
 exist yet. Mail that it already shows keeps its number, unless an exchange renumbers it by the usual
@@ -100,11 +143,11 @@ except that `DELETE` gets `OK`. An id that this office doesn't show yet gets `ER
 
 A refusal is `ERR word`, and src/rejection.stet explains each word but `down`. That one means that
 the disk failed, or that it or memory is full, and a write may or may not have been saved. It's also
-the reply to fetching, deleting or delivering a message whose bytes are damaged. Any request
-is safe to send again, but a `MOVE` or `DELETE` by number then gets `ERR missing` if the first took
-effect, since the message has left that number. By id it gets `OK` again. A repeated `REMOVE` gets
-`ERR missing` too. The server hangs up after `bad` and `denied`, after `down` unless it's for
-damage, and after `busy` unless that's the reply to a `SYNC`.
+the reply to fetching, deleting or delivering a message whose bytes are damaged. Any request is safe
+to send again, but a `MOVE` or `DELETE` by number then gets `ERR missing` if the first took effect,
+since the message has left that number. By id it gets `OK` again. A repeated `REMOVE` gets
+`ERR missing` too. The server hangs up after `bad` and `denied`, after `down` unless it's for a
+damaged message, and after `busy` unless that's the reply to a `SYNC`.
 
 An office makes one call at a time. A call waits up to five minutes for an answerer that has gone
 silent, as one does if it loses power, and the next `SYNC` waits behind it. A `SYNC` whose turn

@@ -74,8 +74,8 @@ class Office:
         self.kill()
         shutil.rmtree(self.name, ignore_errors=True)
 
-    def start(self, peer=None):
-        command = [os.environ["PROGRAM"], "--listen", f"127.0.0.1:{self.port}"]
+    def start(self, peer=None, options=()):
+        command = [os.environ["PROGRAM"], "--listen", f"127.0.0.1:{self.port}", *options]
         if peer:
             command += ["--peer", f"127.0.0.1:{peer.port}", "--pause", "1h"]
         settings = {"DATA": self.name, "MAIL_TOKENS": f"desk:{MAIL_TOKEN}", "PEER_TOKEN": PEER_TOKEN}
