@@ -151,7 +151,7 @@ damaged message, and after `busy` unless that's the reply to a `SYNC`.
 
 An office makes one call at a time. A call waits up to five minutes for an answerer that has gone
 silent, as one does if it loses power, and the next `SYNC` waits behind it. A `SYNC` whose turn
-hasn't come in five minutes gets `ERR busy`.
+hasn't come in five minutes gets `ERR busy`, as it may behind a long call on a slow line.
 
 ## Removing a folder
 A folder that becomes empty stays until someone sends `REMOVE folder`. Then `FOLDERS` no longer lists
@@ -348,7 +348,8 @@ collision is found, that the offices agree afterwards, or that a second exchange
 **Checked at run time:** the rules on rising numbers, shared numbers and forgotten or deleted
 mail, on every change, which isn't saved if it breaks one. Each deletion that's done ahead of a merge
 is checked to be one that the batch asks for. A merge panics if a new message's body hasn't arrived,
-and so does a fetch that finds no body. A fetch doesn't hash the bytes again.
+and so does a fetch that finds no body. A fetch doesn't hash the bytes again. Each delivery reads its
+message back before it's answered.
 
 **Only tested:**
 - In random histories with lost, late and repeated batches, restarts and restored backups: that one
@@ -369,6 +370,12 @@ and so does a fetch that finds no body. A fetch doesn't hash the bytes again.
 - That a valid move, flag, deletion, fetch or exchange is accepted, and what `LIST` and `FOLDERS` show.
 - Both protocols, including the limits on silent connections, and that the peer's token only allows
   exchanges.
+- That a slow line only costs time, and that an office which loses power is given up on in five
+  minutes (src/tunnel.tests, and slow/tunnel.py at 32 KB/s with real sockets).
 - Recovery from crashes, power failures and partitions, and deleting mail on a full disk.
+- That every request on a damaged message gets a true reply (test/damage.py), and that the steps for
+  a backup work (test/backup.py).
+- That closing the sending side changes no reply when memory is short (test/half_close.py), and that
+  mail programs are served during exchanges that don't fit (test/oversized.py and slow/oversized.sh).
 - With less memory than mail: every kind of change, crowds that ask for the largest replies, and
   exchanges that don't fit (test/memory.py and slow/largest.sh).
