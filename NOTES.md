@@ -1,7 +1,9 @@
 # Notes
 
 ## Open questions
-None.
+- Once damage has stopped the store's writes, its error doesn't say that damage is the cause. So the
+  server hangs up after `ERR down`, as on a failing disk, which bends rule 19. Should it stay
+  connected after every `down` that saved nothing, even on a full disk? For now it doesn't.
 
 ## Settled by the owner
 SPEC.md left these open. The owner has also accepted rules 8 to 10, and that a failed exchange's
@@ -90,8 +92,6 @@ deletions stand.
   nothing and leaves the connection open. An exchange that has to carry or delete it is refused as
   `down`. It can't be deleted, since the store can't free bytes that it can't read (rule 9). Nor can
   a message whose id the store files among the damaged bytes.
-- Once damage has made the store stop its writes, they fail as on a failing disk: the server hangs up
-  after `ERR down`, and later requests have to be sent again. That's the one exception to rule 19.
 - A delivery only gets `OK` if the message can then be fetched.
 - A mark covers every change up to its reply, even if more pages were to come. So it's stale after
   a restore that loses any of them. A mark that has been altered or cut short is stale too.

@@ -42,7 +42,7 @@ that restart. It fits in 2 GB, but filling an empty replacement from such a mail
 counting all else that the office holds. (Under 192 MB, it's 57%. It can always have 1% for itself.)
 One that would need more fails, and the log says so. It's refused early if less than 200 bytes are
 left for each line that has come, or 400 for each that's to be offered. Mail programs are still
-answered, though they may have to wait for the merge to end. There's one case where a connection can
+answered, though they may have to wait for the merge to end. In one known case a connection can still
 be reset: a request that carries megabytes was already under way, and it and the exchange together
 fill three quarters of the memory. Any request that's under way just then may be cut off. That has
 been seen with fetches of 25 MiB in 256 MB.
