@@ -4,12 +4,10 @@ import server/scenarios {
   HostProcess, close, connect_to, listen_at, main_host, start_command, wait, write_bytes,
 }
 import ./mail { id_of }
-import ./main
+import ./servers { mail_token, with_server }
 
 with scenarios
 
-const mail_token = "a-token-for-the-desk"
-const tokens: [Str] = ["MAIL_TOKENS=desk:{mail_token}", "PEER_TOKEN=a-token-for-the-offices"]
 const north_port: net.Port = 8090
 const south_port: net.Port = 7003
 const from_north_port: net.Port = 7002
@@ -67,15 +65,7 @@ fn sync_north() {
 }
 
 test "a batch from the peer's old server is passed on to the restored one" {
-  options: [Str] = [
-    "--listen",
-    "127.0.0.1:{north_port}",
-    "--peer",
-    "127.0.0.1:{from_north_port}",
-    "--pause",
-    "24h",
-  ]
-  scenarios.run(main.main, settings: tokens + options, () => {
+  with_server(["--peer", "127.0.0.1:{from_north_port}", "--pause", "24h"], () => {
     _ = say("ann", "LOGIN {mail_token}\nDELIVER inbox 3\nold")
     old_server = start_south("south")
     sync_north()

@@ -7,24 +7,9 @@ import server/scenarios {
   write_bytes, write_bytes_until, write_file,
 }
 import ./mail { id_of }
+import ./servers { mail_token, peer_token, with_server }
 
 with scenarios
-
-const mail_token = "a-token-for-the-desk"
-const peer_token = "a-token-for-the-offices"
-
-fn with_server(scenario: fn()) {
-  scenarios.run(
-    main,
-    settings: [
-      "MAIL_TOKENS=desk:{mail_token}",
-      "PEER_TOKEN={peer_token}",
-      "--listen",
-      "127.0.0.1:8090",
-    ],
-    scenario,
-  )
-}
 
 // Sends text on the named connection, which stays open, and returns the reply.
 fn send_raw(connection: Str, text: Str) -> Text {
@@ -778,15 +763,10 @@ test "an office with no peer has nobody to call" {
 
 // Runs a server whose first call has come to the connection "peer", and passes on its first line.
 fn with_caller(scene: fn(Text)) {
-  settings: List<Text> = ["MAIL_TOKENS=desk:{mail_token}", "PEER_TOKEN={peer_token}"]
-  scenarios.run(
-    main,
-    settings: settings + ["--listen", "127.0.0.1:8090", "--peer", "127.0.0.1:7002"],
-    () => {
-      listen_at("peer", 7002)
-      scene(write_bytes("peer", "", 1m).bytes().utf8_lossy())
-    },
-  )
+  with_server(["--peer", "127.0.0.1:7002"], () => {
+    listen_at("peer", 7002)
+    scene(listen("peer", "", 1m))
+  })
 }
 
 const south_challenge = "CHALLENGE south a-nonce\n"

@@ -2,12 +2,9 @@
 // depend on how the offices greet each other.
 import server/scenarios { checkpoint, close, connect_to, listen_at, main_host, wait, write_bytes }
 import ./mail { id_of }
-import ./main
+import ./servers { mail_token, peer_token, start_office, with_server }
 
 with scenarios
-
-const mail_token = "a-token-for-the-desk"
-const peer_token = "a-token-for-the-offices"
 
 // Sends text on the named connection, and returns what comes back.
 fn say(connection: Str, text: Str) -> Text {
@@ -16,16 +13,11 @@ fn say(connection: Str, text: Str) -> Text {
 
 // Runs an office that has "owls" as inbox 1, and a mail program that's logged in to it as "ann".
 fn with_north(scene: fn()) {
-  scenarios.run(
-    main.main,
-    settings: ["MAIL_TOKENS=desk:{mail_token}", "PEER_TOKEN={peer_token}"]
-      + ["--listen", "127.0.0.1:8090", "--peer", "127.0.0.1:7002", "--pause", "24h"],
-    () => {
-      expect say("ann", "LOGIN {mail_token}\nDELIVER inbox 4\nowls").starts_with("OK\nOK inbox 1 ")
-      wait(20s)  // Nobody answers its first call.
-      scene()
-    },
-  )
+  with_server(["--peer", "127.0.0.1:7002", "--pause", "24h"], () => {
+    expect say("ann", "LOGIN {mail_token}\nDELIVER inbox 4\nowls").starts_with("OK\nOK inbox 1 ")
+    wait(20s)  // Nobody answers its first call.
+    scene()
+  })
 }
 
 // What a peer would say to fetch "owls" and then delete it, once it had been greeted.
@@ -77,9 +69,7 @@ const south_port = 7003
 
 // Starts the real south, and listens in while north calls it.
 fn record_exchange() -> Recording {
-  main_host().start_service(
-    "DATA=south MAIL_TOKENS=desk:{mail_token} PEER_TOKEN={peer_token} --listen 127.0.0.1:{south_port}"
-  )
+  start_office(main_host(), "DATA=south --listen 127.0.0.1:{south_port}")
   listen_at("north", 7002)
   connect_to("south", south_port)
   _ = say("ann", "SYNC\n")

@@ -3,11 +3,10 @@ import net
 import tasks
 import server/listener
 import server/scenarios { TestHost, host, wait }
-import ./main
+import ./servers { mail_token, start_office, with_machines }
 
 with scenarios
 
-const mail_token = "a-token-for-the-desk"
 const tick = 1s
 
 // What the tunnel carries each way. If an office is to lose power, it does so `lasts` into the
@@ -102,14 +101,10 @@ fn converse(requests: Str) -> Text {
 }
 
 // Each office has 100 KB of entries, and a body of that size, that the other lacks.
-fn with_offices(scene: fn(TestHost, TestHost)) {
-  scenarios.run(main.main, autostart: false, () => {
-    settings: Text = "MAIL_TOKENS=desk:{mail_token} PEER_TOKEN=a-token-for-the-offices"
-    (north, south) = (host("north"), host("south"))
-    north.start_service(
-      "{settings} --listen 0.0.0.0:8090 --peer {host("tunnel").address()}:8090 --pause 24h"
-    )
-    south.start_service("{settings} --listen 0.0.0.0:8090")
+fn with_much_to_exchange(scene: fn(TestHost, TestHost)) {
+  with_machines((north, south) => {
+    start_office(north, "--listen 0.0.0.0:8090 --peer {host("tunnel").address()}:8090 --pause 24h")
+    start_office(south, "--listen 0.0.0.0:8090")
     wait(20s)
     for (office, letter) in [(north, "n"), (south, "s")] {
       bodies = List.filled_by(170, i => Text("{letter}{i}")) + [letter.repeat(100_000)]
@@ -130,7 +125,7 @@ fn expect_agreement(north: TestHost, south: TestHost) {
 
 test "a slow line only makes an exchange take longer, however much it holds in transit" {
   set_time_limit(120s)
-  with_offices((north, south) => {
+  with_much_to_exchange((north, south) => {
     // At the slowest, each of the four turns takes more than five minutes to arrive.
     tunnel = Tunnel { bytes_per_tick: each(200, 1_000, 32_000), capacity: each(1_000, 2 << 20) }
     expect tunnel.sync(north).0 == "OK 0"
@@ -140,7 +135,7 @@ test "a slow line only makes an exchange take longer, however much it holds in t
 
 test "whenever an office loses power, the other gives up five minutes after its last byte" {
   set_time_limit(120s)
-  with_offices((north, south) => {
+  with_much_to_exchange((north, south) => {
     // These fall in the offer, the caller's bodies, the answer and the answerer's bodies.
     lasts = each(50s, 170s, 300s, 480s)
     dying = each(End.all)

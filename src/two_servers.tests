@@ -6,30 +6,9 @@ import server/scenarios {
   TestHost, heal_network, host, main_host, partition, run_command, start, wait,
 }
 import ./mail { id_of }
-import ./main
+import ./servers { mail_token, start_north, with_offices, with_one_caller }
 
 with scenarios
-
-const mail_token = "a-token-for-the-desk"
-const peer_token = "a-token-for-the-offices"
-
-fn arguments(peer: Str, pause: Duration, token: Str) -> Text {
-  "MAIL_TOKENS=desk:{mail_token} PEER_TOKEN={token} --listen 0.0.0.0:8090 --peer {peer}:8090 --pause {pause}"
-}
-
-fn with_offices(
-  pause: Duration = 24h,
-  south_token: Str = peer_token,
-  scene: fn(TestHost, TestHost),
-) {
-  scenarios.run(main.main, autostart: false, () => {
-    (north, south) = (host("north"), host("south"))
-    north.start_service(arguments("south", pause, peer_token))
-    south.start_service(arguments("north", pause, south_token))
-    wait(2s)
-    scene(north, south)
-  })
-}
 
 // Sends one request from a mail program in that office. The reply is empty if none came.
 fn ask(office: TestHost, request: Str) -> Text {
@@ -180,22 +159,6 @@ test "one office's calls take turns, so only the first has anything to renumber"
 }
 
 // ## Restores
-
-// Runs north on the scene's own machine, where its options can change. Only north calls.
-fn with_one_caller(scene: fn(TestHost, TestHost)) {
-  tokens: [Str] = ["MAIL_TOKENS=desk:{mail_token}", "PEER_TOKEN={peer_token}"]
-  scenarios.run(main.main, autostart: false, settings: tokens, () => {
-    south = host("south")
-    south.start_service("{tokens.join(" ")} --listen 0.0.0.0:8090")
-    start_north([])
-    scene(main_host(), south)
-  })
-}
-
-fn start_north(options: List<Text>) {
-  start(options + ["--listen", "0.0.0.0:8090", "--peer", "south:8090", "--pause", "24h"])
-  wait(20s)  // Its first call has ended by then, even if the offices are apart.
-}
 
 type Files = Map<Text, List<u8>>
 
