@@ -1,8 +1,7 @@
 // This test runs real servers, and carries their exchanges by hand so that it can hold one up.
 import net
-import server/scenarios {
-  HostProcess, close, connect_to, listen_at, main_host, start_command, wait, write_bytes,
-}
+import server/scenarios { HostProcess, connect_to, listen_at, main_host, start_command, wait }
+import ./clients { say }
 import ./mail { id_of }
 import ./servers { mail_token, with_server }
 
@@ -12,10 +11,6 @@ const north_port: net.Port = 8090
 const south_port: net.Port = 7003
 const from_north_port: net.Port = 7002
 const from_south_port: net.Port = 7004
-
-fn say(connection: Str, text: Str) -> Text {
-  write_bytes(connection, text, 1s).bytes().utf8_lossy()
-}
 
 // Starts south, and logs in to it as "bo".
 fn start_south(data: Str) -> HostProcess {

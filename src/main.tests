@@ -1,46 +1,16 @@
 // These tests run the real main on a simulated network, disk and clock.
-import codec
-import sha256
 import tasks
 import server/scenarios {
   close, kill, listen_at, main_host, send_sigterm, power_loss, set_disk_fault, start, wait,
   write_bytes, write_bytes_until, write_file,
 }
+import ./clients {
+  call_as_peer, changes, deliver, delivery, expect_closed_after, message, proof_line, say, send,
+}
 import ./mail { id_of }
 import ./servers { mail_token, peer_token, with_server }
 
 with scenarios
-
-// Sends text on the named connection, which stays open, and returns the reply.
-fn send_raw(connection: Str, text: Str) -> Text {
-  write_bytes(connection, text, 10s).bytes().utf8_lossy()
-}
-
-// Sends text as a mail program that has just connected.
-fn send(connection: Str, text: Str) -> Text {
-  reply = send_raw(connection, "LOGIN {mail_token}\n{text}")
-  close(connection)
-  reply.trim_prefix("OK\n")
-}
-
-fn deliver(connection: Str, folder: Str, body: Str) -> Text {
-  send(connection, "DELIVER {folder} {body.size}\n{body}")
-}
-
-// Works out a PROOF line as README.md describes it, from the two lines that came before.
-fn proof_line(side: Str, exchange: Str, challenge: Str) -> Text {
-  hellos = [exchange, challenge].map(line => Text(line.trim_end().cut(' ').1 else ""))
-  "PROOF {codec.hex(sha256.hmac_bytes(peer_token, "mailbox {side} {hellos.join(" ")}"))}\n"
-}
-
-// Calls as the other office, and sends text once both have proved themselves.
-fn call_as_peer(connection: Str, text: Str, patience: Duration = 10s) -> Text {
-  exchange = "EXCHANGE south a-nonce\n"
-  challenge = send_raw(connection, exchange)
-  expect send_raw(connection, proof_line("caller", exchange, challenge))
-    == proof_line("answerer", exchange, challenge)
-  write_bytes(connection, text, patience).bytes().utf8_lossy()
-}
 
 test "each folder numbers its mail from 1, and keeps it through a power failure" {
   with_server(() => {
@@ -152,7 +122,7 @@ test "a full disk takes the peer's deletions, even if the rest of the batch does
 
         """,
     )
-    expect send_raw("peer", "BODY {eels.size}\n{eels}") == "ERR down\n"
+    expect say("peer", "BODY {eels.size}\n{eels}") == "ERR down\n"
     expect send("ann", "FOLDERS\n") == "OK 1\ninbox 0 2\n"
   })
 }
@@ -255,7 +225,7 @@ test "an id that isn't shown yet is missing, even once an exchange has saved its
     if each(true, false) {
       entries = "MESSAGE {owls} inbox 1 0 0 0 0 0\nMESSAGE {id_of("eels")} inbox 2 0 0 0 0 0\n"
       _ = call_as_peer("peer", "BATCH south 0 3\nFOLDER inbox 3\n{entries}END\n")
-      _ = send_raw("peer", "BODY {body.size}\n{body}")
+      _ = say("peer", "BODY {body.size}\n{body}")
       close("peer")
       expect call_as_peer("again", "BATCH south 0 3\nFOLDER inbox 3\n{entries}END\n")
         == "WANT {id_of("eels")}\nEND\n"
@@ -285,21 +255,11 @@ test "an id is 64 lower-case hex digits, and a folder may be named like one" {
 
 // ## Asking what has changed
 
-// Returns the reply's mark and its lines.
-fn changes(mark: Str) -> (Text, List<Text>) {
-  lines = send("follower", "CHANGES {mark}\n").lines().map(line => Text(line))
-  ["OK", count, next] = lines[0].words().list() else panic("CHANGES gave {lines[0]}")
-  expect count == "{lines.size - 1}"
-  (next, lines[1..])
-}
-
-fn message(body: Str, rest: Str) -> Text { "MESSAGE {id_of(body)} {rest}" }
-
 test "a mailbox comes in pages of 1,000, which keep up with what changes between them" {
   with_server(() => {
-    requests = List.filled_by(2_600, i => Text("DELIVER inbox 4\n{(i + 1).zero_pad(4)}"))
+    requests = List.filled_by(2_600, i => delivery("inbox", (i + 1).zero_pad(4)))
       + List.filled_by(100, i => Text("DELETE inbox {2_501 + i}\n"))
-    _ = send_raw("ann", "LOGIN {mail_token}\n")
+    _ = say("ann", "LOGIN {mail_token}\n")
     for some_requests in requests.chunks(300) {
       _ = write_bytes_until(
         "ann",
@@ -336,9 +296,9 @@ test "mail from before there was CHANGES is listed, unless it's deleted" {
 test "a word that isn't a mark is stale, and the connection stays open" {
   with_server(() => {
     mark = changes("0").0
-    _ = send_raw("ann", "LOGIN {mail_token}\n")
+    _ = say("ann", "LOGIN {mail_token}\n")
     words: List<Text> = ["nonsense", "00", "1", ".....", mark[1..], "{mark}0", "x".repeat(201)]
-    for word in words { expect send_raw("ann", "CHANGES {word}\n") == "ERR stale\n" }
+    for word in words { expect say("ann", "CHANGES {word}\n") == "ERR stale\n" }
     expect write_bytes("ann", concat(["CHANGES ", [0xff], "\n"]), 1s).bytes() == "ERR stale\n"
     expect write_bytes("ann", concat(["LIST ", [0xff], "\n"]), 1s).bytes() == "ERR bad\n"
     expect send("bo", "CHANGES\n") == "ERR bad\n"
@@ -390,22 +350,17 @@ test "a lost change's mark is stale, even if the restored office's first write f
 
 // ## Waiting
 
-// Sends text, and returns what comes back within that time.
-fn listen(connection: Str, text: Str, time: Duration) -> Text {
-  write_bytes(connection, text, time).bytes().utf8_lossy()
-}
-
 // Leaves a mail program waiting. It has had the reply to its earlier request.
 fn begin_waiting(connection: Str, mark: Str, seconds: Int) {
-  expect listen(connection, "LOGIN {mail_token}\nCHANGES {mark} {seconds}\n", 1s) == "OK\n"
+  expect say(connection, "LOGIN {mail_token}\nCHANGES {mark} {seconds}\n", 1s) == "OK\n"
 }
 
 test "a wait that runs out gives no lines, and then the connection carries on" {
   with_server(() => {
     seconds = each(2, 240)
     begin_waiting("ann", each("0", changes("0").0), seconds)
-    expect listen("ann", "FOLDERS\n", Duration.from_seconds(seconds) - 500ms) == ""
-    expect listen("ann", "", 1s) == "OK 0 {changes("0").0}\nOK 0\n"
+    expect say("ann", "FOLDERS\n", Duration.from_seconds(seconds) - 500ms) == ""
+    expect say("ann", "", 1s) == "OK 0 {changes("0").0}\nOK 0\n"
     expect_closed_after("ann", 5m)
   })
 }
@@ -418,12 +373,11 @@ test "a change ends every wait at once, and what isn't one ends none" {
     _ = deliver("bo", "inbox", "owls")
     expect send("bo", "UNFLAG inbox 1 seen\n") == "OK\n"
     expect call_as_peer("peer", "BATCH south 0 2\nDELETED {id_of("eels")}\nEND\n").contains("BATCH")
-    expect listen("c0", "", 5s) == ""
+    expect say("c0", "", 5s) == ""
 
     expect send("bo", "FLAG inbox 1 seen\n") == "OK\n"
     for i in 0..3 {
-      expect listen("c{i}", "", 100ms)
-        == "OK 1 {changes(mark).0}\n{message("owls", "inbox 1 seen")}\n"
+      expect say("c{i}", "", 100ms) == "OK 1 {changes(mark).0}\n{message("owls", "inbox 1 seen")}\n"
     }
   })
 }
@@ -463,7 +417,7 @@ test "a shutdown ends a wait, and doesn't wait for it" {
     empty: Text = "OK 0 {changes("0").0}\n"
     begin_waiting("ann", "0", 240)
     (next, replies) = each(("", empty), ("CHANGES 0 240\n", empty.repeat(2)))
-    expect listen("ann", next, 1s) == ""
+    expect say("ann", next, 1s) == ""
 
     tasks.all(
       () => {
@@ -514,7 +468,7 @@ test "only a folder that's shown and empty is removed, and only after a LOGIN" {
       expect send("ann", "REMOVE{words}\nFOLDERS\n") == "ERR bad\n"
     }
 
-    expect send_raw("stranger", "REMOVE inbox\n") == "ERR denied\n"
+    expect say("stranger", "REMOVE inbox\n") == "ERR denied\n"
     expect send("ann", "FOLDERS\n") == without_slip
   })
 }
@@ -558,20 +512,12 @@ test "whatever fails, a removal that was confirmed stands" {
 
 // ## Silence
 
-// Checks that the server hangs up after this long, give or take two seconds, and says nothing.
-fn expect_closed_after(connection: Str, limit: Duration) {
-  early = write_bytes(connection, "", limit - 2s)
-  expect early.bytes().is_empty() and not early.is_closed()
-  late = write_bytes(connection, "", 4s)
-  expect late.bytes().is_empty() and late.is_closed()
-}
-
 test "a connection is closed after five idle minutes, counted from its last request" {
   with_server(() => {
     if each(true, false) {
-      expect send_raw("ann", "LOGIN {mail_token}\n") == "OK\n"
+      expect say("ann", "LOGIN {mail_token}\n") == "OK\n"
       wait(4m)
-      expect send_raw("ann", "FOLDERS\n") == "OK 0\n"
+      expect say("ann", "FOLDERS\n") == "OK 0\n"
     }
 
     expect_closed_after("ann", 5m)
@@ -581,7 +527,7 @@ test "a connection is closed after five idle minutes, counted from its last requ
 test "a minute of silence inside a request closes the connection, and saves nothing" {
   with_server(() => {
     unfinished = each("DELIVER inb", "DELIVER inbox 4\n", "DELIVER inbox 4\now")
-    expect send_raw("ann", "LOGIN {mail_token}\n{unfinished}") == "OK\n"
+    expect say("ann", "LOGIN {mail_token}\n{unfinished}") == "OK\n"
     expect_closed_after("ann", 1m)
     expect send("bo", "FOLDERS\n") == "OK 0\n"
   })
@@ -590,10 +536,10 @@ test "a minute of silence inside a request closes the connection, and saves noth
 test "a caller may be silent for a minute before it has proved itself, and for five afterwards" {
   with_server(() => {
     if each(true, false) {
-      expect send_raw("peer", "EXCHANGE south a-nonce\n").starts_with("CHALLENGE ")
+      expect say("peer", "EXCHANGE south a-nonce\n").starts_with("CHALLENGE ")
       expect_closed_after("peer", 1m)
     } else {
-      expect call_as_peer("peer", "BATCH south 0 2\nFOLDER inbox 2\n", 1s) == ""
+      expect call_as_peer("peer", "BATCH south 0 2\nFOLDER inbox 2\n") == ""
       expect_closed_after("peer", 5m)
     }
 
@@ -606,10 +552,10 @@ test "an office says MORE while a call keeps arriving, and a body may look like 
     body = "MORE\n"
     lines = "BATCH south 0 2\nMORE\nFOLDER inbox 2\nMESSAGE {id_of(body)} inbox 1 0 0 0 0 0\nEND\n"
     expect call_as_peer("peer", lines) == "WANT {id_of(body)}\nEND\n"
-    expect listen("peer", "MORE\nBODY 5\n", 40s) == ""
-    expect listen("peer", "MO", 1s) == "MORE\n"
-    expect listen("peer", "R", 4m) == ""
-    expect listen("peer", "E\n", 1s).starts_with("END\nBATCH ")
+    expect say("peer", "MORE\nBODY 5\n", 40s) == ""
+    expect say("peer", "MO", 1s) == "MORE\n"
+    expect say("peer", "R", 4m) == ""
+    expect say("peer", "E\n", 1s).starts_with("END\nBATCH ")
     expect send("ann", "FETCH inbox 1\n") == "OK 5\n{body}"
   })
 }
@@ -625,9 +571,9 @@ test "a shutdown doesn't wait for a caller that has had its answer to hang up" {
 
 test "a slow delivery is accepted, as long as it's never silent for a minute" {
   with_server(() => {
-    _ = send_raw("ann", "LOGIN {mail_token}\nDELIVER inbox 3\n")
+    _ = say("ann", "LOGIN {mail_token}\nDELIVER inbox 3\n")
     for byte in ["o", "w"] { expect not write_bytes("ann", byte, 55s).is_closed() }
-    expect send_raw("ann", "l") == "OK inbox 1 {id_of("owl")}\n"
+    expect say("ann", "l") == "OK inbox 1 {id_of("owl")}\n"
   })
 }
 
@@ -648,14 +594,14 @@ test "a caller without the right proof is denied, and nothing that it sends is a
   with_server(() => {
     _ = deliver("ann", "inbox", "owls")
     exchange = "EXCHANGE south a-nonce\n"
-    challenge = send_raw("stranger", exchange)
+    challenge = say("stranger", exchange)
     attempt: Text = each(
       "",
       "PROOF\n",
       "PROOF {"00".repeat(each(1, 32, 1_000))}\n",
       "PROOF {peer_token}\n",
       proof_line("answerer", exchange, challenge),
-      proof_line("caller", exchange, send_raw("other", exchange)),
+      proof_line("caller", exchange, say("other", exchange)),
     )
     batch = "BATCH south 0 2\nDELETED {id_of("owls")}\nEND\n"
     reply = write_bytes("stranger", attempt + batch, 1s)
@@ -670,7 +616,7 @@ test "a peer's call is answered with the steps, the changes and the bodies that 
     _ = deliver("ann", "inbox", "eels")
     expect offer_owls("peer") == "WANT {owls}\nEND\n"
 
-    answer = send_raw("peer", "BODY 4\nowls")
+    answer = say("peer", "BODY 4\nowls")
     run = answer.lines()[3].words().list()[1]
     expect answer == """
       RENUMBER answerer {eels} inbox 1 2
@@ -683,7 +629,7 @@ test "a peer's call is answered with the steps, the changes and the bodies that 
       END
 
       """
-    expect send_raw("peer", "WANT {eels}\nEND\n") == "BODY 4\neels"
+    expect say("peer", "WANT {eels}\nEND\n") == "BODY 4\neels"
     expect send("ann", "LIST inbox\nFETCH inbox 1\nFETCH inbox 3\n")
       == "OK 2\n2 {eels}\n3 {owls} seen\nERR missing\nOK 4\nowls"
 
@@ -705,9 +651,9 @@ test "the answer undoes a removal of a folder that has mail here" {
 test "a body that isn't the message's, or is cut short, merges nothing" {
   with_server(() => {
     _ = offer_owls("liar")
-    expect send_raw("liar", "BODY 4\nbees") == "ERR bad\n"
+    expect say("liar", "BODY 4\nbees") == "ERR bad\n"
     _ = offer_owls("dropped")
-    _ = send_raw("dropped", "BODY 4\now")
+    _ = say("dropped", "BODY 4\now")
     close("dropped")
     expect send("ann", "FOLDERS\n") == "OK 0\n"
   })
@@ -717,9 +663,9 @@ test "mail that either office deletes during an exchange stays deleted" {
   with_server(() => {
     _ = deliver("ann", "yes", "eels")
     _ = offer_owls("peer")
-    expect send_raw("peer", "GONE\n").contains("DELETED {id_of("owls")}\n")
+    expect say("peer", "GONE\n").contains("DELETED {id_of("owls")}\n")
     expect send("ann", "DELETE yes 1\n") == "OK\n"
-    expect send_raw("peer", "WANT {id_of("eels")}\nEND\n") == "GONE\n"
+    expect say("peer", "WANT {id_of("eels")}\nEND\n") == "GONE\n"
     expect deliver("ann", "inbox", "owls") == "ERR deleted\n"
   })
 }
@@ -743,7 +689,7 @@ test "a call that's out of order, or builds on an unknown exchange, is refused" 
 
     expect send("ann", "FOLDERS\n") == "OK 0\n"
     _ = call_as_peer("peer", "BATCH south 0 1\nEND\n")
-    expect send_raw("peer", "WANT {id_of("owls")}\nEND\n") == "ERR bad\n"
+    expect say("peer", "WANT {id_of("owls")}\nEND\n") == "ERR bad\n"
   })
 }
 
@@ -751,7 +697,7 @@ test "a peer can't ask for one body twice" {
   with_server(() => {
     _ = deliver("ann", "inbox", "owls")
     _ = call_as_peer("peer", "BATCH south 0 1\nEND\n")
-    expect send_raw("peer", "WANT {id_of("owls")}\n".repeat(2) + "END\n") == "ERR bad\n"
+    expect say("peer", "WANT {id_of("owls")}\n".repeat(2) + "END\n") == "ERR bad\n"
   })
 }
 
@@ -765,7 +711,7 @@ test "an office with no peer has nobody to call" {
 fn with_caller(scene: fn(Text)) {
   with_server(["--peer", "127.0.0.1:7002"], () => {
     listen_at("peer", 7002)
-    scene(listen("peer", "", 1m))
+    scene(say("peer", "", 1m))
   })
 }
 
@@ -773,27 +719,27 @@ const south_challenge = "CHALLENGE south a-nonce\n"
 
 test "a caller gives a silent peer five minutes to merge, and then hangs up" {
   with_caller(exchange => {
-    expect send_raw("peer", south_challenge) == proof_line("caller", exchange, south_challenge)
-    expect send_raw("peer", proof_line("answerer", exchange, south_challenge)).starts_with("BATCH ")
+    expect say("peer", south_challenge) == proof_line("caller", exchange, south_challenge)
+    expect say("peer", proof_line("answerer", exchange, south_challenge)).starts_with("BATCH ")
     expect_closed_after("peer", 5m)
   })
 }
 
 test "the next SYNC waits behind a call whose answerer has gone silent" {
   with_caller(exchange => {
-    _ = send_raw("peer", south_challenge)
-    _ = send_raw("peer", proof_line("answerer", exchange, south_challenge))
+    _ = say("peer", south_challenge)
+    _ = say("peer", proof_line("answerer", exchange, south_challenge))
     wait(1m)
     listen_at("next call", 7002)
-    expect send_raw("ann", "LOGIN {mail_token}\nSYNC\n") == "OK\n"
-    expect listen("next call", "", 4m - 2s) == ""
-    expect listen("next call", "", 4s).starts_with("EXCHANGE ")
+    expect say("ann", "LOGIN {mail_token}\nSYNC\n") == "OK\n"
+    expect say("next call", "", 4m - 2s) == ""
+    expect say("next call", "", 4s).starts_with("EXCHANGE ")
   })
 }
 
 test "a caller hangs up on an answerer without the right proof, even one that echoes its own" {
   with_caller(exchange => {
-    own_proof = send_raw("peer", south_challenge)
+    own_proof = say("peer", south_challenge)
     attempt: Text = each(own_proof, "OK\n", "PROOF 00\n", "ERR stale\n", south_challenge)
     reply = write_bytes("peer", attempt, 1s)
     expect reply.bytes().is_empty() and reply.is_closed()

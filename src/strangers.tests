@@ -1,15 +1,11 @@
 // Someone without the token answers at --peer, or calls. These tests run the real main, and don't
 // depend on how the offices greet each other.
-import server/scenarios { checkpoint, close, connect_to, listen_at, main_host, wait, write_bytes }
+import server/scenarios { checkpoint, close, connect_to, listen_at, main_host, wait }
+import ./clients { say }
 import ./mail { id_of }
 import ./servers { mail_token, peer_token, start_office, with_server }
 
 with scenarios
-
-// Sends text on the named connection, and returns what comes back.
-fn say(connection: Str, text: Str) -> Text {
-  write_bytes(connection, text, 1s).bytes().utf8_lossy()
-}
 
 // Runs an office that has "owls" as inbox 1, and a mail program that's logged in to it as "ann".
 fn with_north(scene: fn()) {

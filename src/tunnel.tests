@@ -1,9 +1,9 @@
 // Two real servers exchange through a simulated tunnel that's slow, and holds a lot in transit.
 import net
 import tasks
-import server/listener
 import server/scenarios { TestHost, host, wait }
-import ./servers { mail_token, start_office, with_machines }
+import ./clients { ask, delivery }
+import ./servers { start_office, with_machines }
 
 with scenarios
 
@@ -70,7 +70,7 @@ fn Tunnel.sync(self, north: TestHost) -> (Text, Duration?) {
   tasks.all(
     () => {
       _ = tasks.sleep(tick)
-      Text(ask(north, "SYNC\n").lines()[0])
+      Text(ask(north, "SYNC", patience: 24h).lines()[0])
     },
     () => host("tunnel")
       .run_function(
@@ -84,22 +84,6 @@ fn Tunnel.sync(self, north: TestHost) -> (Text, Duration?) {
   )
 }
 
-fn ask(office: TestHost, requests: Str) -> Text {
-  office.run_function(() => converse(requests) catch _ { "no reply" })
-}
-
-fn converse(requests: Str) -> Text {
-  socket = net.connect("127.0.0.1", 8090)
-  var connection = listener.wrap_outgoing(socket.id(), 24h), reply: Text = ""
-  connection.send_while_reading("LOGIN {mail_token}\n{requests}BYE\n", 1 << 20)
-  _ = connection.read_line(100)
-  loop {
-    line = connection.read_line(1_000).utf8_lossy()
-    if line == "ERR bad" { return reply }
-    reply.add("{line}\n")
-  }
-}
-
 // Each office has 100 KB of entries, and a body of that size, that the other lacks.
 fn with_much_to_exchange(scene: fn(TestHost, TestHost)) {
   with_machines((north, south) => {
@@ -108,9 +92,7 @@ fn with_much_to_exchange(scene: fn(TestHost, TestHost)) {
     wait(20s)
     for (office, letter) in [(north, "n"), (south, "s")] {
       bodies = List.filled_by(170, i => Text("{letter}{i}")) + [letter.repeat(100_000)]
-      requests = bodies.map(
-        body => Text("DELIVER {letter.repeat(250)}{body.first_bytes(5)} {body.size}\n{body}")
-      )
+      requests = bodies.map(body => delivery(letter.repeat(250) + body.first_bytes(5), body))
       expect ask(office, requests.join("")).count("OK ") == bodies.size
     }
 
@@ -119,8 +101,8 @@ fn with_much_to_exchange(scene: fn(TestHost, TestHost)) {
 }
 
 fn expect_agreement(north: TestHost, south: TestHost) {
-  folders = ask(north, "FOLDERS\n")
-  expect folders.count(" 1 2\n") == 342 and ask(south, "FOLDERS\n") == folders
+  folders = ask(north, "FOLDERS")
+  expect folders.count(" 1 2\n") == 342 and ask(south, "FOLDERS") == folders
 }
 
 test "a slow line only makes an exchange take longer, however much it holds in transit" {

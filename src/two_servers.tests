@@ -1,36 +1,11 @@
 // These tests run two real servers on simulated machines, each with the other as its peer.
-import net
 import tasks
-import server/listener
-import server/scenarios {
-  TestHost, heal_network, host, main_host, partition, run_command, start, wait,
-}
+import server/scenarios { TestHost, heal_network, partition, run_command, start, wait }
+import ./clients { ask, changes, deliver_at, message }
 import ./mail { id_of }
-import ./servers { mail_token, start_north, with_offices, with_one_caller }
+import ./servers { start_north, with_offices, with_one_caller }
 
 with scenarios
-
-// Sends one request from a mail program in that office. The reply is empty if none came.
-fn ask(office: TestHost, request: Str) -> Text {
-  office.run_function(() => converse(request) catch _ { "" })
-}
-
-fn converse(request: Str) -> Text {
-  socket = tasks.limit_waits(5s, () => net.connect("127.0.0.1", 8090))
-  var connection = listener.wrap_outgoing(socket.id(), 1m)
-  connection.send("LOGIN {mail_token}\n{request}\nBYE\n")  // The bad line marks the reply's end.
-  var reply: Text = ""
-  _ = connection.read_line(100)
-  loop {
-    line = connection.read_line(1_000).utf8_lossy()
-    if line.ends_with("ERR bad") { return reply + line.trim_suffix("ERR bad") }
-    reply.add("{line}\n")
-  }
-}
-
-fn deliver(office: TestHost, body: Str, folder: Str = "inbox") -> Text {
-  ask(office, "DELIVER {folder} {body.size}\n{body}")
-}
 
 // Returns the inbox as lines such as "3 owls seen".
 fn inbox(office: TestHost) -> List<Text> {
@@ -45,8 +20,8 @@ fn inbox(office: TestHost) -> List<Text> {
 test "offices that were apart agree after one call, and a second changes nothing" {
   with_offices(scene: (north, south) => {
     partition([south])
-    expect deliver(north, "owls").starts_with("OK inbox 1 ")
-    expect deliver(south, "eels").starts_with("OK inbox 1 ")
+    expect deliver_at(north, "inbox", "owls").starts_with("OK inbox 1 ")
+    expect deliver_at(south, "inbox", "eels").starts_with("OK inbox 1 ")
     expect ask(south, "FLAG inbox 1 seen") == "OK\n"
     expect ask(north, "SYNC") == "ERR peer\n"
 
@@ -65,7 +40,7 @@ test "offices that were apart agree after one call, and a second changes nothing
 
 test "SYNC reports a step for a number that only the other office changed" {
   with_offices(scene: (north, south) => {
-    _ = deliver(north, "owls")
+    _ = deliver_at(north, "inbox", "owls")
     expect ask(north, "SYNC") == "OK 0\n"
     expect ask(south, "MOVE inbox 1 yes\nMOVE yes 1 inbox") == "OK yes 1\nOK inbox 2\n"
     expect ask(north, "SYNC") == "OK 1\nRENUMBER caller {id_of("owls")} inbox 1 2\n"
@@ -75,9 +50,9 @@ test "SYNC reports a step for a number that only the other office changed" {
 
 test "an exchange works after either office has lost power, and renumbers nothing" {
   with_offices(scene: (north, south) => {
-    _ = deliver(north, "owls")
+    _ = deliver_at(north, "inbox", "owls")
     expect ask(north, "SYNC") == "OK 0\n"
-    _ = deliver(south, "eels")
+    _ = deliver_at(south, "inbox", "eels")
 
     restarted = if each(true, false) { north } else { south }
     restarted.power_loss()
@@ -91,7 +66,7 @@ test "an exchange works after either office has lost power, and renumbers nothin
 test "offices call each other by themselves, and carry on after an outage" {
   with_offices(pause: 30s, scene: (north, south) => {
     partition([south])
-    _ = deliver(north, "owls")
+    _ = deliver_at(north, "inbox", "owls")
     wait(2m)
     expect inbox(south) == []
     heal_network()
@@ -102,7 +77,7 @@ test "offices call each other by themselves, and carry on after an outage" {
 
 test "offices with different tokens exchange nothing" {
   with_offices(south_token: "a-token-for-another-paper", scene: (north, south) => {
-    _ = deliver(north, "owls")
+    _ = deliver_at(north, "inbox", "owls")
     for office in [north, south] { expect ask(office, "SYNC") == "ERR peer\n" }
     expect inbox(south) == []
   })
@@ -123,14 +98,14 @@ fn expect_agreement(north: TestHost, south: TestHost, bodies: [Str], replies: [T
 
 test "both offices call at once, while mail arrives at both" {
   with_offices(scene: (north, south) => {
-    early: List<Text> = [deliver(north, "ants"), deliver(south, "bees")]
+    early: List<Text> = [deliver_at(north, "inbox", "ants"), deliver_at(south, "inbox", "bees")]
     (_, late) = simulate(
       only: [],
       () => tasks.all(
         () => tasks.map([north, south], office => ask(office, "SYNC")),
         () => tasks.map(
           [(north, "cats"), (south, "dogs")],
-          ((office, body)) => deliver(office, body),
+          ((office, body)) => deliver_at(office, "inbox", body),
         ),
       ),
     )
@@ -141,7 +116,7 @@ test "both offices call at once, while mail arrives at both" {
 test "whatever fails during an exchange, the next one brings agreement and no mail is lost" {
   set_time_limit(120s)
   with_offices(scene: (north, south) => {
-    replies = [deliver(north, "ants"), deliver(south, "bees")]
+    replies = [deliver_at(north, "inbox", "ants"), deliver_at(south, "inbox", "bees")]
     reply = simulate(() => ask(north, "SYNC"))
 
     // If south lost power as it merged, the call waits out its five minutes, and holds up the next.
@@ -152,7 +127,7 @@ test "whatever fails during an exchange, the next one brings agreement and no ma
 
 test "one office's calls take turns, so only the first has anything to renumber" {
   with_offices(scene: (north, south) => {
-    _ = [deliver(north, "ants"), deliver(south, "bees")]
+    _ = [deliver_at(north, "inbox", "ants"), deliver_at(south, "inbox", "bees")]
     replies = simulate(only: [], () => tasks.map_index(3, _ => ask(north, "SYNC")))
     expect replies.map(reply => Text(reply.lines()[0])).sorted() == ["OK 0", "OK 0", "OK 2"]
   })
@@ -175,19 +150,19 @@ fn restore(office: TestHost, backup: Files) {
 test "an office that's restored with --numbers-from gives no number to different mail" {
   set_time_limit(120s)
   with_one_caller((north, south) => {
-    _ = deliver(north, "old")
+    _ = deliver_at(north, "inbox", "old")
     expect ask(north, "SYNC") == "OK 0\n"
     backup = files_at(north)
 
     partition([south])
-    expect deliver(north, "owls").starts_with("OK inbox 2 ")
-    expect deliver(north, "moths", "yes").starts_with("OK yes 1 ")
-    expect deliver(south, "bats").starts_with("OK inbox 2 ")
+    expect deliver_at(north, "inbox", "owls").starts_with("OK inbox 2 ")
+    expect deliver_at(north, "yes", "moths").starts_with("OK yes 1 ")
+    expect deliver_at(south, "inbox", "bats").starts_with("OK inbox 2 ")
     restore(north, backup)
     start_north(["--numbers-from", "1000"])
     expect ask(north, "FOLDERS\nFETCH inbox 1") == "OK 1\ninbox 1 1000\nOK 3\nold"
-    expect deliver(north, "eels").starts_with("OK inbox 1000 ")
-    expect deliver(north, "newts", "yes").starts_with("OK yes 1000 ")
+    expect deliver_at(north, "inbox", "eels").starts_with("OK inbox 1000 ")
+    expect deliver_at(north, "yes", "newts").starts_with("OK yes 1000 ")
 
     heal_network()
     expect ask(north, "SYNC") == "OK 1\nRENUMBER answerer {id_of("bats")} inbox 2 1001\n"
@@ -204,7 +179,7 @@ test "an office that's restored with --numbers-from gives no number to different
     start_north([])
     expect ask(north, "MOVE inbox 1 maybe") == "OK maybe 1000\n"
     start_north(["--numbers-from", "5"])
-    expect deliver(north, "voles", "later").starts_with("OK later 1000 ")
+    expect deliver_at(north, "later", "voles").starts_with("OK later 1000 ")
 
     north.kill()
     before = files_at(north)
@@ -214,7 +189,7 @@ test "an office that's restored with --numbers-from gives no number to different
     }
 
     start_north([])
-    expect deliver(north, "wrens").starts_with("OK inbox 1002 ")
+    expect deliver_at(north, "inbox", "wrens").starts_with("OK inbox 1002 ")
   })
 }
 
@@ -224,46 +199,33 @@ test "--numbers-from is saved before anyone is served, even with nothing else to
     start(["--listen", "0.0.0.0:8090", "--numbers-from", "1000000000000"])
     north.power_loss()
     start_north([])
-    expect deliver(north, "owls").starts_with("OK inbox 1000000000000 ")
+    expect deliver_at(north, "inbox", "owls").starts_with("OK inbox 1000000000000 ")
   })
 }
 
 // ## Keeping up
 
-// Returns the reply's mark, and its lines with "owls" and the like in place of their ids.
-fn changes(office: TestHost, arguments: Str) -> (Text, List<Text>) {
-  var reply = ask(office, "CHANGES {arguments}")
-  for body in ["eels", "owls", "bats", "moths", "newts", "voles"] {
-    reply = reply.replace(id_of(body), body)
-  }
-
-  lines = reply.lines().map(line => Text(line))
-  ["OK", count, mark] = lines[0].words().list() else panic("CHANGES gave {lines[0]}")
-  expect count == "{lines.size - 1}"
-  (mark, lines[1..])
-}
-
 // Returns south's mark, once each office has taken an inbox 1 and they've exchanged.
 fn follow_a_collision(north: TestHost, south: TestHost) -> Text {
-  (a, nothing) = changes(south, "0")
+  (a, nothing) = changes("0", south)
   expect nothing == [] and ask(north, "CHANGES {a}") == "ERR stale\n"
-  expect deliver(south, "eels").starts_with("OK inbox 1 ")
+  expect deliver_at(south, "inbox", "eels").starts_with("OK inbox 1 ")
   expect ask(south, "FLAG inbox 1 seen") == "OK\n"
-  (b, first) = changes(south, a)
-  expect first == ["MESSAGE eels inbox 1 seen"]
-  expect changes(south, b).1 == [] and changes(south, a).1 == first
+  (b, first) = changes(a, south)
+  expect first == [message("eels", "inbox 1 seen")]
+  expect changes(b, south).1 == [] and changes(a, south).1 == first
 
-  expect deliver(north, "owls").starts_with("OK inbox 1 ")
+  expect deliver_at(north, "inbox", "owls").starts_with("OK inbox 1 ")
   start_north([])  // This makes a timed call.
-  (c, renumbered) = changes(south, b)
-  expect renumbered.sorted() == ["MESSAGE eels inbox 2 seen", "MESSAGE owls inbox 3"]
+  (c, renumbered) = changes(b, south)
+  expect renumbered.sorted() == [message("eels", "inbox 2 seen"), message("owls", "inbox 3")]
 
   expect ask(north, "SYNC") == "OK 0\n"
   south.kill()
   south.start()
   wait(2s)
   start_north([])
-  expect ask(north, "SYNC") == "OK 0\n" and changes(south, c).1 == []
+  expect ask(north, "SYNC") == "OK 0\n" and changes(c, south).1 == []
   c
 }
 
@@ -274,41 +236,41 @@ fn follow_requests_by_id(south: TestHost, c: Str) -> Text {
     == "OK yes 1\nOK yes 1\nOK 4\nowls"
   expect ask(south, "DELETE {eels}\nDELETE {eels}\nFETCH {eels}") == "OK\nOK\nERR deleted\n"
   expect ask(south, "DELETE {id_of("bats")}") == "ERR missing\n"
-  expect deliver(south, "bats").starts_with("OK inbox 4 ")
-  (d, lines) = changes(south, c)
-  expect lines == ["MESSAGE owls yes 1", "DELETED eels", "MESSAGE bats inbox 4"]
-  expect changes(south, "0").1 == [lines[0], lines[2]]
+  expect deliver_at(south, "inbox", "bats").starts_with("OK inbox 4 ")
+  (d, lines) = changes(c, south)
+  expect lines == [message("owls", "yes 1"), "DELETED {eels}", message("bats", "inbox 4")]
+  expect changes("0", south).1 == [lines[0], lines[2]]
   d
 }
 
 fn follow_by_waiting(north: TestHost, south: TestHost, d: Str) -> Text {
   began = Clock.monotonic()
-  expect changes(south, "{d} 2").1 == [] and 2s <= Clock.monotonic() - began < 3s
+  expect changes("{d} 2", south).1 == [] and 2s <= Clock.monotonic() - began < 3s
   (((e, lines), woken), synced) = tasks.all(
-    () => (changes(south, "{d} 60"), Clock.monotonic()),
+    () => (changes("{d} 60", south), Clock.monotonic()),
     () => {
       _ = tasks.sleep(10s)
       expect ask(north, "FLAG {id_of("owls")} flagged\nSYNC").starts_with("OK\nOK ")
       Clock.monotonic()
     },
   )
-  expect lines == ["MESSAGE owls yes 1 flagged"] and woken - synced < 1s
+  expect lines == [message("owls", "yes 1 flagged")] and woken - synced < 1s
   e
 }
 
 fn follow_a_restore(north: TestHost, south: TestHost, e: Str) {
   backup = files_at(south)
-  expect deliver(south, "moths").starts_with("OK inbox 5 ")
-  (f, lost) = changes(south, e)
-  expect lost == ["MESSAGE moths inbox 5"]
+  expect deliver_at(south, "inbox", "moths").starts_with("OK inbox 5 ")
+  (f, lost) = changes(e, south)
+  expect lost == [message("moths", "inbox 5")]
 
   restore(south, backup)
   south.start()
   wait(2s)
-  for body in ["newts", "voles"] { _ = deliver(south, body, "later") }
+  for body in ["newts", "voles"] { _ = deliver_at(south, "later", body) }
   expect ask(south, "CHANGES {f}\nCHANGES nonsense\nCHANGES {e}")
     .starts_with("ERR stale\nERR stale\nOK 2 ")
-  expect changes(south, e).1 == ["MESSAGE newts later 1", "MESSAGE voles later 2"]
+  expect changes(e, south).1 == [message("newts", "later 1"), message("voles", "later 2")]
   expect ask(north, "CHANGES {e}") == "ERR stale\n"
 }
 
@@ -330,7 +292,7 @@ fn expect_folders(offices: [TestHost], reply: Str) {
 
 test "a folder that's removed before the first exchange is never shown at the other office" {
   with_one_caller((north, south) => {
-    _ = deliver(south, "owls")
+    _ = deliver_at(south, "inbox", "owls")
     expect ask(south, "MOVE inbox 1 acepted\nMOVE acepted 1 accepted\nREMOVE acepted")
       == "OK acepted 1\nOK accepted 1\nOK\n"
     expect ask(north, "SYNC") == "OK 0\n"
@@ -341,16 +303,16 @@ test "a folder that's removed before the first exchange is never shown at the ot
 test "either office or both may remove a folder while they're apart" {
   with_offices(scene: (north, south) => {
     for (body, folder) in [("eels", "spring"), ("bats", "summer"), ("moths", "autumn")] {
-      expect deliver(north, body, folder).starts_with("OK {folder} 1 ")
+      expect deliver_at(north, folder, body).starts_with("OK {folder} 1 ")
       expect ask(north, "DELETE {folder} 1") == "OK\n"
     }
 
-    expect deliver(north, "newts").starts_with("OK inbox 1 ")
+    expect deliver_at(north, "inbox", "newts").starts_with("OK inbox 1 ")
     expect ask(north, "SYNC") == "OK 0\n"
     expect_folders([north, south], "OK 4\nautumn 0 2\ninbox 1 2\nspring 0 2\nsummer 0 2\n")
 
     partition([south])
-    marks = [north, south].map(office => changes(office, "0").0)
+    marks = [north, south].map(office => changes("0", office).0)
     expect ask(north, "REMOVE spring\nREMOVE autumn") == "OK\nOK\n"
     expect ask(south, "REMOVE summer\nREMOVE autumn") == "OK\nOK\n"
     heal_network()
@@ -359,7 +321,7 @@ test "either office or both may remove a folder while they're apart" {
       expect ask(caller, "SYNC") == "OK 0\n"
       expect_folders([north, south], "OK 1\ninbox 1 2\n")
       for i, office in [north, south] {
-        expect changes(office, marks[i]).1 == []
+        expect changes(marks[i], office).1 == []
         office.kill()
         office.start()
       }
