@@ -371,7 +371,7 @@ message back before it's answered.
 - Both protocols, including the limits on silent connections, and that the peer's token only allows
   exchanges.
 - That a slow line only costs time, and that an office which loses power is given up on in five
-  minutes (src/tunnel.tests, and slow/tunnel.py at 32 KB/s with real sockets).
+  minutes (src/server_tests/tunnel.tests, and slow/tunnel.py at 32 KB/s with real sockets).
 - Recovery from crashes, power failures and partitions, and deleting mail on a full disk.
 - That every request on a damaged message gets a true reply (test/damage.py), and that the steps for
   a backup work (test/backup.py).

@@ -2,7 +2,7 @@
 import net
 import server/scenarios { HostProcess, connect_to, listen_at, main_host, start_command, wait }
 import ./clients { say }
-import ./mail { id_of }
+import ../mail { id_of }
 import ./servers { mail_token, with_server }
 
 with scenarios

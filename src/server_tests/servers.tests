@@ -1,6 +1,6 @@
 // Starts the real main on simulated machines, for the server tests.
 import server/scenarios { TestHost, host, main_host, start, wait }
-import ./main
+import ../main
 
 pub const mail_token = "a-token-for-the-desk"
 pub const peer_token = "a-token-for-the-offices"

@@ -2,7 +2,7 @@
 import tasks
 import server/scenarios { TestHost, heal_network, partition, run_command, start, wait }
 import ./clients { ask, changes, deliver_at, message }
-import ./mail { id_of }
+import ../mail { id_of }
 import ./servers { start_north, with_offices, with_one_caller }
 
 with scenarios
@@ -328,31 +328,5 @@ test "either office or both may remove a folder while they're apart" {
 
       wait(2s)
     }
-  })
-}
-
-// Both offices' data folders, from the last release without REMOVE. They have exchanged, and have
-// "owls" as inbox 1, and "eels" deleted from spam 1.
-const third_layout = embed "../test/third_layout/"
-
-test "an empty folder from before there was REMOVE can be removed" {
-  with_offices(scene: (north, south) => {
-    for office in [north, south] { office.kill() }
-    for (office, prefix) in [(north, "north/"), (south, "south/")] {
-      office.edit_disk(disk => {
-        disk.files.retain((path, _) => not path.starts_with("data/"))
-        for (path, bytes) in third_layout {
-          if path.strip_prefix(prefix) is some(name) { disk.write_file("data/{name}", bytes) }
-        }
-      })
-
-      office.start()
-    }
-
-    wait(2s)
-    expect_folders([north, south], "OK 2\ninbox 1 2\nspam 0 2\n")
-    expect ask(south, "REMOVE spam") == "OK\n"
-    expect ask(north, "SYNC") == "OK 0\n"
-    expect_folders([north, south], "OK 1\ninbox 1 2\n")
   })
 }

@@ -2,7 +2,7 @@
 // depend on how the offices greet each other.
 import server/scenarios { checkpoint, close, connect_to, listen_at, main_host, wait }
 import ./clients { say }
-import ./mail { id_of }
+import ../mail { id_of }
 import ./servers { mail_token, peer_token, start_office, with_server }
 
 with scenarios

@@ -5,7 +5,7 @@ import sha256
 import tasks
 import server/listener
 import server/scenarios { TestHost, close, main_host, write_bytes }
-import ./mail { id_of }
+import ../mail { id_of }
 import ./servers { mail_token, peer_token }
 
 // The request that delivers this body.
