@@ -2,7 +2,7 @@
 import ./entries { Flag }
 import ./mail { id_of }
 import ./marks { Mark }
-import ./offices { TestOffice, at, exchange }
+import ./offices { TestOffice, at, exchange, exchange_either_way }
 import ./rejection { Rejection }
 
 // Returns a line such as "inbox 1 owls seen" for each change, and moves the mark past them.
@@ -65,12 +65,7 @@ test "nor is what an exchange brings that a mail program can't see" {
   north.state.delete(at("inbox", 3))
   north.deliver("inbox", "bats")
   north.state.delete(at("inbox", 4))
-  _ = if each(true, false) {
-    exchange(edit north, edit south)
-  } else {
-    exchange(edit south, edit north)
-  }
-
+  exchange_either_way(edit north, edit south)
   expect south.changes(edit mark) == []
 }
 

@@ -1,7 +1,7 @@
 // Exchanges between two offices, one situation at a time.
 import ./batches { Step }
 import ./mail { Body, Folder, id_of }
-import ./offices { TestOffice, at, exchange }
+import ./offices { TestOffice, at, exchange, exchange_either_way }
 import ./rejection { Rejection }
 
 // Returns two offices that have exchanged, and both have "old" as inbox 1.
@@ -148,12 +148,7 @@ test "an office that's restored from a backup, or replaced, gets back what it lo
 
   south = TestOffice { run: "restored", state: backup }
   south.deliver("yes", "bees")
-  _ = if each(true, false) {
-    exchange(edit north, edit south)
-  } else {
-    exchange(edit south, edit north)
-  }
-
+  exchange_either_way(edit north, edit south)
   expect_both(north, south, ["inbox 1 old", "inbox 2 eels", "yes 1 bees"])
 }
 
@@ -163,12 +158,7 @@ test "one exchange lifts the other office's mail over a floor, even in folders t
   north.state.raise_floor(1_000)
   for folder in ["maybe", "spiked"] { south.deliver(folder, "for {folder}") }
   south.state.delete(at("spiked", 1))
-  _ = if each(true, false) {
-    exchange(edit north, edit south)
-  } else {
-    exchange(edit south, edit north)
-  }
-
+  exchange_either_way(edit north, edit south)
   expect_both(north, south, ["inbox 1 old", "maybe 1000 for maybe", "yes 1 owls"])
   expect north.state.list_folders() == south.state.list_folders()
 
@@ -291,12 +281,7 @@ test "the next exchange brings agreement after a late batch from before the peer
   _ = north.answer(south, south.offer())
   _ = north.accept(restored, answer)
 
-  _ = if each(true, false) {
-    exchange(edit north, edit restored)
-  } else {
-    exchange(edit restored, edit north)
-  }
-
+  exchange_either_way(edit north, edit restored)
   expect_both(north, restored, ["inbox 1 old", "inbox 2 eels"])
 }
 
@@ -331,14 +316,8 @@ fn folders_at(office: TestOffice) -> List<Text> {
 
 // Checks the folders after an exchange that either office begins, and after a second.
 fn expect_folders(edit north: TestOffice, edit south: TestOffice, lines: List<Text>) {
-  north_calls = each(true, false)
   for _ in 0..2 {
-    _ = if north_calls {
-      exchange(edit north, edit south)
-    } else {
-      exchange(edit south, edit north)
-    }
-
+    exchange_either_way(edit north, edit south)
     expect folders_at(north) == lines and folders_at(south) == lines
   }
 }

@@ -59,6 +59,15 @@ pub fn exchange(edit caller: TestOffice, edit answerer: TestOffice) -> Exchanged
   Exchanged { offer, answer, steps }
 }
 
+// The test runs once with each office as the caller.
+pub fn exchange_either_way(edit one: TestOffice, edit other: TestOffice) {
+  _ = if each(true, false) {
+    exchange(edit one, edit other)
+  } else {
+    exchange(edit other, edit one)
+  }
+}
+
 // Returns a line such as "inbox 1 owls seen" for each message, as a mail program would find it.
 pub fn TestOffice.view(self) -> List<Text> {
   var lines = List<Text>()
