@@ -1,7 +1,7 @@
 // A mail program asks one office what has changed.
 import tasks
 import server/scenarios {
-  kill, main_host, send_sigterm, set_disk_fault, start, wait, write_bytes, write_bytes_until,
+  close, kill, main_host, send_sigterm, set_disk_fault, start, wait, write_bytes, write_bytes_until,
 }
 import ./clients {
   call_as_peer, changes, deliver, delivery, expect_closed_after, message, say, send,
@@ -44,6 +44,22 @@ test "a word that isn't a mark is stale, and the connection stays open" {
     expect write_bytes("ann", concat(["CHANGES ", [0xff], "\n"]), 1s).bytes() == "ERR stale\n"
     expect write_bytes("ann", concat(["LIST ", [0xff], "\n"]), 1s).bytes() == "ERR bad\n"
     expect send("bo", "CHANGES\n") == "ERR bad\n"
+  })
+}
+
+test "a mark works with any mail token, and after a token has been taken away" {
+  with_server(() => {
+    night_token = "a-token-for-the-night"
+    start(["MAIL_TOKENS=desk:{mail_token},night:{night_token}"])
+    _ = deliver("desk", "inbox", "owls")
+    (mark, seen) = (changes("0").0, message("owls", "inbox 1 seen"))
+    expect say("night", "LOGIN {night_token}\nFLAG inbox 1 seen\n") == "OK\nOK\n"
+    expect say("night", "CHANGES {mark}\n") == "OK 1 {changes(mark).0}\n{seen}\n"
+    close("night")
+
+    start(["MAIL_TOKENS=desk:{mail_token}"])
+    expect say("night", "LOGIN {night_token}\n") == "ERR denied\n"
+    expect changes(mark).1 == [seen]
   })
 }
 

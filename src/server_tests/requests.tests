@@ -29,16 +29,6 @@ test "mail that's delivered twice is one message" {
   })
 }
 
-test "a bad line closes the connection, so a message's bytes never run as commands" {
-  with_server(() => {
-    line = each("HELLO", "FETCH inbox 0", "DELIVER inbox 26214401", "DELIVER in box 1")
-    reply = write_bytes("ann", "LOGIN {mail_token}\n{line}\nDELIVER inbox 1\nx", 1s)
-    expect reply.bytes() == "OK\nERR bad\n"
-    expect reply.is_closed()
-    expect send("bo", "FETCH inbox 1\n") == "ERR missing\n"
-  })
-}
-
 test "deliveries at the same time get different numbers" {
   with_server(() => {
     replies = simulate(only: [], () => tasks.map_index(3, i => deliver("c{i}", "inbox", "{i}")))
@@ -103,6 +93,53 @@ test "when two editors move one message at once, one of them is told that it has
     _ = deliver("ann", "inbox", "owls")
     replies = simulate(only: [], () => tasks.map_index(2, i => send("c{i}", "MOVE inbox 1 yes\n")))
     expect replies.sorted() == ["ERR missing\n", "OK yes 1\n"]
+  })
+}
+
+// ## Reading a line
+
+test "a bad line closes the connection, so a message's bytes never run as commands" {
+  with_server(() => {
+    line = each("HELLO", "FETCH inbox 0", "DELIVER inbox 26214401", "DELIVER in box 1")
+    reply = write_bytes("ann", "LOGIN {mail_token}\n{line}\nDELIVER inbox 1\nx", 1s)
+    expect reply.bytes() == "OK\nERR bad\n"
+    expect reply.is_closed()
+    expect send("bo", "FETCH inbox 1\n") == "ERR missing\n"
+  })
+}
+
+test "a request may end with CR LF, and its reply ends with LF alone" {
+  with_server(() => {
+    expect say("ann", "LOGIN {mail_token}\r\n") == "OK\n"
+    expect say("ann", "DELIVER inbox 4\r\nowls") == "OK inbox 1 {id_of("owls")}\n"
+    expect say("ann", "FETCH inbox 1\r\n") == "OK 4\nowls"
+  })
+}
+
+test "a newline after a message is a bad line, and so is a request in lower case" {
+  with_server(() => {
+    expect say("ann", "LOGIN {mail_token}\n") == "OK\n"
+    reply = write_bytes("ann", "DELIVER inbox 4\neels\nFOLDERS\n", 1s)
+    expect reply.bytes() == "OK inbox 1 {id_of("eels")}\nERR bad\n" and reply.is_closed()
+    expect send("bo", "FETCH inbox 1\nfolders\n") == "OK 4\neelsERR bad\n"
+  })
+}
+
+test "a line may have 1,024 bytes before its newline" {
+  with_server(() => {
+    expect say("ann", "LOGIN {mail_token}\n") == "OK\n"
+    expect say("ann", "CHANGES {"x".repeat(1_016)}\n") == "ERR stale\n"
+    expect say("ann", "FOLDERS\n") == "OK 0\n"
+    reply = write_bytes("ann", "CHANGES {"x".repeat(1_017)}\n", 1s)
+    expect reply.bytes() == "ERR bad\n" and reply.is_closed()
+  })
+}
+
+test "a folder's name is measured in bytes" {
+  with_server(() => {
+    longest: Text = "{"é".repeat(127)}x"
+    expect deliver("ann", longest, "owls") == "OK {longest} 1 {id_of("owls")}\n"
+    expect deliver("ann", "é".repeat(128), "owls") == "ERR bad\n"
   })
 }
 

@@ -2,7 +2,8 @@
 import net
 import tasks
 import server/scenarios { TestHost, host, wait }
-import ./clients { ask, delivery }
+import ./clients { ask, deliver_at, delivery }
+import ../mail { id_of }
 import ./servers { start_office, with_machines }
 
 with scenarios
@@ -84,12 +85,19 @@ fn Tunnel.sync(self, north: TestHost) -> (Text, Duration?) {
   )
 }
 
-// Each office has 100 KB of entries, and a body of that size, that the other lacks.
-fn with_much_to_exchange(scene: fn(TestHost, TestHost)) {
+// Runs two offices, of which north calls south through the tunnel.
+fn with_tunnel(scene: fn(TestHost, TestHost)) {
   with_machines((north, south) => {
     start_office(north, "--listen 0.0.0.0:8090 --peer {host("tunnel").address()}:8090 --pause 24h")
     start_office(south, "--listen 0.0.0.0:8090")
     wait(20s)
+    scene(north, south)
+  })
+}
+
+// Each office has 100 KB of entries, and a body of that size, that the other lacks.
+fn with_much_to_exchange(scene: fn(TestHost, TestHost)) {
+  with_tunnel((north, south) => {
     for (office, letter) in [(north, "n"), (south, "s")] {
       bodies = List.filled_by(170, i => Text("{letter}{i}")) + [letter.repeat(100_000)]
       requests = bodies.map(body => delivery(letter.repeat(250) + body.first_bytes(5), body))
@@ -126,5 +134,23 @@ test "whenever an office loses power, the other gives up five minutes after its 
 
     expect Tunnel { bytes_per_tick: 1 << 20, capacity: 1 << 20 }.sync(north).0 == "OK 0"
     expect_agreement(north, south)
+  })
+}
+
+test "a SYNC behind a long call gets ERR busy after five minutes, and its connection carries on" {
+  with_tunnel((north, south) => {
+    body = "owls".repeat(100_000)
+    expect deliver_at(north, "inbox", body) == "OK inbox 1 {id_of(body)}\n"
+    tunnel = Tunnel { bytes_per_tick: 1_000, capacity: 1_000 }
+    tasks.all(
+      () => { expect tunnel.sync(north).0 == "OK 0" },
+      () => {
+        _ = tasks.sleep(tick + 10s)
+        asked = Clock.monotonic()
+        expect ask(north, "SYNC\nFOLDERS", patience: 24h) == "ERR busy\nOK 1\ninbox 1 2\n"
+        expect 5m <= Clock.monotonic() - asked < 5m + 1s
+      },
+    )
+    expect ask(south, "LIST inbox") == "OK 1\n1 {id_of(body)}\n"
   })
 }

@@ -48,6 +48,21 @@ test "SYNC reports a step for a number that only the other office changed" {
   })
 }
 
+test "names sort by their bytes, both in a tie between moves and in FOLDERS" {
+  with_offices(scene: (north, south) => {
+    _ = deliver_at(north, "inbox", "owls")
+    expect ask(north, "SYNC") == "OK 0\n"
+    expect ask(north, "MOVE inbox 1 Yes\nFLAG Yes 1 seen") == "OK Yes 1\nOK\n"
+    expect ask(south, "MOVE inbox 1 no") == "OK no 1\n"
+
+    expect ask(each(north, south), "SYNC") == "OK 0\n"
+    for office in [north, south] {
+      expect ask(office, "LIST no") == "OK 1\n1 {id_of("owls")} seen\n"
+      expect ask(office, "FOLDERS") == "OK 3\nYes 0 2\ninbox 0 2\nno 1 2\n"
+    }
+  })
+}
+
 test "an exchange works after either office has lost power, and renumbers nothing" {
   with_offices(scene: (north, south) => {
     _ = deliver_at(north, "inbox", "owls")
