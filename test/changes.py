@@ -4,7 +4,9 @@ import os
 import time
 from concurrent.futures import ThreadPoolExecutor
 
-from offices import MAX_MESSAGE_SIZE, PORT, Office, id_of, timed
+from offices import (
+    MAX_MESSAGE_SIZE, PORT, Office, deleted_lines, encode_bodies, id_of, mail_lines, timed,
+)
 
 QUOTA = 250_000
 
@@ -69,11 +71,8 @@ def check_cut_exchange(office):
 
     def call():
         peer = office.call_as_peer()
-        lines = ["BATCH script 0 5", "FOLDER inbox 4", f"DELETED {id_of(b'owls')}"]
-        lines += [f"MESSAGE {id} inbox {2 + i} 0 0 0 0 0" for i, id in enumerate(bodies)]
-        peer.socket.sendall("\n".join(lines + ["END\n"]).encode())
-        wanted = [bodies[line.split()[1]] for line in peer.until_end()]
-        return peer, b"".join(b"BODY %d\n%s" % (len(body), body) for body in wanted)
+        peer.offer(mail_lines("inbox", bodies.values(), first=2) + deleted_lines([id_of(b"owls")]))
+        return peer, encode_bodies(peer.read_wanted(bodies.values()))
 
     peer, rest = call()
     peer.socket.sendall(rest[:-1000])

@@ -5,7 +5,7 @@ import itertools
 import random
 import shutil
 
-from offices import PORT, Office, id_of, timed
+from offices import PORT, Office, deleted_lines, encode_bodies, id_of, mail_lines, timed
 
 OWLS = f"OK inbox 121 {id_of(b'owls')}"
 
@@ -58,13 +58,11 @@ def check_one_message(north, south):
 
 def stage(office, bodies):
     """Has the office save these bodies in an exchange that's cut off, so it shows none of them."""
-    ids = [id_of(body) for body in bodies] + [id_of(b"never sent")]
-    lines = ["BATCH script 0 1", f"FOLDER cut {len(ids) + 1}"]
-    lines += [f"MESSAGE {id} cut {i + 1} 0 0 0 0 0" for i, id in enumerate(ids)]
     peer = office.call_as_peer()
-    peer.socket.sendall("\n".join(lines + ["END\n"]).encode())
-    assert peer.until_end() == [f"WANT {id}" for id in ids]
-    peer.socket.sendall(b"".join(b"BODY %d\n%s" % (len(body), body) for body in bodies))
+    offered = bodies + [b"never sent"]
+    peer.offer(mail_lines("cut", offered))
+    assert peer.read_wanted(offered) == offered
+    peer.socket.sendall(encode_bodies(bodies))
     assert peer.ask("END") == "ERR bad"
 
 
@@ -125,7 +123,8 @@ def check_any_request(north, south):
     # A peer that deletes one is told why it's refused.
     for body in damaged:
         peer = south.call_as_peer()
-        assert peer.ask(f"BATCH script 0 1\nDELETED {id_of(body)}\nEND") == "ERR down"
+        peer.offer(deleted_lines([id_of(body)]))
+        assert peer.line() == "ERR down"
         assert peer.input.read() == b""
 
     # An office that meets damage in its own call carries on too.

@@ -2,7 +2,7 @@
 """Removes folders at built servers, at sizes that a simulation can't show."""
 import time
 
-from offices import PORT, Office, id_of, timed
+from offices import PORT, Office, empty_folder_lines, id_of, longest_names, timed
 
 MAX_FOLDERS = 10_000
 QUOTA = 250_000
@@ -46,14 +46,9 @@ def check_fullest_folder(south):
 
 def check_many_removed(south):
     """Ten times the quota have been removed, and they have the longest names."""
-    names = [f"{i:0255}" for i in range(10 * MAX_FOLDERS)]
+    names = longest_names(10 * MAX_FOLDERS)
     south.start()
-    peer = south.call_as_peer()
-    lines = ["BATCH script 0 1"] + [f"FOLDER {name} 2" for name in names]
-    lines += [f"REMOVAL {name} {'0' * 32} 1" for name in names[1:]]
-    assert peer.ask("\n".join(lines + ["END"])) == "END" and peer.until_end() == []
-    peer.until_end()
-    peer.socket.sendall(b"END\n")
+    south.take_batch(empty_folder_lines(names, removed=names[1:]))
     assert south.log_in().ask(f"REMOVE {names[0]}") == "OK"
 
     with Office("north", PORT + 1) as north:

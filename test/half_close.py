@@ -6,7 +6,7 @@ import socket
 import time
 from concurrent.futures import ThreadPoolExecutor
 
-from offices import MAX_MESSAGE_SIZE, PORT, Office, id_of, timed
+from offices import MAX_MESSAGE_SIZE, PORT, Office, empty_folder_lines, id_of, longest_names, timed
 
 
 def pipe_in(office, request, body=b"", closes=True):
@@ -40,11 +40,7 @@ def check_every_request(office):
     """Whatever they ask for while others fill the memory, those that close get the usual reply."""
     folder, large = "x" * 255, os.urandom(3 << 20)
     office.fill([b"%d" % i for i in range(1000)], folder=folder)
-    peer = office.call_as_peer()
-    lines = ["BATCH script 0 1"] + [f"FOLDER {i:0255} 2" for i in range(5000)] + ["END"]
-    assert peer.ask("\n".join(lines)) == "END" and peer.until_end() == []
-    peer.until_end()
-    peer.socket.sendall(b"END\n")
+    office.take_batch(empty_folder_lines(longest_names(5000)))
     assert office.log_in().ask(f"DELIVER inbox {len(large)}", large).startswith("OK inbox 1 ")
 
     def ask(request, body, closes):

@@ -10,7 +10,10 @@ import time
 from concurrent.futures import ThreadPoolExecutor
 from contextlib import suppress
 
-from offices import MAX_MESSAGE_SIZE, PORT, Office, answer_as_peer, id_of, timed
+from offices import (
+    BATCH_HEADING, MAX_MESSAGE_SIZE, PORT, Office, answer_as_peer, empty_folder_lines, id_of,
+    longest_names, timed,
+)
 
 LARGEST = sys.argv[1:] == ["--largest"]
 
@@ -86,7 +89,7 @@ def check_crowds():
 
     def want():
         peer = north.call_as_peer()
-        assert peer.ask("BATCH script 0 1\nEND") == "END" and peer.until_end() == []
+        peer.have_merged([])
         peer.until_end()
         receive_slowly(peer, f"WANT {id}\nEND")
 
@@ -108,10 +111,9 @@ def check_crowds():
 
     with Office("north", PORT, LITTLE_MEMORY) as north:
         north.start()
-        names = [f"{i:0255}" for i in range(10_000)]
+        names = longest_names(10_000)
         peer = north.call_as_peer()
-        lines = ["BATCH script 0 1"] + [f"FOLDER {name} 2" for name in names] + ["END"]
-        assert peer.ask("\n".join(lines)) == "END" and peer.until_end() == []
+        peer.have_merged(empty_folder_lines(names))
         crowd(too_many(sum(map(len, names)), LITTLE_MEMORY), [list_folders])
 
 
@@ -126,7 +128,7 @@ def flood(peer, opening, line):
 def check_oversized_exchanges():
     """Whoever starts an exchange, one that's too large ends by itself, and mail goes on."""
     north, south = Office("north", PORT, LITTLE_MEMORY), Office("south", PORT + 1)
-    heading = "BATCH script 0 1\n"
+    heading = BATCH_HEADING + "\n"
     batches = [(heading, "FOLDER {} 2\n"), (heading, "DELETED {}\n")]
     answers = [("", "RENUMBER caller {} inbox 1 2\n")] + [("END\n" + h, l) for h, l in batches]
 

@@ -11,6 +11,7 @@ import time
 MAIL_TOKEN = "a-token-for-the-desk"
 PEER_TOKEN = "a-token-for-the-offices"
 MAX_MESSAGE_SIZE = 25 << 20
+BATCH_HEADING = "BATCH script 0 1"
 PORT = int(os.environ["PORT"])
 
 
@@ -25,7 +26,7 @@ def proof(side, exchange, challenge):
 
 
 def connect(port):
-    return Connection(socket.create_connection(("127.0.0.1", port)))
+    return socket.create_connection(("127.0.0.1", port))
 
 
 def answer_as_peer(accepted):
@@ -49,8 +50,11 @@ class Connection:
     def until_end(self):
         return list(iter(self.line, "END"))
 
-    def ask(self, request, body=b""):
+    def send(self, request, body=b""):
         self.socket.sendall(request.encode() + b"\n" + body)
+
+    def ask(self, request, body=b""):
+        self.send(request, body)
         return self.line()
 
     def size_of_reply(self, request):
@@ -60,6 +64,46 @@ class Connection:
 
     def listing(self, request):
         return [self.line() for _ in range(self.size_of_reply(request))]
+
+
+def mail_lines(folder, bodies, first=1):
+    messages = [f"MESSAGE {id_of(b)} {folder} {first + i} 0 0 0 0 0" for i, b in enumerate(bodies)]
+    return [f"FOLDER {folder} {first + len(bodies)}"] + messages
+
+
+def deleted_lines(ids):
+    return [f"DELETED {id}" for id in ids]
+
+
+def empty_folder_lines(names, removed=()):
+    removals = [f"REMOVAL {name} {'0' * 32} 1" for name in removed]
+    return [f"FOLDER {name} 2" for name in names] + removals
+
+
+def longest_names(count):
+    return [f"{i:0255}" for i in range(count)]
+
+
+def encode_bodies(bodies):
+    return b"".join(b"BODY %d\n%s" % (len(body), body) for body in bodies)
+
+
+class Caller(Connection):
+    """Plays the other office in one call, once both have proved themselves."""
+
+    def offer(self, lines):
+        self.send("\n".join([BATCH_HEADING, *lines, "END"]))
+
+    def read_wanted(self, bodies):
+        """Returns those of the bodies that the office asks for. It mustn't ask for any other."""
+        by_line = {f"WANT {id_of(body)}": body for body in bodies}
+        return [by_line[line] for line in self.until_end()]
+
+    def have_merged(self, lines, bodies=()):
+        """Goes as far as the office's merge, which mustn't renumber anything."""
+        self.offer(lines)
+        self.socket.sendall(encode_bodies(self.read_wanted(bodies)))
+        assert self.line() == "END", "there should be no steps"
 
 
 class Office:
@@ -108,30 +152,27 @@ class Office:
             self.process.wait()
 
     def log_in(self):
-        client = connect(self.port)
+        client = Connection(connect(self.port))
         assert client.ask(f"LOGIN {MAIL_TOKEN}") == "OK"
         return client
 
     def call_as_peer(self):
-        peer, exchange = connect(self.port), "EXCHANGE script a-nonce"
+        peer, exchange = Caller(connect(self.port)), "EXCHANGE script a-nonce"
         challenge = peer.ask(exchange)
         reply = peer.ask(proof("caller", exchange, challenge))
         assert reply == proof("answerer", exchange, challenge)
         return peer
 
+    def take_batch(self, lines, bodies=()):
+        """Plays a whole call from a peer that wants nothing back."""
+        peer = self.call_as_peer()
+        peer.have_merged(lines, bodies)
+        peer.until_end()
+        peer.send("END")
+
     def fill(self, bodies, folder="inbox", deleted=()):
         """Plays a peer whose folder has these messages, which is faster than delivering them."""
-        by_id = {id_of(body): body for body in bodies}
-        peer = self.call_as_peer()
-        lines = ["BATCH script 0 1", f"FOLDER {folder} {1 + len(bodies)}"]
-        lines += [f"MESSAGE {id} {folder} {1 + i} 0 0 0 0 0" for i, id in enumerate(by_id)]
-        lines += [f"DELETED {id}" for id in deleted]
-        peer.socket.sendall("\n".join(lines + ["END\n"]).encode())
-        wanted = [by_id[line.split()[1]] for line in peer.until_end()]
-        peer.socket.sendall(b"".join(b"BODY %d\n%s" % (len(body), body) for body in wanted))
-        assert peer.line() == "END", "there should be no steps"
-        peer.until_end()
-        peer.socket.sendall(b"END\n")
+        self.take_batch(mail_lines(folder, bodies) + deleted_lines(deleted), bodies)
 
     def inbox(self):
         client, found, first = self.log_in(), [], 1
