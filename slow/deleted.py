@@ -43,7 +43,7 @@ def restart_and_exchange(what, north, south):
     print_memory("afterwards", north, south)
     assert timed("the next exchange", lambda: north.log_in().listing("SYNC")) == []
     for office in (north, south):
-        assert office.log_in().ask("DELIVER inbox 1", b"7") == "ERR deleted"
+        assert office.log_in().deliver("inbox", b"7") == "ERR deleted"
 
 
 def main():
@@ -52,7 +52,7 @@ def main():
         timed("filling north", lambda: fill_and_delete(north))
         restart_and_exchange("the first exchange with an empty office", north, south)
         restart_and_exchange("the first exchange after a restart", north, south)
-        assert south.log_in().ask("DELIVER inbox 4", b"owls") == f"OK inbox 1 {id_of(b'owls')}"
+        south.log_in().expect_delivered("inbox", b"owls", 1)
 
 
 main()

@@ -90,7 +90,7 @@ def check(i, restarted, dying=None, after=0):
         tunnel.is_slow = True
         offices[restarted].stop()
         start(offices[restarted])
-        assert answerer.log_in().ask("DELIVER inbox 4", b"owls").startswith("OK inbox 25001 ")
+        answerer.log_in().expect_delivered("inbox", b"owls", 25001)
 
         if dying:
             client = caller.log_in()
@@ -112,7 +112,7 @@ def check(i, restarted, dying=None, after=0):
 
         assert timed(f"exchange {i}", sync) == "OK 0"
         client = caller.log_in()
-        assert client.ask("FETCH inbox 25001") == "OK 4" and client.input.read(4) == b"owls"
+        assert client.fetch("inbox 25001") == b"owls"
         assert caller.inbox() == answerer.inbox()
 
 

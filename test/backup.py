@@ -24,15 +24,15 @@ def restore(office):
 def main():
     with Office("south", PORT) as south:
         south.start()
-        assert south.log_in().ask("DELIVER inbox 4", b"owls") == f"OK inbox 1 {id_of(b'owls')}"
+        south.log_in().expect_delivered("inbox", b"owls", 1)
         back_up(south)
-        assert south.log_in().ask("DELIVER inbox 4", b"eels") == f"OK inbox 2 {id_of(b'eels')}"
+        south.log_in().expect_delivered("inbox", b"eels", 2)
 
         restore(south)
         south.start(options=["--numbers-from", "1000"])
         client = south.log_in()
-        assert client.ask("FETCH inbox 1") == "OK 4" and client.input.read(4) == b"owls"
-        assert client.ask("DELIVER inbox 4", b"bats") == f"OK inbox 1000 {id_of(b'bats')}"
+        assert client.fetch("inbox 1") == b"owls"
+        client.expect_delivered("inbox", b"bats", 1000)
 
         # Such a backup records where its log ends, so one that's cut short doesn't open.
         restore(south)

@@ -1,14 +1,12 @@
 #!/usr/bin/env python3
 """Has mail programs keep up with built servers, at sizes that a simulation can't show."""
 import os
-import time
 from concurrent.futures import ThreadPoolExecutor
 
 from offices import (
-    MAX_MESSAGE_SIZE, PORT, Office, deleted_lines, encode_bodies, id_of, mail_lines, timed,
+    MAX_MESSAGE_SIZE, PORT, QUOTA, Office, deleted_lines, encode_bodies, expect_quick, id_of,
+    mail_lines, timed,
 )
-
-QUOTA = 250_000
 
 
 def read_changes(client, heading):
@@ -30,17 +28,6 @@ def catch_up(client, mark):
             return mark, found
 
 
-def expect_quick(client, mark, lines):
-    """Only the best of many tries counts, since the machine may be busy."""
-    times = []
-    for _ in range(50):
-        began = time.monotonic()
-        assert changes(client, mark)[1] == lines
-        times.append(time.monotonic() - began)
-    print(f"a reply of {len(lines)}: {min(times) * 1000:.2f} ms", flush=True)
-    assert min(times) < 0.005
-
-
 def check_full_mailbox(office):
     """A short reply is quick, however much mail is kept or has been deleted."""
     bodies = [b"%d" % i for i in range(QUOTA)]
@@ -53,10 +40,10 @@ def check_full_mailbox(office):
 
     assert client.ask(f"FLAG {ids[0]} seen") == "OK"
     flagged = [f"MESSAGE {ids[0]} inbox 1 seen"]
-    expect_quick(client, mark, flagged)
+    expect_quick("one change", lambda: changes(client, mark)[1], flagged)
 
     office.fill([], deleted=ids[1:])
-    expect_quick(client, "0", flagged)
+    expect_quick("the one message left", lambda: changes(client, "0")[1], flagged)
     assert sorted(catch_up(client, mark)[1]) == sorted(flagged + [f"DELETED {id}" for id in ids[1:]])
 
 
@@ -88,7 +75,7 @@ def check_cut_exchange(office):
     assert sorted(changes(client, mark)[1]) == sorted(
         [f"MESSAGE {first} inbox 2", f"MESSAGE {second} inbox 3"]
     )
-    assert client.input.read(client.size_of_reply(f"FETCH {second}")) == bodies[second]
+    assert client.fetch(second) == bodies[second]
 
 
 def check_waiting_crowd(office):

@@ -5,9 +5,7 @@ import itertools
 import random
 import shutil
 
-from offices import PORT, Office, deleted_lines, encode_bodies, id_of, mail_lines, timed
-
-OWLS = f"OK inbox 121 {id_of(b'owls')}"
+from offices import PORT, Office, deleted_lines, delivery, encode_bodies, id_of, mail_lines, timed
 
 
 def flip_bit(office, text):
@@ -28,7 +26,7 @@ def check_one_message(north, south):
     south.start()
     client = south.log_in()
     for body in bodies:
-        assert client.ask(f"DELIVER inbox {len(body)}", body).startswith("OK ")
+        assert client.deliver("inbox", body).startswith("OK ")
     north.start(peer=south)
     assert north.log_in().listing("SYNC") == []
     south.stop()
@@ -37,11 +35,10 @@ def check_one_message(north, south):
 
     south.start()
     assert south.log_in().ask("FETCH inbox 4") == "ERR down"
-    client = south.log_in()
-    assert client.ask("DELIVER inbox 4", b"owlsDELETE inbox 4\n") == OWLS
-    assert client.line() == "ERR down"
+    replies = ask_all(south.log_in(), [delivery("inbox", b"owls"), ("DELETE inbox 4", b"")])
+    assert replies == [(f"OK inbox 121 {id_of(b'owls')}", None), ("ERR down", None)]
     assert south.log_in().ask(f"DELETE {id_of(damaged)}") == "ERR down"
-    assert south.log_in().ask(f"DELIVER inbox {len(damaged)}", damaged) == "ERR down"
+    assert south.log_in().deliver("inbox", damaged) == "ERR down"
     assert (4, id_of(damaged)) in south.inbox()
 
     south.stop()
@@ -50,7 +47,7 @@ def check_one_message(north, south):
     south.start()
     client = north.log_in()
     assert client.ask("DELETE inbox 4") == "OK"
-    assert client.ask("DELIVER inbox 4", b"eels") == f"OK inbox 121 {id_of(b'eels')}"
+    client.expect_delivered("inbox", b"eels", 121)
     assert client.ask("SYNC") == "ERR peer"
     north.expect_logged('Refused { reason: "down" }')
     south.expect_logged("the store failed: saved rows can't be read because they're damaged")
@@ -102,7 +99,7 @@ def check_any_request(north, south):
     for body in damaged + [beside(body) for body in damaged] + rng.sample(shown, 10):
         id = id_of(body)
         fetch, look = (f"FETCH {id}", b""), (f"UNFLAG {id} draft", b"")
-        deliver, delete = (f"DELIVER inbox {len(body)}", body), (f"DELETE {id}", b"")
+        deliver, delete = delivery("inbox", body), (f"DELETE {id}", b"")
         others = [fetch, (f"MOVE {id} yes", b""), (f"FLAG {id} seen", b"")]
         for request in rng.sample(others + [deliver], 4) + [delete, deliver]:
             replies = ask_all(client, [look, request, look, fetch])

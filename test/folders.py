@@ -1,47 +1,32 @@
 #!/usr/bin/env python3
 """Removes folders at built servers, at sizes that a simulation can't show."""
-import time
 
-from offices import PORT, Office, empty_folder_lines, id_of, longest_names, timed
+from offices import PORT, QUOTA, Office, empty_folder_lines, expect_quick, longest_names, timed
 
 MAX_FOLDERS = 10_000
-QUOTA = 250_000
 
 
 def check_quota(south):
-    def deliver(folder, body):
-        return client.ask(f"DELIVER {folder} {len(body)}", body)
-
     south.start()
     client = south.log_in()
     for i in range(1, MAX_FOLDERS + 1):
-        assert deliver(f"f{i}", b"%d" % i).startswith(f"OK f{i} 1 ")
+        client.expect_delivered(f"f{i}", b"%d" % i, 1)
 
-    assert deliver("extra", b"voles") == "ERR full"
+    assert client.deliver("extra", b"voles") == "ERR full"
     assert client.ask("DELETE f1 1") == "OK"
-    assert deliver("extra", b"voles") == "ERR full"
+    assert client.deliver("extra", b"voles") == "ERR full"
     assert client.ask("REMOVE f1") == "OK"
-    assert deliver("extra", b"voles") == f"OK extra 1 {id_of(b'voles')}"
+    client.expect_delivered("extra", b"voles", 1)
     assert len(client.listing("FOLDERS")) == MAX_FOLDERS
-    assert deliver("more", b"wrens") == "ERR full"
-    assert deliver("f1", b"wrens") == "ERR full"
-
-
-def expect_quick(client, request, reply):
-    """Only the best of many tries counts, since the machine may be busy."""
-    times = []
-    for _ in range(50):
-        began = time.monotonic()
-        assert client.ask(request) == reply
-        times.append(time.monotonic() - began)
-    print(f"{request}: {min(times) * 1000:.2f} ms", flush=True)
-    assert min(times) < 0.005
+    assert client.deliver("more", b"wrens") == "ERR full"
+    assert client.deliver("f1", b"wrens") == "ERR full"
 
 
 def check_fullest_folder(south):
     south.start()
     south.fill([b"%d" % i for i in range(QUOTA)])
-    expect_quick(south.log_in(), "REMOVE inbox", "ERR occupied")
+    client = south.log_in()
+    expect_quick("REMOVE", lambda: client.ask("REMOVE inbox"), "ERR occupied")
 
 
 def check_many_removed(south):
@@ -56,9 +41,8 @@ def check_many_removed(south):
         client = north.log_in()
         for exchange in ("the first exchange", "the next exchange"):
             assert timed(exchange, lambda: client.listing("SYNC")) == []
-        expect_quick(client, "FOLDERS", "OK 0")
-        reply = client.ask(f"DELIVER {names[0]} 4", b"owls")
-        assert reply == f"OK {names[0]} 2 {id_of(b'owls')}"
+        expect_quick("FOLDERS", lambda: client.ask("FOLDERS"), "OK 0")
+        client.expect_delivered(names[0], b"owls", 2)
 
 
 def main():

@@ -6,7 +6,9 @@ import socket
 import time
 from concurrent.futures import ThreadPoolExecutor
 
-from offices import MAX_MESSAGE_SIZE, PORT, Office, empty_folder_lines, id_of, longest_names, timed
+from offices import (
+    MAX_MESSAGE_SIZE, PORT, Office, delivery, empty_folder_lines, id_of, longest_names, timed,
+)
 
 
 def pipe_in(office, request, body=b"", closes=True):
@@ -24,7 +26,7 @@ def at_once(count, work):
 
 def check_largest_fetches(office):
     body = os.urandom(MAX_MESSAGE_SIZE)
-    assert office.log_in().ask(f"DELIVER inbox {len(body)}", body) == f"OK inbox 1 {id_of(body)}"
+    office.log_in().expect_delivered("inbox", body, 1)
 
     def fetch(_):
         client = pipe_in(office, "FETCH inbox 1")
@@ -41,7 +43,7 @@ def check_every_request(office):
     folder, large = "x" * 255, os.urandom(3 << 20)
     office.fill([b"%d" % i for i in range(1000)], folder=folder)
     office.take_batch(empty_folder_lines(longest_names(5000)))
-    assert office.log_in().ask(f"DELIVER inbox {len(large)}", large).startswith("OK inbox 1 ")
+    office.log_in().expect_delivered("inbox", large, 1)
 
     def ask(request, body, closes):
         """The bad line ends the reply."""
@@ -57,8 +59,8 @@ def check_every_request(office):
         ("FETCH inbox 1", b""),
         ("CHANGES 0", b""),
         ("CHANGES 0 240", b""),
-        (f"DELIVER inbox {len(large)}", large),
-        ("DELIVER inbox 150000", large[:150_000]),
+        delivery("inbox", large),
+        delivery("inbox", large[:150_000]),
         (f"MOVE {folder} 1 {folder}", b""),
         (f"UNFLAG {folder} 1 seen", b""),
         (f"DELETE {folder} 1001", b""),
@@ -77,7 +79,7 @@ def check_every_request(office):
 def check_turns(office):
     """A program that has closed is served ahead of those that ask later, however many they are."""
     body = os.urandom(4 << 20)
-    assert office.log_in().ask(f"DELIVER inbox {len(body)}", body).startswith("OK inbox 1 ")
+    office.log_in().expect_delivered("inbox", body, 1)
     served, crowd_size = [], 20
 
     def fetch(closes=False):
@@ -88,7 +90,8 @@ def check_turns(office):
         assert client.input.read(len(body)) == body
 
     def deliver():
-        client = pipe_in(office, f"DELIVER inbox {len(body)}", body[:-1], closes=False)
+        line, _ = delivery("inbox", body)
+        client = pipe_in(office, line, body[:-1], closes=False)
         time.sleep(0.1)
         client.socket.sendall(body[-1:])
         assert client.line().startswith("OK inbox 1 ")
@@ -112,7 +115,7 @@ def check_turns(office):
 def check_shutdown(office):
     """Programs that left while they waited for memory don't hold up a shutdown."""
     body = os.urandom(4 << 20)
-    assert office.log_in().ask(f"DELIVER inbox {len(body)}", body).startswith("OK inbox 1 ")
+    office.log_in().expect_delivered("inbox", body, 1)
     clients = [pipe_in(office, "FETCH inbox 1") for _ in range(200)]
     time.sleep(0.5)
     for client in clients:

@@ -30,7 +30,7 @@ def too_many(size, memory):
 def deliver_mail(client, size, count):
     filler = os.urandom(size - 8)
     for i in range(count):
-        assert client.ask(f"DELIVER inbox {size}", b"%08d" % i + filler).startswith("OK ")
+        assert client.deliver("inbox", b"%08d" % i + filler).startswith("OK ")
 
 
 def check_every_change(size, memory, caller_is_north):
@@ -105,7 +105,7 @@ def check_crowds():
 
     with north:
         north.start()
-        assert north.log_in().ask(f"DELIVER inbox {len(body)}", body) == f"OK inbox 1 {id}"
+        north.log_in().expect_delivered("inbox", body, 1)
         for kinds in [fetch], [want], [fetch, want]:
             crowd(2 * too_many(len(body), MEMORY), kinds)
 
@@ -133,7 +133,7 @@ def check_oversized_exchanges():
     answers = [("", "RENUMBER caller {} inbox 1 2\n")] + [("END\n" + h, l) for h, l in batches]
 
     def expect_service():
-        assert client.ask("DELIVER inbox 4", b"owls") == f"OK inbox 1 {id_of(b'owls')}"
+        client.expect_delivered("inbox", b"owls", 1)
 
     with socket.create_server(("127.0.0.1", south.port)) as listening:
         listening.settimeout(60)

@@ -11,12 +11,18 @@ import time
 MAIL_TOKEN = "a-token-for-the-desk"
 PEER_TOKEN = "a-token-for-the-offices"
 MAX_MESSAGE_SIZE = 25 << 20
+QUOTA = 250_000
 BATCH_HEADING = "BATCH script 0 1"
 PORT = int(os.environ["PORT"])
 
 
 def id_of(body):
     return hashlib.sha256(body).hexdigest()
+
+
+def delivery(folder, body):
+    """Returns the request's line, and the bytes that follow it."""
+    return f"DELIVER {folder} {len(body)}", body
 
 
 def proof(side, exchange, challenge):
@@ -64,6 +70,16 @@ class Connection:
 
     def listing(self, request):
         return [self.line() for _ in range(self.size_of_reply(request))]
+
+    def deliver(self, folder, body):
+        return self.ask(*delivery(folder, body))
+
+    def expect_delivered(self, folder, body, number):
+        reply = self.deliver(folder, body)
+        assert reply == f"OK {folder} {number} {id_of(body)}", reply
+
+    def fetch(self, target):
+        return self.input.read(self.size_of_reply(f"FETCH {target}"))
 
 
 def mail_lines(folder, bodies, first=1):
@@ -188,3 +204,14 @@ def timed(what, work):
     result = work()
     print(f"{what}: {time.monotonic() - began:.2f} s", flush=True)
     return result
+
+
+def expect_quick(what, work, expected):
+    """Only the best of many tries counts, since the machine may be busy."""
+    times = []
+    for _ in range(50):
+        began = time.monotonic()
+        assert work() == expected
+        times.append(time.monotonic() - began)
+    print(f"{what}: {min(times) * 1000:.2f} ms", flush=True)
+    assert min(times) < 0.005

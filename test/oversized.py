@@ -10,7 +10,7 @@ import time
 from concurrent.futures import ThreadPoolExecutor
 from contextlib import contextmanager
 
-from offices import PORT, Office, id_of, timed
+from offices import PORT, Office, delivery, id_of, timed
 
 SCALE = 4 if sys.argv[1:] == ["--largest"] else 1
 MEMORY = SCALE * (64 << 20)
@@ -65,11 +65,11 @@ def every_request(body):
         assert all(client.line().startswith("MESSAGE ") for _ in range(1000))
 
     def fetch(client):
-        assert client.input.read(client.size_of_reply(f"FETCH {id_of(body)}")) == body
+        assert client.fetch(id_of(body)) == body
 
     def write(client):
         new = b"%d" % next(count) + body
-        expect_reply(client, "OK new ", f"DELIVER new {len(new)}", new)
+        expect_reply(client, "OK new ", *delivery("new", new))
         for request in "FLAG {} seen", "MOVE {} old", "DELETE {}", "REMOVE old":
             expect_reply(client, "OK", request.format(id_of(new)))
         assert len(client.listing("FOLDERS")) >= 2

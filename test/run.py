@@ -7,10 +7,9 @@ import os
 import sys
 from concurrent.futures import ThreadPoolExecutor
 
-from offices import MAX_MESSAGE_SIZE, PORT, Office, id_of, timed
+from offices import MAX_MESSAGE_SIZE, PORT, QUOTA, Office, id_of, timed
 
 AT_QUOTA = sys.argv[1:] == ["--quota"]
-QUOTA = 250_000
 COUNT = QUOTA if AT_QUOTA else 10_000
 
 
@@ -43,14 +42,14 @@ def check_large_messages(north, south):
     bodies = [os.urandom(MAX_MESSAGE_SIZE) for _ in range(3)]
     client = north.log_in()
     for i, body in enumerate(bodies):
-        assert client.ask(f"DELIVER large {len(body)}", body) == f"OK large {i + 1} {id_of(body)}"
+        client.expect_delivered("large", body, i + 1)
     timed("exchanging the largest messages", lambda: client.listing("SYNC"))
 
     south.kill()
     south.start()
     reader = south.log_in()
     for i, body in enumerate(bodies):
-        assert reader.input.read(reader.size_of_reply(f"FETCH large {i + 1}")) == body
+        assert reader.fetch(f"large {i + 1}") == body
     assert client.ask(f"DELIVER large {MAX_MESSAGE_SIZE + 1}") == "ERR bad"
 
 
@@ -62,7 +61,7 @@ def check_busy_offices(north, south):
         client, seen = office.log_in(), []
         for i in range(20):
             body = f"rush {worker} {i}".encode()
-            _, _, number, id = client.ask(f"DELIVER rush {len(body)}", body).split()
+            _, _, number, id = client.deliver("rush", body).split()
             seen.append((number, id))
             if office is north and i % 5 == 0:
                 client.listing("SYNC")
@@ -83,7 +82,7 @@ def check_quota(office):
     """Only undeleted messages count toward the quota, which stops mail programs and not the peer."""
 
     def deliver(body):
-        return office.log_in().ask(f"DELIVER inbox {len(body)}", body)
+        return office.log_in().deliver("inbox", body)
 
     office.start()
     office.fill([b"%d" % i for i in range(QUOTA)])
@@ -107,8 +106,8 @@ def check_emptied(office):
     office.start()
     office.fill([], deleted=[id_of(b"%d" % i) for i in range(QUOTA)])
     client = office.log_in()
-    assert client.ask("DELIVER inbox 4", b"owls") == f"OK inbox 1 {id_of(b'owls')}"
-    assert client.ask("DELIVER inbox 1", b"0") == "ERR deleted"
+    client.expect_delivered("inbox", b"owls", 1)
+    assert client.deliver("inbox", b"0") == "ERR deleted"
 
 
 def main():
@@ -121,13 +120,12 @@ def main():
     try:
         check_collisions(north, south)
         if AT_QUOTA:
-            assert north.log_in().ask("DELIVER inbox 4", b"owls") == "ERR full"
+            assert north.log_in().deliver("inbox", b"owls") == "ERR full"
         else:
             check_large_messages(north, south)
             timed("deliveries during exchanges", lambda: check_busy_offices(north, south))
         for office in (north, south):
-            office.process.terminate()
-            assert office.process.wait(30) == 0, "the server didn't stop cleanly"
+            office.stop()
     finally:
         for office in (north, south):
             office.kill()
