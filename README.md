@@ -377,5 +377,5 @@ message back before it's answered.
   a backup work (test/backup.py).
 - That closing the sending side changes no reply when memory is short (test/half_close.py), and that
   mail programs are served during exchanges that don't fit (test/oversized.py and slow/oversized.sh).
-- With less memory than mail: every kind of change, crowds that ask for the largest replies, and
-  exchanges that don't fit (test/memory.py and slow/largest.sh).
+- With less memory than mail: every kind of change, and crowds that ask for the largest replies
+  (test/memory.py and slow/largest.sh).

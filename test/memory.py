@@ -4,15 +4,12 @@
 With --largest, the mail that's exchanged is made of the largest messages, which takes longer.
 """
 import os
-import socket
 import sys
 import time
 from concurrent.futures import ThreadPoolExecutor
-from contextlib import suppress
 
 from offices import (
-    BATCH_HEADING, MAX_MESSAGE_SIZE, PORT, Office, answer_as_peer, empty_folder_lines, id_of,
-    longest_names, timed,
+    MAX_MESSAGE_SIZE, PORT, Office, empty_folder_lines, id_of, longest_names, timed, too_many,
 )
 
 LARGEST = sys.argv[1:] == ["--largest"]
@@ -20,11 +17,6 @@ LARGEST = sys.argv[1:] == ["--largest"]
 # The store makes five copies of a body as it saves it, so the largest ones need this much.
 MEMORY = 512 << 20
 LITTLE_MEMORY = 64 << 20
-
-
-def too_many(size, memory):
-    """Returns how many things of this size it takes to more than fill the memory."""
-    return memory // size + 2
 
 
 def deliver_mail(client, size, count):
@@ -117,57 +109,11 @@ def check_crowds():
         crowd(too_many(sum(map(len, names)), LITTLE_MEMORY), [list_folders])
 
 
-def flood(peer, opening, line):
-    """Sends a list that's too long for the office's memory, until the office hangs up."""
-    with suppress(ConnectionError):
-        peer.sendall(opening.encode())
-        for i in range(too_many(64_000, LITTLE_MEMORY)):
-            peer.sendall("".join(line.format(f"{i:061x}{j:03}") for j in range(1000)).encode())
-
-
-def check_oversized_exchanges():
-    """Whoever starts an exchange, one that's too large ends by itself, and mail goes on."""
-    north, south = Office("north", PORT, LITTLE_MEMORY), Office("south", PORT + 1)
-    heading = BATCH_HEADING + "\n"
-    batches = [(heading, "FOLDER {} 2\n"), (heading, "DELETED {}\n")]
-    answers = [("", "RENUMBER caller {} inbox 1 2\n")] + [("END\n" + h, l) for h, l in batches]
-
-    def expect_service():
-        client.expect_delivered("inbox", b"owls", 1)
-
-    with socket.create_server(("127.0.0.1", south.port)) as listening:
-        listening.settimeout(60)
-        for opening, line in answers:
-            with north:
-                north.start(peer=south)
-                client = north.log_in()
-                with listening.accept()[0] as periodic_call:
-                    answer_as_peer(periodic_call)
-                    flood(periodic_call, "END\n" + opening, line)
-                    expect_service()
-
-                client.socket.sendall(b"SYNC\n")
-                with listening.accept()[0] as requested_call:
-                    answer_as_peer(requested_call)
-                    flood(requested_call, "END\n" + opening, line)
-                    assert client.line() == "ERR peer"
-                    expect_service()
-
-    with north:
-        north.start()
-        client = north.log_in()
-        for opening, line in batches:
-            peer = north.call_as_peer()
-            flood(peer.socket, opening, line)
-            expect_service()
-
-
 def main():
     size, memory = (MAX_MESSAGE_SIZE, MEMORY) if LARGEST else (400_000, LITTLE_MEMORY)
     timed("changing the caller's mail", lambda: check_every_change(size, memory, True))
     timed("changing the answerer's mail", lambda: check_every_change(size, memory, False))
     timed("serving crowds", check_crowds)
-    timed("refusing oversized exchanges", check_oversized_exchanges)
 
 
 main()

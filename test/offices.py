@@ -199,6 +199,11 @@ class Office:
         return found
 
 
+def too_many(size, memory):
+    """Returns how many things of this size it takes to more than fill the memory."""
+    return memory // size + 2
+
+
 def timed(what, work):
     began = time.monotonic()
     result = work()

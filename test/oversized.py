@@ -4,13 +4,14 @@
 With --largest, it has 256 MB, which takes longer.
 """
 import itertools
+import socket
 import sys
 import threading
 import time
 from concurrent.futures import ThreadPoolExecutor
-from contextlib import contextmanager
+from contextlib import contextmanager, suppress
 
-from offices import PORT, Office, delivery, id_of, timed
+from offices import BATCH_HEADING, PORT, Office, answer_as_peer, delivery, id_of, timed, too_many
 
 SCALE = 4 if sys.argv[1:] == ["--largest"] else 1
 MEMORY = SCALE * (64 << 20)
@@ -105,7 +106,53 @@ def check_every_request(callers, count=0, size=0, folder="theirs", deleted=0, de
     return replies
 
 
+def flood(peer, opening, line):
+    """Sends a list that's too long for the office's memory, until the office hangs up."""
+    with suppress(ConnectionError):
+        peer.sendall(opening.encode())
+        for i in range(too_many(64_000, MEMORY)):
+            peer.sendall("".join(line.format(f"{i:061x}{j:03}") for j in range(1000)).encode())
+
+
+def check_floods():
+    """Whoever starts an exchange, one that's too large ends by itself, and mail goes on."""
+    north, south = Office("north", PORT, MEMORY), Office("south", PORT + 1)
+    heading = BATCH_HEADING + "\n"
+    batches = [(heading, "FOLDER {} 2\n"), (heading, "DELETED {}\n")]
+    answers = [("", "RENUMBER caller {} inbox 1 2\n")] + [("END\n" + h, l) for h, l in batches]
+
+    def expect_service():
+        client.expect_delivered("inbox", b"owls", 1)
+
+    with socket.create_server(("127.0.0.1", south.port)) as listening:
+        listening.settimeout(60)
+        for opening, line in answers:
+            with north:
+                north.start(peer=south)
+                client = north.log_in()
+                with listening.accept()[0] as periodic_call:
+                    answer_as_peer(periodic_call)
+                    flood(periodic_call, "END\n" + opening, line)
+                    expect_service()
+
+                client.socket.sendall(b"SYNC\n")
+                with listening.accept()[0] as requested_call:
+                    answer_as_peer(requested_call)
+                    flood(requested_call, "END\n" + opening, line)
+                    assert client.line() == "ERR peer"
+                    expect_service()
+
+    with north:
+        north.start()
+        client = north.log_in()
+        for opening, line in batches:
+            peer = north.call_as_peer()
+            flood(peer.socket, opening, line)
+            expect_service()
+
+
 def main():
+    timed("refusing floods", check_floods)
     timed("listing the inbox", check_listing)
     assert check_every_request(["north"], count=8_000)[0].startswith("OK "), "this one fits"
     both = ["north", "south"]
