@@ -41,12 +41,7 @@ def main():
                 text = log.read()
                 if id_of(b"owls").encode() in text:
                     log.truncate(text.index(id_of(b"owls").encode()))
-        try:
-            south.start()
-        except AssertionError:
-            assert south.process.wait(30) == 4
-        else:
-            raise AssertionError("it started with a log that was cut short")
+        south.expect_no_start(4)
 
 
 main()

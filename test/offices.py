@@ -134,19 +134,27 @@ class Office:
         self.kill()
         shutil.rmtree(self.name, ignore_errors=True)
 
-    def start(self, peer=None, options=()):
+    def launch(self, peer=None, options=(), settings=None):
         command = [os.environ["PROGRAM"], "--listen", f"127.0.0.1:{self.port}", *options]
         if peer:
             command += ["--peer", f"127.0.0.1:{peer.port}", "--pause", "1h"]
-        settings = {"DATA": self.name, "MAIL_TOKENS": f"desk:{MAIL_TOKEN}", "PEER_TOKEN": PEER_TOKEN}
+        env = {"DATA": self.name, "MAIL_TOKENS": f"desk:{MAIL_TOKEN}", "PEER_TOKEN": PEER_TOKEN}
         if self.memory:
-            settings["STET_MEMORY"] = f"{self.memory >> 20}M"
+            env["STET_MEMORY"] = f"{self.memory >> 20}M"
         if self.keeps_log:
             self.log = tempfile.TemporaryFile("a+")
         self.process = subprocess.Popen(
-            command, env=os.environ | settings, stdout=subprocess.PIPE, stderr=self.log
+            command, env=os.environ | env | (settings or {}), stdout=subprocess.PIPE, stderr=self.log
         )
+
+    def start(self, **how):
+        self.launch(**how)
         assert self.process.stdout.readline().startswith(b"listening on")
+
+    def expect_no_start(self, exit_code, **how):
+        self.launch(**how)
+        assert self.process.stdout.readline() == b"", "it started"
+        assert self.process.wait(30) == exit_code
 
     def expect_logged(self, text):
         """Looks at what it has logged since it last started."""
