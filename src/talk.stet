@@ -16,13 +16,10 @@ import ./protocol { Request }
 import ./rejection { Rejection }
 import ./saving
 import ./state { database }
-import ./transfer
 import ./wire
 
 const page_size = 1_000
-const memory_per_folder = 1_024  // Building a reply to FOLDERS takes three copies of each line.
-const memory_per_change = 2_048  // And one to CHANGES takes five.
-const shutdown_check = 250ms     // A change wakes a waiting connection, but a shutdown doesn't.
+const shutdown_check = 250ms  // A change wakes a waiting connection, but a shutdown doesn't.
 
 pub const options: listener.Options = listener.Options {
   idle_timeout: 5m,
@@ -85,7 +82,7 @@ fn serve_mail_program(edit connection: listener.Connection, office: Office) {
 
     // A bad line closes the connection, since a message's bytes may follow it.
     request = protocol.parse(line) else return connection.send("ERR bad\n")
-    memory.wait_out_exchange(edit connection)
+    memory.wait_before_request(edit connection)
     respond(edit connection, office, request) catch e {
       match e {
         Rejection(reason) => connection.send("ERR {reason.name}\n")
@@ -105,7 +102,7 @@ fn serve_mail_program(edit connection: listener.Connection, office: Office) {
 fn respond(edit connection: listener.Connection, office: Office, request: Request) {
   match request {
     :folders => {
-      memory.reserve(edit connection, database.state().folder_count() * memory_per_folder)
+      memory.reserve_for_reply(edit connection, memory.for_folders(database.state().folder_count()))
       folders = database.state().list_folders()
       connection.send(
         protocol.listing(folders.map(((name, next, count)) => "{name} {count} {next}"))
@@ -116,12 +113,13 @@ fn respond(edit connection: listener.Connection, office: Office, request: Reques
       connection.send(protocol.listing(page.map(((id, message)) => protocol.describe(id, message))))
     }
     :fetch(target) => {
-      memory.reserve(edit connection, transfer.memory_to_send(database.state().id_at(target)))
+      id = database.state().id_at(target)
+      memory.reserve_for_reply(edit connection, memory.for_saved_body(id))
       body = store.read_state(database.state(), state => state.fetch(target))
       connection.send(concat(["OK {body.size}\n", body]))
     }
     :deliver(folder, size) => {
-      memory.wait_to_read(edit connection, 3 * size)
+      memory.wait_before_delivery(edit connection, memory.for_body(size))
       body = mail.Body(connection.read_exact(size))
       slot = saving.change((state, _) => {
         taken = state.deliver(folder, body)
@@ -175,7 +173,7 @@ fn send_changes(edit connection: listener.Connection, word: Str, wait: Duration?
 
   // The page is read twice, so as not to hold it while we wait for memory.
   count = database.state().changes(mark, page_size).changes.size
-  memory.reserve(edit connection, count * memory_per_change)
+  memory.reserve_for_reply(edit connection, memory.for_changes(count))
   page = database.state().changes(mark, page_size)
   connection.send(protocol.list_changes(page.changes, page.mark))
 }

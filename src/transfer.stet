@@ -50,7 +50,7 @@ pub fn send_batch(edit channel: Channel, batch: Batch) {
   channel.send(:end)
 
   for id in read_wanted(edit channel, batch) {
-    found = memory.with_reserved(channel.socket, memory_to_send(id), () => {
+    found = memory.reserve_for_transfer(channel.socket, memory.for_saved_body(id), () => {
       store.read_state(database.state(), state => state.body(id))
     })
 
@@ -64,18 +64,6 @@ pub fn send_batch(edit channel: Channel, batch: Batch) {
   }
 
   channel.flush()
-}
-
-// Reading a body and building a reply from it takes three copies.
-pub fn memory_to_send(id: Id) -> Int {
-  size = store.read_state(database.state(), state => state.body_size(id)) catch e {
-    if e.cause is not :damaged { fail e }
-
-    // Finding the last part also reads what's filed beside it, so this body may still be sound.
-    store.read_state(database.state(), state => state.body(id)?.size else 0)
-  }
-
-  3 * size
 }
 
 fn size_of(body: [u8]) -> mail.MessageSize {
@@ -106,7 +94,7 @@ pub fn receive_batch(edit channel: Channel) -> Batch {
   var group = List<Body>(), bytes_in_group = 0
   for id in wanted {
     match channel.read() {
-      :body(size) => memory.with_reserved(channel.socket, 3 * size, () => {
+      :body(size) => memory.reserve_for_transfer(channel.socket, memory.for_body(size), () => {
         body = Body(channel.read_bytes(size))
         if body.id != id { fail Rejection.bad }
         group.push(body)
