@@ -18,10 +18,10 @@ const retry_pause = 5ms
 // A line of a batch takes about this much to hold, and more than this again to merge.
 const memory_per_line = 200
 
-// Building a reply to FOLDERS takes three copies of each line.
+// Building a reply to FOLDERS takes up to three copies of each line.
 pub fn for_folders(count: Int) -> Int { count * 1_024 }
 
-// And one to CHANGES takes five.
+// And one to CHANGES takes up to five.
 pub fn for_changes(count: Int) -> Int { count * 2_048 }
 
 // Taking a body in, or reading one and sending it, takes three copies.

@@ -1,7 +1,6 @@
-// Parses a client's line into a request.
-import ./entries { Entry, Flag, Mail }
+// Parses a mail program's line into a request.
+import ./entries { Flag }
 import ./mail { Folder, Id, MessageSize, Number, Slot, Target }
-import ./marks { Mark }
 
 pub const max_line_size = 1_024
 
@@ -64,37 +63,4 @@ fn parse_target(words: [Str]) -> Target? {
     [id] => :id(try Id.of(id))
     else => none
   }
-}
-
-// A reply of several lines begins with their count.
-pub fn listing(lines: [Text]) -> Text {
-  var reply: Text = "OK {lines.size}\n"
-  for line in lines { reply.add("{line}\n") }
-
-  reply
-}
-
-pub fn describe(id: Id, message: Mail) -> Text { with_flags("{message.slot.number} {id}", message) }
-
-pub fn list_changes(changes: [(Id, Entry)], mark: Mark) -> Text {
-  var reply: Text = "OK {changes.size} {mark.encode()}\n"
-  for (id, entry) in changes {
-    line: Text = match entry {
-      :kept(message) =>
-        with_flags("MESSAGE {id} {message.slot.folder} {message.slot.number}", message)
-      :deleted => "DELETED {id}"
-    }
-
-    reply.add("{line}\n")
-  }
-
-  reply
-}
-
-fn with_flags(take line: Text, message: Mail) -> Text {
-  for flag in Flag.all {
-    if message.has(flag) { line.add(" {flag.name}") }
-  }
-
-  line
 }

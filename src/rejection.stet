@@ -1,4 +1,4 @@
-// Why a request was rejected. The client gets "ERR" and the case's name.
+// Why a request or a call was rejected. The other end gets "ERR" and the case's name.
 pub type Rejection =
   | bad       // The line isn't a command, or one of its arguments is malformed or out of range.
   | missing   // The office shows no such number or folder, or has never shown that id.
@@ -10,3 +10,6 @@ pub type Rejection =
   | busy      // The server can't take this connection or this call now.
   | alone     // This office has no --peer to call.
   | peer      // The call to the other office failed. The log says why.
+  | down      // The disk failed, it or memory is full, or a message's bytes are damaged.
+
+pub fn error_line(word: Str) -> Text { "ERR {word}\n" }

@@ -7,13 +7,14 @@ import server/saved_state
 import server/store
 import ./channel { Channel, Refused }
 import ./handshake
-import ./mail
+import ./mail { Body, Folder, MessageSize, Target }
 import ./marks { Mark }
 import ./memory
 import ./office { Office }
 import ./peer
 import ./protocol { Request }
 import ./rejection { Rejection }
+import ./replies { Reply }
 import ./saving
 import ./state { database }
 import ./wire
@@ -37,21 +38,23 @@ pub fn handle_connection(edit connection: listener.Connection, office: Office) {
   line = connection.read_line(protocol.max_line_size)
   if protocol.parse_login(line) is some(token) {
     office.log_in(connection.socket, token) catch reason {
-      return connection.send("ERR {reason.name}\n")
+      return send(edit connection, :rejected(reason))
     }
 
-    connection.send("OK\n")
+    send(edit connection, :done)
     serve_mail_program(edit connection, office)
   } else if wire.parse(line) is some(:exchange(caller)) {
     handshake.admit_caller(edit connection, office, caller) catch Rejection(reason) {
-      return connection.send("ERR {reason.name}\n")
+      return send(edit connection, :rejected(reason))
     }
 
     serve_peer(edit connection, office)
   } else {
-    connection.send("ERR denied\n")
+    send(edit connection, :rejected(:denied))
   }
 }
+
+fn send(edit connection: listener.Connection, reply: Reply) { connection.send(reply.encode()) }
 
 // The connection ends after one exchange.
 fn serve_peer(edit connection: listener.Connection, office: Office) {
@@ -62,7 +65,7 @@ fn serve_peer(edit connection: listener.Connection, office: Office) {
       Refused(refusal) => Log.line("the peer gave up its call: {refusal.reason}")
       error.Error(failure) => {
         log_store_failure(failure)
-        channel.send(:error("down"))
+        channel.send(:error(Rejection.down.name))
       }
       listener.EndReason(reason) => fail reason
     }
@@ -81,61 +84,39 @@ fn serve_mail_program(edit connection: listener.Connection, office: Office) {
     line = connection.read_line(protocol.max_line_size)
 
     // A bad line closes the connection, since a message's bytes may follow it.
-    request = protocol.parse(line) else return connection.send("ERR bad\n")
+    request = protocol.parse(line) else return send(edit connection, :rejected(:bad))
     memory.wait_before_request(edit connection)
-    respond(edit connection, office, request) catch e {
+    reply = carry_out(edit connection, office, request) catch e {
       match e {
-        Rejection(reason) => connection.send("ERR {reason.name}\n")
+        Rejection(reason) => Reply.rejected(reason)
         error.Error(failure) => {
           log_store_failure(failure)
-          connection.send("ERR down\n")
 
           // Damage is met before anything is saved, so the requests that follow are safe to run.
-          if failure.cause is not :damaged { return }
+          if failure.cause is not :damaged { return send(edit connection, :rejected(:down)) }
+          Reply.rejected(:down)
         }
         listener.EndReason(reason) => fail reason
       }
     }
+
+    send(edit connection, reply)
   }
 }
 
-fn respond(edit connection: listener.Connection, office: Office, request: Request) {
+fn carry_out(edit connection: listener.Connection, office: Office, request: Request) -> Reply {
   match request {
     :folders => {
       memory.reserve_for_reply(edit connection, memory.for_folders(database.state().folder_count()))
-      folders = database.state().list_folders()
-      connection.send(
-        protocol.listing(folders.map(((name, next, count)) => "{name} {count} {next}"))
-      )
+      :folders(database.state().list_folders())
     }
-    :list(folder, first) => {
-      page = database.state().list(folder, first, page_size)
-      connection.send(protocol.listing(page.map(((id, message)) => protocol.describe(id, message))))
-    }
-    :fetch(target) => {
-      id = database.state().id_at(target)
-      memory.reserve_for_reply(edit connection, memory.for_saved_body(id))
-      body = store.read_state(database.state(), state => state.fetch(target))
-      connection.send(concat(["OK {body.size}\n", body]))
-    }
-    :deliver(folder, size) => {
-      memory.wait_before_delivery(edit connection, memory.for_body(size))
-      body = mail.Body(connection.read_exact(size))
-      slot = saving.change((state, _) => {
-        taken = state.deliver(folder, body)
-        _ = state.body(body.id)  // The sender may now drop its copy, so ours mustn't be damaged.
-        taken
-      })
-
-      connection.send("OK {slot.folder} {slot.number} {body.id}\n")
-    }
-    :move(target, to) => {
-      slot = saving.change((state, _) => state.move(target, to))
-      connection.send("OK {slot.folder} {slot.number}\n")
-    }
+    :list(folder, first) => :messages(database.state().list(folder, first, page_size))
+    :fetch(target) => fetch(edit connection, target)
+    :deliver(folder, size) => deliver(edit connection, folder, size)
+    :move(target, to) => :moved(saving.change((state, _) => state.move(target, to)))
     :set_flag(target, flag, is_on) => {
       saving.change((state, _) => state.set_flag(target, flag, is_on))
-      connection.send("OK\n")
+      :done
     }
     :delete(target) => {
       saving.change((state, tx) => {
@@ -143,24 +124,39 @@ fn respond(edit connection: listener.Connection, office: Office, request: Reques
         state.delete(target)
       })
 
-      connection.send("OK\n")
+      :done
     }
     :remove(folder) => {
       saving.change((state, _) => state.remove_folder(office.run, folder))
-      connection.send("OK\n")
+      :done
     }
-    :changes(word, wait) => send_changes(edit connection, word, wait)
+    :changes(word, wait) => find_changes(edit connection, word, wait)
     :sync => {
       connection.flush()
-      steps = peer.call(office)
-      connection.send(
-        protocol.listing(steps.map(step => wire.Line.renumber(step).encode().trim_end()))
-      )
+      :steps(peer.call(office))
     }
   }
 }
 
-fn send_changes(edit connection: listener.Connection, word: Str, wait: Duration?) {
+fn fetch(edit connection: listener.Connection, target: Target) -> Reply {
+  id = database.state().id_at(target)
+  memory.reserve_for_reply(edit connection, memory.for_saved_body(id))
+  :body(store.read_state(database.state(), state => state.fetch(target)))
+}
+
+fn deliver(edit connection: listener.Connection, folder: Folder, size: MessageSize) -> Reply {
+  memory.wait_before_delivery(edit connection, memory.for_body(size))
+  body = Body(connection.read_exact(size))
+  slot = saving.change((state, _) => {
+    taken = state.deliver(folder, body)
+    _ = state.body(body.id)  // The sender may now drop its copy, so ours mustn't be damaged.
+    taken
+  })
+
+  :delivered(slot, body.id)
+}
+
+fn find_changes(edit connection: listener.Connection, word: Str, wait: Duration?) -> Reply {
   claim saved_state.Database.change never called
 
   mark = if word == "0" {
@@ -174,8 +170,7 @@ fn send_changes(edit connection: listener.Connection, word: Str, wait: Duration?
   // The page is read twice, so as not to hold it while we wait for memory.
   count = database.state().changes(mark, page_size).changes.size
   memory.reserve_for_reply(edit connection, memory.for_changes(count))
-  page = database.state().changes(mark, page_size)
-  connection.send(protocol.list_changes(page.changes, page.mark))
+  :changes(database.state().changes(mark, page_size))
 }
 
 // Returns once something has changed since the mark, the time is up or the server is stopping.
@@ -197,10 +192,14 @@ fn wait_for_change(edit connection: listener.Connection, mark: Mark, limit: Dura
   }
 }
 
+// These are made ahead of time, since there may be no memory to spare for a goodbye.
+const busy_goodbye = Reply.rejected(:busy).encode()
+const bad_goodbye = Reply.rejected(:bad).encode()
+
 pub fn send_goodbye(socket: net.Conn, reason: listener.EndReason) {
   match reason {
-    :full => _ = Net.write(socket, "ERR busy\n")
-    :too_long => _ = Net.write(socket, "ERR bad\n")
+    :full => _ = Net.write(socket, busy_goodbye)
+    :too_long => _ = Net.write(socket, bad_goodbye)
     :draining | :idle | :stopped(_) | :closed | :aborted => {}
   }
 }

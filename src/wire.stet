@@ -5,13 +5,14 @@ import ./entries { Entry, Mail }
 import ./mail { Count, Floor, Folder, Id, MessageSize, Number }
 import ./peer_token { Hello, Nonce }
 import ./protocol { parse_number, parse_size, parse_slot }
+import ./rejection
 
 pub type Line =
   | exchange(Hello)
   | challenge(Hello)
   | mac(List<u8>)  // The proof that an office holds the token.
-  | error(Text)
-  | batch(Batch)  // This has no floor, folders, removals or entries, since those follow it.
+  | error(Text)    // We send a Rejection's name, but the other end may send any word.
+  | batch(Batch)   // This has no floor, folders, removals or entries, since those follow it.
   | floor(Floor)
   | folder(name: Folder, next: Number)
   | removal(folder: Folder, run: Run, count: Count)
@@ -28,7 +29,7 @@ pub fn Line.encode(self) -> Text {
     :exchange(hello) => "EXCHANGE {hello.run} {hello.nonce}\n"
     :challenge(hello) => "CHALLENGE {hello.run} {hello.nonce}\n"
     :mac(bytes) => "PROOF {codec.hex(bytes)}\n"
-    :error(reason) => "ERR {reason}\n"
+    :error(reason) => rejection.error_line(reason)
     :batch(batch) => match batch.receiver {
       some(receiver) => "BATCH {batch.run} {batch.since} {batch.until} {receiver} {batch.merged}\n"
       none => "BATCH {batch.run} {batch.since} {batch.until}\n"
