@@ -69,7 +69,7 @@ pub fn State.accept(edit self, run: Run, answer: Answer) -> List<Step> {
     + ours.map(step => Step { ..step, side: :caller })
 }
 
-// ## Bodies
+// ## Ahead of the merge
 
 // Returns the messages whose bodies have to be staged before this batch is merged.
 pub fn State.wanted(self, batch: Batch) -> List<Id> {
@@ -126,29 +126,10 @@ pub fn State.discard(edit self, batch: Batch, ids: [Id], enough_bytes: Int) -> S
   ids.size
 }
 
-// Returns none if the message has been deleted.
-pub fn State.body(self, id: Id) -> List<u8>? {
-  claim (result is none) == (@entry(id) is some(:deleted))
-  claim if @has_right_bodies() and result is some(bytes) { mail.id_of(bytes) == id }
-
-  message = @messages.get(id) else panic("only a known message's body is asked for")
-  if message.entry is :deleted { return none }
-
-  bytes = read_body(@bodies, id)
-  if bytes.is_empty() and id != mail.id_of("") { panic("a kept message's body is missing") }
-  bytes
-}
-
 fn State.lacks(self, id: Id) -> Bool { not @messages.has(id) and not @staged.has(id) }
 
 fn State.has_body(self, id: Id) -> Bool {
   @messages.get(id)?.entry is some(:kept(_)) or @staged.has(id)
-}
-
-// Returns 0 if there's no body. It only reads the last part.
-pub fn State.body_size(self, id: Id) -> Int {
-  [((_, part), last)] = @bodies.all().under(id).reversed().limit(1).to_list() else return 0
-  part * body_part_size + last.bytes.size
 }
 
 // ## Batches

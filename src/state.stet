@@ -1,5 +1,5 @@
 // One office's copy of the mailbox, and the rules that every change to it has to follow.
-part changes, exchange, state_claims
+part bodies, changes, exchange, state_claims
 
 import system
 import server/saved_state
@@ -12,12 +12,10 @@ import ./numbering
 import ./rejection { Rejection }
 import ./removals { Removals }
 
-// These quotas only stop mail programs. An exchange is never refused for its size, so they're also
-// what keeps the largest one to about a minute, apart from the deleted messages that it lists.
+// These quotas only stop mail programs, and an exchange may take an office past them. They also
+// keep the largest exchange to about a minute, apart from the deleted messages that it lists.
 const max_messages = 250_000  // Deleted ones don't count.
 const max_folders = 10_000    // Nor do removed ones.
-
-const body_part_size = 512 << 10  // Writing a much larger row would hold up every other client.
 
 // `next` is above every number that the folder has ever had. The floor may be higher still. A
 // removed folder keeps its row, so that its numbers aren't given again.
@@ -34,8 +32,6 @@ FolderIndexes is store.Indexes<Folder, FolderRow> {
 // the peer has shown that it has the same (but see Link). `stamp` is 0 if mail programs have seen
 // no change since there were stamps, and only `save` sets it.
 data Message { entry: Entry, changed: Version, numbered: Version, stamp: Stamp = 0 }
-data BodyPart { bytes: List<u8> }
-type Bodies = store.Table<(Id, Int), BodyPart, store.OnDisk>
 data Staged {}
 
 data MessageIndexes {
@@ -398,52 +394,4 @@ fn State.save(edit self, id: Id, known: Message?, take row: Message) {
   @messages.put(id, row)
   @staged.remove(id)
   if row.entry is :deleted { remove_body(edit @bodies, id) }
-}
-
-fn save_body(edit bodies: Bodies, body: Body) {
-  claim if has_no_parts(old bodies, body.id) { has_parts(bodies, body.id, body.bytes) }
-  claim differ_only_in(bodies, old bodies, body.id)
-
-  (id, bytes) = (body.id, body.bytes)
-  for part in 0..bytes.size.ceil_div(body_part_size) {
-    invariant differ_only_in(bodies, old bodies, id)
-
-    // The parts so far are saved, and the rest are untouched.
-    invariant every i: Int {
-      if 0 <= i < part {
-        is_part(bodies.row((id, i)), bytes, i)
-      } else {
-        bodies.row((id, i)) == (old bodies).row((id, i))
-      }
-    }
-
-    start = part * body_part_size
-    bodies.put((id, part), BodyPart {
-      bytes: bytes[start..min(start + body_part_size, bytes.size)],
-    })
-  }
-}
-
-fn read_body(bodies: Bodies, id: Id) -> List<u8> {
-  claim every saved: List<u8> {
-    if has_parts(bodies, id, saved) { result == saved }
-  }
-
-  var bytes = List<u8>(), part = 0
-  while bodies.get((id, part)) is some(row) {
-    invariant every saved: List<u8> {
-      if has_parts(bodies, id, saved) { bytes == saved[..min(part * body_part_size, saved.size)] }
-    }
-
-    bytes.extend(row.bytes)
-    part += 1
-  }
-
-  bytes
-}
-
-fn remove_body(edit bodies: Bodies, id: Id) {
-  claim has_no_parts(bodies, id) and differ_only_in(bodies, old bodies, id)
-
-  for key in bodies.all().under(id).keys() { bodies.remove(key) }
 }
