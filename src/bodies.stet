@@ -13,8 +13,8 @@ pub fn State.body(self, id: Id) -> List<u8>? {
   claim (result is none) == (@entry(id) is some(:deleted))
   claim if @has_right_bodies() and result is some(bytes) { mail.id_of(bytes) == id }
 
-  message = @messages.get(id) else panic("only a known message's body is asked for")
-  if message.entry is :deleted { return none }
+  row = @messages.get(id) else panic("only a known message's body is asked for")
+  if row.entry is :deleted { return none }
 
   bytes = read_body(@bodies, id)
   if bytes.is_empty() and id != mail.id_of("") { panic("a kept message's body is missing") }

@@ -63,7 +63,7 @@ pub fn State.changes(self, mark: Mark, limit: Size) -> Page {
   Page { changes: rows.map(((id, row)) => (id, row.entry)), mark: @mark_at(place, mark.began) }
 }
 
-fn State.rows_after(self, place: Place, is_deleted: Bool, limit: Size) -> List<(Id, Message)> {
+fn State.rows_after(self, place: Place, is_deleted: Bool, limit: Size) -> List<(Id, MessageRow)> {
   claim every (id, row) in result { @messages.row(id) == row }
 
   key = (is_deleted, place.stamp)
@@ -75,7 +75,7 @@ fn State.rows_after(self, place: Place, is_deleted: Bool, limit: Size) -> List<(
 // ## Stamping
 
 // Returns the stamp for a message that's about to have this entry.
-fn State.stamp_for(edit self, known: Message?, entry: Entry) -> Stamp {
+fn State.stamp_for(edit self, known: MessageRow?, entry: Entry) -> Stamp {
   if entries.look_alike(known?.entry else :deleted, entry) { return known?.stamp else 0 }
 
   if @running.get(0) is some(run) and @stamper is some(last) and run != last {

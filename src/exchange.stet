@@ -119,7 +119,7 @@ pub fn State.discard(edit self, batch: Batch, ids: [Id], enough_bytes: Int) -> S
     invariant every each in ids[..done] { @entry(each) is some(:deleted) }
 
     freed += @body_size(id)
-    @save(id, @messages.get(id), Message { entry: :deleted, changed: 0, numbered: 0 })
+    @save(id, @messages.get(id), MessageRow { entry: :deleted, changed: 0, numbered: 0 })
     if freed >= enough_bytes { return done + 1 }
   }
 
@@ -202,28 +202,29 @@ fn State.merge(edit self, batch: Batch) -> List<Step> {
   var by_folder = Map<Folder, List<Merging>>(), steps = List<Step>()
   for folder, _ in batch.folders { by_folder[folder] = [] }
   found = @unsettled(batch)
-  for done, message in found {
+  for done, merging in found {
     invariant @is_merging(old self, batch)
     invariant identical(@folders, old @folders)
     invariant every folder, _ in batch.folders { by_folder.has(folder) }
-    invariant every folder, messages in by_folder {
-      every each in messages { each.is_from(old self, batch) and each.is_in(folder) }
+    invariant every folder, mergings in by_folder {
+      every each in mergings { each.is_from(old self, batch) and each.is_in(folder) }
     }
 
     invariant every each in found[..done] {
       match each.merged {
-        :kept(kept) => by_folder.get(kept.slot.folder) is some(messages) and messages.has(each)
+        :kept(message) =>
+          by_folder.get(message.slot.folder) is some(mergings) and mergings.has(each)
         :deleted => @has_merged(each.id, old self, batch)
       }
     }
 
-    match message.merged {
-      :kept(kept) => by_folder.get_or_insert(kept.slot.folder, []).push(message)
-      :deleted => @settle(message, :deleted)
+    match merging.merged {
+      :kept(message) => by_folder.get_or_insert(message.slot.folder, []).push(merging)
+      :deleted => @settle(merging, :deleted)
     }
   }
 
-  for folder, messages in by_folder {
+  for folder, mergings in by_folder {
     // Each folder leaves a sound state, in which only the batch has changed anything.
     invariant @is_merging(old self, batch)
     invariant @keeps_folders(old self)
@@ -234,10 +235,10 @@ fn State.merge(edit self, batch: Batch) -> List<Step> {
 
     invariant every each in found {
       @has_merged(each.id, old self, batch)
-        or (each.merged is :kept(kept) and _rest.has(kept.slot.folder))
+        or (each.merged is :kept(message) and _rest.has(message.slot.folder))
     }
 
-    @settle_folder(folder, batch, messages, edit steps, proof_only(old self))
+    @settle_folder(folder, batch, mergings, edit steps, proof_only(old self))
   }
 
   @settle_removals(batch)
@@ -265,7 +266,7 @@ fn State.check(self, run: Run, batch: Batch) {
 
 // Returns the messages in the batch, and those of ours whose numbers the peer hasn't seen.
 fn State.unsettled(self, batch: Batch) -> List<Merging> {
-  claim every message in result { message.is_from(self, batch) }
+  claim every merging in result { merging.is_from(self, batch) }
   claim every id: Id {
     if @is_concerned(id, batch) { includes(result, id) }
   }
@@ -284,9 +285,9 @@ fn State.unsettled(self, batch: Batch) -> List<Merging> {
       if @has_news(each, batch) { includes(found, each) or _rest.rows_left().has(each) }
     }
 
-    (id, message) = (row.key(), row.value())
-    if message.numbered >= batch.merged and not batch.entries.has(id) {
-      found.push(Merging { id, ours: message.entry, theirs: none, merged: message.entry })
+    (id, ours) = (row.key(), row.value())
+    if ours.numbered >= batch.merged and not batch.entries.has(id) {
+      found.push(Merging { id, ours: ours.entry, theirs: none, merged: ours.entry })
     }
   }
 
@@ -321,14 +322,14 @@ fn State.settle_folder(
 
   // Renumbered mail stays in order. The order is the same at either office, so if they call each
   // other at once, they choose the same numbers.
-  messages = unsorted.sorted_by(message => (message.merged.mail().slot.number, message.id[..]))
+  mergings = unsorted.sorted_by(merging => (merging.merged.mail().slot.number, merging.id[..]))
   next = numbering.Next { here: @next_number(folder), there: batch.next_number(folder) }
-  assigned = numbering.assign(messages.map(message => message.proposal()), next)
+  assigned = numbering.assign(mergings.map(merging => merging.proposal()), next)
   if assigned.next != next.here or not @folders.has(folder) {
     @folders.put(folder, FolderRow { next: assigned.next, removals: @removals_of(folder) })
   }
 
-  for i, message in messages {
+  for i, merging in mergings {
     invariant @keeps_folders(old self) and @folders.row(folder) is not none
     invariant @has_passed(old self) and @next_number(folder) == assigned.next
     invariant every id: Id {
@@ -342,19 +343,19 @@ fn State.settle_folder(
           and now.slot.folder == folder
           and now.slot.number >= next.here {
         not before.is_well_numbered() or any j in 0..i {
-          messages[j].id == id and assigned.numbers[j] == now.slot.number
+          mergings[j].id == id and assigned.numbers[j] == now.slot.number
         }
       }
     }
 
-    invariant every j in 0..i { @has_merged(messages[j].id, before, batch) }
+    invariant every j in 0..i { @has_merged(mergings[j].id, before, batch) }
 
     slot = Slot { folder, number: assigned.numbers[i] }
-    prove if before.is_well_numbered() { @can_only_mean(slot, message.id) }
-    @settle(message, :kept(Mail { ..message.merged.mail(), slot }))
-    for (side, entry) in [(Side.caller, message.theirs), (Side.answerer, message.ours)] {
+    prove if before.is_well_numbered() { @can_only_mean(slot, merging.id) }
+    @settle(merging, :kept(Mail { ..merging.merged.mail(), slot }))
+    for (side, entry) in [(Side.caller, merging.theirs), (Side.answerer, merging.ours)] {
       if slot_of(entry) is some(was) and was.folder == folder and was.number != slot.number {
-        steps.push(Step { side, id: message.id, folder, from: was.number, to: slot.number })
+        steps.push(Step { side, id: merging.id, folder, from: was.number, to: slot.number })
       }
     }
   }
@@ -395,29 +396,29 @@ fn Merging.proposal(self) -> numbering.Proposal {
 }
 
 // Saves a message's final entry, and notes how much of it is news to the peer.
-fn State.settle(edit self, message: Merging, entry: Entry) {
-  claim if succeeds { @entry(message.id) == entry }
-  claim every id: Id { id == message.id or @entry(id) == (old self).entry(id) }
+fn State.settle(edit self, merging: Merging, entry: Entry) {
+  claim if succeeds { @entry(merging.id) == entry }
+  claim every id: Id { id == merging.id or @entry(id) == (old self).entry(id) }
   claim identical(@folders, old @folders) and @has_stamped(old self)
   claim if succeeds
       and (old self).has_right_bodies()
-      and (entry is :deleted or (old self).entry(message.id) is not some(:deleted)) {
+      and (entry is :deleted or (old self).entry(merging.id) is not some(:deleted)) {
     @has_right_bodies()
   }
 
-  id = message.id
+  id = merging.id
   known = @messages.get(id)
   if known is none and entry is :kept(_) and not @staged.has(id) {
     panic("a new message's body is staged before it's merged")
   }
 
-  var row = if message.theirs == entry {
-    Message { entry, changed: 0, numbered: 0 }
+  var row = if merging.theirs == entry {
+    MessageRow { entry, changed: 0, numbered: 0 }
   } else {
     @revised(known, entry)
   }
 
-  if slot_of(message.theirs) == entry.slot() { row.numbered = 0 }
+  if slot_of(merging.theirs) == entry.slot() { row.numbered = 0 }
   @save(id, known, row)
 }
 

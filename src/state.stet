@@ -31,7 +31,7 @@ FolderIndexes is store.Indexes<Folder, FolderRow> {
 // `changed` is the version of the entry's last change, and `numbered` of its slot's. Each is 0 if
 // the peer has shown that it has the same (but see Link). `stamp` is 0 if mail programs have seen
 // no change since there were stamps, and only `save` sets it.
-data Message { entry: Entry, changed: Version, numbered: Version, stamp: Stamp = 0 }
+data MessageRow { entry: Entry, changed: Version, numbered: Version, stamp: Stamp = 0 }
 data Staged {}
 
 data MessageIndexes {
@@ -41,22 +41,22 @@ data MessageIndexes {
   stamp: store.Index<(Bool, Stamp)>,  // The Bool is whether it's deleted.
 }
 
-MessageIndexes is store.Indexes<Id, Message> {
-  fn add_keys(edit self, _id: Id, message: Message) {
-    @changed.add(message.changed)
-    if message.entry.slot() is some(slot) {
+MessageIndexes is store.Indexes<Id, MessageRow> {
+  fn add_keys(edit self, _id: Id, row: MessageRow) {
+    @changed.add(row.changed)
+    if row.entry.slot() is some(slot) {
       @slot.add_unique((slot.folder, slot.number))
       @is_kept.add(true)
-      @stamp.add((false, message.stamp))
-    } else if message.stamp > 0 {
-      @stamp.add((true, message.stamp))
+      @stamp.add((false, row.stamp))
+    } else if row.stamp > 0 {
+      @stamp.add((true, row.stamp))
     }
   }
 }
 
 pub type State {
   folders: store.Table<Folder, FolderRow, store.InMemory, FolderIndexes> = store.Table(),
-  messages: store.Table<Id, Message, store.InMemory, MessageIndexes> = store.Table(),
+  messages: store.Table<Id, MessageRow, store.InMemory, MessageIndexes> = store.Table(),
   bodies: store.Table<(Id, Int), BodyPart, store.OnDisk> = store.Table(),
   staged: store.Table<Id, Staged> = store.Table(),  // bodies from the peer that have no entry yet
   version: Version = 1,                             // the version that the next change will have
@@ -94,7 +94,7 @@ pub State is saved_state.Stored {
 
     are_unused = after.messages.all_new_values(
       before.messages,
-      message => message.entry.slot(),
+      row => row.entry.slot(),
       place => match place {
         some(slot) =>
           before.next_number(slot.folder) <= slot.number < after.next_number(slot.folder)
@@ -106,7 +106,7 @@ pub State is saved_state.Stored {
     proved require kept_are_unused
 
     stay_deleted = after.messages.all_changes(before.messages, (_, was, now) => {
-      now is some(message) and (was?.entry is not some(:deleted) or message.entry is :deleted)
+      now is some(row) and (was?.entry is not some(:deleted) or row.entry is :deleted)
     })
 
     kept_stay_deleted =
@@ -146,14 +146,14 @@ fn State.mail_at(self, target: Target) -> (Id, Mail) {
 
   match target {
     :slot(slot) => {
-      (id, message) =
+      (id, row) =
         @messages.find(it => it.slot, (slot.folder, slot.number)) else fail Rejection.missing
-      (id, message.entry.mail())
+      (id, row.entry.mail())
     }
     :id(id) => {
-      message = @messages.get(id) else fail Rejection.missing
-      :kept(kept) = message.entry else fail Rejection.deleted
-      (id, kept)
+      row = @messages.get(id) else fail Rejection.missing
+      :kept(message) = row.entry else fail Rejection.deleted
+      (id, message)
     }
   }
 }
@@ -358,7 +358,7 @@ fn State.record(edit self, id: Id, entry: Entry) {
 }
 
 // Returns the row for this entry, with a new version for whatever differs from the known one.
-fn State.revised(edit self, known: Message?, entry: Entry) -> Message {
+fn State.revised(edit self, known: MessageRow?, entry: Entry) -> MessageRow {
   if known is some(same) and same.entry == entry { return same }
   changed = @take_version()
   numbered = if known is some(was) and was.entry.slot() == entry.slot() {
@@ -367,7 +367,7 @@ fn State.revised(edit self, known: Message?, entry: Entry) -> Message {
     changed
   }
 
-  Message { entry, changed, numbered }
+  MessageRow { entry, changed, numbered }
 }
 
 fn State.take_version(edit self) -> Version {
@@ -377,7 +377,7 @@ fn State.take_version(edit self) -> Version {
 }
 
 // Every entry is written here, so that none changes without mail programs being told.
-fn State.save(edit self, id: Id, known: Message?, take row: Message) {
+fn State.save(edit self, id: Id, known: MessageRow?, take row: MessageRow) {
   proved require known == @messages.row(id)
   claim @has_stamped(old self)
 

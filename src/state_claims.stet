@@ -12,7 +12,7 @@ spec fn State.mail_of(self, id: Id) -> Mail? {
 }
 
 spec fn State.undeleted_count(self) -> Int {
-  @messages.contents().filter((_, message) => message.entry is not :deleted).size()
+  @messages.contents().filter((_, row) => row.entry is not :deleted).size()
 }
 
 spec fn State.means(self, target: Target, id: Id) -> Bool {
@@ -315,6 +315,6 @@ spec fn Merging.is_in(self, folder: Folder) -> Bool {
   @merged is :kept(message) and message.slot.folder == folder
 }
 
-spec fn includes(messages: [Merging], id: Id) -> Bool {
-  any message in messages { message.id == id }
+spec fn includes(mergings: [Merging], id: Id) -> Bool {
+  any merging in mergings { merging.id == id }
 }
