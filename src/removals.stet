@@ -19,7 +19,7 @@ pub fn Removals.any_stands(self) -> Bool {
 }
 
 pub fn Removals.add(edit self, run: Run) {
-  require not @any_stands()
+  proved require not @any_stands()
   claim succeeds == ((old self).count(run) < mail.max_number)
   claim if succeeds { @any_stands() }
   claim @has_passed(old self)
