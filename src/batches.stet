@@ -68,6 +68,10 @@ pub fn Batch.is_possible(self) -> Bool {
 
 pub type Side = caller | answerer
 
+pub fn Side.other(self) -> Side {
+  if self is :caller { :answerer } else { :caller }
+}
+
 // At one side, a message changes its number within a folder.
 pub data Step { side: Side, id: Id, folder: Folder, from: Number, to: Number }
 

@@ -43,7 +43,7 @@ pub fn State.answer(edit self, run: Run, offer: Batch) -> Answer {
     if offer.merged < link.doubt_until { fail Rejection.stale }
   }
 
-  steps = @merge(offer)
+  steps = @merge(offer, :answerer)
   link = @link_to_sender(run, offer)
   @link = Link { ..link, sent: @version }
   Answer { batch: @batch(run, offer.merged, offer.run), steps }
@@ -62,11 +62,10 @@ pub fn State.accept(edit self, run: Run, answer: Answer) -> List<Step> {
 
   batch = answer.batch
   @check(run, batch)
-  ours = @merge(batch).filter(step => step.side is :answerer)
+  ours = @merge(batch, :caller).filter(step => step.side is :caller)
   link = @link_to_sender(run, batch)
   @link = Link { ..link, sent: max(link.sent, batch.merged) }
-  answer.steps.filter(step => step.side is :answerer)
-    + ours.map(step => Step { ..step, side: :caller })
+  answer.steps.filter(step => step.side is :answerer) + ours
 }
 
 // ## Ahead of the merge
@@ -192,8 +191,8 @@ fn State.batch(self, run: Run, since: Version, receiver: Run?) -> Batch {
 
 // ## Merging
 
-// Returns the steps, as they are when this office is the one that answers.
-fn State.merge(edit self, batch: Batch) -> List<Step> {
+// Returns all of our steps, and the other side's for the messages in its batch.
+fn State.merge(edit self, batch: Batch, our_side: Side) -> List<Step> {
   proved require batch.is_well_numbered()
   claim if succeeds { @is_merge_of(old self, batch) }
   claim if succeeds { @has_merged_folders(old self, batch) and @hides_no_mail() }
@@ -238,7 +237,7 @@ fn State.merge(edit self, batch: Batch) -> List<Step> {
         or (each.merged is :kept(message) and _rest.has(message.slot.folder))
     }
 
-    @settle_folder(folder, batch, mergings, edit steps, proof_only(old self))
+    @settle_folder(folder, batch, mergings, our_side, edit steps, proof_only(old self))
   }
 
   @settle_removals(batch)
@@ -299,6 +298,7 @@ fn State.settle_folder(
   folder: Folder,
   batch: Batch,
   unsorted: [Merging],
+  our_side: Side,
   edit steps: List<Step>,
   before: ProofOnly<State>,
 ) {
@@ -353,7 +353,7 @@ fn State.settle_folder(
     slot = Slot { folder, number: assigned.numbers[i] }
     prove if before.is_well_numbered() { @can_only_mean(slot, merging.id) }
     @settle(merging, :kept(Mail { ..merging.merged.mail(), slot }))
-    for (side, entry) in [(Side.caller, merging.theirs), (Side.answerer, merging.ours)] {
+    for (side, entry) in [(our_side.other(), merging.theirs), (our_side, merging.ours)] {
       if slot_of(entry) is some(was) and was.folder == folder and was.number != slot.number {
         steps.push(Step { side, id: merging.id, folder, from: was.number, to: slot.number })
       }
