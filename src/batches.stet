@@ -10,18 +10,22 @@ pub type Version = Count
 // between two runs an office may have been restored from a backup, or replaced.
 pub type Run = Text where 1 <= it.size <= 64
 
-// An office's changes from version `since` up to, but not including, `until`. If `since` is 0, it's
-// the whole mailbox.
-pub data Batch {
+// Says that a batch has one run's changes from version `since` up to, but not including, `until`.
+// If `since` is 0, it has the whole mailbox.
+pub data Heading {
   run: Run,
   since: Version,
   until: Version,
-  receiver: Run?,   // the run whose versions `merged` counts, unless that's 0
-  merged: Version,  // It has merged the receiver's changes before this version.
-  floor: Floor,
-  folders: Map<Folder, Number>,     // every folder, even a removed one, with its next number
-  removals: Map<Folder, Removals>,  // those of every folder that has ever been removed
-  entries: Map<Id, Entry>,
+  receiver: Run? = none,  // the run whose versions `merged` counts, unless that's 0
+  merged: Version = 0,    // The sender has merged the receiver's changes before this version.
+}
+
+pub data Batch {
+  heading: Heading,
+  floor: Floor = 1,
+  folders: Map<Folder, Number> = Map(),     // every folder's next number, even a removed one's
+  removals: Map<Folder, Removals> = Map(),  // those of every folder that has ever been removed
+  entries: Map<Id, Entry> = Map(),
 }
 
 pub fn Batch.next_number(self, folder: Folder) -> Number {
@@ -63,7 +67,7 @@ pub fn Batch.is_possible(self) -> Bool {
     if slot.number >= @next_number(slot.folder) or not taken.add(slot) { return false }
   }
 
-  @since <= @until
+  @heading.since <= @heading.until
 }
 
 pub type Side = caller | answerer

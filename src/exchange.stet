@@ -34,19 +34,20 @@ pub fn State.answer(edit self, run: Run, offer: Batch) -> Answer {
   claim if succeeds { @is_merge_of(old self, offer) }
   claim if succeeds { @has_merged_folders(old self, offer) and @hides_no_mail() }
 
-  if (offer.since == 0) != (offer.merged == 0) { fail Rejection.bad }
+  heading = offer.heading
+  if (heading.since == 0) != (heading.merged == 0) { fail Rejection.bad }
   @check(run, offer)
 
   // If our data was restored, it may lack changes of our own, which only a whole offer has.
-  if offer.since > 0 {
-    link = @link_between(run, offer.run) else fail Rejection.stale
-    if offer.merged < link.doubt_until { fail Rejection.stale }
+  if heading.since > 0 {
+    link = @link_between(run, heading.run) else fail Rejection.stale
+    if heading.merged < link.doubt_until { fail Rejection.stale }
   }
 
   steps = @merge(offer, :answerer)
   link = @link_to_sender(run, offer)
   @link = Link { ..link, sent: @version }
-  Answer { batch: @batch(run, offer.merged, offer.run), steps }
+  Answer { batch: @batch(run, heading.merged, heading.run), steps }
 }
 
 // If mail has taken one of the answer's numbers meanwhile, this renumbers both messages again, and
@@ -64,7 +65,7 @@ pub fn State.accept(edit self, run: Run, answer: Answer) -> List<Step> {
   @check(run, batch)
   ours = @merge(batch, :caller).filter(step => step.side is :caller)
   link = @link_to_sender(run, batch)
-  @link = Link { ..link, sent: max(link.sent, batch.merged) }
+  @link = Link { ..link, sent: max(link.sent, batch.heading.merged) }
   answer.steps.filter(step => step.side is :answerer) + ours
 }
 
@@ -110,7 +111,7 @@ pub fn State.discard(edit self, batch: Batch, ids: [Id], enough_bytes: Int) -> S
   claim every id in ids[..result] { @entry(id) is some(:deleted) }
 
   // The run that we're linked to may not have these deletions.
-  if @link?.peer_run != batch.run { @link = none }
+  if @link?.peer_run != batch.heading.run { @link = none }
 
   var freed = 0
   for done, id in ids {
@@ -143,12 +144,13 @@ fn State.link_between(self, run: Run, peer_run: Run) -> Link? {
 
 // Returns our link to the run whose batch we've just merged, which may be a new one.
 fn State.link_to_sender(edit self, run: Run, batch: Batch) -> Link {
-  if @link_between(run, batch.run) is some(link) { return link }
-  if @is_borne_out_by(batch) { return Link { run, peer_run: batch.run, sent: 0 } }
+  heading = batch.heading
+  if @link_between(run, heading.run) is some(link) { return link }
+  if @is_borne_out_by(batch) { return Link { run, peer_run: heading.run, sent: 0 } }
 
   // Skipping a version tells the batches that we make from now on from any that are under way.
   _ = @take_version()
-  Link { run, peer_run: batch.run, sent: 0, doubt_until: @version }
+  Link { run, peer_run: heading.run, sent: 0, doubt_until: @version }
 }
 
 // Returns whether this batch has all that our rows say the peer has.
@@ -176,17 +178,8 @@ fn State.batch(self, run: Run, since: Version, receiver: Run?) -> Batch {
   }
 
   merged = if receiver is some(peer_run) { @received_from(peer_run) } else { 0 }
-  Batch {
-    run,
-    since,
-    until: @version,
-    receiver,
-    merged,
-    floor: @floor,
-    folders,
-    removals,
-    entries: changed,
-  }
+  heading = Heading { run, since, until: @version, receiver, merged }
+  Batch { heading, floor: @floor, folders, removals, entries: changed }
 }
 
 // ## Merging
@@ -244,8 +237,9 @@ fn State.merge(edit self, batch: Batch, our_side: Side) -> List<Step> {
 
   // This comes after the folders, or it would renumber the mail that the peer had below its floor.
   @raise_floor(batch.floor)
-  if batch.until > @received_from(batch.run) {
-    @received.put(batch.run, Received { until: batch.until })
+  heading = batch.heading
+  if heading.until > @received_from(heading.run) {
+    @received.put(heading.run, Received { until: heading.until })
   }
 
   steps
@@ -254,11 +248,12 @@ fn State.merge(edit self, batch: Batch, our_side: Side) -> List<Step> {
 fn State.check(self, run: Run, batch: Batch) {
   claim if succeeds { batch.is_well_numbered() }
 
-  if batch.run == run or not batch.is_possible() { fail Rejection.bad }
+  heading = batch.heading
+  if heading.run == run or not batch.is_possible() { fail Rejection.bad }
 
   // There mustn't be a gap between the changes that we have and these.
-  if batch.since > @received_from(batch.run) { fail Rejection.stale }
-  if batch.merged > 0 and (batch.receiver != run or batch.merged > @version) {
+  if heading.since > @received_from(heading.run) { fail Rejection.stale }
+  if heading.merged > 0 and (heading.receiver != run or heading.merged > @version) {
     fail Rejection.stale
   }
 }
@@ -278,14 +273,14 @@ fn State.unsettled(self, batch: Batch) -> List<Merging> {
     found.push(Merging { id, ours, theirs, merged: entries.merge(ours else theirs, theirs) })
   }
 
-  for row in @messages.all_by(it => it.changed).from(batch.merged) {
+  for row in @messages.all_by(it => it.changed).from(batch.heading.merged) {
     invariant every each, _ in batch.entries { includes(found, each) }
     invariant every each: Id {
       if @has_news(each, batch) { includes(found, each) or _rest.rows_left().has(each) }
     }
 
     (id, ours) = (row.key(), row.value())
-    if ours.numbered >= batch.merged and not batch.entries.has(id) {
+    if ours.numbered >= batch.heading.merged and not batch.entries.has(id) {
       found.push(Merging { id, ours: ours.entry, theirs: none, merged: ours.entry })
     }
   }

@@ -173,11 +173,11 @@ test "a batch that no office could have sent is refused" {
   for body in ["owls", "eels"] { north.deliver("inbox", body) }
   var offer = north.offer()
   match each(0..5) {
-    0 => offer.run = south.run
+    0 => offer.heading.run = south.run
     1 => offer.folders["inbox"] = 3
     2 => offer.entries[id_of("eels")] = offer.entries.get(id_of("owls")) else panic("not offered")
-    3 => offer.until = 1
-    else => offer.merged = 0
+    3 => offer.heading.until = 1
+    else => offer.heading.merged = 0
   }
 
   expect south.answer(north, offer) fails Rejection.bad
@@ -239,7 +239,7 @@ test "the same mail that arrives during an exchange keeps the number that both g
 test "an offer that has merged more changes than we've made is stale" {
   var (north, south) = agreed()
   var offer = north.offer()
-  offer.merged += 1
+  offer.heading.merged += 1
   expect south.answer(north, offer) fails Rejection.stale
 }
 

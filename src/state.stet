@@ -4,7 +4,7 @@ part bodies, changes, exchange, state_claims
 import system
 import server/saved_state
 import server/store
-import ./batches { Answer, Batch, Run, Side, Step, Version }
+import ./batches { Answer, Batch, Heading, Run, Side, Step, Version }
 import ./entries { Entry, Flag, Mail }
 import ./mail { Body, Floor, Folder, Id, Number, Slot, Target }
 import ./marks { Mark, Place, Stamp }

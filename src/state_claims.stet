@@ -255,7 +255,7 @@ spec fn State.only_deletes(self, before: State, batch: Batch) -> Bool {
 
 // Whether this message has taken its number since the peer last heard from us.
 spec fn State.has_news(self, id: Id, batch: Batch) -> Bool {
-  @messages.row(id) is some(row) and min(row.changed, row.numbered) >= batch.merged
+  @messages.row(id) is some(row) and min(row.changed, row.numbered) >= batch.heading.merged
 }
 
 // A merge leaves every other message alone.

@@ -39,7 +39,7 @@ pub fn read_list(edit channel: Channel, take_line: fn(Line) fails Rejection) {
 // ## Sending
 
 pub fn send_batch(edit channel: Channel, batch: Batch) {
-  channel.send(:batch(Batch { ..batch, folders: Map(), removals: Map(), entries: Map() }))
+  channel.send(:heading(batch.heading))
   if batch.floor > 1 { channel.send(:floor(batch.floor)) }
   for name, next in batch.folders { channel.send(:folder(name, next)) }
   for folder, removals in batch.removals {
@@ -115,8 +115,8 @@ pub fn receive_batch(edit channel: Channel) -> Batch {
 }
 
 fn read_batch(edit channel: Channel) -> Batch {
-  :batch(heading) = channel.read() else fail Rejection.bad
-  var batch = heading
+  :heading(heading) = channel.read() else fail Rejection.bad
+  var batch = Batch { heading }
   read_list(edit channel, line => {
     match line {
       :floor(floor) if batch.floor == 1 => batch.floor = floor

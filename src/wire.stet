@@ -1,6 +1,6 @@
 // The lines of an exchange, which are the same in both directions. README.md shows them.
 import codec
-import ./batches { Batch, Run, Side, Step }
+import ./batches { Heading, Run, Side, Step }
 import ./entries { Entry, Mail }
 import ./mail { Count, Floor, Folder, Id, MessageSize, Number }
 import ./peer_token { Hello, Nonce }
@@ -12,7 +12,7 @@ pub type Line =
   | challenge(Hello)
   | mac(List<u8>)  // The proof that an office holds the token.
   | error(Text)    // We send a Rejection's name, but the other end may send any word.
-  | batch(Batch)   // This has no floor, folders, removals or entries, since those follow it.
+  | heading(Heading)
   | floor(Floor)
   | folder(name: Folder, next: Number)
   | removal(folder: Folder, run: Run, count: Count)
@@ -30,9 +30,9 @@ pub fn Line.encode(self) -> Text {
     :challenge(hello) => "CHALLENGE {hello.run} {hello.nonce}\n"
     :mac(bytes) => "PROOF {codec.hex(bytes)}\n"
     :error(reason) => rejection.error_line(reason)
-    :batch(batch) => match batch.receiver {
-      some(receiver) => "BATCH {batch.run} {batch.since} {batch.until} {receiver} {batch.merged}\n"
-      none => "BATCH {batch.run} {batch.since} {batch.until}\n"
+    :heading(Heading { run, since, until, receiver, merged }) => match receiver {
+      some(other_run) => "BATCH {run} {since} {until} {other_run} {merged}\n"
+      none => "BATCH {run} {since} {until}\n"
     }
     :floor(floor) => "FLOOR {floor}\n"
     :folder(name, next) => "FOLDER {name} {next}\n"
@@ -57,9 +57,9 @@ pub fn parse(line: [u8]) -> Line? {
     ["CHALLENGE", run, nonce] => :challenge(try parse_hello(run, nonce))
     ["PROOF", hex] => :mac(try codec.from_hex(hex))
     ["ERR", reason] => :error(reason)
-    ["BATCH", run, since, until] => :batch(try parse_batch(run, since, until))
-    ["BATCH", run, since, until, receiver, merged] => :batch(Batch {
-      ..try parse_batch(run, since, until),
+    ["BATCH", run, since, until] => :heading(try parse_heading(run, since, until))
+    ["BATCH", run, since, until, receiver, merged] => :heading(Heading {
+      ..try parse_heading(run, since, until),
       receiver: try Run.of(receiver),
       merged: try parse_count(merged),
     })
@@ -104,16 +104,6 @@ fn parse_hello(run: Str, nonce: Str) -> Hello? {
 
 fn parse_count(word: Str) -> Count? { Count.of(try word.parse_digits(10)) }
 
-fn parse_batch(run: Str, since: Str, until: Str) -> Batch? {
-  Batch {
-    run: try Run.of(run),
-    since: try parse_count(since),
-    until: try parse_count(until),
-    receiver: none,
-    merged: 0,
-    floor: 1,
-    folders: Map(),
-    removals: Map(),
-    entries: Map(),
-  }
+fn parse_heading(run: Str, since: Str, until: Str) -> Heading? {
+  Heading { run: try Run.of(run), since: try parse_count(since), until: try parse_count(until) }
 }

@@ -13,14 +13,14 @@ test "an entry reads back as it was written" (number: Number, moves: Count, togg
 
 test "the other lines read back too" {
   id = id_of("owls")
-  whole = parse_batch("north", "0", "7") else panic("it's a valid batch")
+  whole = Heading { run: "north", since: 0, until: 7 }
   lines: List<Line> = [
     :exchange(Hello { run: "north", nonce: "one" }),
     :challenge(Hello { run: "south", nonce: "two" }),
     :mac(List.filled(32, u8(0xab))),
     :error("stale"),
-    :batch(whole),
-    :batch(Batch { ..whole, since: 2, receiver: "south", merged: 5 }),
+    :heading(whole),
+    :heading(Heading { ..whole, since: 2, receiver: "south", merged: 5 }),
     :floor(1_000_000_000_000),
     :folder("inbox", max_number),
     :removal("x".repeat(255), "n".repeat(64), max_number),
