@@ -84,7 +84,7 @@ fn make_offer(run: Run, is_whole: Bool) -> Batch {
 
 fn read_steps(edit channel: Channel) -> List<Step> {
   var steps = List<Step>()
-  transfer.read_list(edit channel, line => {
+  transfer.read_unbounded_list(edit channel, line => {
     :renumber(step) = line else fail Rejection.bad
     steps.push(step)
   })

@@ -24,16 +24,24 @@ pub fn send_list<T>(edit channel: Channel, items: [T], to_line: fn(T) -> Line) {
   channel.send(:end)
 }
 
-// Passes on each line up to END. It fails as soon as there are too many to merge.
-pub fn read_list(edit channel: Channel, take_line: fn(Line) fails Rejection) {
-  var count = 0
+// Passes on each line up to END.
+fn read_list<E>(edit channel: Channel, take_line: fn(Line) fails E) {
   loop {
     line = channel.read()
     if line is :end { return }
     take_line(line)
+  }
+}
+
+// The same, for a list that the peer can make any length. It fails as soon as there are too many
+// lines to merge.
+pub fn read_unbounded_list(edit channel: Channel, take_line: fn(Line) fails Rejection) {
+  var count = 0
+  read_list(edit channel, line => {
+    take_line(line)
     count += 1
     if count % lines_per_check == 0 { memory.with_room(room => memory.check_lines(count, room)) }
-  }
+  })
 }
 
 // ## Sending
@@ -70,15 +78,15 @@ fn size_of(body: [u8]) -> mail.MessageSize {
   mail.MessageSize.of(body.size) else panic("a body's size was checked when it arrived")
 }
 
+// This needs no check of memory, since it can't be longer than the batch that we already hold.
 fn read_wanted(edit channel: Channel, batch: Batch) -> Set<Id> {
   var wanted = Set<Id>()
-  loop {
-    match channel.read() {
-      :want(id) => if not batch.entries.has(id) or not wanted.add(id) { fail Rejection.bad }
-      :end => return wanted
-      else => fail Rejection.bad
-    }
-  }
+  read_list(edit channel, line => {
+    :want(id) = line else fail Rejection.bad
+    if not batch.entries.has(id) or not wanted.add(id) { fail Rejection.bad }
+  })
+
+  wanted
 }
 
 // ## Receiving
@@ -117,7 +125,7 @@ pub fn receive_batch(edit channel: Channel) -> Batch {
 fn read_batch(edit channel: Channel) -> Batch {
   :heading(heading) = channel.read() else fail Rejection.bad
   var batch = Batch { heading }
-  read_list(edit channel, line => {
+  read_unbounded_list(edit channel, line => {
     match line {
       :floor(floor) if batch.floor == 1 => batch.floor = floor
       :folder(name, next) if not batch.folders.has(name) => batch.folders[name] = next
