@@ -39,11 +39,11 @@
 
 ## Other rules
 - The same bytes, delivered twice or to both offices, are one message, which is in one folder at a
-  time. The reply to a second delivery says where it is, or is `ERR deleted` if it has been deleted.
+  time. The reply to a second delivery says where it is.
 - A moved message gets the next number in its new folder. Moving it to its own folder does nothing.
-- A folder is created by its first message. Its name is one word of up to 255 bytes, and case
-  matters. Listing a folder that doesn't exist gives no lines.
-- A message may have 25 MiB. An exchange may take an office past its quota of messages or of folders.
+- A folder is created by its first message. Case matters in its name. Listing a folder that doesn't
+  exist gives no lines.
+- An exchange may take an office past its quota of messages or of folders.
 - If the offices move a message equally often, to different folders, it goes to the one whose name
   sorts last by its bytes. No clock is involved.
 - A number also collides if the other office has used it for mail that has since moved or been

@@ -1,16 +1,63 @@
 # Shared mailbox replica
 
-A server that keeps one office's copy of a mailbox. Two offices each run it, and carry on while
-they can't reach each other. When one calls the other, they merge their deliveries, moves, flags and
-deletions. If both have given one number to different mail, both messages get fresh numbers.
+This server lets two offices of a newsroom share one mailbox. Each office runs it and keeps its own
+copy, so mail programs can go on delivering, reading and filing mail while the offices can't reach
+each other. When one office calls the other, they merge their deliveries, moves, flags and
+deletions. That's called an *exchange*.
 
-## Running it
-`stet build` writes the server to tmp/main. This starts two offices on one machine:
+A mail program remembers each message by its number in a folder. If both offices have given one
+number to different mail, the exchange gives both messages fresh numbers, so a number never comes
+to mean a different message.
 
-    export MAIL_TOKENS=desk:a-token-for-the-desk PEER_TOKEN=a-token-for-the-offices
-    DATA=data/north tmp/main --listen 127.0.0.1:7001 --peer 127.0.0.1:7002 &
-    DATA=data/south tmp/main --listen 127.0.0.1:7002 &
+## Trying it
+Run `stet build`, which writes the server to tmp/main. Then run this in bash. It starts two offices
+on one machine, delivers a different message to each, and has north call south.
 
+```sh
+export MAIL_TOKENS=desk:a-token-for-the-desk PEER_TOKEN=a-token-for-the-offices
+demo=$(mktemp -d)
+DATA=$demo/north tmp/main --listen 127.0.0.1:7001 --peer 127.0.0.1:7002 --pause 1h &>$demo/north.log &
+north=$!
+DATA=$demo/south tmp/main --listen 127.0.0.1:7002 &>$demo/south.log &
+south=$!
+sleep 2
+
+ask() { (exec 3<>/dev/tcp/127.0.0.1/$1; printf "LOGIN a-token-for-the-desk\n$2" >&3; timeout 1 cat <&3); }
+ask 7001 'DELIVER inbox 4\nowls'
+ask 7002 'DELIVER inbox 4\neels'
+ask 7001 'SYNC\n'
+ask 7002 'LIST inbox\n'
+kill $north $south
+```
+
+It prints these replies, in which each bare `OK` answers a `LOGIN`:
+
+```text
+OK
+OK inbox 1 beda14763de0969a064921bfd97d425e109d47e21dd6085bd86f2e89f91cfae6
+OK
+OK inbox 1 0ee9e8b9278d3634e97314e5dded0c2bf1c328fc472077795b55431f0cf2fedf
+OK
+OK 2
+RENUMBER answerer 0ee9e8b9278d3634e97314e5dded0c2bf1c328fc472077795b55431f0cf2fedf inbox 1 2
+RENUMBER caller beda14763de0969a064921bfd97d425e109d47e21dd6085bd86f2e89f91cfae6 inbox 1 3
+OK
+OK 2
+2 0ee9e8b9278d3634e97314e5dded0c2bf1c328fc472077795b55431f0cf2fedf
+3 beda14763de0969a064921bfd97d425e109d47e21dd6085bd86f2e89f91cfae6
+```
+
+The long words are the messages' ids. Each office gave its message number 1, so `SYNC` renumbered
+both. Now "eels" is 2 and "owls" is 3 at both offices, and 1 is never used again.
+
+The compiler proves that at each office a number never changes its meaning, that no message is lost
+unless it's deleted, and that nobody reaches the mail until their token is accepted. It's only
+tested that the two offices agree after an exchange, that a second exchange alters nothing, and that
+mail survives a crash. [How sure we are](#how-sure-we-are) has the full lists, and their limits.
+
+## Running an office
+The server takes these settings:
+- `--listen` is the address where mail programs and the other office connect.
 - `MAIL_TOKENS` has a `name:token` pair for each mail program, with commas between them.
 - `PEER_TOKEN` is the same at both offices. Make real tokens from 16 random bytes.
 - `DATA` is the folder that holds the mail, and is ./data by default. After the first start, set
@@ -19,6 +66,10 @@ deletions. If both have given one number to different mail, both messages get fr
   One office or both may have it. There can't be a third office.
 - `--numbers-from` is for an office that has been restored or replaced, as described below.
 
+Upgrade both offices together, and back up first, since an earlier release won't open a data folder
+that this one has started on. The first start after an upgrade needs a little free disk.
+
+### The line between the offices
 The offices show each other that they hold `PEER_TOKEN`, and never send it. That doesn't stop someone
 who listens in, or who relays between the two real offices, since nothing is encrypted or signed
 after that. So connect the offices over a private network or a tunnel. Whoever answers at `--peer`
@@ -29,9 +80,7 @@ A slow line only makes an exchange take longer: at 32 KB/s, the first one after 
 three minutes for 25,000 messages. But the handshake, which is two round trips, has to get through
 in 20 seconds, so a call fails if other traffic has already filled the line.
 
-Upgrade both offices together, and back up first, since an earlier release won't open a data folder
-that this one has started on. The first start after an upgrade needs a little free disk.
-
+### Memory
 Give each server at least 1 GB of memory. **A mailbox near the quota needs 2 GB.** With 250,000
 messages and 900,000 deleted, no exchange after a restart fits in 1 GB, and you won't find out until
 that restart. It fits in 2 GB, but filling an empty replacement from such a mailbox takes 3 GB. With
@@ -46,14 +95,6 @@ answered, though they may have to wait for the merge to end. In one known case a
 be reset: a request that carries megabytes was already under way, and it and the exchange together
 fill three quarters of the memory. Any request that's under way just then may be cut off. That has
 been seen with fetches of 25 MiB in 256 MB.
-
-Once they're listening, this makes two numbers collide, in bash:
-
-    ask() { (exec 3<>/dev/tcp/127.0.0.1/$1; printf "LOGIN a-token-for-the-desk\n$2" >&3; timeout 1 cat <&3); }
-    ask 7001 'DELIVER inbox 4\nowls'   # inbox 1
-    ask 7002 'DELIVER inbox 4\neels'   # inbox 1 too
-    ask 7001 'SYNC\n'                  # two RENUMBER steps
-    ask 7002 'LIST inbox\n'            # 2 and 3, as at 7001
 
 ## Backing up
 **Never copy a running office's folder.** The copy may not open, or may open with its log cut short
@@ -119,7 +160,8 @@ backup. With too low an N, or none, a number that a mail program has seen can be
 mail.
 
 ## The protocol for mail programs
-Each request is a line of words, over TCP. A reply to a write comes once it's on disk.
+Each request is a line of words, over TCP. It may end with LF or CR LF, and a reply's lines end with
+LF. A reply to a write comes once it's on disk.
 
 | Request | Reply |
 |-|-|
@@ -141,13 +183,25 @@ A message's `id` is the SHA-256 of its bytes. No newline follows a message's byt
 still works after the message has been moved or renumbered. A deleted message gets `ERR deleted`,
 except that `DELETE` gets `OK`. An id that this office doesn't show yet gets `ERR missing`.
 
-A refusal is `ERR word`, and src/rejection.stet explains each word but `down`. That one means that
-the disk failed, or that it or memory is full, and a write may or may not have been saved. It's also
-the reply to fetching, deleting or delivering a message whose bytes are damaged. Any request is safe
-to send again, but a `MOVE` or `DELETE` by number then gets `ERR missing` if the first took effect,
-since the message has left that number. By id it gets `OK` again. A repeated `REMOVE` gets
-`ERR missing` too. The server hangs up after `bad` and `denied`, after `down` unless it's for a
-damaged message, and after `busy` unless that's the reply to a `SYNC`.
+A refusal is `ERR` and one of these words:
+
+| Word | What it means | Does the server hang up? |
+|-|-|-|
+| `denied` | The first line wasn't a `LOGIN` with a mail program's token. | Yes. |
+| `bad` | The line isn't a request as it's written above, or an argument is malformed or out of range. A line may have 1,024 bytes, a message 25 MiB, and a folder's name is one word of up to 255 bytes. | Yes. |
+| `missing` | This office shows no such number or folder, or doesn't show that id yet. | No. |
+| `deleted` | That message has been deleted, and can't be delivered again. | No. |
+| `occupied` | The folder has a message, so it can't be removed. | No. |
+| `full` | New mail is refused while the office has its quota of 250,000 undeleted messages, and another folder while it shows 10,000. A request is also refused if a number or a counter would pass 10^15. | No. |
+| `stale` | This office can't use that mark, so start again from `CHANGES 0`. | No. |
+| `alone` | This office has no `--peer` for `SYNC` to call. | No. |
+| `peer` | The call to the other office failed, and the log says why. | No. |
+| `busy` | Try again later. The server has no room for the connection, memory didn't come free in time, too many wrong tokens have come from your address, or a `SYNC` didn't get its turn. | Yes, except after `SYNC`. |
+| `down` | The disk failed, or it or memory is full, and a write may or may not have been saved. It's also the reply to fetching, deleting or delivering a message whose bytes are damaged. | Yes, except for a damaged message while other writes still work. |
+
+Any request is safe to send again, but a `MOVE` or `DELETE` by number then gets `ERR missing` if the
+first took effect, since the message has left that number. By id it gets `OK` again. A repeated
+`REMOVE` gets `ERR missing` too.
 
 An office makes one call at a time. A call waits up to five minutes for an answerer that has gone
 silent, as one does if it loses power, and the next `SYNC` waits behind it. A `SYNC` whose turn
@@ -275,8 +329,10 @@ Removed folders are remembered for good too, and every exchange lists them. With
 exchange takes 0.2 s and 100 MB, or 1 s if they have the longest names (test/folders.py).
 
 ## How sure we are
-**Proved of every change to an office's mail,** including any that's added later (`rules` in
-src/state.stet):
+`stet prove` checks the proofs, and `stet test --scripts` runs the tests, apart from those in slow/.
+
+**These are proved of every change to an office's mail,** including any that's added later (`rules`
+in src/state.stet):
 - A number never comes to mean a different message, and no two messages share one.
 - A folder's next number never falls, and a message only takes a number above all that its folder
   has had. Once `--numbers-from N` has been saved, that's N or more in every folder.
@@ -286,7 +342,7 @@ src/state.stet):
   `CHANGES` to find. No change makes a good mark stale.
 - No message is ever in a removed folder.
 
-**Proved of what mail programs ask for** (src/state.stet, src/changes.stet and src/talk.stet):
+**These are proved of what mail programs ask for** (src/state.stet, src/changes.stet and src/talk.stet):
 - New mail gets its folder's next number. It's refused while there are 250,000 undeleted messages,
   or if its folder isn't shown and 10,000 others are, and otherwise accepted until a counter reaches
   10^15. Its folder is then shown. Delivering it again changes nothing.
@@ -302,14 +358,15 @@ src/state.stet):
 - `CHANGES` saves nothing, and each message in its page is as it is now. Choosing which messages go
   in the page is only tested.
 
-**Proved of who gets in** (src/talk.stet, src/office.stet, src/peer.stet and src/handshake.stet):
+**These are proved of who gets in** (src/talk.stet, src/office.stet, src/peer.stet and
+src/handshake.stet):
 - A mail program can't have the mail read or changed until its token is accepted.
 - Nor can the other end of an exchange, whether it calls or answers, until its `PROOF` is accepted.
 - A `PROOF` is checked against a nonce that this office made for the connection, and is refused if
   the other end gives this server's own run. That a forged or replayed one fails is only tested.
 
-**Proved of a merge that succeeds,** from the batch that came to the rows that are saved, at the
-caller and the answerer alike (src/exchange.stet, in the terms of src/state_claims.stet):
+**These are proved of a merge that succeeds,** from the batch that came to the rows that are saved,
+at the caller and the answerer alike (src/exchange.stet, in the terms of src/state_claims.stet):
 - Every message in the batch is saved with the two offices' combined folder and flags. No message
   is lost unless one of them deleted it.
 - At each office, its number is the one that it had there, or is above all that the office has used
@@ -327,7 +384,7 @@ A number is *unsent* if this office's records say that the peer hasn't heard of 
 records right is only tested, and so is choosing what goes in a batch. So it isn't proved that every
 collision is found, that the offices agree afterwards, or that a second exchange alters nothing.
 
-**Proved of the functions that decide** (src/numbering.stet and src/entries.stet):
+**These are proved of the functions that decide** (src/numbering.stet and src/entries.stet):
 - Renumbered messages keep the order that they're handed over in. Sorting them first is only tested.
 - A message keeps a number that the other office hasn't reached.
 - Merging two entries gives the same result at either office and in any order, and repeating it
@@ -345,37 +402,40 @@ collision is found, that the offices agree afterwards, or that a second exchange
   unless `--numbers-from` is high enough.
 - A deleted message can't be fetched, but its bytes stay in the files until the store rewrites them.
 
-**Checked at run time:** the rules on rising numbers, shared numbers and forgotten or deleted
-mail, on every change, which isn't saved if it breaks one. Each deletion that's done ahead of a merge
-is checked to be one that the batch asks for. A merge panics if a new message's body hasn't arrived,
-and so does a fetch that finds no body. A fetch doesn't hash the bytes again. Each delivery reads its
-message back before it's answered.
+**Some rules are checked as the server runs.** Every change is checked against the rules on rising
+numbers, shared numbers and forgotten or deleted mail, and isn't saved if it breaks one. Each deletion
+that's done ahead of a merge is checked to be one that the batch asks for. A merge panics if a new
+message's body hasn't arrived, and so does a fetch that finds no body. A fetch doesn't hash the bytes
+again. Each delivery reads its message back before it's answered.
 
-**Only tested:**
-- In random histories with lost, late and repeated batches, restarts and restored backups: that one
-  exchange brings agreement, that a second alters nothing, that no mail is lost between the offices,
-  and that the `RENUMBER` steps lead from what each office showed to what it shows. They include
-  batches that arrive after their sender was restored.
-- In such histories, against a slow model: that `CHANGES` lists just what has changed and in order,
-  that a mail program's copy is right whenever it catches up, and that a mark is stale just when a
-  restore has lost changes that it covers.
-- In such histories, against another model: that between the two offices, a removed folder is only
-  brought back by mail that the remover hadn't seen, and a folder only goes for a new removal.
-- That marks survive crashes and are stale at the other office, and that a wait ends at a change, at
-  its time or at a shutdown. A short reply is quick with 250,000 messages (test/changes.py).
-- That `--numbers-from` is saved before anyone is served, that a high enough one keeps a restored
-  office from reusing a number, and that earlier releases' data still opens.
-- That the peer's token is never sent, though the compiler lets only src/peer_token.stet read it, and
-  that a stranger gets nothing by bluffing, replaying or passing a call back to its caller.
-- That a valid move, flag, deletion, fetch or exchange is accepted, and what `LIST` and `FOLDERS` show.
-- Both protocols, including the limits on silent connections, and that the peer's token only allows
-  exchanges.
-- That a slow line only costs time, and that an office which loses power is given up on in five
-  minutes (src/server_tests/tunnel.tests, and slow/tunnel.py at 32 KB/s with real sockets).
-- Recovery from crashes, power failures and partitions, and deleting mail on a full disk.
-- That every request on a damaged message gets a true reply (test/damage.py), and that the steps for
-  a backup work (test/backup.py).
-- That closing the sending side changes no reply when memory is short (test/half_close.py), and that
-  mail programs are served during exchanges that don't fit (test/oversized.py and slow/oversized.sh).
-- With less memory than mail: every kind of change, and crowds that ask for the largest replies
-  (test/memory.py and slow/largest.sh).
+**These are only tested:**
+- One exchange brings agreement, a second alters nothing, no mail is lost between the offices, and
+  the `RENUMBER` steps lead from what each office showed to what it shows. The tests are random
+  histories with lost, late and repeated batches, restarts and restored backups. They include batches
+  that arrive after their sender was restored.
+- `CHANGES` lists just what has changed and in order, a mail program's copy is right whenever it
+  catches up, and a mark is stale just when a restore has lost changes that it covers. Such histories
+  check this against a slow model.
+- Between the two offices, a removed folder is only brought back by mail that the remover hadn't
+  seen, and a folder only goes for a new removal. Such histories check this against another model.
+- Marks survive crashes and are stale at the other office, and a wait ends at a change, at its time
+  or at a shutdown. A short reply is quick with 250,000 messages (test/changes.py).
+- `--numbers-from` is saved before anyone is served, and a high enough one keeps a restored office
+  from reusing a number. Earlier releases' data still opens.
+- The peer's token is never sent, though the compiler lets only src/peer_token.stet read it. A
+  stranger gets nothing by bluffing, replaying or passing a call back to its caller.
+- The machine's other users have no access to the data folder (test/starting.py).
+- A valid move, flag, deletion, fetch or exchange is accepted, and `LIST` and `FOLDERS` show what's
+  there.
+- Both protocols work as they're described here, silent connections are closed, and the peer's token
+  only allows exchanges.
+- A slow line only costs time, and an office that loses power is given up on in five minutes
+  (src/server_tests/tunnel.tests, and slow/tunnel.py at 32 KB/s with real sockets).
+- An office recovers from crashes, power failures and partitions, and can delete mail on a full disk.
+- Every request on a damaged message gets a true reply (test/damage.py), and the steps for a backup
+  work (test/backup.py).
+- Closing the sending side changes no reply when memory is short (test/half_close.py). An exchange
+  that doesn't fit fails by itself, and mail programs are served meanwhile (test/oversized.py and
+  slow/oversized.sh).
+- An office with less memory than mail still exchanges every kind of change, and serves crowds that
+  ask for the largest replies (test/memory.py and slow/largest.sh).
