@@ -96,6 +96,12 @@ be reset: a request that carries megabytes was already under way, and it and the
 fill three quarters of the memory. Any request that's under way just then may be cut off. That has
 been seen with fetches of 25 MiB in 256 MB.
 
+### A full disk
+On a full disk, a delivery gets `ERR down`. Mail can still be read, and `CHANGES` and `DELETE` work.
+**If the disk is shared with another program, deleting mail may free nothing until you make some room
+by hand.** In one trial, every `DELETE` got `OK`, but deliveries still failed, even after a restart.
+Freeing 5 MB by hand didn't help, and 30 MB did.
+
 ## Backing up
 **Never copy a running office's folder.** The copy may not open, or may open with its log cut short
 and reuse numbers. Back up one office at a time, so that the other can serve meanwhile:
@@ -249,8 +255,6 @@ Here `>` is the mail program, and ids and marks are shortened.
 - A mark is one word of up to 200 bytes. It works any number of times, with any mail token, and after
   restarts and crashes. It's stale at the other office, and after a restore that lost changes which
   it covers, with or without `--numbers-from`. Marks from before the backup still work.
-
-`CHANGES` and `DELETE` work on a full disk.
 
 ## The protocol between offices
 A connection carries one exchange. Here `>` is the caller, and the long words are shortened.
