@@ -50,8 +50,8 @@ OK 2
 The long words are the messages' ids. Each office gave its message number 1, so `SYNC` renumbered
 both. Now "eels" is 2 and "owls" is 3 at both offices, and 1 is never used again.
 
-The compiler proves that at each office a number never changes its meaning, that no message is lost
-unless it's deleted, and that nobody reaches the mail until their token is accepted. It's only
+The compiler proves that no change at an office gives a number a new meaning, or drops a message that
+nobody deleted. It also proves that nobody reaches the mail until their token is accepted. It's only
 tested that the two offices agree after an exchange, that a second exchange alters nothing, and that
 mail survives a crash. [How sure we are](#how-sure-we-are) has the full lists, and their limits.
 
@@ -107,7 +107,7 @@ Freeing 5 MB by hand didn't help, and 30 MB did.
 and reuse numbers. Back up one office at a time, so that the other can serve meanwhile:
 1. Stop its server with SIGTERM, and wait for it to exit. If the exit code isn't 0, start it and
    stop it again.
-2. Copy the whole folder to a new one, and check the copy:
+2. Copy its whole `DATA` folder to a new one, and check the copy. Here that's data/south:
 
        cp -a data/south backup && diff -r data/south backup && sync -f backup
 
